@@ -1,8 +1,5 @@
 import zone
-
-fn week_of(text: Str) -> Week {
-  Week.containing(Date.parse(text) else panic("not a date")) else panic("not a week")
-}
+import ../fixtures { week_of }
 
 expect week_of("2027-01-17").monday == week_of("2027-01-11").monday
 expect "{week_of("2027-12-29").next()?.monday else panic("no next week")}" == "2028-01-03"

@@ -1,0 +1,39 @@
+// What the tests of the rules and of the planning build their cases from.
+import time { Date }
+import ./rules/program { Program }
+import ./rules/week { Day, Second, Span, Week, clock_on, hour, minute }
+
+pub fn date(text: Str) -> Date { Date.parse(text) else panic("not a date") }
+
+pub fn week_of(text: Str) -> Week { Week.containing(date(text)) else panic("not a week") }
+
+// The clocks don't change in this week, which is from 11 to 17 January.
+pub fn plain_week() -> Week { week_of("2027-01-11") }
+
+pub fn at(day: Day, hours: Int, minutes: Int = 0) -> Second {
+  plain_week().second_at(clock_on(day, hours * hour + minutes * minute))
+}
+
+pub fn lasting(start: Second, minutes: Int) -> Span {
+  Span { start, end: start + minutes * minute }
+}
+
+// A program that may be shown once, at any time in 2027.
+pub fn show(title: Str, minutes: Int) -> Program {
+  Program {
+    title,
+    episode: none,
+    length: minutes * minute,
+    genre: :factual,
+    language: :finnish,
+    rating: :all_ages,
+    licensed_from: date("2027-01-01"),
+    licensed_until: date("2027-12-31"),
+    showings_left: 1,
+    is_shown_before: false,
+  }
+}
+
+pub fn episode(title: Str, number: Int, minutes: Int) -> Program {
+  Program { ..show(title, minutes), episode: number }
+}
