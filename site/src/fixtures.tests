@@ -1,6 +1,7 @@
 // What the tests of the rules and of the planning build their cases from.
 import time { Date }
 import ./rules/program { Program }
+import ./rules/timetable { Event, EventKind }
 import ./rules/week { Day, Second, Span, Week, clock_on, hour, minute }
 
 pub fn date(text: Str) -> Date { Date.parse(text) else panic("not a date") }
@@ -36,4 +37,16 @@ pub fn show(title: Str, minutes: Int) -> Program {
 
 pub fn episode(title: Str, number: Int, minutes: Int) -> Program {
   Program { ..show(title, minutes), episode: number }
+}
+
+// `starts` is an hour and a minute.
+pub fn event(
+  title: Str,
+  kind: EventKind,
+  days: List<Day>,
+  starts: (Int, Int) = (12, 0),
+  minutes: Int = 60,
+) -> Event {
+  time_of_day = starts.0 * hour + starts.1 * minute
+  Event { title, kind, language: :finnish, days, starts: time_of_day, length: minutes * minute }
 }
