@@ -1,6 +1,6 @@
 // What the tests of the rules and of the planning build their cases from.
 import time { Date }
-import ./rules/program { Program }
+import ./rules/program { Library, Program }
 import ./rules/timetable { Event, EventKind }
 import ./rules/week { Day, Second, Span, Week, clock_on, hour, minute }
 
@@ -49,4 +49,11 @@ pub fn event(
 ) -> Event {
   time_of_day = starts.0 * hour + starts.1 * minute
   Event { title, kind, language: :finnish, days, starts: time_of_day, length: minutes * minute }
+}
+
+// The ids count from 1.
+pub fn library_of(programs: [Program]) -> Library {
+  var library = Library()
+  for i, program in programs { library[i + 1] = program }
+  library
 }

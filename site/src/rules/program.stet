@@ -93,14 +93,17 @@ pub fn Program.is_licensed_for(self, week: Week, span: Span) -> Bool {
 
 // A program that has an earliest hour must also be over by 06:00, when children are up again.
 pub fn Program.is_late_enough_for(self, week: Week, span: Span) -> Bool {
-  require span.start < span.end
-  claim if result {
-    every second in span.start..span.end { suits_children_at(self, week, second) }
-  }
+  require span.start < span.end <= week.length()
+  claim result == every second in span.start..span.end { suits_children_at(self, week, second) }
 
   if @rating.earliest_hour == opening_hour { return true }
-  first = week.clock_at(span.start)
-  last = week.clock_at(span.end - 1)
-  first % whole_day >= (@rating.earliest_hour - opening_hour) * hour
-    and first / whole_day == last / whole_day
+  clock = week.clock_at(span.start)
+  if clock % whole_day < (@rating.earliest_hour - opening_hour) * hour {
+    prove not suits_children_at(self, week, span.start)
+    return false
+  }
+
+  morning = week.second_at((clock / whole_day + 1) * whole_day)
+  prove not suits_children_at(self, week, morning)
+  span.end <= morning
 }
