@@ -1,0 +1,40 @@
+// Everything that the scheduler has entered or decided.
+import json { Json }
+import ../rules/program { Library, Program }
+import ../rules/schedule { Refused, Schedule }
+import ../rules/slots { Booking }
+import ../rules/timetable { Event, Events, Overrun, Timetable }
+import ../rules/week { Week }
+
+pub data Plan {
+  week: Week,
+  events: Events = Map(),
+  library: Library = Map(),
+  bookings: List<Booking> = [],
+  // The events that really did run long.
+  overruns: List<Overrun> = [],
+  last_id: Int = 0,
+}
+
+pub Plan is Json
+
+pub fn Plan.timetable(self) -> Timetable { Timetable(@week, @events, @overruns) }
+
+pub fn Plan.schedule(self) -> Schedule { Schedule(@timetable(), @library, @bookings) }
+
+// Drops the bookings that the rules don't allow, and returns them.
+pub fn Plan.settle(edit self) -> List<Refused> {
+  schedule = @schedule()
+  @bookings = schedule.bookings()
+  schedule.refused
+}
+
+pub fn Plan.add_program(edit self, take program: Program) {
+  @last_id += 1
+  @library[@last_id] = program
+}
+
+pub fn Plan.add_event(edit self, take event: Event) {
+  @last_id += 1
+  @events[@last_id] = event
+}
