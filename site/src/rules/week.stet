@@ -32,6 +32,12 @@ pub fn Span.length(self) -> Int { @end - @start }
 pub fn Span.has(self, second: Int) -> Bool { @start <= second < @end }
 pub fn Span.overlaps(self, other: Span) -> Bool { @start < other.end and other.start < @end }
 
+// The part of this span that's inside the other, which may be empty.
+pub fn Span.within(self, other: Span) -> Span {
+  start = max(@start, other.start)
+  Span { start, end: max(start, min(@end, other.end)) }
+}
+
 pub data Week { monday: Date } where is_plannable(monday)
 
 fn is_plannable(monday: Date) -> Bool { monday.weekday() == 1 and 2000 <= monday.year <= 2999 }
