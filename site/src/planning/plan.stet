@@ -5,11 +5,13 @@ import ../rules/schedule { Refused, Schedule }
 import ../rules/slots { Booking }
 import ../rules/timetable { Event, Events, Overrun, Timetable }
 import ../rules/week { Week }
+import ./targets { Targets }
 
 pub data Plan {
   week: Week,
   events: Events = Map(),
   library: Library = Map(),
+  targets: Targets = Targets {},
   bookings: List<Booking> = [],
   // The events that really did run long.
   overruns: List<Overrun> = [],

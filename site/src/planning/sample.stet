@@ -5,6 +5,7 @@ import ../rules/program { Genre, Language, Program, Rating }
 import ../rules/timetable { Event, EventKind }
 import ../rules/week { Day, Week, hour, minute }
 import ./plan { Plan }
+import ./targets { Targets }
 
 type Days = daily | weekdays | weekend | only(Day)
 
@@ -71,7 +72,7 @@ const trailers: List<(Text, Int)> = [
 ]
 
 pub fn plan_for(week: Week) -> Plan {
-  var plan = Plan { week }
+  var plan = Plan { week, targets: Targets { finnish: 80, swedish: 18, sami: 7 } }
   for fixture in Fixture.all { plan.add_event(fixture.event()) }
 
   var rng = random.new(1926)

@@ -1,0 +1,102 @@
+// The library as the filler sees it, with the showings that it has handed out so far. This only
+// steers the search. If it allowed too much, the schedule would refuse the booking.
+import ../rules/program { Program }
+import ../rules/schedule { Schedule }
+import ../rules/week { Second, Span, Week, whole_day }
+
+pub data Item {
+  id: Int,
+  program: Program,
+  // The position of the first item that has this title.
+  series: Size,
+  // The positions of the episodes that must have their first showings before this one does.
+  waits_for: List<Size>,
+  starts: List<Second> = [],
+}
+
+// A showing of the item that has this position.
+pub data Pick { item: Size, start: Second }
+
+pub type Stock {
+  pub readonly week: Week,
+  pub readonly items: List<Item>,
+  series_starts: List<List<Second>>,
+}
+
+pub fn Stock.new(schedule: Schedule) -> Stock {
+  ids = schedule.library.keys()
+  programs = schedule.library.values()
+  var items = List<Item>(), positions = Map<Int, Size>(), series = Map<Text, Size>()
+  for position, program in programs {
+    positions[ids[position]] = position
+    items.push(Item {
+      id: ids[position],
+      program,
+      series: series.get_or_insert(program.title, position),
+      waits_for: episodes_before(position, programs),
+    })
+  }
+
+  var stock = Stock { week: schedule.week, items, series_starts: List.filled(ids.size, []) }
+  for booking in schedule.bookings() {
+    item = positions.get(booking.program) else panic("a schedule shows only its own programs")
+    stock.hand_out(Pick { item, start: booking.start })
+  }
+
+  stock
+}
+
+// An episode that a later one has overtaken waits for itself, and so is never in turn.
+fn episodes_before(position: Size, programs: [Program]) -> List<Size> {
+  program = programs[position]
+  if program.is_shown_before or program.episode is none { return [] }
+
+  var before = List<Size>()
+  for other_position, other in programs {
+    if other.is_shown_before and program.precedes(other) { return [position] }
+    if not other.is_shown_before and other.precedes(program) { before.push(other_position) }
+  }
+
+  before
+}
+
+// Whether the rules let an item be on the air for the whole of a span.
+pub fn Stock.allows(self, position: Size, span: Span) -> Bool {
+  item = @items[position]
+  item.starts.size < item.program.showings_left
+    and item.program.is_late_enough_for(@week, span)
+    and item.program.is_licensed_for(@week, span)
+    and item.waits_for.all(earlier => @items[earlier].is_out_by(span.start))
+}
+
+pub fn Item.is_out_by(self, second: Second) -> Bool {
+  @program.is_shown_before or @starts.any(start => start < second)
+}
+
+pub fn Stock.hand_out(edit self, pick: Pick) {
+  @items[pick.item].starts.push(pick.start)
+  @series_starts[@items[pick.item].series].push(pick.start)
+}
+
+// Undoes the latest `hand_out`.
+pub fn Stock.take_back(edit self, pick: Pick) {
+  _ = @items[pick.item].starts.pop()
+  _ = @series_starts[@items[pick.item].series].pop()
+}
+
+pub fn Stock.end_of(self, pick: Pick) -> Second { pick.start + @items[pick.item].program.length }
+
+// How near a showing would be to the item's nearest other one.
+pub fn Stock.repeat_distance(self, pick: Pick) -> Int {
+  distance(@items[pick.item].starts, pick.start)
+}
+
+pub fn Stock.series_distance(self, pick: Pick) -> Int {
+  distance(@series_starts[@items[pick.item].series], pick.start)
+}
+
+fn distance(starts: [Second], second: Second) -> Int {
+  var nearest = 7 * whole_day
+  for start in starts { nearest = min(nearest, (start - second).abs()) }
+  nearest
+}

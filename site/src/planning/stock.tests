@@ -1,0 +1,28 @@
+import ../fixtures { at, episode, lasting, library_of, plain_week }
+import ../rules/slots { Booking }
+import ./plan { Plan }
+
+fn stock_of(programs: List<Program>, bookings: List<Booking>) -> Stock {
+  Stock(Plan { week: plain_week(), library: library_of(programs), bookings }.schedule())
+}
+
+test "an episode is in turn only after the one before it, which may be booked already" {
+  series = [episode("Routa", 1, 30), episode("Routa", 2, 30)]
+  stock = stock_of(series, [Booking { program: 1, start: at(:tuesday, 12) }])
+  expect not stock.allows(1, lasting(at(:tuesday, 11), 30))
+  expect stock.allows(1, lasting(at(:tuesday, 13), 30))
+  expect stock.series_distance(Pick { item: 1, start: at(:tuesday, 11) }) == 3600
+}
+
+test "a showing that's taken back can be handed out again" {
+  var stock = stock_of([episode("Routa", 1, 30)], [])
+  stock.hand_out(Pick { item: 0, start: 0 })
+  expect not stock.allows(0, lasting(at(:friday, 12), 30))
+  stock.take_back(Pick { item: 0, start: 0 })
+  expect stock.allows(0, lasting(at(:friday, 12), 30))
+}
+
+test "an episode that has been overtaken is never in turn" {
+  second = Program { ..episode("Routa", 2, 30), is_shown_before: true }
+  expect not stock_of([episode("Routa", 1, 30), second], []).allows(0, lasting(0, 30))
+}
