@@ -39,6 +39,10 @@ pub fn episode(title: Str, number: Int, minutes: Int) -> Program {
   Program { ..show(title, minutes), episode: number }
 }
 
+pub fn trailer(title: Str, seconds: Int) -> Program {
+  Program { ..show(title, 1), length: seconds, genre: :trailer, showings_left: 1000 }
+}
+
 // `starts` is an hour and a minute.
 pub fn event(
   title: Str,

@@ -1,0 +1,200 @@
+// Fills one gap at a time with programs, and with breaks of trailers before, between and after.
+import random
+import ../rules/slots { Booking }
+import ../rules/week { Second, Span, hour, minute }
+import ./breaks
+import ./stock { Pick, Stock }
+import ./taste { Pace }
+
+pub const longest_break = 3 * minute
+
+// The filler would rather leave a gap than start a program again within this time.
+pub const soonest_repeat = 3 * hour
+
+// Only this much of a gap's end is searched for an exact fit. What's before it is just taken.
+const horizon = 4 * hour
+const tries_per_search = 250
+
+pub type Search {
+  stock: Stock,
+  pace: Pace,
+  // Extra points for some programs, by their ids.
+  favorites: Map<Int, Int>,
+  rng: random.Rng,
+  picks: List<Pick> = [],
+}
+
+// What's been learned while looking for one exact fit.
+data Attempt {
+  end: Second,
+  // A tidy attempt starts each program at a round time, if there are trailers to get there.
+  is_tidy: Bool,
+  first_pick: Size,
+  tries_left: Int = tries_per_search,
+  dead_ends: Set<Int> = Set(),
+  furthest: Second,
+  furthest_picks: List<Pick> = [],
+}
+
+pub fn Search.new(
+  take stock: Stock,
+  take pace: Pace,
+  favorites: Map<Int, Int>,
+  seed: Int,
+) -> Search {
+  Search { stock, pace, favorites, rng: random.new(seed) }
+}
+
+pub fn Search.bookings(self) -> List<Booking> {
+  @picks.map(pick => Booking { program: @stock.items[pick.item].id, start: pick.start })
+}
+
+pub fn Search.fill(edit self, gap: Span) {
+  var now = gap.start
+  while now < gap.end {
+    reached = if gap.end - now > horizon { @take_best(now, gap.end) } else { @fit(now, gap.end) }
+
+    // If nothing can start now, an age limit or a license may open on the hour.
+    now = if reached > now { reached } else { min((now / hour + 1) * hour, gap.end) }
+  }
+}
+
+// Adds one program, and returns where it ends.
+fn Search.take_best(edit self, now: Second, end: Second) -> Second {
+  mark = @picks.size
+  start = @break_to_round_time(now, end)
+  best = @ranked(start, end).first() else {
+    @take_back_to(mark)
+    return now
+  }
+
+  @add(best)
+  @stock.end_of(best)
+}
+
+// Fills as much as it can, which is all of it if an exact fit is found, and returns where it ends.
+fn Search.fit(edit self, now: Second, end: Second) -> Second {
+  var attempt = Attempt { end, is_tidy: true, first_pick: @picks.size, furthest: now }
+  if @reaches_end(now, edit attempt) { return end }
+  attempt = Attempt { ..attempt, is_tidy: false, tries_left: tries_per_search, dead_ends: Set() }
+  if @reaches_end(now, edit attempt) { return end }
+
+  for pick in attempt.furthest_picks { @add(pick) }
+  if end - attempt.furthest > longest_break { return attempt.furthest }
+
+  // The seconds that trailers can't cover stay as a gap, and aren't worth another search.
+  _ = @add_break(Span { start: attempt.furthest, end })
+  end
+}
+
+// A search in depth. If it returns false, it has left the picks as they were.
+fn Search.reaches_end(edit self, now: Second, edit attempt: Attempt) -> Bool {
+  if now > attempt.furthest {
+    attempt.furthest = now
+    attempt.furthest_picks = @picks[attempt.first_pick..]
+  }
+
+  if @add_exact_break(Span { start: now, end: attempt.end }) { return true }
+
+  mark = @picks.size
+  if @goes_on_from(@break_to_round_time(now, attempt.end), edit attempt) { return true }
+  @take_back_to(mark)
+  not attempt.is_tidy and @goes_on_from(now, edit attempt)
+}
+
+fn Search.goes_on_from(edit self, start: Second, edit attempt: Attempt) -> Bool {
+  if attempt.tries_left == 0 or attempt.dead_ends.has(start) { return false }
+  attempt.tries_left -= 1
+
+  mark = @picks.size
+  for pick in @ranked(start, attempt.end) {
+    @add(pick)
+    if @reaches_end(@stock.end_of(pick), edit attempt) { return true }
+    @take_back_to(mark)
+  }
+
+  _ = attempt.dead_ends.add(start)
+  false
+}
+
+// The programs that could start then and be over by `end`, with the best first.
+fn Search.ranked(edit self, start: Second, end: Second) -> List<Pick> {
+  var scored = List<(Int, Pick)>()
+  for position, item in @stock.items {
+    program = item.program
+    pick = Pick { item: position, start }
+    left = end - start - program.length
+    if left < 0 or program.is_trailer() or @stock.repeat_distance(pick) < soonest_repeat {
+      continue
+    }
+
+    if not @stock.allows(position, Span { start, end: end - left }) { continue }
+
+    points = taste.appeal(@stock, pick) + @pace.appeal(program.language) + ending_appeal(left)
+    scored.push((points + (@favorites.get(item.id) else 0) + @rng.below(30), pick))
+  }
+
+  scored.sorted_by(((points, _)) => -points).map(((_, pick)) => pick)
+}
+
+// It's good to finish the gap, and bad to leave a scrap of it.
+fn ending_appeal(seconds_left: Int) -> Int {
+  if seconds_left <= longest_break { 20 } else if seconds_left < 15 * minute { -30 } else { 0 }
+}
+
+// Runs trailers up to the next five-minute mark, or else the next minute, and returns where they
+// end.
+fn Search.break_to_round_time(edit self, now: Second, end: Second) -> Second {
+  for step in [5 * minute, minute] {
+    round = now.ceil_div(step) * step
+    if round < end and @add_exact_break(Span { start: now, end: round }) { return round }
+  }
+
+  now
+}
+
+fn Search.add_exact_break(edit self, span: Span) -> Bool {
+  if span.length() > longest_break { return false }
+  mark = @picks.size
+  if @add_break(span) == span.end { return true }
+  @take_back_to(mark)
+  false
+}
+
+// Covers as much of the span as trailers can, starting with those that have rested the longest.
+fn Search.add_break(edit self, span: Span) -> Second {
+  if span.length() == 0 { return span.end }
+  var trailers = List<Size>()
+  for position, item in @stock.items {
+    if item.program.is_trailer() and @stock.allows(position, span) { trailers.push(position) }
+  }
+
+  trailers.sort_by(position => @stock.items[position].starts.last() else 0)
+  lengths = trailers.map(position => Int(@stock.items[position].program.length))
+  var now = span.start
+  for chosen in breaks.best_fit(lengths, span.length()) {
+    @add(Pick { item: trailers[chosen], start: now })
+    now += lengths[chosen]
+  }
+
+  now
+}
+
+fn Search.add(edit self, pick: Pick) {
+  @picks.push(pick)
+  @stock.hand_out(pick)
+  @count_airtime(pick, 1)
+}
+
+fn Search.take_back_to(edit self, mark: Size) {
+  while @picks.size > mark {
+    pick = @picks.remove(@picks.size - 1)
+    @stock.take_back(pick)
+    @count_airtime(pick, -1)
+  }
+}
+
+fn Search.count_airtime(edit self, pick: Pick, sign: Int) {
+  program = @stock.items[pick.item].program
+  @pace.count(if program.is_trailer() { :other } else { program.language }, sign * program.length)
+}
