@@ -83,5 +83,5 @@ pub fn Pace.appeal(self, language: Language) -> Int {
   if owed <= 0 { return -15 }
   percent_left = max(0, 100 * @open / max(@open_at_first, 1) - @lead)
   minutes_behind = (owed - @owed_at_first[Int(language)] * percent_left / 100) / minute
-  minutes_behind.clamp(-15, 60 + 4 * @lead)
+  if minutes_behind <= 0 { max(minutes_behind, -15) } else { min(minutes_behind, 60) + 3 * @lead }
 }

@@ -62,6 +62,10 @@ pub fn Schedule.gaps(self) -> List<Span> {
   @slots.filter(slot => slot.is_gap()).map(slot => slot.span)
 }
 
+pub fn Schedule.gap_seconds(self, span: Span) -> Int {
+  @gaps().sum(gap => gap.within(span).length())
+}
+
 pub fn Schedule.slot_at(self, second: Int) -> Slot? {
   @slots.first_where(slot => slot.span.has(second))
 }

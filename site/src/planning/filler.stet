@@ -1,0 +1,115 @@
+// Fills, clears and refills a part of the week, which is called the window.
+import ../rules/program { Language, Library }
+import ../rules/schedule { Schedule }
+import ../rules/slots { Booking, Slot }
+import ../rules/week { Second, Span }
+import ./listing
+import ./plan { Plan }
+import ./search { Search }
+import ./stock { Stock }
+import ./targets
+import ./taste { Pace }
+
+// Each try at a fill presses harder for the language targets than the one before.
+const leads = [10, 40, 100]
+
+// Keeps every program that's there. `favorites` has extra points for some programs, by their ids.
+pub fn fill(edit plan: Plan, window: Span, seed: Int, favorites: Map<Int, Int> = Map()) {
+  loose = trailers_beside_gaps(plan.schedule())
+  release(edit plan, booking => window.has(booking.start) and loose.has(booking.start))
+
+  var best: ((Int, Int), List<Booking>)? = none
+  for lead in leads {
+    filled = Plan { ..plan, bookings: plan.bookings + propose(plan, window, seed, favorites, lead) }
+    flaws = flaws_of(filled, window)
+    if best is none or (best is some((least, _)) and flaws < least) {
+      best = (flaws, filled.bookings)
+    }
+
+    if flaws == (0, 0) { break }
+  }
+
+  plan.bookings = best?.1 else panic("there's at least one try")
+}
+
+pub fn clear(edit plan: Plan, window: Span) {
+  release(edit plan, booking => window.has(booking.start))
+}
+
+pub fn refill(edit plan: Plan, window: Span, seed: Int) {
+  clear(edit plan, window)
+  fill(edit plan, window, seed)
+}
+
+// Removes the chosen bookings, apart from pins and the first showings that those left must follow.
+pub fn release(edit plan: Plan, is_chosen: fn(Booking) -> Bool) {
+  bookings = plan.schedule().bookings()
+  staying = bookings.filter(booking => booking.is_pinned or not is_chosen(booking))
+  var needed = episodes_leading_to(staying, plan.library)
+
+  // The bookings are in order, so it's an episode's first showing that takes it out of `needed`.
+  plan.bookings = bookings.filter(booking => {
+    is_needed = needed.swap_remove(booking.program)
+    is_needed or booking.is_pinned or not is_chosen(booking)
+  })
+}
+
+// The ids of the episodes that have to be shown this week, ahead of these bookings.
+fn episodes_leading_to(bookings: [Booking], library: Library) -> Set<Int> {
+  booked = Set.of(bookings.map(booking => booking.program))
+  var leading = Set<Int>()
+  for id, program in library {
+    if program.is_shown_before or not booked.has(id) { continue }
+    for other_id, other in library {
+      if not other.is_shown_before and other.precedes(program) { _ = leading.add(other_id) }
+    }
+  }
+
+  leading
+}
+
+// The starts of the trailers that touch a gap, even through others. They were cut to a length that
+// no longer matters, so their seconds are better added to the gap.
+fn trailers_beside_gaps(schedule: Schedule) -> Set<Int> {
+  var starts = Set<Int>()
+  for slots in [schedule.slots, schedule.slots.reversed()] {
+    var is_beside_gap = false
+    for slot in slots {
+      is_beside_gap = slot.is_gap() or (is_beside_gap and is_trailer(slot, schedule.library))
+      if is_beside_gap and not slot.is_gap() { _ = starts.add(slot.span.start) }
+    }
+  }
+
+  starts
+}
+
+fn is_trailer(slot: Slot, library: Library) -> Bool {
+  slot.content is :program(id, _) and library.get(id) is some(program) and program.is_trailer()
+}
+
+fn propose(
+  plan: Plan,
+  window: Span,
+  seed: Int,
+  favorites: Map<Int, Int>,
+  lead: Int,
+) -> List<Booking> {
+  schedule = plan.schedule()
+  entries = listing.entries_of(schedule, plan.events)
+  owed = Language.all.map(language => plan.targets.shortfall(entries, language))
+  pace = Pace(owed, schedule.gap_seconds(plan.week.span()), lead)
+
+  var search = Search(Stock(schedule), pace, favorites, seed)
+  for gap in schedule.gaps() { search.fill(gap.within(window)) }
+  search.bookings()
+}
+
+// The seconds that are left unfilled, and then those by which the targets are out of reach.
+fn flaws_of(plan: Plan, window: Span) -> (Int, Int) {
+  schedule = plan.schedule()
+  entries = listing.entries_of(schedule, plan.events)
+  unfilled = schedule.gap_seconds(window)
+  open_elsewhere = schedule.gap_seconds(plan.week.span()) - unfilled
+  shortfall = targets.languages.sum(language => plan.targets.shortfall(entries, language))
+  (unfilled, max(0, shortfall - open_elsewhere))
+}
