@@ -6,11 +6,11 @@
   --radius: 8px;
   --news: light-dark(#243447, #3b4f68);
   --live: light-dark(#b3202c, #a3242f);
-  --gap-edge: light-dark(#c9a04a, #8a7135);
+  --gap-edge: light-dark(#b4bec8, #55616e);
   --hatching: repeating-linear-gradient(
     135deg,
-    light-dark(#fffaf0, #1d1b16) 0 6px,
-    light-dark(#fbf0d8, #282318) 6px 12px
+    light-dark(#ffffff, #14181d) 0 6px,
+    light-dark(#eef1f5, #1e242b) 6px 12px
   );
 }
 
@@ -33,7 +33,7 @@ body { margin: 0; }
   border-bottom: 1px solid var(--border);
 }
 .top h1 { display: flex; align-items: center; gap: 10px; margin: 0; font-size: 1rem; white-space: nowrap; }
-.week-name { margin: 0; color: var(--muted-foreground); white-space: nowrap; }
+.week-name { margin: 0 12px 0 0; color: var(--muted-foreground); white-space: nowrap; }
 
 /* The logo is a test card's color bars. */
 .bars {
@@ -43,4 +43,8 @@ body { margin: 0; }
   background: linear-gradient(90deg, #f2b233 20%, #3ecf8e 0 40%, #2f6fd6 0 60%, #8a6bb8 0 80%, #d4313f 0);
 }
 
-.screen { display: grid; min-height: 0; }
+.tools { display: flex; align-items: center; gap: 2px; margin-left: auto; }
+
+main { display: flex; flex-direction: column; min-height: 0; }
+main > :last-child { flex: 1; min-height: 0; }
+main > .alert { margin: 12px 16px 0; }

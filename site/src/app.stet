@@ -1,18 +1,68 @@
+import icons { Icon }
+import widgets/shortcuts { Command }
+import widgets/toasts
+import widgets/tooltips
 import ./planning/wording
-import ./rules/week { Second }
 import ./ui/desk
-import ./ui/grid { Grid }
+import ./ui/week_screen { WeekScreen }
 
-var selected: Second? = none
+type Shortcut = undo | redo
+
+const commands = [
+  Command { id: Shortcut.undo, label: "Undo", keys: "mod+z" },
+  Command { id: Shortcut.redo, label: "Redo", keys: "mod+shift+z" },
+]
 
 view Page() {
-  <div class="app">
-    <header class="top">
-      <h1><span class="bars" aria-hidden="true"></span>"Broadcast Week Filler"</h1>
-      <p class="week-name">{wording.week_name(desk.week)}</p>
-    </header>
-    <main class="screen">
-      <Grid zoom={:medium} selected={@selected} on.select={@selected = value}/>
+  var listener = shortcuts.Listener()
+
+  <div
+    class="app"
+    on.keydown={
+      shortcut = @listener.press(event, commands) else return
+      match shortcut {
+        :undo => desk.undo_change()
+        :redo => desk.redo_change()
+      }
+    }
+  >
+    <TopBar/>
+    <main>
+      if desk.is_unreadable {
+        <p class="alert warning" role="alert">
+          "The saved plan couldn't be read, so this is the sample week."
+        </p>
+      }
+      <WeekScreen/>
     </main>
+    <toasts.ToastList/>
+    <tooltips.Tooltips/>
   </div>
+}
+
+view TopBar() {
+  <header class="top">
+    <h1><span class="bars" aria-hidden="true"></span>"Broadcast Week Filler"</h1>
+    <div class="tools">
+      <p class="week-name">{wording.week_name(desk.week)}</p>
+      <button
+        class="ghost icon"
+        aria-label="Undo"
+        data-tip="Undo"
+        disabled={not desk.can_undo}
+        on.click={desk.undo_change()}
+      >
+        <Icon name={icons.undo_2}/>
+      </button>
+      <button
+        class="ghost icon"
+        aria-label="Redo"
+        data-tip="Redo"
+        disabled={not desk.can_redo}
+        on.click={desk.redo_change()}
+      >
+        <Icon name={icons.redo_2}/>
+      </button>
+    </div>
+  </header>
 }

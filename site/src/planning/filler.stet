@@ -18,18 +18,14 @@ pub fn fill(edit plan: Plan, window: Span, seed: Int, favorites: Map<Int, Int> =
   loose = trailers_beside_gaps(plan.schedule())
   release(edit plan, booking => window.has(booking.start) and loose.has(booking.start))
 
-  var best: ((Int, Int), List<Booking>)? = none
-  for lead in leads {
-    filled = Plan { ..plan, bookings: plan.bookings + propose(plan, window, seed, favorites, lead) }
-    flaws = flaws_of(filled, window)
-    if best is none or (best is some((least, _)) and flaws < least) {
-      best = (flaws, filled.bookings)
-    }
-
-    if flaws == (0, 0) { break }
+  var best = try_filling(plan, window, seed, favorites, leads[0])
+  for lead in leads[1..] {
+    if flaws_of(best, window) == (0, 0) { break }
+    other = try_filling(plan, window, seed, favorites, lead)
+    if flaws_of(other, window) < flaws_of(best, window) { best = other }
   }
 
-  plan.bookings = best?.1 else panic("there's at least one try")
+  plan = best
 }
 
 pub fn clear(edit plan: Plan, window: Span) {
@@ -87,13 +83,7 @@ fn is_trailer(slot: Slot, library: Library) -> Bool {
   slot.content is :program(id, _) and library.get(id) is some(program) and program.is_trailer()
 }
 
-fn propose(
-  plan: Plan,
-  window: Span,
-  seed: Int,
-  favorites: Map<Int, Int>,
-  lead: Int,
-) -> List<Booking> {
+fn try_filling(plan: Plan, window: Span, seed: Int, favorites: Map<Int, Int>, lead: Int) -> Plan {
   schedule = plan.schedule()
   entries = listing.entries_of(schedule, plan.events)
   owed = Language.all.map(language => plan.targets.shortfall(entries, language))
@@ -101,7 +91,7 @@ fn propose(
 
   var search = Search(Stock(schedule), pace, favorites, seed)
   for gap in schedule.gaps() { search.fill(gap.within(window)) }
-  search.bookings()
+  Plan { ..plan, bookings: plan.bookings + search.bookings() }
 }
 
 // The seconds that are left unfilled, and then those by which the targets are out of reach.

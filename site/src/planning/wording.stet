@@ -26,9 +26,12 @@ pub fn from_and_to(week: Week, span: Span) -> Text {
 
 // Gives "28:30" or "1:28:30".
 pub fn running_time(seconds: Int) -> Text {
-  rest = (seconds % minute).zero_pad(2)
-  if seconds < hour { return "{seconds / minute}:{rest}" }
-  "{seconds / hour}:{(seconds % hour / minute).zero_pad(2)}:{rest}"
+  if seconds >= hour { return hours_minutes_seconds(seconds) }
+  "{seconds / minute}:{(seconds % minute).zero_pad(2)}"
+}
+
+pub fn hours_minutes_seconds(seconds: Int) -> Text {
+  "{seconds / hour}:{(seconds % hour / minute).zero_pad(2)}:{(seconds % minute).zero_pad(2)}"
 }
 
 // Gives "2 h 5 min" or "40 s". It never rounds, so that a second that's missing still shows.

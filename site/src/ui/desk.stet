@@ -1,19 +1,46 @@
-// The plan that's being worked on, which is saved in the browser.
+// The plan that's being worked on. It's saved in the browser, and every change to it can be undone.
 import storage
 import time
+import extra/undo
 import ../planning/listing
 import ../planning/plan { Plan }
 import ../planning/sample
 import ../rules/week { Week }
 
 var first_plan = sample.plan_for(coming_week())
-live store = storage.slot("plan", @first_plan)
+var history = undo.History<Plan>.new(max_steps: 100)
+
+// Undoing after another tab's change would erase that tab's work.
+live store = storage.slot("plan", @first_plan, on.outside_change: @history.clear())
 
 pub live plan: Plan = @store.value
 pub live week = @plan.week
 pub live schedule = @plan.schedule()
 pub live entries = listing.entries_of(@schedule, @plan.events)
+pub live is_unreadable = @store.is_unreadable
+pub live can_undo = @history.can_undo()
+pub live can_redo = @history.can_redo()
 
 fn coming_week() -> Week {
   Week.containing(time.date(Clock.now()))?.next() else panic("this device's clock is centuries out")
+}
+
+// Makes a change as one step. If it fails, nothing has changed.
+pub fn change<E>(make_change: fn(edit Plan) fails E) fails E {
+  var next = copy @plan
+  make_change(edit next)
+  _ = next.settle()
+  if next == @plan { return }
+  @history.record(@plan)
+  @store.set(next)
+}
+
+pub fn undo_change() {
+  var restored = copy @plan
+  if @history.undo(edit restored) { @store.set(restored) }
+}
+
+pub fn redo_change() {
+  var restored = copy @plan
+  if @history.redo(edit restored) { @store.set(restored) }
 }

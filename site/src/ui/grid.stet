@@ -6,8 +6,8 @@ import ./desk
 
 pub table Zoom | label: Str | pixels_a_minute: F64 {
   small        | "Overview" | 0.6
-  medium       | "Normal"   | 1.2
-  large        | "Close"    | 2.8
+  medium       | "Closer"   | 1.2
+  large        | "Closest"  | 2.8
 }
 
 // How many words a block has room for.

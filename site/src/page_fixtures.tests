@@ -1,0 +1,37 @@
+// Opens the page on a plan that's small enough to check by hand.
+import json
+import test_tabs { BrowserTab, css, open_tab }
+import ./fixtures { event, plain_week, show, trailer }
+import ./planning/plan { Plan }
+import ./rules/program { Program }
+import ./rules/timetable { Event }
+import ./rules/week { Day, minute }
+
+pub fn open_with(plan: Plan) -> BrowserTab {
+  tab = open_tab("/")
+  tab.store(:local, "plan", json.encode(plan))
+  tab.reload()
+  tab
+}
+
+// Only Monday from 19:00 to 21:00 is open, and there's just one set of things that fills it.
+pub fn one_evening() -> Plan {
+  var plan = Plan { week: plain_week() }
+  plan.add_event(feed("Daytime", Day.all, starts: 6, hours: 13))
+  plan.add_event(feed("Night", Day.all, starts: 22, hours: 8))
+  plan.add_event(feed("Relay", Day.all[1..], starts: 19, hours: 3))
+  plan.add_event(event("News", :news, [:monday], starts: (21, 0), minutes: 60))
+  plan.add_program(Program { ..show("Lakes", 70), length: 69 * minute + 30 })
+  plan.add_program(Program { ..show("Havet", 50), language: :swedish })
+  plan.add_program(trailer("Ident", 30))
+  plan
+}
+
+pub fn feed(title: Str, days: [Day], starts: Int = 0, hours: Int = 1) -> Event {
+  Event { ..event(title, :feed, days, starts: (starts, 0), minutes: hours * 60), language: :other }
+}
+
+// The labels of a day's blocks, apart from its feeds.
+pub fn blocks(tab: BrowserTab, day: Day) -> List<Text> {
+  tab.texts(css("[aria-label={day.label}] .block:not(.feed) b"))
+}

@@ -1,0 +1,96 @@
+// Where the week's seconds have gone, and how near each language is to its target.
+import icons { Icon }
+import ../planning/listing { Kind }
+import ../planning/targets { Hours }
+import ../planning/wording
+import ../rules/program { Language }
+import ./desk
+
+table Use  | label: Str {
+  fixed    | "Fixed events"
+  programs | "Programs"
+  trailers | "Trailers"
+  gaps     | "Gaps"
+}
+
+table use_of(kind: Kind) -> Use {
+  :news or :live or :feed => :fixed
+  :premiere or :rerun     => :programs
+  :trailer                => :trailers
+  :gap                    => :gaps
+}
+
+pub view Seconds() {
+  live totals = Use.all.map(use => {
+    listing.seconds_in(desk.entries.filter(entry => use_of(entry.kind) == use), desk.week.span())
+  })
+
+  live open = @totals[Int(Use.gaps)]
+
+  <section class="seconds" aria-label="Airtime">
+    <h2 class.success={@open == 0}>
+      if @open == 0 {
+        <Icon name={icons.circle_check}/>
+        "Every second is filled"
+      } else {
+        "{wording.amount(@open)} to fill"
+      }
+    </h2>
+    <div class="shares" aria-hidden="true">
+      for use in Use.all {
+        <i class={use.name} style.flex-grow={@totals[Int(use)]}></i>
+      }
+    </div>
+    <dl>
+      for use in Use.all {
+        <div>
+          <dt><i class={use.name}></i>{use.label}</dt>
+          <dd>{wording.hours_minutes_seconds(@totals[Int(use)])}</dd>
+        </div>
+      }
+      <div class="total">
+        <dt>"The week"</dt>
+        <dd>{wording.hours_minutes_seconds(@totals.sum())}</dd>
+      </div>
+    </dl>
+  </section>
+}
+
+pub view Targets() {
+  <section class="targets" aria-label="Language targets">
+    <h2>"Language targets"</h2>
+    for language in targets.languages { <Target language={language}/> }
+  </section>
+}
+
+view Target(language: Language) {
+  live hours = desk.plan.targets.hours(language)
+  live wanted = desk.plan.targets.seconds(language)
+  live aired = targets.airtime(desk.entries, language)
+
+  // The target's mark stands at 80% of the bar, so that going past it shows too.
+  live percent = min(100, 80 * @aired / max(@wanted, 1))
+
+  fn set_hours(hours: Hours) { desk.change(plan => plan.targets.set(language, hours)) }
+
+  <div class="target" data-language={language}>
+    <b>{language.label}</b>
+    <label>
+      "at least"
+      <input
+        inputmode="decimal"
+        aria-label="{language.label} target in hours"
+        value={@hours}
+        on.change={set_hours(value)}
+      />
+      "h"
+    </label>
+    <div class="meter" aria-hidden="true"><i style.width="{@percent}%"></i></div>
+    <small class="aired">{wording.amount(@aired)}</small>
+    if @aired >= @wanted {
+      <small class="verdict success"><Icon name={icons.check}/>"Met"</small>
+    } else {
+      <small class="verdict">"{wording.amount(@wanted - @aired)} short"</small>
+    }
+  </div>
+}

@@ -1,0 +1,16 @@
+.week-screen {
+  display: grid;
+  grid-template: auto minmax(0, 1fr) / minmax(0, 1fr) 20rem;
+  height: 100%;
+}
+
+.toolbar { display: flex; flex-wrap: wrap; align-items: center; gap: 8px; padding: 12px 12px 4px 16px; }
+.toolbar .end { margin-left: auto; }
+
+aside {
+  grid-area: 1 / 2 / 3;
+  overflow-y: auto;
+  border-left: 1px solid var(--border);
+  background: var(--card);
+}
+aside > :global(section) { padding: 16px 18px; border-bottom: 1px solid var(--border); }
