@@ -1,6 +1,7 @@
 // Times and lengths as a scheduler writes them, which is by the 24-hour clock in any language.
 import time { Date }
-import ../rules/week { Second, Span, Week, hour, minute }
+import ../rules/program { Program, Rating }
+import ../rules/week { Second, Span, Week, hour, minute, opening_hour }
 
 // Gives "20:30:05" for a number of seconds since midnight.
 pub fn exact_time(time_of_day: Int) -> Text {
@@ -46,6 +47,15 @@ pub fn day_and_month(date: Date) -> Text {
 }
 
 pub fn full_date(date: Date) -> Text { "{day_and_month(date)} {date.year}" }
+
+pub fn license(program: Program) -> Text {
+  "{full_date(program.licensed_from)} – {full_date(program.licensed_until)}"
+}
+
+pub fn allowed_hours(rating: Rating) -> Text {
+  if rating.earliest_hour == opening_hour { return "any time" }
+  "{short_time(rating.earliest_hour * hour)}–{short_time(opening_hour * hour)}"
+}
 
 pub fn week_name(week: Week) -> Text {
   (_, number) = week.monday.iso_week()

@@ -77,7 +77,7 @@ pub fn Ledger.book(edit self, booking: Booking, limit: Second) {
 }
 
 // What the rules have against a showing, given how often each program has been shown by then.
-fn objection(
+pub fn objection(
   program: Program,
   id: Int,
   span: Span,

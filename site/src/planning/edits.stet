@@ -1,0 +1,101 @@
+// The changes that the scheduler makes by hand. None of them ever costs her another pin.
+import ../rules/ledger { Refusal }
+import ../rules/program { Library }
+import ../rules/slots { Booking, Slot }
+import ../rules/week { Second, Span, Week }
+import ./plan { Plan }
+
+// An Int is the id of the event or the program that's in the way.
+pub type Obstacle = rule(Refusal) | event(Int) | pin(Int) | needed_by_pin(Int)
+
+pub fn set_pinned(edit plan: Plan, start: Second, is_pinned: Bool) {
+  for edit booking in plan.bookings {
+    if booking.start == start { booking.is_pinned = is_pinned }
+  }
+}
+
+// If that was an episode's first showing, the later episodes go too when the plan is settled.
+pub fn remove(edit plan: Plan, start: Second) {
+  plan = keeping_pins(Plan { ..plan, bookings: plan.bookings.filter(it => it.start != start) })
+}
+
+// Pins a program at a time, in place of whatever unpinned things are there. `replacing` is the
+// start of a booking to take away first, even if it's pinned, as when a showing is moved.
+pub fn place(edit plan: Plan, id: Int, start: Second, replacing: Second? = none) {
+  if Spot(plan, start, replacing).obstacle_to(id) is some(obstacle) { fail obstacle }
+  program = plan.library.get(id) else panic("a missing program is an obstacle")
+  span = Span { start, end: start + program.length }
+  var bookings = slots_without(plan, replacing)
+    .filter(slot => not slot.span.overlaps(span))
+    .filter_map(slot => slot.booking())
+
+  // If the filler has used up the showings, it gives back the last of them.
+  if bookings.count(booking => booking.program == id) >= program.showings_left {
+    spare = bookings.find_last_where(booking => booking.program == id and not booking.is_pinned)
+    _ = bookings.remove(spare else panic("having only pinned showings is an obstacle"))
+  }
+
+  bookings.push(Booking { program: id, start, is_pinned: true })
+  plan = keeping_pins(Plan { ..plan, bookings })
+}
+
+fn slots_without(plan: Plan, replacing: Second?) -> List<Slot> {
+  plan.schedule().slots.filter(slot => slot.booking() is none or slot.span.start != replacing)
+}
+
+fn keeping_pins(take plan: Plan) -> Plan {
+  if plan.schedule().refused.first_where(refused => refused.booking.is_pinned) is some(lost) {
+    fail Obstacle.needed_by_pin(lost.booking.program)
+  }
+
+  plan
+}
+
+// A time at which a program might be placed, which can quickly say what's against each one.
+pub type Spot {
+  week: Week,
+  library: Library,
+  start: Second,
+  // How often each program has been shown in full by then.
+  times_shown: Map<Int, Int>,
+  times_pinned: Map<Int, Int>,
+  // There's room up to the next event or pin, or else to the week's end.
+  pub readonly limit: Second,
+  at_limit: Obstacle,
+}
+
+pub fn Spot.new(plan: Plan, start: Second, replacing: Second?) -> Spot {
+  slots = slots_without(plan, replacing)
+  var times_shown = Map<Int, Int>(), times_pinned = Map<Int, Int>()
+  for slot in slots {
+    :program(id, is_pinned) = slot.content else continue
+    if slot.span.end <= start { times_shown.get_or_insert(id, 0) += 1 }
+    if is_pinned { times_pinned.get_or_insert(id, 0) += 1 }
+  }
+
+  (limit, at_limit) = next_fixture(slots, start) else (plan.week.length(), Obstacle.rule(:no_room))
+  Spot { week: plan.week, library: plan.library, start, times_shown, times_pinned, limit, at_limit }
+}
+
+fn next_fixture(slots: [Slot], start: Second) -> (Second, Obstacle)? {
+  for slot in slots {
+    if slot.span.end <= start { continue }
+    limit = max(start, slot.span.start)
+    if slot.content is :event(occurrence) { return (limit, :event(occurrence.event)) }
+    if slot.content is :program(id, true) { return (limit, :pin(id)) }
+  }
+
+  none
+}
+
+pub fn Spot.obstacle_to(self, id: Int) -> Obstacle? {
+  program = @library.get(id) else return :rule(:not_in_library)
+  if @start + program.length > @limit { return @at_limit }
+
+  // Only its pinned showings count against it, since the others can be taken back.
+  var counts = copy @times_shown
+  counts[id] = @times_pinned.get(id) else 0
+  span = Span { start: @start, end: @start + program.length }
+  refusal = try ledger.objection(program, id, span, @week, @library, counts)
+  :rule(refusal)
+}

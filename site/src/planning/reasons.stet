@@ -1,0 +1,31 @@
+// Says why a program can't be where it was wanted, in words that can follow its name and a colon.
+import ../rules/ledger { Refusal }
+import ./edits { Obstacle }
+import ./plan { Plan }
+import ./wording
+
+pub fn name_of(plan: Plan, id: Int) -> Text {
+  plan.library.get(id)?.name() else "A deleted program"
+}
+
+pub fn of_refusal(plan: Plan, id: Int, refusal: Refusal) -> Text {
+  program = plan.library.get(id) else return "it's no longer in the library"
+  match refusal {
+    :not_in_library | :no_room => "there's no room for it"
+    :not_licensed => "its license is for {wording.license(program)}"
+    :too_early => "it's rated {program.rating.label}, for {wording.allowed_hours(program.rating)}"
+    :no_showings_left => "it has no showings left"
+    :waits_for(other) => "{name_of(plan, other)} has to be shown first"
+    :overtaken_by(other) =>
+      "{name_of(plan, other)} has gone out already, so this would be out of order"
+  }
+}
+
+pub fn of_obstacle(plan: Plan, id: Int, obstacle: Obstacle) -> Text {
+  match obstacle {
+    :rule(refusal) => of_refusal(plan, id, refusal)
+    :event(event) => "it would run into {plan.events.get(event)?.title else "a fixed event"}"
+    :pin(other) => "it would run into {name_of(plan, other)}, which is pinned"
+    :needed_by_pin(other) => "that would put {name_of(plan, other)}, which is pinned, out of order"
+  }
+}
