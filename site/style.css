@@ -48,3 +48,7 @@ body { margin: 0; }
 main { display: flex; flex-direction: column; min-height: 0; }
 main > :last-child { flex: 1; min-height: 0; }
 main > .alert { margin: 12px 16px 0; }
+
+.losses { display: flex; align-items: start; gap: 8px; }
+.losses > div { flex: 1; }
+.losses ul { max-height: 4.6rem; margin: 4px 0 0; padding-left: 1.2rem; overflow-y: auto; font-size: 0.85rem; }

@@ -33,6 +33,7 @@ view Page() {
           "The saved plan couldn't be read, so this is the sample week."
         </p>
       }
+      if not desk.losses.is_empty() { <Losses/> }
       <WeekScreen/>
     </main>
     <toasts.ToastList/>
@@ -65,4 +66,17 @@ view TopBar() {
       </button>
     </div>
   </header>
+}
+
+view Losses() {
+  <div class="alert warning losses" role="alert">
+    <div>
+      <b>"That took {desk.losses.size.with_noun("showing", "showings")} off the schedule."</b>
+      <ul>
+        for i, line in desk.losses key i { <li>{line}</li> }
+      </ul>
+    </div>
+    <button class="small" on.click={desk.undo_change()}>"Undo that"</button>
+    <button class="small ghost" on.click={desk.dismiss_losses()}>"Dismiss"</button>
+  </div>
 }

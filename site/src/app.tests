@@ -44,7 +44,8 @@ test "seconds that nothing fits stay marked" {
   tab = open_with(plan)
   tab.click("Fill the gaps")
   expect tab.is_visible("No fit was found for 30 s, which stays marked as a gap.")
-  expect tab.count("Mon 20:59:30 Gap") == 1
+  tab.click("30 s at Mon 20:59:30")
+  expect tab.is_focused("Mon 20:59:30 Gap") and tab.is_visible("20:59:30–21:00")
 }
 
 test "a target counts the news and the programs in its language, but not the trailers" {

@@ -1,9 +1,10 @@
 // Opens the page on a plan that's small enough to check by hand.
 import json
 import test_tabs { BrowserTab, css, open_tab }
-import ./fixtures { event, plain_week, show, trailer }
+import ./fixtures { at, episode, event, plain_week, show, trailer }
 import ./planning/plan { Plan }
 import ./rules/program { Program }
+import ./rules/slots { Booking }
 import ./rules/timetable { Event }
 import ./rules/week { Day, minute }
 
@@ -11,6 +12,9 @@ pub fn open_with(plan: Plan) -> BrowserTab {
   tab = open_tab("/")
   tab.store(:local, "plan", json.encode(plan))
   tab.reload()
+
+  // Short blocks have no room for their names at the first zoom.
+  tab.click("Closest")
   tab
 }
 
@@ -24,6 +28,17 @@ pub fn one_evening() -> Plan {
   plan.add_program(Program { ..show("Lakes", 70), length: 69 * minute + 30 })
   plan.add_program(Program { ..show("Havet", 50), language: :swedish })
   plan.add_program(trailer("Ident", 30))
+  plan
+}
+
+// The same evening, with two new episodes of a series at 19:00 and 20:00. Their ids are 8 and 9.
+pub fn series_evening() -> Plan {
+  var plan = one_evening()
+  for number in [1, 2] {
+    plan.add_program(Program { ..episode("Routa", number, 50), rating: :twelve, showings_left: 3 })
+    plan.bookings.push(Booking { program: plan.last_id, start: at(:monday, 18 + number) })
+  }
+
   plan
 }
 

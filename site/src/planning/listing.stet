@@ -3,7 +3,7 @@ import ../rules/program { Language, Program }
 import ../rules/schedule { Schedule }
 import ../rules/slots { Booking, Slot }
 import ../rules/timetable { Events }
-import ../rules/week { Span }
+import ../rules/week { Second, Span }
 
 pub table Kind | label: Str {
   news         | "News"
@@ -61,4 +61,21 @@ pub fn during(entries: [Entry], span: Span) -> List<Entry> {
 // The seconds that these entries take up inside a span.
 pub fn seconds_in(entries: [Entry], span: Span) -> Int {
   entries.sum(entry => entry.span().within(span).length())
+}
+
+// The trailers that run straight after a second.
+pub fn break_from(entries: [Entry], start: Second) -> List<Entry> {
+  later = entries.filter(entry => entry.span().start >= start)
+  later[..later.find_where(entry => entry.kind != :trailer) else later.size]
+}
+
+// A gap, widened over the trailers and gaps that touch it.
+pub fn opening_around(entries: [Entry], gap: Span) -> Span {
+  solid = entries.filter(entry => entry.kind is not (:trailer | :gap)).map(entry => entry.span())
+  Span {
+    start: solid.last_where(span => span.end <= gap.start)?.end else 0,
+    end: solid.first_where(span => span.start >= gap.end)?.start
+      else entries.last()?.span().end
+      else gap.end,
+  }
 }

@@ -1,5 +1,6 @@
 // Says why a program can't be where it was wanted, in words that can follow its name and a colon.
 import ../rules/ledger { Refusal }
+import ../rules/schedule { Refused }
 import ./edits { Obstacle }
 import ./plan { Plan }
 import ./wording
@@ -28,4 +29,19 @@ pub fn of_obstacle(plan: Plan, id: Int, obstacle: Obstacle) -> Text {
     :pin(other) => "it would run into {name_of(plan, other)}, which is pinned"
     :needed_by_pin(other) => "that would put {name_of(plan, other)}, which is pinned, out of order"
   }
+}
+
+// A line for each showing that a change has cost. It leaves out the filler's trailers, which nobody
+// would miss.
+pub fn of_losses(before: Plan, after: Plan, losses: [Refused]) -> List<Text> {
+  var lines = List<Text>()
+  for loss in losses {
+    (id, is_pinned) = (loss.booking.program, loss.booking.is_pinned)
+    if not is_pinned and (before.library.get(id)?.is_trailer() else false) { continue }
+    name = if is_pinned { "{name_of(before, id)} (pinned)" } else { name_of(before, id) }
+    when = wording.day_and_time(before.week, loss.booking.start)
+    lines.push("{when} {name}: {of_refusal(after, id, loss.reason)}.")
+  }
+
+  lines
 }

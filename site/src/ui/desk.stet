@@ -4,14 +4,18 @@ import time
 import extra/undo
 import ../planning/listing
 import ../planning/plan { Plan }
+import ../planning/reasons
 import ../planning/sample
 import ../rules/week { Week }
 
 var first_plan = sample.plan_for(coming_week())
 var history = undo.History<Plan>.new(max_steps: 100)
 
+// What the latest change took off the schedule, and why.
+pub var losses: List<Text> = []
+
 // Undoing after another tab's change would erase that tab's work.
-live store = storage.slot("plan", @first_plan, on.outside_change: @history.clear())
+live store = storage.slot("plan", @first_plan, on.outside_change: forget_changes())
 
 pub live plan: Plan = @store.value
 pub live week = @plan.week
@@ -29,8 +33,9 @@ fn coming_week() -> Week {
 pub fn change<E>(make_change: fn(edit Plan) fails E) fails E {
   var next = copy @plan
   make_change(edit next)
-  _ = next.settle()
+  refused = next.settle()
   if next == @plan { return }
+  @losses = reasons.of_losses(@plan, next, refused)
   @history.record(@plan)
   @store.set(next)
 }
@@ -38,9 +43,18 @@ pub fn change<E>(make_change: fn(edit Plan) fails E) fails E {
 pub fn undo_change() {
   var restored = copy @plan
   if @history.undo(edit restored) { @store.set(restored) }
+  dismiss_losses()
 }
 
 pub fn redo_change() {
   var restored = copy @plan
   if @history.redo(edit restored) { @store.set(restored) }
+  dismiss_losses()
+}
+
+pub fn dismiss_losses() { @losses = [] }
+
+fn forget_changes() {
+  @history.clear()
+  dismiss_losses()
 }

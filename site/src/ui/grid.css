@@ -88,3 +88,8 @@
 .one-line .face { flex-direction: row; align-items: center; justify-content: space-between; gap: 4px; padding-block: 0; }
 .one-line b { flex: 0 1 auto; }
 .one-line:not(.gap) small, .no-line .face { display: none; }
+
+.gap.no-line { border: 0; border-radius: 1px; background: var(--destructive); }
+
+.pinned { box-shadow: inset 0 0 0 1.5px var(--tone); background: color-mix(in oklab, var(--tone) 45%, var(--background)); }
+.pin { display: inline; width: 10px; height: 10px; margin-right: 2px; fill: currentColor; vertical-align: -1px; }

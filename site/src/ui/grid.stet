@@ -1,8 +1,10 @@
 // The week as seven columns, in which each slot is as tall as it is long.
+import icons { Icon }
 import ../planning/listing { Entry }
 import ../planning/wording
 import ../rules/week { Day, Second, Span, Week, hour, minute, opening_hour }
 import ./desk
+import ./filling
 
 pub table Zoom | label: Str | pixels_a_minute: F64 {
   small        | "Overview" | 0.6
@@ -55,6 +57,14 @@ view DayHead(day: Day) {
         "{@span.length() / hour} h"
       </span>
     }
+    <button
+      class="ghost icon small"
+      aria-label="Refill {day.label}"
+      data-tip="Refill {day.label} around its pins"
+      on.click={filling.refill(@span)}
+    >
+      <Icon name={icons.shuffle}/>
+    </button>
   </div>
 }
 
@@ -74,11 +84,14 @@ pub view Column(
       minutes = F64(part.length()) / 60.0
       room = room_in((minutes * zoom.pixels_a_minute).to_int_clamped(0, 100))
       <button
+        id="slot-{part.start}"
         class="plain block {entry.kind.name} {room}"
+        class.pinned={entry.is_pinned()}
         data-language={entry.language}
         style.--top={F64(part.start - span.start) / 60.0}
         style.--minutes={minutes}
         aria-label="{wording.day_and_time(week, part.start)} {entry.name}"
+        title="{wording.from_and_to(week, entry.span())} {entry.name}"
         aria-pressed={selected is some(second) and part.has(second)}
         on.click={on.select(part.start)}
       >
@@ -90,7 +103,10 @@ pub view Column(
 
 view Face(week: Week, entry: Entry, part: Span) {
   <span class="face">
-    <b>{entry.name}</b>
+    <b>
+      if entry.is_pinned() { <Icon name={icons.pin} class="pin"/> }
+      {entry.name}
+    </b>
     <small>
       if entry.kind == :gap {
         {wording.amount(part.length())}

@@ -24,3 +24,5 @@ dd { margin: 0; font-variant-numeric: tabular-nums; }
 .meter { position: relative; grid-column: 1 / -1; height: 8px; border-radius: 4px; background: var(--muted); }
 .meter i { display: block; height: 100%; border-radius: 4px; background: var(--tone); transition: width 0.6s; }
 .meter::after { content: ""; position: absolute; inset: -3px auto -3px 80%; width: 2px; background: var(--foreground); }
+
+.gap-list { display: grid; gap: 2px; margin: 10px 0 0; padding-left: 1.1rem; font-size: 0.85rem; }

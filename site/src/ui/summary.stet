@@ -4,6 +4,7 @@ import ../planning/listing { Kind }
 import ../planning/targets { Hours }
 import ../planning/wording
 import ../rules/program { Language }
+import ../rules/week { Second }
 import ./desk
 
 table Use  | label: Str {
@@ -20,11 +21,15 @@ table use_of(kind: Kind) -> Use {
   :gap                    => :gaps
 }
 
-pub view Seconds() {
+// A short gap is easy to miss in the grid, so they're listed once there are only this many.
+const most_gaps_listed = 6
+
+pub view Seconds(on.select: Second) {
   live totals = Use.all.map(use => {
     listing.seconds_in(desk.entries.filter(entry => use_of(entry.kind) == use), desk.week.span())
   })
 
+  live gaps = desk.schedule.gaps()
   live open = @totals[Int(Use.gaps)]
 
   <section class="seconds" aria-label="Airtime">
@@ -53,6 +58,17 @@ pub view Seconds() {
         <dd>{wording.hours_minutes_seconds(@totals.sum())}</dd>
       </div>
     </dl>
+    if 0 < @gaps.size <= most_gaps_listed {
+      <ul class="gap-list" aria-label="Gaps">
+        for gap in @gaps key gap.start {
+          <li>
+            <button class="link" on.click={on.select(gap.start)}>
+              "{wording.amount(gap.length())} at {wording.day_and_time(desk.week, gap.start)}"
+            </button>
+          </li>
+        }
+      </ul>
+    }
   </section>
 }
 

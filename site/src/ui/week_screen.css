@@ -14,3 +14,7 @@ aside {
   background: var(--card);
 }
 aside > :global(section) { padding: 16px 18px; border-bottom: 1px solid var(--border); }
+
+.guide h2 { margin: 0 0 8px; font-size: 1rem; }
+.guide ol { display: grid; gap: 6px; margin: 0; padding-left: 1.2rem; color: var(--muted-foreground); font-size: 0.85rem; }
+.guide b { color: var(--foreground); }

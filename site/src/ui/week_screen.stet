@@ -4,18 +4,32 @@ import ../rules/week { Second }
 import ./desk
 import ./filling
 import ./grid { Grid, Zoom }
+import ./inspector { Inspector }
 import ./summary
 
 var zoom = Zoom.small
 var selected: Second? = none
 
+fn reveal_slot(second: Second) {
+  @selected = second
+  Window.focus("slot-{second}")
+}
+
 pub view WeekScreen() {
   <div class="week-screen">
     <Toolbar/>
-    <Grid zoom={@zoom} selected={@selected} on.select={@selected = value}/>
+    <Grid
+      zoom={@zoom}
+      selected={@selected}
+      on.select={@selected = if @selected == value { none } else { value }}
+    />
     <aside aria-label="About the week">
-      <summary.Seconds/>
+      if @selected is some(second) {
+        <Inspector second={second} on.select={@selected = value}/>
+      }
+      <summary.Seconds on.select={reveal_slot(value)}/>
       <summary.Targets/>
+      if @selected is none { <Guide/> }
     </aside>
   </div>
 }
@@ -43,4 +57,15 @@ view Toolbar() {
       }
     </div>
   </div>
+}
+
+view Guide() {
+  <section class="guide">
+    <h2>"How it works"</h2>
+    <ol>
+      <li><b>"Fill the gaps"</b>" between the news and the games from the library."</li>
+      <li><b>"Click a slot"</b>" to pin, replace or remove it."</li>
+      <li><b>"Refill"</b>" for another week around your pins."</li>
+    </ol>
+  </section>
 }
