@@ -52,3 +52,6 @@ main > .alert { margin: 12px 16px 0; }
 .losses { display: flex; align-items: start; gap: 8px; }
 .losses > div { flex: 1; }
 .losses ul { max-height: 4.6rem; margin: 4px 0 0; padding-left: 1.2rem; overflow-y: auto; font-size: 0.85rem; }
+
+/* Short fields stand side by side. */
+.fields { display: grid; grid-template-columns: repeat(auto-fit, minmax(8rem, 1fr)); align-items: start; gap: 12px; }

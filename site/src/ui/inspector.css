@@ -9,7 +9,7 @@ dl div { display: grid; grid-template-columns: 4.75rem 1fr; }
 dt { color: var(--muted-foreground); font-weight: 400; }
 dd { margin: 0; }
 
-.buttons { display: flex; flex-wrap: wrap; gap: 6px; margin-top: 12px; }
+.buttons { display: flex; flex-wrap: wrap; gap: 4px; margin-top: 12px; }
 .buttons:empty { display: none; }
 
 .break { margin: 0; padding: 0; font-size: 0.8rem; font-variant-numeric: tabular-nums; }

@@ -6,12 +6,22 @@ import ../planning/listing { Entry }
 import ../planning/reasons
 import ../planning/wording
 import ../rules/slots { Booking }
-import ../rules/week { Second, Span }
+import ../rules/week { Second }
 import ./desk
 import ./filling
+import ./placing { ChooseDialog, MoveDialog }
+
+type Question = choose(replacing: Second?) | move(Booking)
 
 // It shows whatever is on the air at `second`, so it follows every change to the plan.
 pub view Inspector(second: Second, on.select: Second?) {
+  var question: Question? = none
+
+  fn finish(start: Second) {
+    @question = none
+    on.select(start)
+  }
+
   entry = desk.entries.first_where(entry => entry.span().has(second)) else return
 
   <section class="inspector" aria-label="Selected slot" data-language={entry.language}>
@@ -31,11 +41,37 @@ pub view Inspector(second: Second, on.select: Second?) {
       if entry.booking() is some(booking) { <Rights booking={booking}/> }
     </dl>
     <div class="buttons">
-      if entry.booking() is some(booking) { <BookingButtons booking={booking}/> }
-      if entry.kind == :gap { <GapButtons gap={entry.span()}/> }
+      if entry.booking() is some(booking) {
+        <BookingButtons booking={booking} on.ask={@question = value}/>
+      }
+      if entry.kind == :gap {
+        <button class="small primary" on.click={@question = :choose(none)}>
+          "Choose a program…"
+        </button>
+        <button
+          class="small"
+          on.click={filling.fill(listing.opening_around(desk.entries, entry.span()))}
+        >
+          "Fill this gap"
+        </button>
+      }
     </div>
     <Break start={entry.span().end}/>
   </section>
+  match @question {
+    some(:choose(replacing)) => <ChooseDialog
+      at={replacing else second}
+      replacing={replacing}
+      on.placed={finish(value)}
+      on.close={@question = none}
+    />
+    some(:move(booking)) => <MoveDialog
+      booking={booking}
+      on.placed={finish(value)}
+      on.close={@question = none}
+    />
+    none => {}
+  }
 }
 
 view Fact(label: Str, children: view()) {
@@ -54,7 +90,7 @@ view Rights(booking: Booking) {
   </Fact>
 }
 
-view BookingButtons(booking: Booking) {
+view BookingButtons(booking: Booking, on.ask: Question) {
   fn remove() {
     desk.change(plan => edits.remove(edit plan, booking.start)) catch obstacle {
       why = reasons.of_obstacle(desk.plan, booking.program, obstacle)
@@ -72,12 +108,10 @@ view BookingButtons(booking: Booking) {
     <Icon name={if booking.is_pinned { icons.pin_off } else { icons.pin }}/>
     if booking.is_pinned { "Unpin" } else { "Pin" }
   </button>
-  <button class="small" on.click={remove()}>"Remove"</button>
-}
-
-view GapButtons(gap: Span) {
-  <button class="small" on.click={filling.fill(listing.opening_around(desk.entries, gap))}>
-    "Fill this gap"
+  <button class="small" on.click={on.ask(:move(booking))}>"Move…"</button>
+  <button class="small" on.click={on.ask(:choose(booking.start))}>"Replace…"</button>
+  <button class="small icon" aria-label="Remove" data-tip="Remove" on.click={remove()}>
+    <Icon name={icons.trash_2}/>
   </button>
 }
 
