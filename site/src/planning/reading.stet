@@ -4,6 +4,11 @@ import ../rules/program { RunningTime }
 import ../rules/timetable { TimeOfDay }
 import ../rules/week { hour, minute }
 
+// What's wrong with an entry, as a sentence for whoever made it.
+pub data Mistake { message: Text }
+
+pub fn Mistake.new(message: Str) -> Mistake { Mistake { message } }
+
 // Reads "20:30" or "20:30:15".
 pub fn time_of_day(text: Str) -> TimeOfDay? {
   match try numbers_in(text) {

@@ -1,0 +1,145 @@
+// Changes to the library, from the texts that a form or a spreadsheet gives.
+import unicode
+import ../rules/program { EpisodeNumber, Genre, Language, Library, Program, Rating, Showings }
+import ./plan { Plan }
+import ./reading { Mistake }
+import ./wording
+
+pub data ProgramForm {
+  title: Text = "",
+  episode: Text = "",
+  length: Text = "",
+  genre: Genre = :factual,
+  language: Language = :finnish,
+  rating: Rating = :all_ages,
+  licensed_from: Text,
+  licensed_until: Text,
+  showings_left: Text = "1",
+  is_shown_before: Bool = false,
+}
+
+pub fn ProgramForm.of(program: Program) -> ProgramForm {
+  ProgramForm {
+    title: program.title,
+    episode: if program.episode is some(number) { "{number}" } else { "" },
+    length: wording.running_time(program.length),
+    genre: program.genre,
+    language: program.language,
+    rating: program.rating,
+    licensed_from: "{program.licensed_from}",
+    licensed_until: "{program.licensed_until}",
+    showings_left: "{program.showings_left}",
+    is_shown_before: program.is_shown_before,
+  }
+}
+
+pub fn ProgramForm.program(self) -> Program {
+  title = unicode.trim(@title)
+  if title.is_empty() { fail Mistake("Give it a title.") }
+  episode = read_episode(@episode)
+  length =
+    reading.running_time(@length) else fail Mistake("Write the running time as 28:30 or 1:28:30.")
+  (some(licensed_from), some(licensed_until)) = (
+    reading.date(@licensed_from),
+    reading.date(@licensed_until),
+  ) else fail Mistake("Give the license's first and last dates.")
+  if licensed_until < licensed_from { fail Mistake("The license can't end before it begins.") }
+  showings_left = Showings.of(@showings_left.trim().to_int() else -1)
+    else fail Mistake("The showings left have to be a whole number, from 0 up.")
+
+  Program {
+    title,
+    episode,
+    length,
+    licensed_from,
+    licensed_until,
+    showings_left,
+    genre: @genre,
+    language: @language,
+    rating: @rating,
+    is_shown_before: @is_shown_before,
+  }
+}
+
+fn read_episode(text: Str) -> EpisodeNumber? {
+  if text.is_blank() { return none }
+  number = text.trim().to_int() else 0
+  if not (1 <= number <= 99_999) {
+    fail Mistake("An episode's number has to be from 1 to 99999.")
+  }
+
+  number
+}
+
+// The id of the program that has this one's title and episode, however the title is capitalized.
+pub fn find(library: Library, program: Program) -> Int? {
+  key = unicode.name_key(program.title)
+  for id, other in library {
+    if other.episode == program.episode and unicode.name_key(other.title) == key { return id }
+  }
+
+  none
+}
+
+// Adds a program, or else replaces the one that has the id.
+pub fn save(edit plan: Plan, id: Int?, take program: Program) {
+  if find(plan.library, program) is some(twin) and twin != id {
+    fail Mistake("{program.name()} is in the library already.")
+  }
+
+  // A series is known by its title, so "routa" has to become "Routa" to be kept in order with it.
+  key = unicode.name_key(program.title)
+  for other_id, other in plan.library {
+    if other_id != id and unicode.name_key(other.title) == key { program.title = other.title }
+  }
+
+  if id is some(known) { plan.library[known] = program } else { plan.add_program(program) }
+}
+
+// The ids of the other episodes of a program's series.
+pub fn other_episodes(library: Library, id: Int) -> List<Int> {
+  program = library.get(id) else return []
+  library.keys().filter(other_id => {
+    library.get(other_id) is some(other) and (other.precedes(program) or program.precedes(other))
+  })
+}
+
+// Saves an episode, and gives the rest of its series the same title, genre, language and license.
+pub fn save_for_series(edit plan: Plan, id: Int, program: Program) {
+  var episodes: List<(Int, Program)> = [(id, program)]
+  for other_id in other_episodes(plan.library, id) {
+    other = plan.library.get(other_id) else panic("it was just found")
+    episodes.push(
+      (
+        other_id,
+        Program {
+          ..other,
+          title: program.title,
+          genre: program.genre,
+          language: program.language,
+          licensed_from: program.licensed_from,
+          licensed_until: program.licensed_until,
+        },
+      )
+    )
+  }
+
+  // The old spelling of the title mustn't be there for the new one to be matched with.
+  plan.library.retain((other_id, _) => not episodes.any(it => it.0 == other_id))
+  for (episode_id, episode) in episodes { save(edit plan, episode_id, episode) }
+}
+
+pub fn delete(edit plan: Plan, id: Int) { plan.library.retain((other_id, _) => other_id != id) }
+
+// Why a program can't be shown at all this week, if that's plain from the library.
+pub fn hindrance(plan: Plan, program: Program) -> Text? {
+  if program.showings_left == 0 { return "No showings left" }
+  if program.licensed_until < plan.week.monday { return "License over" }
+  last_second = plan.week.length() - 1
+  if program.licensed_from.day_number() > plan.week.date_number_at(last_second) {
+    return "License not begun"
+  }
+
+  is_overtaken = plan.library.any((_, other) => other.is_shown_before and program.precedes(other))
+  if is_overtaken and not program.is_shown_before { "A later episode is out" } else { none }
+}
