@@ -43,10 +43,12 @@ body { margin: 0; }
   background: linear-gradient(90deg, #f2b233 20%, #3ecf8e 0 40%, #2f6fd6 0 60%, #8a6bb8 0 80%, #d4313f 0);
 }
 
+.top [role="tablist"] { align-self: stretch; margin: 0; border: 0; box-shadow: none; }
+.top [role="tab"] { height: auto; }
 .tools { display: flex; align-items: center; gap: 2px; margin-left: auto; }
 
 main { display: flex; flex-direction: column; min-height: 0; }
-main > :last-child { flex: 1; min-height: 0; }
+main > [role="tabpanel"] { flex: 1; min-height: 0; margin: 0; padding: 0; overflow: auto; }
 main > .alert { margin: 12px 16px 0; }
 
 .losses { display: flex; align-items: start; gap: 8px; }
@@ -55,3 +57,13 @@ main > .alert { margin: 12px 16px 0; }
 
 /* Short fields stand side by side. */
 .fields { display: grid; grid-template-columns: repeat(auto-fit, minmax(8rem, 1fr)); align-items: start; gap: 12px; }
+
+.wide-form { width: 36rem; }
+footer .apart { margin-right: auto; }
+
+/* A screen that's read from top to bottom. */
+.sheet { display: grid; grid-template-columns: minmax(0, 1fr); gap: 16px; max-width: 78rem; margin: 0 auto; padding: 24px; }
+.sheet > header { display: flex; flex-wrap: wrap; align-items: center; gap: 8px; }
+.sheet hgroup { flex: 1 1 18rem; }
+.sheet hgroup h2 { margin: 0; font-size: 1.35rem; }
+.sheet hgroup p { margin: 2px 0 0; color: var(--muted-foreground); }

@@ -1,9 +1,12 @@
 import icons { Icon }
 import widgets/shortcuts { Command }
+import widgets/tabs
 import widgets/toasts
 import widgets/tooltips
 import ./planning/wording
 import ./ui/desk
+import ./ui/library_screen { LibraryScreen }
+import ./ui/navigation { Screen }
 import ./ui/week_screen { WeekScreen }
 
 type Shortcut = undo | redo
@@ -34,7 +37,12 @@ view Page() {
         </p>
       }
       if not desk.losses.is_empty() { <Losses/> }
-      <WeekScreen/>
+      <tabs.Panel id="screens">
+        match navigation.screen {
+          :week => <WeekScreen/>
+          :library => <LibraryScreen/>
+        }
+      </tabs.Panel>
     </main>
     <toasts.ToastList/>
     <tooltips.Tooltips/>
@@ -44,6 +52,15 @@ view Page() {
 view TopBar() {
   <header class="top">
     <h1><span class="bars" aria-hidden="true"></span>"Broadcast Week Filler"</h1>
+    <tabs.Tabs
+      id="screens"
+      aria-label="Screens"
+      items={Screen.all}
+      selected={navigation.screen}
+      on.select={navigation.open(value)}
+    >
+      view label(screen) { {screen.label} }
+    </tabs.Tabs>
     <div class="tools">
       <p class="week-name">{wording.week_name(desk.week)}</p>
       <button

@@ -1,0 +1,105 @@
+// The library as a table, with how much use this week makes of each program.
+import fields
+import icons { Icon }
+import time { Date }
+import extra/data_table { DataTable, column }
+import ../planning/catalog
+import ../planning/wording
+import ../rules/program { Program }
+import ./desk
+import ./program_dialog { ProgramDialog }
+
+data Row {
+  id: Int,
+  name: Text,
+  length: Int,
+  genre: Text,
+  language: Text,
+  rating: Text,
+  licensed_from: Date,
+  licensed_until: Date,
+  showings_left: Int,
+  this_week: Int,
+  status: Text,
+  is_hindered: Bool,
+}
+
+Row is fields.Fields
+
+type Editing = new | existing(Int)
+
+pub view LibraryScreen() {
+  var editing: Editing? = none
+
+  live bookings = desk.schedule.bookings()
+  live rows = desk.plan.library.map(
+    (id, program) => row_for(id, program, @bookings.count(booking => booking.program == id))
+  )
+  live columns = [
+    column("name", "Title"),
+    column("length", "Length", numeric: true, searchable: false),
+    column("genre", "Genre", filter: true),
+    column("language", "Language", filter: true),
+    column("rating", "Age limit", filter: true, searchable: false),
+    column("licensed_from", "Licensed from", searchable: false),
+    column("licensed_until", "Until", searchable: false),
+    column("showings_left", "Showings left", numeric: true, searchable: false),
+    column("this_week", "Used this week", numeric: true, searchable: false),
+    column("status", "Status", filter: true),
+  ]
+  live table = data_table.table(@rows, row => "{row.id}", @columns, default_sort: "name")
+
+  <div class="sheet">
+    <header>
+      <hgroup>
+        <h2>"Library"</h2>
+        <p>"The programs and trailers that the gaps are filled from."</p>
+      </hgroup>
+      <button class="primary" on.click={@editing = :new}>
+        <Icon name={icons.plus}/>"Add a program"
+      </button>
+    </header>
+    <DataTable table={@table} label="Library" empty="There's nothing to fill the week with yet.">
+      view cell(row, field) {
+        match field {
+          "name" => <button class="link" on.click={@editing = :existing(row.id)}>{row.name}</button>
+          "length" => "{wording.running_time(row.length)}"
+          "licensed_from" => "{wording.full_date(row.licensed_from)}"
+          "licensed_until" => "{wording.full_date(row.licensed_until)}"
+          "status" => <span
+            class="badge"
+            class.warning={row.is_hindered}
+            class.primary={row.status == "New"}
+          >
+            {row.status}
+          </span>
+          else => "{@table.cell_text(row, field)}"
+        }
+      }
+    </DataTable>
+    if @editing is some(which) {
+      <ProgramDialog
+        id={if which is :existing(id) { id } else { none }}
+        on.close={@editing = none}
+      />
+    }
+  </div>
+}
+
+fn row_for(id: Int, program: Program, this_week: Int) -> Row {
+  hindrance = catalog.hindrance(desk.plan, program)
+  Row {
+    id,
+    name: program.name(),
+    length: program.length,
+    genre: program.genre.label,
+    language: program.language.label,
+    rating: program.rating.label,
+    licensed_from: program.licensed_from,
+    licensed_until: program.licensed_until,
+    showings_left: program.showings_left,
+    this_week,
+    status: hindrance else if program.is_shown_before { "Shown before" } else { "New" },
+    is_hindered: hindrance is not none,
+  }
+}
