@@ -5,6 +5,7 @@ import widgets/toasts
 import widgets/tooltips
 import ./planning/wording
 import ./ui/desk
+import ./ui/events_screen { EventsScreen }
 import ./ui/library_screen { LibraryScreen }
 import ./ui/navigation { Screen }
 import ./ui/week_screen { WeekScreen }
@@ -41,6 +42,7 @@ view Page() {
         match navigation.screen {
           :week => <WeekScreen/>
           :library => <LibraryScreen/>
+          :events => <EventsScreen/>
         }
       </tabs.Panel>
     </main>

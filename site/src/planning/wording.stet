@@ -1,7 +1,7 @@
 // Times and lengths as a scheduler writes them, which is by the 24-hour clock in any language.
 import time { Date }
 import ../rules/program { Program, Rating }
-import ../rules/week { Second, Span, Week, hour, minute, opening_hour }
+import ../rules/week { Day, Second, Span, Week, hour, minute, opening_hour }
 
 // Gives "20:30:05" for a number of seconds since midnight.
 pub fn exact_time(time_of_day: Int) -> Text {
@@ -55,6 +55,11 @@ pub fn license(program: Program) -> Text {
 pub fn allowed_hours(rating: Rating) -> Text {
   if rating.earliest_hour == opening_hour { return "any time" }
   "{short_time(rating.earliest_hour * hour)}–{short_time(opening_hour * hour)}"
+}
+
+pub fn day_list(days: [Day]) -> Text {
+  if days == Day.all { return "Every day" }
+  if days == Day.all[..5] { "Mon–Fri" } else { days.map(day => day.short).join(", ") }
 }
 
 pub fn week_name(week: Week) -> Text {

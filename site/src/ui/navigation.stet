@@ -3,6 +3,7 @@
 pub table Screen | label: Str {
   week           | "Week"
   library        | "Library"
+  events         | "Fixed events"
 }
 
 pub var screen = Screen.week

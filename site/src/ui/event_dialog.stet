@@ -1,0 +1,95 @@
+// The form in which a fixed event is added, changed or deleted.
+import widgets/dialog
+import ../planning/agenda { EventForm }
+import ../rules/program { Language }
+import ../rules/timetable { EventKind }
+import ../rules/week { Day }
+import ./desk
+
+table after_an_overrun(kind: EventKind) -> Str {
+  :news => "If a game runs into it, it waits and is read in full."
+  :live => "It can have a standby, in case it runs long."
+  :feed => "If a game runs into it, it's joined late."
+}
+
+fn first_form(id: Int?) -> EventForm {
+  if id is some(known) and desk.plan.events.get(known) is some(event) {
+    EventForm.of(event)
+  } else {
+    EventForm {}
+  }
+}
+
+// With no id, it adds an event.
+pub view EventDialog(id: Int?, on.close) {
+  var entry = first_form(id)
+  var problem: Text? = none
+
+  fn save() {
+    form = copy @entry
+    desk.change(plan => agenda.save(edit plan, id, form.event())) catch mistake {
+      @problem = mistake.message
+      return
+    }
+
+    on.close()
+  }
+
+  fn delete(known: Int) {
+    desk.change(plan => agenda.delete(edit plan, known))
+    on.close()
+  }
+
+  <dialog.AlertDialog aria-label="Fixed event" class="wide-form" on.close={on.close()}>
+    <h2>
+      if id is none { "Add an event" } else { "Edit the event" }
+    </h2>
+    <form on.submit={save()}>
+      <Fields entry={edit @entry}/>
+      if @problem is some(message) { <p class="alert danger" role="alert">{message}</p> }
+      <footer>
+        if id is some(known) {
+          <button type="button" class="ghost danger apart" on.click={delete(known)}>
+            "Delete"
+          </button>
+        }
+        <button type="button" on.click={on.close()}>"Cancel"</button>
+        <button class="primary">"Save"</button>
+      </footer>
+    </form>
+  </dialog.AlertDialog>
+}
+
+view Fields(edit entry: EventForm) {
+  <label>"Title" <input value={edit @entry.title} autofocus/></label>
+  <div class="fields">
+    <label>
+      "Kind"
+      <select aria-label="Kind" value={edit @entry.kind}>
+        for kind in EventKind.all { <option value={kind.name}>{kind.label}</option> }
+      </select>
+      <small>{after_an_overrun(@entry.kind)}</small>
+    </label>
+    <label>
+      "Language"
+      <select value={edit @entry.language}>
+        for language in Language.all { <option value={language.name}>{language.label}</option> }
+      </select>
+    </label>
+  </div>
+  <div class="fields">
+    <label>"Starts" <input placeholder="20:30" value={edit @entry.starts}/></label>
+    <label>"Ends" <input placeholder="20:55" value={edit @entry.ends}/></label>
+  </div>
+  <fieldset>
+    <legend>"Days"</legend>
+    <div class="row">
+      for day in Day.all {
+        <label><input type="checkbox" checked={edit @entry.is_on[Int(day)]}/>{day.short}</label>
+      }
+    </div>
+    <small>
+      "A day runs from 06:00 to 06:00, so 01:00 on Friday is in the night after Friday."
+    </small>
+  </fieldset>
+}
