@@ -3,8 +3,9 @@ import json { Json }
 import ../rules/program { Library, Program }
 import ../rules/schedule { Refused, Schedule }
 import ../rules/slots { Booking }
-import ../rules/timetable { Event, Events, Overrun, Timetable }
+import ../rules/timetable { Event, Events, Occurrence, Overrun, Timetable }
 import ../rules/week { Week }
+import ./listing { Entry }
 import ./targets { Targets }
 
 pub data Plan {
@@ -15,6 +16,8 @@ pub data Plan {
   bookings: List<Booking> = [],
   // The events that really did run long.
   overruns: List<Overrun> = [],
+  // The overruns that she has kept a standby for.
+  standbys: List<Overrun> = [],
   last_id: Int = 0,
 }
 
@@ -24,8 +27,19 @@ pub fn Plan.timetable(self) -> Timetable { Timetable(@week, @events, @overruns) 
 
 pub fn Plan.schedule(self) -> Schedule { Schedule(@timetable(), @library, @bookings) }
 
-// Drops the bookings that the rules don't allow, and returns them.
+pub fn Plan.entries(self) -> List<Entry> { listing.entries_of(@schedule(), @events) }
+
+fn is_live(events: Events, occurrence: Occurrence) -> Bool {
+  events.get(occurrence.event) is some(event)
+    and event.kind == :live
+    and event.days.has(occurrence.day)
+}
+
+// Forgets the games that have gone, and drops the bookings that the rules don't allow. It returns
+// those bookings.
 pub fn Plan.settle(edit self) -> List<Refused> {
+  @overruns.retain(overrun => is_live(@events, overrun.occurrence))
+  @standbys.retain(overrun => is_live(@events, overrun.occurrence))
   schedule = @schedule()
   @bookings = schedule.bookings()
   schedule.refused

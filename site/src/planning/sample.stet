@@ -29,39 +29,41 @@ table Fixture | title: Str | kind: EventKind | language: Language | days: Days |
 // `slot` is the minutes that each is made for.
 table Title | title: Str | genre: Genre | language: Language | rating: Rating | slot: Int
     | episodes: Int | shown: Int {
-  siili     | "Siili ja Sammal"   | :children  | :finnish | :all_ages | 10  | 12 | 8
-  kerho     | "Pikkuväen kerho"   | :children  | :finnish | :all_ages | 30  | 10 | 5
-  salaseura | "Ullakon salaseura" | :children  | :finnish | :seven    | 25  | 8  | 4
-  fyren     | "Lilla fyren"       | :children  | :swedish | :all_ages | 15  | 8  | 4
-  miessi    | "Miessi ja ustibat" | :children  | :sami    | :all_ages | 15  | 6  | 3
-  mokki     | "Mökki kuntoon"     | :lifestyle | :finnish | :all_ages | 45  | 8  | 5
-  ruis      | "Ruis ja rakkaus"   | :lifestyle | :finnish | :all_ages | 30  | 10 | 6
-  jumppa    | "Taukojumppa"       | :lifestyle | :finnish | :all_ages | 5   | 8  | 8
-  skargard  | "Skärgårdsliv"      | :lifestyle | :swedish | :all_ages | 30  | 8  | 4
-  duodji    | "Duodji"            | :lifestyle | :sami    | :all_ages | 20  | 4  | 2
-  gardens   | "Northern Gardens"  | :lifestyle | :other   | :all_ages | 45  | 6  | 4
-  jarvet    | "Tuhat järveä"      | :factual   | :finnish | :all_ages | 50  | 8  | 5
-  arkisto   | "Arkiston aarteet"  | :factual   | :finnish | :all_ages | 20  | 10 | 10
-  tiede     | "Tieteen jäljillä"  | :factual   | :finnish | :seven    | 60  | 6  | 3
-  havet     | "Vårt innanhav"     | :factual   | :swedish | :all_ages | 45  | 5  | 2
-  jagi      | "Gávcci jagiáiggi"  | :factual   | :sami    | :all_ages | 30  | 4  | 1
-  planet    | "The Cold Planet"   | :factual   | :other   | :seven    | 55  | 6  | 3
-  lava      | "Lavatanssit"       | :culture   | :finnish | :all_ages | 60  | 5  | 3
-  kirja     | "Kirjahylly"        | :culture   | :finnish | :all_ages | 30  | 6  | 3
-  scen      | "Bakom scenen"      | :culture   | :swedish | :all_ages | 30  | 4  | 2
-  kyla      | "Kylänraitti"       | :drama     | :finnish | :seven    | 45  | 10 | 6
-  routa     | "Routa"             | :drama     | :finnish | :sixteen  | 55  | 6  | 1
-  paivystys | "Päivystys"         | :drama     | :finnish | :twelve   | 45  | 6  | 2
-  lotsen    | "Lotsens dotter"    | :drama     | :swedish | :twelve   | 45  | 4  | 0
-  harbour   | "Harbour Murders"   | :drama     | :other   | :sixteen  | 60  | 4  | 1
-  sibelius  | "Sibelius-ilta"     | :culture   | :finnish | :all_ages | 85  | 0  | 0
-  luohti    | "Luohti"            | :culture   | :sami    | :all_ages | 55  | 0  | 0
-  lossi     | "Viimeinen lossi"   | :film      | :finnish | :twelve   | 105 | 0  | 0
-  tukkijoki | "Tukkijoen kesä"    | :film      | :finnish | :all_ages | 90  | 0  | 1
-  kaamos    | "Kaamosmurhat"      | :film      | :finnish | :eighteen | 95  | 0  | 0
-  posti     | "Postineiti"        | :film      | :finnish | :seven    | 80  | 0  | 1
-  host      | "Höst i Hangö"      | :film      | :swedish | :twelve   | 100 | 0  | 0
-  nuit      | "La nuit blanche"   | :film      | :other   | :sixteen  | 115 | 0  | 0
+  siili     | "Siili ja Sammal"    | :children  | :finnish | :all_ages | 10  | 12 | 8
+  kerho     | "Pikkuväen kerho"    | :children  | :finnish | :all_ages | 30  | 10 | 5
+  salaseura | "Ullakon salaseura"  | :children  | :finnish | :seven    | 25  | 8  | 4
+  fyren     | "Lilla fyren"        | :children  | :swedish | :all_ages | 15  | 8  | 4
+  miessi    | "Miessi ja ustibat"  | :children  | :sami    | :all_ages | 15  | 6  | 3
+  mokki     | "Mökki kuntoon"      | :lifestyle | :finnish | :all_ages | 45  | 8  | 5
+  ruis      | "Ruis ja rakkaus"    | :lifestyle | :finnish | :all_ages | 30  | 10 | 6
+  jumppa    | "Taukojumppa"        | :lifestyle | :finnish | :all_ages | 5   | 8  | 8
+  runo      | "Runo päivässä"      | :culture   | :finnish | :all_ages | 5   | 6  | 6
+  vykort    | "Vykort från kusten" | :factual   | :swedish | :all_ages | 10  | 4  | 4
+  skargard  | "Skärgårdsliv"       | :lifestyle | :swedish | :all_ages | 30  | 8  | 4
+  duodji    | "Duodji"             | :lifestyle | :sami    | :all_ages | 20  | 4  | 2
+  gardens   | "Northern Gardens"   | :lifestyle | :other   | :all_ages | 45  | 6  | 4
+  jarvet    | "Tuhat järveä"       | :factual   | :finnish | :all_ages | 50  | 8  | 5
+  arkisto   | "Arkiston aarteet"   | :factual   | :finnish | :all_ages | 20  | 10 | 10
+  tiede     | "Tieteen jäljillä"   | :factual   | :finnish | :seven    | 60  | 6  | 3
+  havet     | "Vårt innanhav"      | :factual   | :swedish | :all_ages | 45  | 5  | 2
+  jagi      | "Gávcci jagiáiggi"   | :factual   | :sami    | :all_ages | 30  | 4  | 1
+  planet    | "The Cold Planet"    | :factual   | :other   | :seven    | 55  | 6  | 3
+  lava      | "Lavatanssit"        | :culture   | :finnish | :all_ages | 60  | 5  | 3
+  kirja     | "Kirjahylly"         | :culture   | :finnish | :all_ages | 30  | 6  | 3
+  scen      | "Bakom scenen"       | :culture   | :swedish | :all_ages | 30  | 4  | 2
+  kyla      | "Kylänraitti"        | :drama     | :finnish | :seven    | 45  | 10 | 6
+  routa     | "Routa"              | :drama     | :finnish | :sixteen  | 55  | 6  | 1
+  paivystys | "Päivystys"          | :drama     | :finnish | :twelve   | 45  | 6  | 2
+  lotsen    | "Lotsens dotter"     | :drama     | :swedish | :twelve   | 45  | 4  | 0
+  harbour   | "Harbour Murders"    | :drama     | :other   | :sixteen  | 60  | 4  | 1
+  sibelius  | "Sibelius-ilta"      | :culture   | :finnish | :all_ages | 85  | 0  | 0
+  luohti    | "Luohti"             | :culture   | :sami    | :all_ages | 55  | 0  | 0
+  lossi     | "Viimeinen lossi"    | :film      | :finnish | :twelve   | 105 | 0  | 0
+  tukkijoki | "Tukkijoen kesä"     | :film      | :finnish | :all_ages | 90  | 0  | 1
+  kaamos    | "Kaamosmurhat"       | :film      | :finnish | :eighteen | 95  | 0  | 0
+  posti     | "Postineiti"         | :film      | :finnish | :seven    | 80  | 0  | 1
+  host      | "Höst i Hangö"       | :film      | :swedish | :twelve   | 100 | 0  | 0
+  nuit      | "La nuit blanche"    | :film      | :other   | :sixteen  | 115 | 0  | 0
 }
 
 const trailers: List<(Text, Int)> = [
@@ -119,9 +121,14 @@ fn Title.program(self, number: Int, length: Int, week: Week) -> Program {
     rating: @rating,
     licensed_from: days_into(week, from),
     licensed_until: days_into(week, until),
-    showings_left: if @genre == :film { 1 } else if number <= @shown { 2 } else { 3 },
+    showings_left: @showings_of(number),
     is_shown_before: number <= @shown,
   }
+}
+
+fn Title.showings_of(self, number: Int) -> Int {
+  if @genre == :film { return 1 }
+  if @slot <= 10 { 4 } else if number <= @shown { 2 } else { 3 }
 }
 
 fn trailer(title: Str, length: Int, week: Week) -> Program {

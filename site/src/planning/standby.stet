@@ -1,0 +1,134 @@
+// Works out what to do if a game runs long. The answer is a whole plan, so the rest of the week has
+// to keep the rules with it, and it returns to the planned schedule as soon as it can.
+import ../rules/schedule { Refused }
+import ../rules/slots { Booking }
+import ../rules/timetable { Overrun }
+import ../rules/week { Second, Span }
+import ./filler
+import ./listing { Entry }
+import ./plan { Plan }
+
+// The same week always gets the same standby, so that one can be kept by its overrun alone.
+const seed = 1
+const most_early_returns = 8
+
+pub data Standby {
+  plan: Plan,
+  // It's from the game's planned end to the return to the planned schedule.
+  window: Span,
+}
+
+// Returns none if the game isn't on the air.
+pub fn prepare(planned: Plan, overrun: Overrun) -> Standby? {
+  game = try planned.timetable().span_of(overrun.occurrence)
+  late = Plan {
+    ..planned,
+    overruns: planned.overruns + [overrun],
+    standbys: planned.standbys.filter(other => other.occurrence != overrun.occurrence),
+  }
+
+  entries = planned.entries()
+  var attempts = List<(Cost, Standby)>()
+  for end in returns_after(game, planned, late) {
+    window = Span { start: game.end, end }
+    standby = Standby { plan: rearranged(late, entries, window), window }
+    cost = cost_of(standby, entries)
+    if cost == (0, 0, 0, 0) { return standby }
+    attempts.push((cost, standby))
+  }
+
+  attempts.min_by(((cost, _)) => cost)?.1
+}
+
+// The times at which the planned schedule could take over again. The last is the day's end.
+fn returns_after(game: Span, planned: Plan, late: Plan) -> List<Second> {
+  on_time = planned.timetable().airings
+  moved = late.timetable().airings.filter(airing => not on_time.has(airing))
+  calm = moved.last()?.span.end else game.end
+  morning = planned.week.span_of(planned.week.day_at(calm - 1)).end
+  starts = planned.entries()
+    .filter(entry => entry.kind is not (:trailer | :gap))
+    .map(entry => entry.span().start)
+
+  early = starts.filter(start => calm <= start < morning)
+  early[..min(early.size, most_early_returns)] + [morning]
+}
+
+fn rearranged(late: Plan, planned: [Entry], window: Span) -> Plan {
+  var plan = copy late
+  plan.bookings.retain(booking => booking.is_pinned or not window.has(booking.start))
+
+  // Later episodes drop out for now, if the first showing that they follow was in the window. Their
+  // showings are held back, so that they can return once that has found a new time.
+  waiting = plan.settle().map(it => it.booking).filter(booking => booking.start >= window.end)
+  for booking in waiting {
+    if edit plan.library.get(booking.program) is some(program) { program.showings_left -= 1 }
+  }
+
+  displaced = planned.filter(it => window.has(it.span().start) and not is_kept(it, plan))
+  favorites = favorites_among(displaced, plan)
+  filler.fill(edit plan, window, seed, favorites: favorites)
+  pin_again(edit plan, displaced, window)
+
+  plan.library = late.library
+  plan.bookings.extend(waiting)
+  fill_in_for(plan.settle(), edit plan, favorites)
+  plan
+}
+
+fn is_kept(entry: Entry, plan: Plan) -> Bool {
+  entry.booking() is some(booking) and plan.bookings.has(booking)
+}
+
+// What was planned comes first, in its order as far as can be, and no other first showing is spent.
+fn favorites_among(displaced: [Entry], plan: Plan) -> Map<Int, Int> {
+  var points = Map<Int, Int>()
+  for id, program in plan.library {
+    if not program.is_shown_before { points[id] = -150 }
+  }
+
+  for i, entry in displaced.filter(entry => entry.kind is :premiere | :rerun) {
+    booking = entry.booking() else continue
+    importance = if booking.is_pinned { 3000 } else if entry.kind == :premiere { 2000 } else { 600 }
+    points[booking.program] = max(points.get(booking.program) else 0, importance - 40 * min(i, 10))
+  }
+
+  points
+}
+
+// A pinned program that has had to move is pinned at its new time.
+fn pin_again(edit plan: Plan, displaced: [Entry], window: Span) {
+  for pin in displaced.filter_map(entry => entry.booking()).filter(booking => booking.is_pinned) {
+    moved = plan.bookings.find_where(booking => {
+      booking.program == pin.program and not booking.is_pinned and window.has(booking.start)
+    })
+
+    if moved is some(position) { plan.bookings[position].is_pinned = true }
+  }
+}
+
+// Where a later episode has had to go, the one that it waited for can often take its place.
+fn fill_in_for(lost: [Refused], edit plan: Plan, take favorites: Map<Int, Int>) {
+  for refused in lost {
+    gap = plan.schedule().gaps().first_where(gap => gap.has(refused.booking.start)) else continue
+    filler.fill(edit plan, listing.opening_around(plan.entries(), gap), seed, favorites: favorites)
+    favorites[refused.booking.program] = 2000
+  }
+}
+
+// The worst comes first: pins lost, seconds unfilled, later slots changed and first showings lost.
+type Cost = (Int, Int, Int, Int)
+
+fn cost_of(standby: Standby, planned: [Entry]) -> Cost {
+  (plan, window) = (standby.plan, standby.window)
+  pins = planned.count(entry => entry.is_pinned()) - plan.bookings.count(it => it.is_pinned)
+  later = planned.filter(entry => entry.span().start >= window.end and entry.booking() is not none)
+  tonight = plan.bookings.filter(it => window.has(it.start)).map(it => it.program)
+  premieres = planned.filter(entry => entry.kind == :premiere and window.has(entry.span().start))
+  (
+    pins,
+    plan.schedule().gap_seconds(window),
+    later.count(entry => not is_kept(entry, plan)),
+    premieres.count(entry => entry.booking() is some(booking) and not tonight.has(booking.program)),
+  )
+}

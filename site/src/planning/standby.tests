@@ -1,0 +1,90 @@
+import ../fixtures { at, episode, event, plain_week, show }
+import ../rules/program { Program }
+import ../rules/timetable { ExtraMinutes, Occurrence }
+import ../rules/week { Day }
+import ./drawn { DrawnPlan }
+import ./sample
+import ./wording
+
+fn overrun(minutes: ExtraMinutes) -> Overrun {
+  Overrun { occurrence: Occurrence { event: 1, day: :saturday }, minutes }
+}
+
+fn rerun(title: Str, minutes: Int) -> Program {
+  Program { ..show(title, minutes), is_shown_before: true }
+}
+
+// The game ends at 20:00 on Saturday, and the night feed starts at 23:00. The programs are booked
+// an hour apart from 20:00, and the library also has a spare half hour.
+fn saturday(programs: List<Program>) -> Plan {
+  var plan = Plan { week: plain_week() }
+  plan.add_event(event("Game", :live, [:saturday], starts: (18, 0), minutes: 120))
+  plan.add_event(event("Night", :feed, Day.all, starts: (23, 0), minutes: 7 * 60))
+  for i, program in programs {
+    plan.add_program(program)
+    plan.bookings.push(Booking { program: plan.last_id, start: at(:saturday, 20 + i) })
+  }
+
+  plan.add_program(rerun("Spare", 30))
+  plan
+}
+
+fn evening(plan: Plan, minutes: ExtraMinutes) -> List<Text> {
+  standby = prepare(plan, overrun(minutes)) else panic("the game is on the air")
+  shown = standby.plan.entries().filter(entry => entry.booking() is not none)
+  shown.map(it => "{wording.day_and_time(plan.week, it.span().start)} {it.name}")
+}
+
+test "a rerun gives way, and the evening is back on time straight after" {
+  expect evening(saturday([rerun("A", 60), rerun("B", 60), rerun("C", 60)]), 30)
+    == ["Sat 20:30 Spare", "Sat 21:00 B", "Sat 22:00 C"]
+}
+
+test "a first showing is moved, at the cost of a later rerun" {
+  expect evening(saturday([show("New", 60), rerun("B", 60), rerun("C", 60)]), 30)
+    == ["Sat 20:30 New", "Sat 21:30 Spare", "Sat 22:00 C"]
+}
+
+test "a pin stays at its time if it can, and otherwise moves and stays pinned" {
+  var plan = saturday([rerun("A", 60), rerun("B", 60), rerun("C", 60)])
+  plan.bookings[0].is_pinned = true
+  plan.bookings[2].is_pinned = true
+  expect evening(plan, 30) == ["Sat 20:30 A", "Sat 21:30 Spare", "Sat 22:00 C"]
+  expect prepare(plan, overrun(30))?.plan.bookings.count(it => it.is_pinned) == 2
+}
+
+test "an episode that's lost takes the next one's place, so the series stays in order" {
+  var plan = saturday([episode("Routa", 1, 60)])
+  plan.add_program(episode("Routa", 2, 60))
+  plan.bookings.push(Booking { program: plan.last_id, start: at(:sunday, 20) })
+  plan.add_event(event("Day", :feed, [:sunday], starts: (6, 0), minutes: 14 * 60))
+  plan.add_event(event("Evening", :feed, [:sunday], starts: (21, 0), minutes: 120))
+  expect evening(plan, 120) == ["Sat 22:00 Routa, ep. 1", "Sun 20:00 Routa, ep. 2"]
+  expect evening(plan, 150) == ["Sat 22:30 Spare", "Sun 20:00 Routa, ep. 1"]
+}
+
+test "the sample's games have standbys that fit to the second" {
+  set_time_limit(120s)
+  var plan = sample.plan_for(plain_week())
+  filler.fill(edit plan, plan.week.span(), 1)
+  for entry in plan.entries().filter(entry => entry.kind == :live) {
+    :event(occurrence) = entry.slot.content else panic("a game is an event")
+    for minutes in [5, 30, 90] {
+      expect prepare(plan, Overrun { occurrence, minutes })?.plan.schedule().gaps() == some([])
+    }
+  }
+}
+
+test "a standby leaves what has aired alone, and the library too" (
+  drawn: DrawnPlan,
+  minutes: ExtraMinutes,
+) {
+  set_time_limit(120s)
+  var plan = drawn.plan()
+  filler.fill(edit plan, plan.week.span(), 1)
+  standby = prepare(plan, overrun(minutes)) else panic("the game is on the air")
+  aired = plan.schedule().bookings().filter(it => it.start < standby.window.start)
+  schedule = standby.plan.schedule()
+  expect schedule.refused.is_empty() and standby.plan.library == plan.library
+  expect schedule.bookings().filter(it => it.start < standby.window.start) == aired
+}
