@@ -8,6 +8,7 @@ import ./ui/desk
 import ./ui/events_screen { EventsScreen }
 import ./ui/library_screen { LibraryScreen }
 import ./ui/navigation { Screen }
+import ./ui/standby_screen { StandbyScreen }
 import ./ui/week_screen { WeekScreen }
 
 type Shortcut = undo | redo
@@ -41,6 +42,7 @@ view Page() {
       <tabs.Panel id="screens">
         match navigation.screen {
           :week => <WeekScreen/>
+          :standby => <StandbyScreen/>
           :library => <LibraryScreen/>
           :events => <EventsScreen/>
         }

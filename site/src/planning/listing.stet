@@ -2,7 +2,7 @@
 import ../rules/program { Language, Program }
 import ../rules/schedule { Schedule }
 import ../rules/slots { Booking, Slot }
-import ../rules/timetable { Events }
+import ../rules/timetable { Events, Occurrence }
 import ../rules/week { Second, Span }
 
 pub table Kind | label: Str {
@@ -20,6 +20,10 @@ pub data Entry { slot: Slot, kind: Kind, name: Text, language: Language? = none 
 pub fn Entry.span(self) -> Span { @slot.span }
 pub fn Entry.booking(self) -> Booking? { @slot.booking() }
 pub fn Entry.is_pinned(self) -> Bool { @booking()?.is_pinned else false }
+
+pub fn Entry.occurrence(self) -> Occurrence? {
+  if @slot.content is :event(occurrence) { occurrence } else { none }
+}
 
 pub fn entries_of(schedule: Schedule, events: Events) -> List<Entry> {
   var entries = List<Entry>(), shown = Set<Int>()

@@ -9,6 +9,7 @@ import ../rules/slots { Booking }
 import ../rules/week { Second }
 import ./desk
 import ./filling
+import ./navigation
 import ./placing { ChooseDialog, MoveDialog }
 
 type Question = choose(replacing: Second?) | move(Booking)
@@ -43,6 +44,11 @@ pub view Inspector(second: Second, on.select: Second?) {
     <div class="buttons">
       if entry.booking() is some(booking) {
         <BookingButtons booking={booking} on.ask={@question = value}/>
+      }
+      if entry.kind == :live and entry.occurrence() is some(game) {
+        <button class="small primary" on.click={navigation.open_standby(game)}>
+          "Prepare a standby"
+        </button>
       }
       if entry.kind == :gap {
         <button class="small primary" on.click={@question = :choose(none)}>
