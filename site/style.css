@@ -67,3 +67,8 @@ footer .apart { margin-right: auto; }
 .sheet hgroup { flex: 1 1 18rem; }
 .sheet hgroup h2 { margin: 0; font-size: 1.35rem; }
 .sheet hgroup p { margin: 2px 0 0; color: var(--muted-foreground); }
+
+@media print {
+  .app, main { display: block; height: auto; }
+  .top, .no-print { display: none; }
+}

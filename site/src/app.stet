@@ -8,6 +8,7 @@ import ./ui/desk
 import ./ui/events_screen { EventsScreen }
 import ./ui/library_screen { LibraryScreen }
 import ./ui/navigation { Screen }
+import ./ui/order_screen { OrderScreen }
 import ./ui/standby_screen { StandbyScreen }
 import ./ui/week_screen { WeekScreen }
 
@@ -42,6 +43,7 @@ view Page() {
       <tabs.Panel id="screens">
         match navigation.screen {
           :week => <WeekScreen/>
+          :order => <OrderScreen/>
           :standby => <StandbyScreen/>
           :library => <LibraryScreen/>
           :events => <EventsScreen/>

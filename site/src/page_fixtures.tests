@@ -50,3 +50,8 @@ pub fn feed(title: Str, days: [Day], starts: Int = 0, hours: Int = 1) -> Event {
 pub fn blocks(tab: BrowserTab, day: Day) -> List<Text> {
   tab.texts(css("[aria-label={day.label}] .block:not(.feed) b"))
 }
+
+pub fn downloaded_lines(tab: BrowserTab) -> List<Text> {
+  file = tab.downloads().last() else panic("nothing was downloaded")
+  file.text().replace("\u{feff}", "").lines().map(line => "{line}")
+}

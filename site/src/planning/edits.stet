@@ -1,6 +1,7 @@
 // The changes that the scheduler makes by hand. None of them ever costs her another pin.
 import ../rules/ledger { Refusal }
 import ../rules/program { Library }
+import ../rules/schedule { Schedule }
 import ../rules/slots { Booking, Slot }
 import ../rules/week { Second, Span, Week }
 import ./plan { Plan }
@@ -16,7 +17,8 @@ pub fn set_pinned(edit plan: Plan, start: Second, is_pinned: Bool) {
 
 // If that was an episode's first showing, the later episodes go too when the plan is settled.
 pub fn remove(edit plan: Plan, start: Second) {
-  plan = keeping_pins(Plan { ..plan, bookings: plan.bookings.filter(it => it.start != start) })
+  bookings = plan.bookings.filter(booking => booking.start != start)
+  rebook(edit plan, bookings)
 }
 
 // Pins a program at a time, in place of whatever unpinned things are there. `replacing` is the
@@ -36,19 +38,21 @@ pub fn place(edit plan: Plan, id: Int, start: Second, replacing: Second? = none)
   }
 
   bookings.push(Booking { program: id, start, is_pinned: true })
-  plan = keeping_pins(Plan { ..plan, bookings })
+  rebook(edit plan, bookings)
 }
 
 fn slots_without(plan: Plan, replacing: Second?) -> List<Slot> {
   plan.schedule().slots.filter(slot => slot.booking() is none or slot.span.start != replacing)
 }
 
-fn keeping_pins(take plan: Plan) -> Plan {
-  if plan.schedule().refused.first_where(refused => refused.booking.is_pinned) is some(lost) {
+// Gives the plan these bookings, unless that would lose a pin.
+fn rebook(edit plan: Plan, take bookings: List<Booking>) {
+  refused = Schedule(plan.timetable(), plan.library, bookings).refused
+  if refused.first_where(it => it.booking.is_pinned) is some(lost) {
     fail Obstacle.needed_by_pin(lost.booking.program)
   }
 
-  plan
+  plan.bookings = bookings
 }
 
 // A time at which a program might be placed, which can quickly say what's against each one.

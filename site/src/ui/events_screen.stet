@@ -29,9 +29,9 @@ pub view EventsScreen() {
 
   live rows = desk.plan.events.map((id, event) => row_for(id, event))
   live columns = [
-    column("title", "Title"),
+    column("title", "Title", width: 260),
     column("kind", "Kind"),
-    column("days", "Days", sortable: false),
+    column("days", "Days", sortable: false, width: 220),
     column("starts", "On air"),
     column("length", "Length", numeric: true),
     column("language", "Language"),

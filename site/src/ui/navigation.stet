@@ -3,6 +3,7 @@ import ../rules/timetable { Occurrence }
 
 pub table Screen | label: Str {
   week           | "Week"
+  order          | "Running order"
   standby        | "Standby"
   library        | "Library"
   events         | "Fixed events"

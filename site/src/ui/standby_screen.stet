@@ -2,11 +2,14 @@
 import icons { Icon }
 import widgets/toasts
 import ../planning/listing { Entry }
+import ../planning/running_order
 import ../planning/standby { Standby }
 import ../planning/wording
 import ../rules/timetable { ExtraMinutes, Occurrence, Overrun }
+import ../rules/week { Span }
 import ./comparison { Comparison }
 import ./desk
+import ./downloads
 import ./filling
 import ./navigation
 
@@ -115,6 +118,13 @@ view Controls(overrun: Overrun, ready: Standby) {
     })
   }
 
+  // It goes on to the week's end, since a standby can change a later day too.
+  fn download() {
+    rest_of_week = Span { start: ready.window.start, end: desk.week.length() }
+    name = "standby-{desk.week.date_of(overrun.occurrence.day)}-plus-{overrun.minutes}"
+    downloads.save_sheet(name, running_order.sheet(ready.plan, rest_of_week))
+  }
+
   // Leaving the screen means that a double click can't make the game run long twice.
   fn put_on_air() {
     desk.change(plan => plan = ready.plan)
@@ -137,5 +147,6 @@ view Controls(overrun: Overrun, ready: Standby) {
     <Icon name={if @is_kept { icons.bookmark_x } else { icons.bookmark }}/>
     if @is_kept { "Forget this standby" } else { "Keep this standby" }
   </button>
+  <button on.click={download()}><Icon name={icons.download}/>"Download its running order"</button>
   <button on.click={put_on_air()}><Icon name={icons.radio_tower}/>"It ran long: put on air"</button>
 }

@@ -1,6 +1,6 @@
 import test_tabs { css }
 import ../fixtures { at, event, plain_week, show }
-import ../page_fixtures { blocks, feed, open_with }
+import ../page_fixtures { blocks, downloaded_lines, feed, open_with }
 import ../planning/plan { Plan }
 import ../planning/targets { Targets }
 import ../rules/program { Program }
@@ -98,4 +98,14 @@ test "a week with no programs offers to fill itself" {
   tab.click("Standby")
   tab.click("Fill the gaps first")
   expect tab.count("Fill the gaps first") == 0 and tab.is_visible("Dropped")
+}
+
+test "a standby's running order starts with the game" {
+  tab = open_with(hockey_night())
+  tab.click("Standby")
+  tab.click("Download its running order")
+  expect downloaded_lines(tab)[1..3] == [
+    "2027-01-11,19:00:00,21:30:00,2:30:00,Live,Hockey,Finnish,",
+    "2027-01-11,21:30:00,22:00:00,0:30:00,News,News,Finnish,",
+  ]
 }
