@@ -1,34 +1,26 @@
 // Chooses trailers that add up to a break's length.
 
-// Returns the positions of the lengths that come closest to `seconds` without going over. Each is
-// used once at most, and those near the front are preferred.
+// Returns the positions of the fewest lengths that come closest to `seconds` without going over.
+// Each is used once at most, and in a tie those near the front are preferred.
 pub fn best_fit(lengths: [Int], seconds: Size) -> List<Size> {
   require every length in lengths { length > 0 }
 
-  // For each total that can be made, this has the position of the length that first completed it.
-  var completed_by = List<Size?>.filled(seconds + 1, none)
-  var best = 0
+  // This has the best way so far of making each total.
+  var ways = List<List<Size>?>.filled(seconds + 1, none)
+  ways[0] = some([])
   for position, length in lengths {
-    if best == seconds { break }
     for total in reverse length..=seconds {
-      if completed_by[total] is none
-          and (total == length or completed_by[total - length] is not none) {
-        completed_by[total] = position
-        best = max(best, total)
-      }
+      rest = ways[total - length] else continue
+      if ways[total] is some(known) and known.size <= rest.size + 1 { continue }
+      ways[total] = rest + [position]
     }
   }
 
-  var chosen = List<Size>()
-  while completed_by[best] is some(position) {
-    chosen.push(position)
-    best -= lengths[position]
-  }
-
-  chosen
+  ways.filter_map(way => way).last() else panic("a total of 0 can always be made")
 }
 
-expect best_fit([30, 20, 15, 10], 45) == [2, 0]
+expect best_fit([30, 20, 15, 10], 45) == [0, 2]
+expect best_fit([5, 10, 15, 30, 30], 30) == [3]
 expect best_fit([30, 20], 40) == [0]
 expect best_fit([30], 0).is_empty()
 

@@ -22,7 +22,7 @@ test "the search gives up the best program when only others fit exactly" {
 test "trailers take the last seconds" {
   film = Program { ..show("Film", 59), length: 59 * minute + 23 }
   programs = [film, trailer("T30", 30), trailer("T20", 20), trailer("T17", 17)]
-  expect filled(programs, lasting(0, 60)) == [("Film", 0), ("T17", 3563), ("T20", 3580)]
+  expect filled(programs, lasting(0, 60)) == [("Film", 0), ("T20", 3563), ("T17", 3583)]
 }
 
 test "a break brings the next program to a round time" {
