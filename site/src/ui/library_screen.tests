@@ -1,5 +1,5 @@
 import test_tabs { BrowserTab, css, role, wait }
-import ../page_fixtures { blocks, one_evening, open_with, series_evening }
+import ../page_fixtures { blocks, downloaded_lines, one_evening, open_with, series_evening }
 
 with test_tabs
 
@@ -80,4 +80,21 @@ test "a form that's canceled changes nothing, and a deletion can be undone" {
   expect tab.texts(css(".losses li")) == ["Mon 20:00 Routa, ep. 2: it's no longer in the library."]
   tab.click("Undo")
   expect tab.count(css("tbody .link")) == 5
+}
+
+test "the library can be exported, changed in a spreadsheet and imported" {
+  tab = open_with(one_evening())
+  tab.click("Library")
+  tab.click("Export CSV")
+  lines = downloaded_lines(tab)
+  expect lines[1] == "Lakes,,1:09:30,Factual,Finnish,S,2027-01-01,2027-12-31,1,no"
+
+  tab.add_file("bad.csv", "text/csv", "{lines[0]}\n{lines[1].replace("1:09:30", "long")}".bytes)
+  tab.type(css("input[type=file]"), "bad.csv")
+  expect tab.is_visible("Nothing was imported. Row 2: Write the running time as 28:30 or 1:28:30.")
+
+  tab.add_file("good.csv", "text/csv", "{lines[0]}\n{lines[1].replace("Lakes", "Fells")}".bytes)
+  tab.type(css("input[type=file]"), "good.csv")
+  expect tab.is_visible("Imported 1 program.")
+  expect tab.texts(css("tbody .link")) == ["Fells", "Havet", "Ident", "Lakes"]
 }

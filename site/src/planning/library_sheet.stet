@@ -1,0 +1,113 @@
+// The library as a spreadsheet, so that it needn't be typed in a program at a time.
+import csv
+import unicode
+import ../rules/program { Genre, Language, Library, Program, Rating }
+import ./catalog { ProgramForm }
+import ./plan { Plan }
+import ./reading { Mistake }
+import ./wording
+
+const headings: List<Text> = [
+  "Title", "Episode", "Length", "Genre", "Language", "Age limit", "Licensed from", "Licensed until",
+  "Showings left", "Shown before",
+]
+
+// A length always has its hours, since a spreadsheet takes 9:10 for nine hours and ten minutes.
+pub fn write(library: Library) -> Text {
+  var out = csv.Writer.for_people(',')
+  out.write_row(headings)
+  for _, program in library {
+    form = ProgramForm.of(program)
+    out.write_row([
+      form.title,
+      form.episode,
+      wording.hours_minutes_seconds(program.length),
+      form.genre.label,
+      form.language.label,
+      form.rating.label,
+      form.licensed_from,
+      form.licensed_until,
+      form.showings_left,
+      if form.is_shown_before { "yes" } else { "no" },
+    ])
+  }
+
+  out.take_text()
+}
+
+// A row replaces the program that has its title and episode, or else is added. It returns the
+// number of rows, and changes nothing unless they can all be read.
+pub fn import_into(edit plan: Plan, text: Str) -> Size {
+  programs = read(text)
+  for program in programs {
+    catalog.save(edit plan, catalog.find(plan.library, program), program)
+  }
+
+  programs.size
+}
+
+fn read(text: Str) -> List<Program> {
+  rows = csv.rows(text, csv.guess_separator(text)) catch _ {
+    fail Mistake("That isn't a CSV file.")
+  }
+
+  columns = columns_in(rows.first() else fail Mistake("That file is empty."))
+  var programs = List<Program>(), seen = Set<(Text, Int?)>()
+  for i, row in rows {
+    if i == 0 or row.all(cell => cell.is_blank()) { continue }
+    cells = columns.map(column => csv.unescape_formula(row.get(column) else ""))
+    program = program_in(cells) catch mistake { fail Mistake("Row {i + 1}: {mistake.message}") }
+    if not seen.add((unicode.name_key(program.title), program.episode)) {
+      fail Mistake("Row {i + 1}: {program.name()} is in the file twice.")
+    }
+
+    programs.push(program)
+  }
+
+  programs
+}
+
+// Where each of the headings is.
+fn columns_in(first_row: [Text]) -> List<Size> {
+  headings.map(heading => {
+    first_row.find_where(cell => is_same_word(cell, heading))
+      else fail Mistake("There's no “{heading}” column. Export the library to see them all.")
+  })
+}
+
+// The cells are in the order of `headings`.
+fn program_in(cells: [Text]) -> Program {
+  [
+    title,
+    episode,
+    length,
+    genre,
+    language,
+    rating,
+    licensed_from,
+    licensed_until,
+    showings_left,
+    shown,
+  ] = cells else panic("there's a cell for each heading")
+  form = ProgramForm {
+    title,
+    episode,
+    length,
+    licensed_from,
+    licensed_until,
+    showings_left,
+    genre: Genre.all[choose("The genre", genre, Genre.all.map(it => it.label))],
+    language: Language.all[choose("The language", language, Language.all.map(it => it.label))],
+    rating: Rating.all[choose("The age limit", rating, Rating.all.map(it => it.label))],
+    is_shown_before: choose("“Shown before”", shown, ["no", "yes"]) == 1,
+  }
+
+  form.program()
+}
+
+fn choose(subject: Str, cell: Str, labels: [Str]) -> Size {
+  labels.find_where(label => is_same_word(label, cell))
+    else fail Mistake("{subject} has to be one of these: {labels.join(", ")}.")
+}
+
+fn is_same_word(a: Str, b: Str) -> Bool { unicode.name_key(a) == unicode.name_key(b) }

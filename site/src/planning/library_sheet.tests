@@ -1,0 +1,52 @@
+import ../fixtures { date, episode, plain_week, show }
+import ./sample
+
+const first_row = "Title;Episode;Length;Genre;Language;Age limit;Licensed from;Licensed until;Showings left;Shown before\n"
+const good_row = "routa;2;0:54:10;drama;SÁMI;16;1.1.2027;31.12.2027;3;Yes\n"
+
+fn mistake_in(text: Str) -> Text {
+  var plan = Plan { week: plain_week() }
+  _ = import_into(edit plan, text) catch mistake {
+    return if plan.library.is_empty() { mistake.message } else { "a part was imported" }
+  }
+
+  "none"
+}
+
+test "an exported library reads back, with awkward titles too" {
+  var original = sample.plan_for(plain_week())
+  original.add_program(show(`=1+1, "kaksi"; två`, 9))
+  var plan = Plan { week: plain_week() }
+  expect import_into(edit plan, write(original.library)) == original.library.size
+  expect plan.library.values() == original.library.values()
+}
+
+test "a Finnish spreadsheet's row updates the episode that's there" {
+  var plan = Plan { week: plain_week() }
+  plan.add_program(episode("Routa", 1, 50))
+  plan.add_program(episode("Routa", 2, 50))
+  expect import_into(edit plan, "{first_row}{good_row};;;;;;;;;\n") == 1
+  expect plan.library.size == 2
+  expect plan.library.get(2) == Program {
+    title: "Routa",
+    episode: 2,
+    length: 3250,
+    genre: :drama,
+    language: :sami,
+    rating: :sixteen,
+    licensed_from: date("2027-01-01"),
+    licensed_until: date("2027-12-31"),
+    showings_left: 3,
+    is_shown_before: true,
+  }
+}
+
+test "one bad row stops the import, and is named" {
+  expect mistake_in("") == "That file is empty."
+  expect mistake_in("Title,Length\n").starts_with("There's no “Episode” column.")
+  expect mistake_in("{first_row}{good_row}{good_row}")
+    == "Row 3: routa, ep. 2 is in the file twice."
+  expect mistake_in("{first_row}{good_row}{good_row.replace(";16;", ";;")}")
+    == "Row 3: The age limit has to be one of these: S, 7, 12, 16, 18."
+  expect mistake_in("{first_row}Short;;5:00\n").starts_with("Row 2: The genre")
+}
