@@ -33,7 +33,6 @@ body { margin: 0; }
   border-bottom: 1px solid var(--border);
 }
 .top h1 { display: flex; align-items: center; gap: 10px; margin: 0; font-size: 1rem; white-space: nowrap; }
-.week-name { margin: 0 12px 0 0; color: var(--muted-foreground); white-space: nowrap; }
 
 /* The logo is a test card's color bars. */
 .bars {

@@ -1,15 +1,16 @@
 import icons { Icon }
+import widgets/dialog
 import widgets/shortcuts { Command }
 import widgets/tabs
 import widgets/toasts
 import widgets/tooltips
-import ./planning/wording
 import ./ui/desk
 import ./ui/events_screen { EventsScreen }
 import ./ui/library_screen { LibraryScreen }
 import ./ui/navigation { Screen }
 import ./ui/order_screen { OrderScreen }
 import ./ui/standby_screen { StandbyScreen }
+import ./ui/week_menu { WeekMenu }
 import ./ui/week_screen { WeekScreen }
 
 type Shortcut = undo | redo
@@ -50,6 +51,7 @@ view Page() {
         }
       </tabs.Panel>
     </main>
+    <dialog.ConfirmDialog/>
     <toasts.ToastList/>
     <tooltips.Tooltips/>
   </div>
@@ -68,7 +70,7 @@ view TopBar() {
       view label(screen) { {screen.label} }
     </tabs.Tabs>
     <div class="tools">
-      <p class="week-name">{wording.week_name(desk.week)}</p>
+      <WeekMenu/>
       <button
         class="ghost icon"
         aria-label="Undo"
