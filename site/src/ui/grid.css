@@ -26,6 +26,9 @@
 .head h2 { margin: 0 auto 0 0; font-size: 0.95rem; white-space: nowrap; }
 .head small { color: var(--muted-foreground); font-size: 0.8rem; font-weight: 400; }
 
+.lane { position: relative; user-select: none; }
+
 .cover { position: absolute; inset: 0; width: 100%; height: 100%; min-height: 0; padding: 0; border-radius: 4px; cursor: pointer; }
+.movable { cursor: grab; }
 .cover:hover { background: rgb(127 127 127 / 0.14); }
 .cover[aria-pressed="true"] { z-index: 3; outline: 2px solid var(--foreground); outline-offset: 1px; }

@@ -5,6 +5,7 @@ import ../rules/week { Day, Second, hour }
 import ./column { Column, Hours }
 import ./desk
 import ./filling
+import ./moving
 
 pub table Zoom | label: Str | pixels_a_minute: F64 {
   small        | "Overview" | 0.6
@@ -15,7 +16,7 @@ pub table Zoom | label: Str | pixels_a_minute: F64 {
 pub view Grid(zoom: Zoom, selected: Second?, on.select: Second) {
   scale = zoom.pixels_a_minute
 
-  <div class="grid">
+  <div class="grid" on.touchmove={if moving.is_dragging { event.prevent_default() }}>
     <div class="axis">
       <div class="head"></div>
       <Hours week={desk.week} span={desk.week.span_of(:monday)} scale={scale}/>
@@ -23,19 +24,28 @@ pub view Grid(zoom: Zoom, selected: Second?, on.select: Second) {
     for day in Day.all {
       <section class="day" aria-label={day.label}>
         <DayHead day={day}/>
-        <Column week={desk.week} entries={desk.entries} span={desk.week.span_of(day)} scale={scale}>
-          view cover(entry, part) {
-            <button
-              id="slot-{part.start}"
-              class="plain cover"
-              aria-label="{wording.day_and_time(desk.week, part.start)} {entry.name}"
-              aria-pressed={selected is some(second) and part.has(second)}
-              on.click={on.select(part.start)}
-            ></button>
-          }
-        </Column>
+        <Lane day={day} scale={scale} selected={selected} on.select={on.select(value)}/>
       </section>
     }
+  </div>
+}
+
+view Lane(day: Day, scale: F64, selected: Second?, on.select: Second) {
+  <div id="lane-{day.name}" class="lane">
+    <Column week={desk.week} entries={desk.entries} span={desk.week.span_of(day)} scale={scale}>
+      view cover(entry, part) {
+        <button
+          id="slot-{part.start}"
+          class="plain cover"
+          class.movable={entry.booking() is not none}
+          aria-label="{wording.day_and_time(desk.week, part.start)} {entry.name}"
+          aria-pressed={selected is some(second) and part.has(second)}
+          on.click={on.select(part.start)}
+          on.pointerdown={if entry.booking() is some(booking) { moving.press(booking, event) }}
+        ></button>
+      }
+    </Column>
+    <moving.Ghost day={day} scale={scale}/>
   </div>
 }
 

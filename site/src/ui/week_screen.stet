@@ -64,7 +64,7 @@ view Guide() {
     <h2>"How it works"</h2>
     <ol>
       <li><b>"Fill the gaps"</b>" between the news and the games from the library."</li>
-      <li><b>"Click a slot"</b>" to pin, replace or remove it."</li>
+      <li><b>"Click a slot"</b>" to pin or replace it, or drag it to another time."</li>
       <li><b>"Refill"</b>" for another week around your pins."</li>
       <li><b>"Click a game"</b>" to prepare a standby, in case it runs long."</li>
     </ol>
