@@ -4,9 +4,10 @@
 
 :root {
   --radius: 8px;
-  --news: light-dark(#243447, #3b4f68);
+  --news: light-dark(#243447, #5a6069);
   --live: light-dark(#b3202c, #a3242f);
   --gap-edge: light-dark(#b4bec8, #55616e);
+  --hazard: repeating-linear-gradient(135deg, #ffc400 0 5px, #222 5px 10px);
   --hatching: repeating-linear-gradient(
     135deg,
     light-dark(#ffffff, #14181d) 0 6px,
@@ -48,7 +49,7 @@ body { margin: 0; }
 
 main { display: flex; flex-direction: column; min-height: 0; }
 main > [role="tabpanel"] { flex: 1; min-height: 0; margin: 0; padding: 0; overflow: auto; }
-main > .alert { margin: 12px 16px 0; }
+main > .alert { margin: 10px 16px; }
 
 .losses { display: flex; align-items: start; gap: 8px; }
 .losses > div { flex: 1; }
@@ -66,6 +67,21 @@ footer .apart { margin-right: auto; }
 .sheet hgroup { flex: 1 1 18rem; }
 .sheet hgroup h2 { margin: 0; font-size: 1.35rem; }
 .sheet hgroup p { margin: 2px 0 0; color: var(--muted-foreground); }
+
+/* On a narrow screen the tabs get a row of their own. */
+@media (max-width: 1040px) {
+  .top { flex-wrap: wrap; gap: 0 8px; padding-top: 6px; }
+  .top [role="tablist"] { order: 1; width: 100%; min-height: 2.5rem; overflow-x: auto; }
+}
+
+@media (max-width: 600px) {
+  .top h1 { gap: 0; font-size: 0; }
+  .top [role="tablist"] { justify-content: space-between; gap: 0; }
+  .top [role="tab"] { font-size: 0.85rem; }
+  .sheet { padding: 16px; }
+  .losses { flex-wrap: wrap; }
+  .losses > div { flex-basis: 100%; }
+}
 
 @media print {
   .app, main { display: block; height: auto; }

@@ -1,5 +1,5 @@
-import test_tabs { css, open_tab }
-import ./page_fixtures { blocks, one_evening, open_with }
+import test_tabs { css, open_tab, role }
+import ./page_fixtures { blocks, one_evening, open_with, series_evening }
 
 with test_tabs
 
@@ -88,4 +88,21 @@ test "a saved plan that's damaged is reported" {
   tab = open_tab("/")
   tab.store(:local, "plan", "[1, 2")
   expect tab.is_visible("The saved plan couldn't be read, so this is the sample week.")
+}
+
+test "every screen fits a phone" {
+  tab = open_tab("/")
+  tab.resize(390, 800)
+  tab.click("Fill the gaps")
+  for screen in Screen.all {
+    tab.click(role(:tab, screen.label))
+    expect not tab.overflows_horizontally(css("html"))
+    expect not tab.overflows_horizontally(css("[role=tabpanel]"))
+  }
+}
+
+test "random use breaks nothing" {
+  set_time_limit(120s)
+  tab = open_with(series_evening())
+  tab.run_random_steps(120)
 }

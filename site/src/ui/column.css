@@ -52,7 +52,14 @@
 .one-line b { flex: 0 1 auto; }
 .one-line:not(.gap) small, .no-line .face { display: none; }
 
-.gap.no-line { z-index: 2; border: 0; border-radius: 1px; background: var(--destructive); }
+/* A gap that's too short for its words has to catch the eye by its color. */
+.gap.no-line { z-index: 2; border: 0; border-radius: 1px; background: var(--hazard); }
 
 .pinned { box-shadow: inset 0 0 0 1.5px var(--tone); background: color-mix(in oklab, var(--tone) 45%, var(--background)); }
 .pin { display: inline; width: 10px; height: 10px; margin-right: 2px; fill: currentColor; vertical-align: -1px; }
+
+/* New programs drop into place from the morning down. */
+@media (prefers-reduced-motion: no-preference) {
+  .premiere, .rerun { animation: arrive 0.3s calc(var(--top) * 0.35ms) backwards; }
+}
+@keyframes arrive { from { opacity: 0; translate: 0 -6px; } }

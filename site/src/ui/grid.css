@@ -1,6 +1,6 @@
 .grid {
   display: grid;
-  grid-template-columns: 3.25rem repeat(7, minmax(8rem, 1fr));
+  grid-template-columns: 3.25rem repeat(7, minmax(7.25rem, 1fr));
   align-items: start;
   column-gap: 4px;
   padding: 0 12px 24px 0;

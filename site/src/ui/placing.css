@@ -1,6 +1,6 @@
 .chooser { width: 34rem; }
-.chooser :global([role="listbox"]) { height: min(20rem, 38dvh); max-height: none; overflow-y: auto; }
-.chooser :global([role="option"]) { flex: none; padding-block: 4px; }
+.chooser :global([role="listbox"]) { display: block; height: min(20rem, 38dvh); max-height: none; overflow-y: auto; }
+.chooser :global([role="option"]) { height: auto; padding-block: 5px; }
 .chooser :global([role="combobox"]) { width: 100%; }
 .chooser footer { align-items: center; justify-content: space-between; }
 

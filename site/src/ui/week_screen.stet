@@ -63,10 +63,13 @@ view Guide() {
   <section class="guide">
     <h2>"How it works"</h2>
     <ol>
-      <li><b>"Fill the gaps"</b>" between the news and the games from the library."</li>
+      <li><b>"Fill the gaps"</b>" with programs and trailers from the library."</li>
       <li><b>"Click a slot"</b>" to pin or replace it, or drag it to another time."</li>
-      <li><b>"Refill"</b>" for another week around your pins."</li>
+      <li><b>"Refill"</b>" around your pins until you like what you see."</li>
       <li><b>"Click a game"</b>" to prepare a standby, in case it runs long."</li>
     </ol>
+    <p>
+      "A slot has its language's color, which is stronger for a first showing. Yellow and black mark a short gap."
+    </p>
   </section>
 }
