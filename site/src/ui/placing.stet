@@ -3,6 +3,7 @@ import text_search
 import widgets/combobox
 import widgets/dialog
 import ../planning/edits { Spot }
+import ../planning/listing
 import ../planning/reading
 import ../planning/reasons
 import ../planning/wording
@@ -23,7 +24,7 @@ pub fn try_placing(id: Int, start: Second, replacing: Second?) -> Text? {
   none
 }
 
-// Those that may go there come first, with the longest of them at the top.
+// Those that may go there come first, led by the longest that would push nothing else out.
 fn choices_at(start: Second, replacing: Second?) -> List<Choice> {
   spot = Spot(desk.plan, start, replacing)
   choices = desk.plan.library.map((id, program) => Choice {
@@ -34,7 +35,9 @@ fn choices_at(start: Second, replacing: Second?) -> List<Choice> {
     objection: spot.obstacle_to(id).map(obstacle => reasons.of_obstacle(desk.plan, id, obstacle)),
   })
 
-  choices.sorted_by(choice => (choice.objection is not none, -choice.length))
+  slot = desk.schedule.slot_at(start) else return choices
+  room = listing.opening_around(desk.entries, slot.span).end - start
+  choices.sorted_by(it => (it.objection is not none, it.length > room, (it.length - room).abs()))
 }
 
 pub view ChooseDialog(at: Second, replacing: Second?, on.placed: Second, on.close) {

@@ -10,9 +10,9 @@ test "the chooser offers what may go in a gap, and says why the rest may not" {
   tab.click("Mon 19:00 Gap")
   tab.click("Choose a program…")
   tab.type("Starts", "20.00")
-  expect tab.texts(css(".choice b")) == ["Havet", "Routa, ep. 1", "Ident", "Lakes", "Routa, ep. 2"]
+  expect tab.texts(css(".choice b")) == ["Havet", "Routa, ep. 1", "Ident", "Routa, ep. 2", "Lakes"]
   expect tab.texts(css("[aria-disabled=true] small"))
-    == ["Not here: it would run into News", "Not here: Routa, ep. 1 has to be shown first"]
+    == ["Not here: Routa, ep. 1 has to be shown first", "Not here: it would run into News"]
 
   tab.type("Search the library", "hav")
   tab.press("enter")
@@ -29,6 +29,14 @@ test "a time that can't be read places nothing" {
   tab.press_in("Search the library", "enter")
   tab.click("Cancel")
   expect blocks(tab, :monday) == ["Gap", "News"] and tab.is_disabled("Undo")
+}
+
+test "a replacement that would push out the next program is offered last" {
+  tab = open_with(series_evening())
+  tab.click("Mon 19:00 Routa, ep. 1")
+  tab.click("Replace…")
+  expect tab.texts(css("[role=option]:not([aria-disabled=true]) b"))
+    == ["Havet", "Routa, ep. 1", "Ident", "Lakes"]
 }
 
 test "a pinned program can be replaced" {
