@@ -40,7 +40,8 @@ pub fn prepare(planned: Plan, overrun: Overrun) -> Standby? {
   attempts.min_by(((cost, _)) => cost)?.1
 }
 
-// The times at which the planned schedule could take over again. The last is the day's end.
+// The times at which the planned schedule could take over again. The last is the day's end, or
+// the end of a program that runs over it.
 fn returns_after(game: Span, planned: Plan, late: Plan) -> List<Second> {
   on_time = planned.timetable().airings
   moved = late.timetable().airings.filter(airing => not on_time.has(airing))
@@ -51,7 +52,9 @@ fn returns_after(game: Span, planned: Plan, late: Plan) -> List<Second> {
     .map(entry => entry.span().start)
 
   early = starts.filter(start => calm <= start < morning)
-  early[..min(early.size, most_early_returns)] + [morning]
+  closing = planned.schedule().slot_at(morning - 1) else panic("every second has a slot")
+  last = if closing.booking() is none { morning } else { closing.span.end }
+  early[..min(early.size, most_early_returns)] + [last]
 }
 
 fn rearranged(late: Plan, planned: [Entry], window: Span) -> Plan {

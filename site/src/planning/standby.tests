@@ -63,6 +63,15 @@ test "an episode that's lost takes the next one's place, so the series stays in 
   expect evening(plan, 150) == ["Sat 22:30 Spare", "Sun 20:00 Routa, ep. 1"]
 }
 
+test "a program that ran over into the morning leaves no hole there" {
+  var plan = Plan { week: plain_week() }
+  plan.add_event(event("Game", :live, [:saturday], starts: (3, 0), minutes: 150))
+  plan.add_program(rerun("Hour", 60))
+  plan.bookings.push(Booking { program: plan.last_id, start: at(:saturday, 5, minutes: 30) })
+  plan.add_program(rerun("Shorter", 50))
+  expect evening(plan, 10) == ["Sat 05:40 Shorter"]
+}
+
 test "the sample's games have standbys that fit to the second" {
   set_time_limit(120s)
   var plan = sample.plan_for(plain_week())

@@ -47,8 +47,14 @@ fn with_margins(window: Span) -> Span {
   Span { start, end: min((window.end + 20 * minute).ceil_div(hour) * hour, desk.week.length()) }
 }
 
+fn gap_seconds(entries: [Entry], span: Span) -> Int {
+  listing.seconds_in(entries.filter(entry => entry.kind == :gap), span)
+}
+
 view Verdict(entries: [Entry], window: Span) {
-  unfilled = listing.seconds_in(entries.filter(entry => entry.kind == :gap), window)
+  unfilled = gap_seconds(entries, window)
+  afterward = Span { start: window.end, end: desk.week.length() }
+  unfilled_later = gap_seconds(entries, afterward) - gap_seconds(desk.entries, afterward)
 
   <p class="alert verdict" class.success={unfilled == 0} class.warning={unfilled > 0}>
     if unfilled == 0 {
@@ -58,6 +64,11 @@ view Verdict(entries: [Entry], window: Span) {
     }
     ", and is back on the plan at {wording.time_text(desk.week.time_at(window.end))}."
   </p>
+  if unfilled_later > 0 {
+    <p class="alert warning">
+      "It opens {wording.amount(unfilled_later)} of gaps later in the week."
+    </p>
+  }
   for language in targets.languages {
     shortfall = desk.plan.targets.shortfall(entries, language)
     if shortfall > desk.plan.targets.shortfall(desk.entries, language) {

@@ -1,5 +1,5 @@
 import test_tabs { css }
-import ../fixtures { at, event, plain_week, show }
+import ../fixtures { at, episode, event, plain_week, show }
 import ../page_fixtures { blocks, downloaded_lines, feed, open_with }
 import ../planning/plan { Plan }
 import ../planning/targets { Targets }
@@ -108,4 +108,19 @@ test "a standby's running order starts with the game" {
     "2027-01-11,19:00:00,21:30:00,2:30:00,Live,Hockey,Finnish,",
     "2027-01-11,21:30:00,22:00:00,0:30:00,News,News,Finnish,",
   ]
+}
+
+test "an episode that's lost for the evening shows what it costs later in the week" {
+  var plan = hockey_night()
+  plan.library[5] = episode("Routa", 1, 60)
+  plan.add_program(episode("Routa", 2, 70))
+  plan.bookings.push(Booking { program: plan.last_id, start: at(:tuesday, 19) })
+  plan.add_event(event("Late", :feed, [:tuesday], starts: (20, 10), minutes: 200))
+  plan.library.retain((_, program) => program.episode is not none)
+  tab = open_with(plan)
+  tab.click("Standby")
+  tab.type("Overrun in minutes", "120")
+  expect tab.is_visible("Later in the week, to keep the rules")
+  expect tab.is_visible("Mon 21:30 → Tue 19:00") and tab.is_visible("was Tue 19:00")
+  expect tab.is_visible("It opens 10 min of gaps later in the week.")
 }
