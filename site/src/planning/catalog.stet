@@ -72,7 +72,7 @@ fn read_episode(text: Str) -> EpisodeNumber? {
 }
 
 // The id of the program that has this one's title and episode, however the title is capitalized.
-pub fn find(library: Library, program: Program) -> Int? {
+fn find(library: Library, program: Program) -> Int? {
   key = unicode.name_key(program.title)
   for id, other in library {
     if other.episode == program.episode and unicode.name_key(other.title) == key { return id }
@@ -94,6 +94,24 @@ pub fn save(edit plan: Plan, id: Int?, take program: Program) {
   }
 
   if id is some(known) { plan.library[known] = program } else { plan.add_program(program) }
+}
+
+// Each program replaces the one that has its title and episode, or else is added. It matches titles
+// as `save` does, but looks each one up, since there may be thousands.
+pub fn merge(edit plan: Plan, take programs: List<Program>) {
+  var spellings = Map<Text, Text>(), ids = Map<(Text, Int?), Int>()
+  for id, program in plan.library {
+    spellings[unicode.name_key(program.title)] = program.title
+    ids[(program.title, program.episode)] = id
+  }
+
+  for program in take programs {
+    title = copy spellings.get_or_insert(unicode.name_key(program.title), program.title)
+    match ids.get((title, program.episode)) {
+      some(id) => plan.library[id] = Program { ..program, title }
+      none => plan.add_program(Program { ..program, title })
+    }
+  }
 }
 
 // The ids of the other episodes of a program's series.

@@ -39,10 +39,7 @@ pub fn write(library: Library) -> Text {
 // number of rows, and changes nothing unless they can all be read.
 pub fn import_into(edit plan: Plan, text: Str) -> Size {
   programs = read(text)
-  for program in programs {
-    catalog.save(edit plan, catalog.find(plan.library, program), program)
-  }
-
+  catalog.merge(edit plan, programs)
   programs.size
 }
 

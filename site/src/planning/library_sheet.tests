@@ -41,6 +41,12 @@ test "a Finnish spreadsheet's row updates the episode that's there" {
   }
 }
 
+test "a new series that's spelled in two ways becomes one" {
+  var plan = Plan { week: plain_week() }
+  _ = import_into(edit plan, "{first_row}{good_row}{good_row.replace("routa;2", "ROUTA;3")}")
+  expect plan.library.values().map(it => it.name()) == ["routa, ep. 2", "routa, ep. 3"]
+}
+
 test "one bad row stops the import, and is named" {
   expect mistake_in("") == "That file is empty."
   expect mistake_in("Title,Length\n").starts_with("There's no “Episode” column.")
