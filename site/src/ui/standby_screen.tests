@@ -45,6 +45,8 @@ test "a standby delays the news, saves the first showing, and says what that cos
     "Swedish would be 1 h short of its target.",
   ]
 
+  expect tab.texts(css(".hours span")) == ["20:00", "21:00", "22:00", "23:00"]
+
   tab.type("Overrun in minutes", "55")
   expect tab.texts(css(".verdict"))
     == ["It leaves 5 min unfilled, and is back on the plan at 23:30."]
