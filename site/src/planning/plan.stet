@@ -40,10 +40,43 @@ fn is_live(events: Events, occurrence: Occurrence) -> Bool {
 pub fn Plan.settle(edit self) -> List<Refused> {
   @overruns.retain(overrun => is_live(@events, overrun.occurrence))
   @standbys.retain(overrun => is_live(@events, overrun.occurrence))
+  var losses = List<Refused>()
+  for refused in @schedule().refused.filter(it => it.booking.is_pinned) {
+    losses.extend(@make_way_for(refused))
+  }
+
   schedule = @schedule()
   @bookings = schedule.bookings()
-  schedule.refused
+  (losses + schedule.refused).sorted_by(loss => loss.booking.start)
 }
+
+// A schedule serves the earlier booking first. So when a program has grown longer or lost showings,
+// this drops the unpinned ones that would get a pin's place, if that saves the pin.
+fn Plan.make_way_for(edit self, pin: Refused) -> List<Refused> {
+  rivals = @rivals_of(pin)
+  rest = @bookings.filter(booking => not rivals.has(booking))
+  if pins_in(Schedule(@timetable(), @library, rest)) <= pins_in(@schedule()) { return [] }
+  @bookings = rest
+  rivals.map(booking => Refused { booking, reason: pin.reason })
+}
+
+fn Plan.rivals_of(self, pin: Refused) -> List<Booking> {
+  (id, start) = (pin.booking.program, pin.booking.start)
+  unpinned = @bookings.filter(booking => not booking.is_pinned).sorted_by(booking => booking.start)
+  match pin.reason {
+    :no_room => unpinned.filter(
+      it => it.start <= start < it.start + (@library.get(it.program)?.length else 0)
+    )
+    :no_showings_left => {
+      pinned = @bookings.count(booking => booking.program == id and booking.is_pinned)
+      others = unpinned.filter(booking => booking.program == id)
+      others[((@library.get(id)?.showings_left else 0) - pinned).clamp(0, others.size)..]
+    }
+    else => []
+  }
+}
+
+fn pins_in(schedule: Schedule) -> Int { schedule.bookings().count(booking => booking.is_pinned) }
 
 pub fn Plan.add_program(edit self, take program: Program) {
   @last_id += 1
