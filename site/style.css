@@ -33,7 +33,14 @@ body { margin: 0; }
   min-height: 3.25rem;
   border-bottom: 1px solid var(--border);
 }
-.top h1 { display: flex; align-items: center; gap: 10px; margin: 0; font-size: 1rem; white-space: nowrap; }
+.top h1 {
+  display: flex;
+  align-items: center;
+  gap: 10px;
+  margin: 0;
+  font-size: 1rem;
+  white-space: nowrap;
+}
 
 /* The logo is a test card's color bars. */
 .bars {
@@ -53,16 +60,34 @@ main > .alert { margin: 10px 16px; }
 
 .losses { display: flex; align-items: start; gap: 8px; }
 .losses > div { flex: 1; }
-.losses ul { max-height: 4.6rem; margin: 4px 0 0; padding-left: 1.2rem; overflow-y: auto; font-size: 0.85rem; }
+.losses ul {
+  max-height: 4.6rem;
+  margin: 4px 0 0;
+  padding-left: 1.2rem;
+  overflow-y: auto;
+  font-size: 0.85rem;
+}
 
 /* Short fields stand side by side. */
-.fields { display: grid; grid-template-columns: repeat(auto-fit, minmax(8rem, 1fr)); align-items: start; gap: 12px; }
+.fields {
+  display: grid;
+  grid-template-columns: repeat(auto-fit, minmax(8rem, 1fr));
+  align-items: start;
+  gap: 12px;
+}
 
 .wide-form { width: 36rem; }
 footer .apart { margin-right: auto; }
 
 /* A screen that's read from top to bottom. */
-.sheet { display: grid; grid-template-columns: minmax(0, 1fr); gap: 16px; max-width: 78rem; margin: 0 auto; padding: 24px; }
+.sheet {
+  display: grid;
+  grid-template-columns: minmax(0, 1fr);
+  gap: 16px;
+  max-width: 78rem;
+  margin: 0 auto;
+  padding: 24px;
+}
 .sheet > header { display: flex; flex-wrap: wrap; align-items: center; gap: 8px; }
 .sheet hgroup { flex: 1 1 18rem; }
 .sheet hgroup h2 { margin: 0; font-size: 1.35rem; }

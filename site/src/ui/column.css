@@ -43,20 +43,50 @@
   padding: 2px 5px;
   overflow: clip;
 }
-.face b { overflow: hidden; font-weight: 600; text-overflow: ellipsis; white-space: nowrap; flex: none; }
-.face small { display: flex; align-items: center; gap: 4px; font-size: 0.68rem; color: inherit; opacity: 0.85; font-variant-numeric: tabular-nums; }
+.face b {
+  overflow: hidden;
+  font-weight: 600;
+  text-overflow: ellipsis;
+  white-space: nowrap;
+  flex: none;
+}
+.face small {
+  display: flex;
+  align-items: center;
+  gap: 4px;
+  font-size: 0.68rem;
+  color: inherit;
+  opacity: 0.85;
+  font-variant-numeric: tabular-nums;
+}
 .tag { font-size: 0.58rem; font-style: normal; font-weight: 700; letter-spacing: 0.06em; }
 
 .many-lines b { white-space: normal; }
-.one-line .face { flex-direction: row; align-items: center; justify-content: space-between; gap: 4px; padding-block: 0; }
+.one-line .face {
+  flex-direction: row;
+  align-items: center;
+  justify-content: space-between;
+  gap: 4px;
+  padding-block: 0;
+}
 .one-line b { flex: 0 1 auto; }
 .one-line:not(.gap) small, .no-line .face { display: none; }
 
 /* A gap that's too short for its words has to catch the eye by its color. */
 .gap.no-line { z-index: 2; border: 0; border-radius: 1px; background: var(--hazard); }
 
-.pinned { box-shadow: inset 0 0 0 1.5px var(--tone); background: color-mix(in oklab, var(--tone) 45%, var(--background)); }
-.pin { display: inline; width: 10px; height: 10px; margin-right: 2px; fill: currentColor; vertical-align: -1px; }
+.pinned {
+  box-shadow: inset 0 0 0 1.5px var(--tone);
+  background: color-mix(in oklab, var(--tone) 45%, var(--background));
+}
+.pin {
+  display: inline;
+  width: 10px;
+  height: 10px;
+  margin-right: 2px;
+  fill: currentColor;
+  vertical-align: -1px;
+}
 
 /* New programs drop into place from the morning down. */
 @media (prefers-reduced-motion: no-preference) {

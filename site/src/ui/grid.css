@@ -28,7 +28,20 @@
 
 .lane { position: relative; user-select: none; }
 
-.cover { position: absolute; inset: 0; width: 100%; height: 100%; min-height: 0; padding: 0; border-radius: 4px; cursor: pointer; }
+.cover {
+  position: absolute;
+  inset: 0;
+  width: 100%;
+  height: 100%;
+  min-height: 0;
+  padding: 0;
+  border-radius: 4px;
+  cursor: pointer;
+}
 .movable { cursor: grab; }
 .cover:hover { background: rgb(127 127 127 / 0.14); }
-.cover[aria-pressed="true"] { z-index: 3; outline: 2px solid var(--foreground); outline-offset: 1px; }
+.cover[aria-pressed="true"] {
+  z-index: 3;
+  outline: 2px solid var(--foreground);
+  outline-offset: 1px;
+}
