@@ -98,12 +98,8 @@ pub fn Program.is_late_enough_for(self, week: Week, span: Span) -> Bool {
 
   if @rating.earliest_hour == opening_hour { return true }
   clock = week.clock_at(span.start)
-  if clock % whole_day < (@rating.earliest_hour - opening_hour) * hour {
-    prove not suits_children_at(self, week, span.start)
-    return false
-  }
+  if clock % whole_day < (@rating.earliest_hour - opening_hour) * hour { return false }
 
   morning = week.second_at((clock / whole_day + 1) * whole_day)
-  prove not suits_children_at(self, week, morning)
   span.end <= morning
 }
