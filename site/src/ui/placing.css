@@ -1,11 +1,11 @@
 .chooser { width: 34rem; }
 .chooser :global([role="listbox"]) {
-  display: block;
+  grid-auto-rows: max-content;
   height: min(20rem, 38dvh);
   max-height: none;
   overflow-y: auto;
 }
-.chooser :global([role="option"]) { height: auto; padding-block: 5px; }
+.chooser :global([role="option"]) { min-height: 3.1rem; }
 .chooser :global([role="combobox"]) { width: 100%; }
 .chooser footer { align-items: center; justify-content: space-between; }
 

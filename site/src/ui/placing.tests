@@ -1,4 +1,4 @@
-import test_tabs { css }
+import test_tabs { css, open_tab }
 import ../page_fixtures { blocks, one_evening, open_with, series_evening }
 
 with test_tabs
@@ -61,4 +61,12 @@ test "a move is refused with its reason, and can then be corrected" {
   tab.type("Starts", "17:00")
   tab.click("Move and pin")
   expect tab.count("Fri 17:00 Routa, ep. 2") == 1 and tab.count("Mon 20:00 Routa, ep. 2") == 0
+}
+
+test "a choice's two lines fit inside its row, in a list that scrolls" {
+  tab = open_tab("/")
+  tab.click("Mon 21:30 Gap")
+  tab.click("Choose a program…")
+  row = "[role=option][aria-selected=true]"
+  expect tab.bounding_box(css("{row} .choice")).height <= tab.bounding_box(css(row)).height
 }
