@@ -13,15 +13,24 @@ import ./taste { Pace }
 // Each try at a fill presses harder for the language targets than the one before.
 const leads = [10, 40, 100]
 
-// Keeps every program that's there. `favorites` has extra points for some programs, by their ids.
-pub fn fill(edit plan: Plan, window: Span, seed: Int, favorites: Map<Int, Int> = Map()) {
+// What a standby asks of a fill.
+pub data Wishes {
+  // Extra points for some programs, by their ids.
+  favorites: Map<Int, Int> = Map(),
+  // Bookings after the window that are off the schedule for now, and may return. The fill neither
+  // spends their showings nor repeats them too soon.
+  held: List<Booking> = [],
+}
+
+// Keeps every program that's there.
+pub fn fill(edit plan: Plan, window: Span, seed: Int, wishes: Wishes = Wishes {}) {
   loose = trailers_beside_gaps(plan.schedule())
   release(edit plan, booking => window.has(booking.start) and loose.has(booking.start))
 
-  var best = try_filling(plan, window, seed, favorites, leads[0])
+  var best = try_filling(plan, window, seed, wishes, leads[0])
   for lead in leads[1..] {
     if flaws_of(best, window) == (0, 0) { break }
-    other = try_filling(plan, window, seed, favorites, lead)
+    other = try_filling(plan, window, seed, wishes, lead)
     if flaws_of(other, window) < flaws_of(best, window) { best = other }
   }
 
@@ -83,13 +92,13 @@ fn is_trailer(slot: Slot, library: Library) -> Bool {
   slot.content is :program(id, _) and library.get(id) is some(program) and program.is_trailer()
 }
 
-fn try_filling(plan: Plan, window: Span, seed: Int, favorites: Map<Int, Int>, lead: Int) -> Plan {
+fn try_filling(plan: Plan, window: Span, seed: Int, wishes: Wishes, lead: Int) -> Plan {
   schedule = plan.schedule()
   entries = listing.entries_of(schedule, plan.events)
   owed = Language.all.map(language => plan.targets.shortfall(entries, language))
   pace = Pace(owed, schedule.gap_seconds(plan.week.span()), lead)
 
-  var search = Search(Stock(schedule), pace, favorites, seed)
+  var search = Search(Stock(schedule, held: wishes.held), pace, wishes.favorites, seed)
   for gap in schedule.gaps() { search.fill(gap.within(window)) }
   Plan { ..plan, bookings: plan.bookings + search.bookings() }
 }

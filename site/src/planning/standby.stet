@@ -4,7 +4,7 @@ import ../rules/schedule { Refused }
 import ../rules/slots { Booking }
 import ../rules/timetable { Overrun }
 import ../rules/week { Second, Span }
-import ./filler
+import ./filler { Wishes }
 import ./listing { Entry }
 import ./plan { Plan }
 
@@ -23,6 +23,7 @@ pub fn prepare(planned: Plan, overrun: Overrun) -> Standby? {
   game = try planned.timetable().span_of(overrun.occurrence)
   late = Plan {
     ..planned,
+    bookings: planned.schedule().bookings(),
     overruns: planned.overruns + [overrun],
     standbys: planned.standbys.filter(other => other.occurrence != overrun.occurrence),
   }
@@ -61,21 +62,17 @@ fn rearranged(late: Plan, planned: [Entry], window: Span) -> Plan {
   var plan = copy late
   plan.bookings.retain(booking => booking.is_pinned or not window.has(booking.start))
 
-  // Later episodes drop out for now, if the first showing that they follow was in the window. Their
-  // showings are held back, so that they can return once that has found a new time.
+  // Later episodes drop out for now, if the first showing that they follow was in the window. They
+  // are held, so that they can return once that has found a new time.
   waiting = plan.settle().map(it => it.booking).filter(booking => booking.start >= window.end)
-  for booking in waiting {
-    if edit plan.library.get(booking.program) is some(program) { program.showings_left -= 1 }
-  }
 
   displaced = planned.filter(it => window.has(it.span().start) and not is_kept(it, plan))
   favorites = favorites_among(displaced, plan)
-  filler.fill(edit plan, window, seed, favorites: favorites)
+  filler.fill(edit plan, window, seed, wishes: Wishes { favorites, held: waiting })
   pin_again(edit plan, displaced, window)
 
-  plan.library = late.library
   plan.bookings.extend(waiting)
-  fill_in_for(plan.settle(), edit plan, favorites)
+  fill_in_for(plan.settle(), edit plan, Wishes { favorites })
   plan
 }
 
@@ -111,11 +108,11 @@ fn pin_again(edit plan: Plan, displaced: [Entry], window: Span) {
 }
 
 // Where a later episode has had to go, the one that it waited for can often take its place.
-fn fill_in_for(lost: [Refused], edit plan: Plan, take favorites: Map<Int, Int>) {
+fn fill_in_for(lost: [Refused], edit plan: Plan, take wishes: Wishes) {
   for refused in lost {
     gap = plan.schedule().gaps().first_where(gap => gap.has(refused.booking.start)) else continue
-    filler.fill(edit plan, listing.opening_around(plan.entries(), gap), seed, favorites: favorites)
-    favorites[refused.booking.program] = 2000
+    filler.fill(edit plan, listing.opening_around(plan.entries(), gap), seed, wishes: wishes)
+    wishes.favorites[refused.booking.program] = 2000
   }
 }
 

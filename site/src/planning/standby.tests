@@ -72,6 +72,13 @@ test "a program that ran over into the morning leaves no hole there" {
   expect evening(plan, 10) == ["Sat 05:40 Shorter"]
 }
 
+test "a saved booking that has no showing left is no part of a standby" {
+  var plan = saturday([rerun("A", 60), rerun("B", 60), rerun("C", 60)])
+  plan.add_program(Program { ..rerun("Spent", 60), showings_left: 0 })
+  plan.bookings.push(Booking { program: plan.last_id, start: at(:sunday, 20) })
+  expect evening(plan, 30) == ["Sat 20:30 Spare", "Sat 21:00 B", "Sat 22:00 C"]
+}
+
 test "the sample's games have standbys that fit to the second" {
   set_time_limit(120s)
   var plan = sample.plan_for(plain_week())

@@ -2,6 +2,7 @@
 // steers the search. If it allowed too much, the schedule would refuse the booking.
 import ../rules/program { Program }
 import ../rules/schedule { Schedule }
+import ../rules/slots { Booking }
 import ../rules/week { Second, Span, Week, whole_day }
 
 pub data Item {
@@ -23,7 +24,8 @@ pub type Stock {
   series_starts: List<List<Second>>,
 }
 
-pub fn Stock.new(schedule: Schedule) -> Stock {
+// `held` has bookings that are off the schedule for now, but count as handed out.
+pub fn Stock.new(schedule: Schedule, held: [Booking] = []) -> Stock {
   ids = schedule.library.keys()
   programs = schedule.library.values()
   var items = List<Item>(), positions = Map<Int, Size>(), series = Map<Text, Size>()
@@ -38,8 +40,8 @@ pub fn Stock.new(schedule: Schedule) -> Stock {
   }
 
   var stock = Stock { week: schedule.week, items, series_starts: List.filled(ids.size, []) }
-  for booking in schedule.bookings() {
-    item = positions.get(booking.program) else panic("a schedule shows only its own programs")
+  for booking in schedule.bookings() + held {
+    item = positions.get(booking.program) else panic("only the library's programs are booked")
     stock.hand_out(Pick { item, start: booking.start })
   }
 

@@ -1,5 +1,4 @@
 import ../fixtures { at, episode, lasting, library_of, plain_week }
-import ../rules/slots { Booking }
 import ./plan { Plan }
 
 fn stock_of(programs: List<Program>, bookings: List<Booking>) -> Stock {

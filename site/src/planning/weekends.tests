@@ -1,0 +1,94 @@
+// Busy weekends with a game on Saturday, drawn from a seed. The filler spends a small library on
+// the first days of an open week, so here the weekdays are shut, and the evening after the game is
+// filled first. A test passes both a run of fixed seeds and a generated one to `Weekend`.
+import random { Rng }
+import ../fixtures { event, show, trailer, week_of }
+import ../rules/program { Program, Rating }
+import ../rules/timetable { Occurrence, Overrun }
+import ../rules/week { Day, Span, Week, minute }
+import ./filler
+import ./plan { Plan }
+import ./standby { Standby }
+
+pub data Weekend { plan: Plan, overrun: Overrun }
+
+const game = Occurrence { event: 1, day: :saturday }
+
+pub fn Weekend.new(seed: Int) -> Weekend {
+  var rng = random.new(seed)
+  var plan = Plan { week: week_of(one_of(edit rng, ["2027-01-11", "2027-03-22", "2027-10-25"])) }
+  add_events(edit plan, edit rng)
+  add_library(edit plan, edit rng)
+
+  final_whistle = plan.timetable().span_of(game)?.end else panic("the game is on the air")
+  evening = Span { start: final_whistle, end: plan.week.span_of(:saturday).end }
+  filler.fill(edit plan, evening, seed)
+  filler.fill(edit plan, plan.week.span(), seed)
+  expect plan.settle().is_empty()
+
+  share_pinned = one_of(edit rng, [0.0, 0.1, 0.3])
+  for edit booking in plan.bookings { booking.is_pinned = rng.chance(share_pinned) }
+  minutes = one_of(edit rng, [1, 5, 15, 30, 30, 45, 60, 60, 90, 120, 240, 720])
+  Weekend { plan, overrun: Overrun { occurrence: game, minutes } }
+}
+
+pub fn Weekend.standby(self) -> Standby {
+  standby.prepare(@plan, @overrun) else panic("the game is on the air")
+}
+
+fn one_of<T: Copy>(edit rng: Rng, choices: [T]) -> T { choices[rng.below(choices.size)] }
+
+fn add_events(edit plan: Plan, edit rng: Rng) {
+  plan.add_event(event("Game", :live, [:saturday], starts: (18, 0), minutes: 120))
+  plan.add_event(event("Daytime", :feed, Day.all, starts: (6, 4), minutes: 9 * 60 + 56))
+  plan.add_event(event("Relay", :feed, Day.all[..5], starts: (16, 0), minutes: 14 * 60))
+  plan.add_event(event("Sunday night", :feed, [:sunday], starts: (23, 0), minutes: 7 * 60))
+  if rng.chance(0.6) {
+    starts = one_of(edit rng, [(20, 0), (20, 30), (21, 0)])
+    plan.add_event(event("News", :news, [:saturday, :sunday], starts: starts, minutes: 15))
+  }
+
+  if rng.chance(0.2) {
+    plan.add_event(event("Late game", :live, [:saturday], starts: (22, 0), minutes: 60))
+  }
+
+  if rng.chance(0.6) {
+    plan.add_event(event("Night", :feed, [:saturday], starts: (0, 0), minutes: 6 * 60))
+  }
+}
+
+fn add_library(edit plan: Plan, edit rng: Rng) {
+  for seconds in [10, 20, 30, 60, 90] { plan.add_program(trailer("Trailer {seconds}", seconds)) }
+  plan.add_program(Program { ..trailer("Scary", 40), rating: :sixteen, showings_left: 3 })
+  for title in ["Routa", "Kaamos"] {
+    shown = rng.below(2)
+    for number in 1..=2 + rng.below(3) {
+      program = draw_program(title, plan.week, edit rng)
+      plan.add_program(Program { ..program, episode: number, is_shown_before: number <= shown })
+    }
+  }
+
+  for i in 0..3 + rng.below(10) {
+    plan.add_program(draw_program("Single {i}", plan.week, edit rng))
+  }
+}
+
+// Some licenses begin or end at the midnight that follows the game.
+fn draw_program(title: Str, week: Week, edit rng: Rng) -> Program {
+  minutes = one_of(edit rng, [15, 30, 30, 45, 60, 60, 90])
+  var program = Program {
+    ..show(title, minutes),
+    length: minutes * minute - one_of(edit rng, [0, 0, 30, 100, 170]),
+    rating: one_of(edit rng, [Rating.all_ages, :all_ages, :seven, :twelve, :sixteen, :eighteen]),
+    showings_left: 1 + rng.below(3),
+    is_shown_before: rng.chance(0.6),
+  }
+
+  match rng.below(10) {
+    0 => program.licensed_until = week.date_of(:saturday)
+    1 => program.licensed_from = week.date_of(:sunday)
+    else => {}
+  }
+
+  program
+}
