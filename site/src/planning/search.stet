@@ -172,12 +172,21 @@ fn Search.add_break(edit self, span: Span) -> Second {
   trailers.sort_by(position => @stock.items[position].starts.last() else 0)
   lengths = trailers.map(position => Int(@stock.items[position].program.length))
   var now = span.start
-  for chosen in breaks.best_fit(lengths, span.length()) {
+  for chosen in breaks.best_fit(lengths, @room_for_trailers(span)) {
     @add(Pick { item: trailers[chosen], start: now })
     now += lengths[chosen]
   }
 
   now
+}
+
+// Trailers that were booked already, as on the day before, count toward a break that joins them.
+fn Search.room_for_trailers(self, span: Span) -> Size {
+  whole = @stock.break_around(span)
+  if whole.length() <= longest_break { return span.length() }
+
+  // It has to stop short of those that follow.
+  (whole.start + longest_break - span.start).clamp(0, span.length() - 1)
 }
 
 fn Search.add(edit self, pick: Pick) {

@@ -22,6 +22,9 @@ pub type Stock {
   pub readonly week: Week,
   pub readonly items: List<Item>,
   series_starts: List<List<Second>>,
+  // The trailers that have been handed out, from each one's start to its end, and back.
+  trailer_ends: Map<Second, Second> = Map(),
+  trailer_starts: Map<Second, Second> = Map(),
 }
 
 // `held` has bookings that are off the schedule for now, but count as handed out.
@@ -78,15 +81,29 @@ pub fn Item.is_out_by(self, second: Second) -> Bool {
 pub fn Stock.hand_out(edit self, pick: Pick) {
   @items[pick.item].starts.push(pick.start)
   @series_starts[@items[pick.item].series].push(pick.start)
+  if @items[pick.item].program.is_trailer() {
+    end = @end_of(pick)
+    @trailer_ends[pick.start] = end
+    @trailer_starts[end] = pick.start
+  }
 }
 
 // Undoes the latest `hand_out`.
 pub fn Stock.take_back(edit self, pick: Pick) {
   _ = @items[pick.item].starts.pop()
   _ = @series_starts[@items[pick.item].series].pop()
+  if @trailer_ends.swap_remove(pick.start) is some(end) { _ = @trailer_starts.swap_remove(end) }
 }
 
 pub fn Stock.end_of(self, pick: Pick) -> Second { pick.start + @items[pick.item].program.length }
+
+// The break that a span would be part of, with the trailers that run up to it or on from it.
+pub fn Stock.break_around(self, span: Span) -> Span {
+  var whole = span
+  while @trailer_starts.get(whole.start) is some(start) { whole.start = start }
+  while @trailer_ends.get(whole.end) is some(end) { whole.end = end }
+  whole
+}
 
 // How near a showing would be to the item's nearest other one.
 pub fn Stock.repeat_distance(self, pick: Pick) -> Int {
