@@ -60,7 +60,7 @@ pub fn release(edit plan: Plan, is_chosen: fn(Booking) -> Bool) {
 }
 
 // The ids of the episodes that have to be shown this week, ahead of these bookings.
-fn episodes_leading_to(bookings: [Booking], library: Library) -> Set<Int> {
+pub fn episodes_leading_to(bookings: [Booking], library: Library) -> Set<Int> {
   booked = Set.of(bookings.map(booking => booking.program))
   var leading = Set<Int>()
   for id, program in library {

@@ -4,9 +4,11 @@ import ../rules/schedule { Refused }
 import ../rules/slots { Booking }
 import ../rules/timetable { Overrun }
 import ../rules/week { Second, Span }
+import ./edits
 import ./filler { Wishes }
 import ./listing { Entry }
 import ./plan { Plan }
+import ./rescue
 
 // The same week always gets the same standby, so that one can be kept by its overrun alone.
 const seed = 1
@@ -28,17 +30,35 @@ pub fn prepare(planned: Plan, overrun: Overrun) -> Standby? {
     standbys: planned.standbys.filter(other => other.occurrence != overrun.occurrence),
   }
 
+  anchors = anchors_of(late)
   entries = planned.entries()
   var attempts = List<(Cost, Standby)>()
   for end in returns_after(game, planned, late) {
     window = Span { start: game.end, end }
-    standby = Standby { plan: rearranged(late, entries, window), window }
-    cost = cost_of(standby, entries)
-    if cost == (0, 0, 0, 0) { return standby }
-    attempts.push((cost, standby))
+
+    // The filler gets a free hand, and the pins are seen to first only if that goes badly for them.
+    for are_pins_first in [false, true] {
+      var plan = copy late
+      plan.bookings.retain(it => {
+        it.is_pinned or not window.has(it.start) or (are_pins_first and anchors.has(it))
+      })
+
+      standby = Standby { plan: rearranged(plan, entries, window, are_pins_first), window }
+      cost = cost_of(standby, entries, anchors)
+      if cost == (0, 0, 0, 0, 0) { return standby }
+      attempts.push((cost, standby))
+      if (cost.0, cost.1) == (0, 0) { break }
+    }
   }
 
   attempts.min_by(((cost, _)) => cost)?.1
+}
+
+// The pins that the game leaves alone, and the first showings that they follow.
+fn anchors_of(late: Plan) -> List<Booking> {
+  var plan = copy late
+  filler.clear(edit plan, plan.week.span())
+  plan.bookings
 }
 
 // The times at which the planned schedule could take over again. The last is the day's end, or
@@ -58,21 +78,21 @@ fn returns_after(game: Span, planned: Plan, late: Plan) -> List<Second> {
   early[..min(early.size, most_early_returns)] + [last]
 }
 
-fn rearranged(late: Plan, planned: [Entry], window: Span) -> Plan {
-  var plan = copy late
-  plan.bookings.retain(booking => booking.is_pinned or not window.has(booking.start))
-
+fn rearranged(take plan: Plan, planned: [Entry], window: Span, are_pins_first: Bool) -> Plan {
   // Later episodes drop out for now, if the first showing that they follow was in the window. They
   // are held, so that they can return once that has found a new time.
   waiting = plan.settle().map(it => it.booking).filter(booking => booking.start >= window.end)
 
   displaced = planned.filter(it => window.has(it.span().start) and not is_kept(it, plan))
   favorites = favorites_among(displaced, plan)
-  filler.fill(edit plan, window, seed, wishes: Wishes { favorites, held: waiting })
-  pin_again(edit plan, displaced, window)
+  if are_pins_first {
+    rescue.save_pins(edit plan, displaced.filter_map(entry => entry.booking()), waiting, window)
+  }
 
+  filler.fill(edit plan, window, seed, wishes: Wishes { favorites, held: waiting })
   plan.bookings.extend(waiting)
   fill_in_for(plan.settle(), edit plan, Wishes { favorites })
+  pin_again(edit plan, planned.filter_map(entry => entry.booking()), window)
   plan
 }
 
@@ -96,14 +116,21 @@ fn favorites_among(displaced: [Entry], plan: Plan) -> Map<Int, Int> {
   points
 }
 
-// A pinned program that has had to move is pinned at its new time.
-fn pin_again(edit plan: Plan, displaced: [Entry], window: Span) {
-  for pin in displaced.filter_map(entry => entry.booking()).filter(booking => booking.is_pinned) {
-    moved = plan.bookings.find_where(booking => {
-      booking.program == pin.program and not booking.is_pinned and window.has(booking.start)
+// A pinned program that has had to move is pinned at its new time, or the nearest of them.
+fn pin_again(edit plan: Plan, planned: [Booking], window: Span) {
+  pins = planned.filter(booking => booking.is_pinned)
+  for pin in pins {
+    missing = pins.count(it => it.program == pin.program)
+      - plan.bookings.count(it => it.program == pin.program and it.is_pinned)
+    if missing == 0 or plan.bookings.has(pin) { continue }
+    moved = plan.bookings.filter(it => {
+      it.program == pin.program
+        and not it.is_pinned
+        and (window.has(it.start) or not planned.has(it))
     })
 
-    if moved is some(position) { plan.bookings[position].is_pinned = true }
+    nearest = moved.min_by(it => (it.start - pin.start).abs()) else continue
+    edits.set_pinned(edit plan, nearest.start, true)
   }
 }
 
@@ -116,17 +143,20 @@ fn fill_in_for(lost: [Refused], edit plan: Plan, take wishes: Wishes) {
   }
 }
 
-// The worst comes first: pins lost, seconds unfilled, later slots changed and first showings lost.
-type Cost = (Int, Int, Int, Int)
+// The worst comes first: pins moved that the game left alone, pins lost, seconds unfilled, later
+// slots changed and first showings lost. A pin that has moved outside the window counts as lost.
+type Cost = (Int, Int, Int, Int, Int)
 
-fn cost_of(standby: Standby, planned: [Entry]) -> Cost {
+fn cost_of(standby: Standby, planned: [Entry], anchors: [Booking]) -> Cost {
   (plan, window) = (standby.plan, standby.window)
-  pins = planned.count(entry => entry.is_pinned()) - plan.bookings.count(it => it.is_pinned)
+  pins = planned.filter_map(entry => entry.booking()).filter(booking => booking.is_pinned)
+  saved = plan.bookings.count(it => it.is_pinned and (window.has(it.start) or pins.has(it)))
   later = planned.filter(entry => entry.span().start >= window.end and entry.booking() is not none)
   tonight = plan.bookings.filter(it => window.has(it.start)).map(it => it.program)
   premieres = planned.filter(entry => entry.kind == :premiere and window.has(entry.span().start))
   (
-    pins,
+    anchors.count(it => it.is_pinned and not plan.bookings.has(it)),
+    pins.size - saved,
     plan.schedule().gap_seconds(window),
     later.count(entry => not is_kept(entry, plan)),
     premieres.count(entry => entry.booking() is some(booking) and not tonight.has(booking.program)),

@@ -53,6 +53,47 @@ test "a pin stays at its time if it can, and otherwise moves and stays pinned" {
   expect prepare(plan, overrun(30))?.plan.bookings.count(it => it.is_pinned) == 2
 }
 
+test "pins are moved even where dropping them would fit exactly" {
+  var plan = saturday([rerun("A", 50), rerun("B", 55), rerun("C", 60)])
+  plan.bookings[0].is_pinned = true
+  expect evening(plan, 30) == ["Sat 20:30 A", "Sat 21:20 Spare", "Sat 22:00 C"]
+
+  plan.bookings[1].is_pinned = true
+  plan.add_program(rerun("Filler", 50))
+  expect evening(plan, 70) == ["Sat 21:10 A", "Sat 22:00 B"]
+}
+
+test "a pinned episode isn't moved for an exact fit, but the one that it follows may be" {
+  var plan = saturday([rerun("A", 60), episode("Routa", 1, 60), episode("Routa", 2, 50)])
+  plan.bookings[2].is_pinned = true
+  expect evening(plan, 40) == ["Sat 21:00 Routa, ep. 1", "Sat 22:00 Routa, ep. 2"]
+
+  plan.library[plan.bookings[1].program] = episode("Routa", 1, 50)
+  expect evening(plan, 40)
+    == ["Sat 20:40 Routa, ep. 1", "Sat 21:30 Spare", "Sat 22:00 Routa, ep. 2"]
+}
+
+test "a first showing is saved for the pin that follows it on a later day" {
+  var plan = saturday([episode("Routa", 1, 50), rerun("B", 60), rerun("C", 60)])
+  plan.add_program(episode("Routa", 2, 30))
+  plan.bookings.push(Booking { program: plan.last_id, start: at(:sunday, 20), is_pinned: true })
+  plan.library[plan.last_id].licensed_from = plan.week.date_of(:sunday)
+  expect evening(plan, 30)
+    == ["Sat 20:30 Routa, ep. 1", "Sat 21:20 Spare", "Sat 22:00 C", "Sun 20:00 Routa, ep. 2"]
+}
+
+test "a later day's pin that drops out and comes back is still pinned" {
+  var plan = saturday([episode("Routa", 1, 60)])
+  plan.add_program(Program { ..episode("Routa", 2, 60), showings_left: 2 })
+  pin = Booking { program: plan.last_id, start: at(:sunday, 22), is_pinned: true }
+  plan.bookings.extend([Booking { program: pin.program, start: at(:sunday, 18) }, pin])
+  plan.add_event(event("Day", :feed, [:sunday], starts: (6, 0), minutes: 12 * 60))
+  plan.add_event(event("Evening", :feed, [:sunday], starts: (19, 0), minutes: 180))
+  expect evening(plan, 150)
+    == ["Sat 22:30 Spare", "Sun 18:00 Routa, ep. 1", "Sun 22:00 Routa, ep. 2"]
+  expect prepare(plan, overrun(150))?.plan.bookings.last() == pin
+}
+
 test "an episode that's lost takes the next one's place, so the series stays in order" {
   var plan = saturday([episode("Routa", 1, 60)])
   plan.add_program(episode("Routa", 2, 60))

@@ -1,0 +1,67 @@
+// Finds new times for the pins that a long game has pushed out. The filler would give one up for an
+// exact fit, so when it has, the standby is tried again with these placed before anything else.
+import ../rules/slots { Booking }
+import ../rules/week { Second, Span, minute }
+import ./filler
+import ./plan { Plan }
+import ./search { longest_break, soonest_repeat }
+import ./stock { Pick, Stock }
+
+const step = 5 * minute
+
+// `displaced` has the window's planned bookings that are off the plan, in order, and `held` has the
+// later ones that wait for them. A pin comes with the first showings that it follows, or not at
+// all.
+pub fn save_pins(edit plan: Plan, displaced: [Booking], held: [Booking], window: Span) {
+  for pin in (displaced + held).filter(booking => booking.is_pinned) {
+    var wanted = missing_before(pin, displaced, plan, window)
+    if window.has(pin.start) { wanted.push(pin) }
+    if with_placed(copy plan, wanted, held, window) is some(saved) { plan = saved }
+  }
+}
+
+// The displaced first showings that a pin has to follow.
+fn missing_before(pin: Booking, displaced: [Booking], plan: Plan, window: Span) -> List<Booking> {
+  var needed = filler.episodes_leading_to([pin], plan.library)
+  for booking in plan.bookings {
+    if booking.start < max(pin.start, window.end) { _ = needed.swap_remove(booking.program) }
+  }
+
+  displaced
+    .filter(booking => needed.swap_remove(booking.program))
+    .map(it => Booking { ..it, is_pinned: false })
+}
+
+fn with_placed(take plan: Plan, bookings: [Booking], held: [Booking], window: Span) -> Plan? {
+  for booking in bookings {
+    plan.bookings.push(Booking { ..booking, start: try start_for(booking, plan, held, window) })
+  }
+
+  plan
+}
+
+// Its own time if that's free, or else the first gap's start or five-minute mark that will do.
+fn start_for(booking: Booking, plan: Plan, held: [Booking], window: Span) -> Second? {
+  schedule = plan.schedule()
+  stock = Stock(schedule, held: held)
+  item = try stock.items.find_where(it => it.id == booking.program)
+  length = stock.items[item].program.length
+  var starts = List<Second>()
+  for gap in schedule.gaps().map(gap => gap.within(window)) {
+    latest = gap.end - length
+    if latest < gap.start { continue }
+    if gap.start <= booking.start <= latest { starts.insert(0, booking.start) }
+    starts.push(gap.start)
+    for mark in gap.start.ceil_div(step) * step..=latest by step { starts.push(mark) }
+  }
+
+  starts.first_where(start => {
+    span = Span { start, end: start + length }
+    stock.allows(item, span)
+      and if stock.items[item].program.is_trailer() {
+        stock.break_around(span).length() <= longest_break
+      } else {
+        stock.repeat_distance(Pick { item, start }) >= soonest_repeat
+      }
+  })
+}

@@ -1,0 +1,90 @@
+// A standby keeps the pins that it can. What it can is worked out here by asking the proved
+// schedule, with none of the standby's or the filler's code.
+import ../rules/slots { Booking }
+import ../rules/week { Second }
+import ./plan { Plan }
+import ./weekends { Weekend }
+
+fn pins_of(plan: Plan) -> List<Booking> { plan.schedule().bookings().filter(it => it.is_pinned) }
+
+// The week if the game ran long and nobody did anything about it.
+fn left_alone(weekend: Weekend) -> Plan {
+  late = Plan { ..weekend.plan, overruns: weekend.plan.overruns + [weekend.overrun] }
+  Plan { ..late, bookings: late.schedule().bookings() }
+}
+
+fn is_first_showing_before_a_pin(plan: Plan, booking: Booking) -> Bool {
+  program = plan.library[booking.program]
+  not program.is_shown_before
+    and plan.bookings.first_where(it => it.program == booking.program) == booking
+    and pins_of(plan).any(pin => program.precedes(plan.library[pin.program]))
+}
+
+// Whether a pin could start on a five-minute mark before morning, if all that's unpinned gave way.
+fn has_room_for(pin: Booking, weekend: Weekend) -> Bool {
+  late = left_alone(weekend)
+  whistle = weekend.plan.timetable().span_of(weekend.overrun.occurrence)?.end else return false
+  morning = late.week.span_of(late.week.day_at(whistle)).end
+  fixed = late.bookings.filter(it => {
+    it.start < whistle or it.is_pinned or is_first_showing_before_a_pin(late, it)
+  })
+
+  neighbors = fixed + weekend.plan.bookings.filter(it => it.start >= morning)
+  for start in whistle.ceil_div(300) * 300..=morning - late.library[pin.program].length by 300 {
+    moved = Booking { ..pin, start }
+    if is_well_spaced(moved, neighbors, late)
+        and Plan { ..late, bookings: fixed + [moved] }.schedule().refused.is_empty() {
+      return true
+    }
+  }
+
+  false
+}
+
+fn is_well_spaced(moved: Booking, others: [Booking], plan: Plan) -> Bool {
+  if not plan.library[moved.program].is_trailer() {
+    return others.all(it => it.program != moved.program or (it.start - moved.start).abs() >= 10_800)
+  }
+
+  others.all(
+    it => not plan.library[it.program].is_trailer() or (it.start - moved.start).abs() > 180
+  )
+}
+
+fn check_untouched_pins(seed: Int) {
+  weekend = Weekend(seed)
+  kept = pins_of(weekend.standby().plan)
+  expect pins_of(left_alone(weekend)).filter(pin => not kept.has(pin)) == []
+}
+
+fn check_displaced_pins(seed: Int) {
+  weekend = Weekend(seed)
+  untouched = pins_of(left_alone(weekend))
+  morning = weekend.plan.week.span_of(:saturday).end
+  displaced = pins_of(weekend.plan).filter(pin => pin.start < morning and not untouched.has(pin))
+  if displaced.any(pin => has_room_for(pin, weekend)) {
+    expect pins_of(weekend.standby().plan).size > untouched.size
+  }
+}
+
+fn check_pinned_programs(seed: Int) {
+  weekend = Weekend(seed)
+  (before, after) = (weekend.plan.bookings, weekend.standby().plan.schedule().bookings())
+  for id, _ in weekend.plan.library {
+    lost = before.count(it => it.program == id and it.is_pinned)
+      - after.count(it => it.program == id and it.is_pinned)
+    expect lost >= 0
+    expect lost == 0 or after.all(it => it.program != id or it.is_pinned or before.has(it))
+  }
+}
+
+test "a pin that the overrun leaves alone stays at its time" { check_untouched_pins(each(0..1000)) }
+
+test "where a displaced pin has room, one is saved" { check_displaced_pins(each(0..1000)) }
+test "no pin is made up, and none comes back unpinned" { check_pinned_programs(each(0..1000)) }
+
+test "any other weekend keeps its pins too" (seed: Int) {
+  check_untouched_pins(seed)
+  check_displaced_pins(seed)
+  check_pinned_programs(seed)
+}
