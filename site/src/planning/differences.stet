@@ -1,5 +1,4 @@
 // What a standby changes, in words.
-import ../rules/slots { Content }
 import ../rules/week { Second, Span, Week }
 import ./listing { Entry }
 import ./wording
@@ -14,16 +13,15 @@ pub table Verb | label: Str {
 
 pub data Difference { verb: Verb, name: Text, detail: Text, when: Second }
 
-// It leaves out trailers and gaps, and goes in order of time.
+// It leaves out gaps and unpinned trailers, and goes in order of time. A pin that moves stays
+// pinned, so it's never taken for another showing of its program.
 pub fn between(planned: [Entry], standby: [Entry], week: Week) -> List<Difference> {
   var arrivals = only_in(standby, planned)
   var differences = List<Difference>()
   for entry in only_in(planned, standby) {
     name = if entry.is_pinned() { "{entry.name} (pinned)" } else { entry.name }
     (was, when) = (entry.span(), entry.span().start)
-    (verb, detail) = match arrivals.find_where(
-      other => is_same_thing(entry.slot.content, other.slot.content)
-    ) {
+    (verb, detail) = match arrivals.find_where(other => other.slot.content == entry.slot.content) {
       some(position) => compare(was, arrivals.remove(position).span(), week)
       none => (Verb.dropped, "was {wording.day_and_time(week, when)}")
     }
@@ -46,11 +44,8 @@ pub fn between(planned: [Entry], standby: [Entry], week: Week) -> List<Differenc
 
 fn only_in(these: [Entry], those: [Entry]) -> List<Entry> {
   slots = Set.of(those.map(entry => entry.slot))
-  these.filter(entry => entry.kind is not (:trailer | :gap) and not slots.has(entry.slot))
-}
-
-fn is_same_thing(a: Content, b: Content) -> Bool {
-  if a is :program(id, _) { b is :program(other, _) and id == other } else { a == b }
+  listed = these.filter(entry => entry.kind is not (:trailer | :gap) or entry.is_pinned())
+  listed.filter(entry => not slots.has(entry.slot))
 }
 
 fn compare(was: Span, now: Span, week: Week) -> (Verb, Text) {

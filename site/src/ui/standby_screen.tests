@@ -1,8 +1,10 @@
 import test_tabs { css }
 import ../fixtures { at, episode, event, plain_week, show }
 import ../page_fixtures { blocks, downloaded_lines, feed, open_with }
+import ../planning/differences
 import ../planning/plan { Plan }
 import ../planning/targets { Targets }
+import ../planning/weekends { Weekend }
 import ../rules/program { Program }
 import ../rules/slots { Booking }
 import ../rules/week { Day }
@@ -125,4 +127,19 @@ test "an episode that's lost for the evening shows what it costs later in the we
   expect tab.is_visible("Later in the week, to keep the rules")
   expect tab.is_visible("Mon 21:30 → Tue 19:00") and tab.is_visible("was Tue 19:00")
   expect tab.is_visible("It opens 10 min of gaps later in the week.")
+}
+
+// differences.tests checks the lines themselves.
+test "every line of a drawn standby's changes is on the screen" {
+  set_time_limit(120s)
+  var weekend = Weekend(each(0..12))
+  weekend.overrun.minutes = 120
+  (planned, late) = (weekend.plan.entries(), weekend.standby().plan.entries())
+  lines = differences.between(planned, late, weekend.plan.week)
+
+  tab = open_with(weekend.plan)
+  tab.click("Standby")
+  tab.type("Overrun in minutes", "120")
+  expect tab.texts(css(".changes li > *")).chunks(3).map(cells => cells.join("|"))
+    == lines.map(it => "{it.verb.label}|{it.name}|{it.detail}")
 }

@@ -1,0 +1,119 @@
+import ../fixtures { at, event, plain_week, show, trailer }
+import ../rules/slots { Booking }
+import ../rules/timetable { Occurrence, Overrun }
+import ./plan { Plan }
+import ./weekends { Weekend }
+
+fn changes(weekend: Weekend) -> List<Difference> {
+  between(weekend.plan.entries(), weekend.standby().plan.entries(), weekend.plan.week)
+}
+
+fn in_words(plan: Plan, minutes: Int) -> List<Text> {
+  overrun = Overrun { occurrence: Occurrence { event: 1, day: :saturday }, minutes }
+  changes(Weekend { plan, overrun }).map(it => "{it.verb.label} {it.name}: {it.detail}")
+}
+
+// The game ends at 20:00, and only the hour after it is open.
+fn saturday() -> Plan {
+  var plan = Plan { week: plain_week() }
+  plan.add_event(event("Game", :live, [:saturday], starts: (18, 0), minutes: 120))
+  plan.add_event(event("Night", :feed, [:saturday], starts: (21, 0), minutes: 9 * 60))
+  plan
+}
+
+test "a pinned trailer is listed, unlike the filler's" {
+  var plan = saturday()
+  for i, title in ["Appeal", "Ident"] {
+    plan.add_program(trailer(title, 60))
+    start = at(:saturday, 20, minutes: i)
+    plan.bookings.push(Booking { program: plan.last_id, start, is_pinned: title == "Appeal" })
+  }
+
+  expect in_words(plan, 70) == [
+    "Longer Game: 18:00–20:00 → 18:00–21:10",
+    "Dropped Appeal (pinned): was Sat 20:00",
+    "Shorter Night: 21:00–06:00 → 21:10–06:00",
+  ]
+}
+
+test "of two showings, it's the pinned one that's said to have moved" {
+  var plan = saturday()
+  plan.add_program(show("Sketch", 10))
+  plan.library[3].showings_left = 2
+  plan.bookings = [
+    Booking { program: 3, start: at(:saturday, 20) },
+    Booking { program: 3, start: at(:saturday, 20, minutes: 30), is_pinned: true },
+  ]
+  expect in_words(plan, 50)[1..]
+    == ["Dropped Sketch: was Sat 20:00", "Moved Sketch (pinned): Sat 20:30 → Sat 20:50"]
+}
+
+data Row { name: Text, span: Span }
+
+// All that's on the air, apart from the filler's trailers.
+fn rows_of(plan: Plan) -> List<Row> {
+  var rows = List<Row>()
+  for slot in plan.schedule().slots {
+    name = match slot.content {
+      :gap => continue
+      :event(occurrence) => plan.events[occurrence.event].title
+      :program(id, true) => "{plan.library[id].name()} (pinned)"
+      :program(id, false) if plan.library[id].is_trailer() => continue
+      :program(id, false) => plan.library[id].name()
+    }
+
+    rows.push(Row { name, span: slot.span })
+  }
+
+  rows
+}
+
+// Whether a line says that what was at one time is now at the other.
+fn tells_of(line: Difference, was: Span, now: Span, week: Week) -> Bool {
+  starts = "{wording.day_and_time(week, was.start)} → {wording.day_and_time(week, now.start)}"
+  spans = "{wording.from_and_to(week, was)} → {wording.from_and_to(week, now)}"
+  match line.verb {
+    :moved => now.length() == was.length() and now != was and line.detail == starts
+    :longer => now.length() > was.length() and line.detail == spans
+    :shorter => now.length() < was.length() and line.detail == spans
+    :dropped | :added => false
+  }
+}
+
+// Each line has to cross off a row that has gone, one that has come, or both, and leave none.
+fn check_lines(seed: Int) {
+  weekend = Weekend(seed)
+  (week, lines) = (weekend.plan.week, changes(weekend))
+  (before, after) = (rows_of(weekend.plan), rows_of(weekend.standby().plan))
+  var gone = before.filter(row => not after.has(row))
+  var come = after.filter(row => not before.has(row))
+  for line in lines {
+    time = wording.day_and_time(week, line.when)
+    if line.verb == :added {
+      expect line.detail == time
+      _ = cross_off(edit come, line.name, span => span.start == line.when)
+      continue
+    }
+
+    was = cross_off(edit gone, line.name, span => span.start == line.when)
+    if line.verb == :dropped {
+      expect line.detail == "was {time}"
+    } else {
+      _ = cross_off(edit come, line.name, now => tells_of(line, was, now, week))
+    }
+  }
+
+  expect gone == [] and come == []
+  expect lines.map(line => line.when) == lines.map(line => line.when).sorted()
+}
+
+fn cross_off(edit rows: List<Row>, name: Str, is_meant: fn(Span) -> Bool) -> Span {
+  position = rows.find_where(row => row.name == name and is_meant(row.span))
+  rows.remove(position else panic("a line tells of something that didn't happen")).span
+}
+
+test "the lines tell of all that a standby changes, and of nothing else" {
+  check_lines(each(0..1000))
+}
+
+test "so they do on any other weekend" (seed: Int) { check_lines(seed) }
