@@ -4,6 +4,7 @@ import ../rules/timetable { ExtraMinutes, Occurrence }
 import ../rules/week { Day }
 import ./drawn { DrawnPlan }
 import ./sample
+import ./weekends { Weekend }
 import ./wording
 
 fn overrun(minutes: ExtraMinutes) -> Overrun {
@@ -145,3 +146,35 @@ test "a standby leaves what has aired alone, and the library too" (
   expect schedule.refused.is_empty() and standby.plan.library == plan.library
   expect schedule.bookings().filter(it => it.start < standby.window.start) == aired
 }
+
+fn check_outside_the_window(seed: Int) {
+  weekend = Weekend(seed)
+  (planned, Standby { plan, window }) = (weekend.plan, weekend.standby())
+  expect plan.schedule().refused.is_empty()
+  expect plan == Plan { ..planned, bookings: plan.bookings, overruns: [weekend.overrun] }
+
+  (before, after) = (planned.schedule().slots, plan.schedule().slots)
+  expect window.start == planned.timetable().span_of(weekend.overrun.occurrence)?.end
+  expect after.filter(it => it.span.end < window.start)
+    == before.filter(it => it.span.end < window.start)
+
+  // Only the loss of a first showing can reach past the return to the plan.
+  shown = after.filter(it => it.span.start < window.end)
+  is_in_order = planned.entries().all(entry => {
+    booking = entry.booking() else return true
+    entry.kind != :premiere
+      or not window.has(booking.start)
+      or shown.any(it => it.shows(booking.program))
+  })
+
+  if is_in_order {
+    expect plan.schedule().bookings().filter(it => it.start >= window.end)
+      == planned.bookings.filter(it => it.start >= window.end)
+  }
+}
+
+test "a busy weekend's standby changes only its evening, unless a series is held up" {
+  check_outside_the_window(each(0..1000))
+}
+
+test "so does any other weekend's" (seed: Int) { check_outside_the_window(seed) }

@@ -6,6 +6,7 @@ import ../fixtures { event, show, trailer, week_of }
 import ../rules/program { Program, Rating }
 import ../rules/timetable { Occurrence, Overrun }
 import ../rules/week { Day, Span, Week, minute }
+import ./differences
 import ./filler
 import ./plan { Plan }
 import ./standby { Standby }
@@ -91,4 +92,20 @@ fn draw_program(title: Str, week: Week, edit rng: Rng) -> Program {
   }
 
   program
+}
+
+// The tests that use them would pass on empty evenings, so this makes sure that they have work to
+// do.
+test "the weekends' standbys move and drop pins, and reach into the next day" {
+  var moved_pins = 0, dropped_pins = 0, later_changes = 0
+  for seed in 0..200 {
+    weekend = Weekend(seed)
+    Standby { plan, window } = weekend.standby()
+    lines = differences.between(weekend.plan.entries(), plan.entries(), plan.week)
+    moved_pins += Int(lines.any(it => it.verb == :moved and it.name.ends_with("(pinned)")))
+    dropped_pins += Int(lines.any(it => it.verb == :dropped and it.name.ends_with("(pinned)")))
+    later_changes += Int(lines.any(it => it.when >= window.end))
+  }
+
+  expect [moved_pins, dropped_pins, later_changes].all(count => count >= 10)
 }
