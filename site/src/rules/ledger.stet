@@ -1,4 +1,5 @@
 // A week that's being written down from its start. Every showing has to get past `book`.
+import ./grounds { breaks_rule }
 import ./program { Library, Program }
 import ./slots {
   Booking, Slot, is_in_turn, keep_dates_and_ratings, keep_episode_order, keep_within_showings,
@@ -58,11 +59,35 @@ spec fn Ledger.has_place_for(self, booking: Booking, limit: Second) -> Bool {
     and is_in_turn(program, @slots, @library)
 }
 
+pub spec fn gap_between(start: Second, end: Second) -> [Slot] {
+  if start < end { [Slot { span: Span { start, end }, content: :gap }] } else { [] }
+}
+
 // Grants the booking just when it keeps every rule, and is over by `limit`.
 pub fn Ledger.book(edit self, booking: Booking, limit: Second) {
   require limit <= @week.length()
   claim succeeds == old @has_place_for(booking, limit)
   claim if fails { identical(self, old self) } else { @slots.last()?.booking() == booking }
+  claim @week == old @week and identical(@library, old @library)
+  claim if succeeds {
+    booking.start < @end <= limit
+      and @slots
+        == old @slots + gap_between(old @end, booking.start) + [
+          Slot {
+            span: Span { start: booking.start, end: @end },
+            content: :program(booking.program, booking.is_pinned),
+          },
+        ]
+  }
+
+  claim if fails reason {
+    if reason == :no_room {
+      @library.get(booking.program) is some(program)
+        and (booking.start < @end or booking.start + program.length > limit)
+    } else {
+      breaks_rule(reason, booking, @slots, @library, @week)
+    }
+  }
 
   id = booking.program
   program = copy (@library.get(id) else fail Refusal.not_in_library)
