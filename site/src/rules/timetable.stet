@@ -1,5 +1,6 @@
 // The fixed events that the rest of the week is built around.
 import ./program { Language, RunningTime }
+import ./punctuality { Agenda, times_aired }
 import ./week { Day, Span, Week, clock_on, minute, whole_day }
 
 // A feed is a block that runs by itself, such as the night's rolling headlines.
@@ -33,6 +34,19 @@ pub data Overrun { occurrence: Occurrence, minutes: ExtraMinutes }
 pub data Airing { occurrence: Occurrence, span: Span }
 
 pub fn Event.span_on(self, week: Week, day: Day) -> Span {
+  // The studio's clock shows the entered times, unless it skips them or the week is over.
+  spec ends = (@starts + @length) % whole_day
+  spec is_inside = clock_on(day, @starts) + @length <= 7 * whole_day
+  claim week.day_at(result.start) == day and result.start <= result.end <= week.length()
+  claim week.time_at(result.start) == @starts or week.skips(clock_on(day, @starts))
+  claim if is_inside {
+    week.time_at(result.end) == ends or week.skips(clock_on(day, @starts) + @length)
+  }
+
+  claim if is_inside {
+    (result.length() - @length).abs() <= week.clock_shift().abs()
+  }
+
   start = clock_on(day, @starts)
   Span { start: week.second_at(start), end: week.second_at(start + @length) }
 }
@@ -61,10 +75,35 @@ pub type Timetable { pub readonly week: Week, pub readonly airings: List<Airing>
 // After an overrun, a bulletin waits and is then read in full. Anything else goes on without us,
 // so it's joined late, or missed.
 pub fn Timetable.new(week: Week, events: Events, overruns: [Overrun]) -> Timetable {
-  claim result.week == week
+  spec agenda = Agenda { week, events, overruns }
+  claim result.week == week and agenda.is_kept_by(result.airings)
+
+  // Nothing airs that wasn't entered, and all that was entered airs unless it's crowded out.
+  claim every it: Occurrence { times_aired(it, result.airings) <= agenda.times_listed(it) }
+  claim every it: Occurrence {
+    if agenda.times_listed(it) > 0 {
+      times_aired(it, result.airings) > 0 or agenda.is_crowded_out(it, result.airings)
+    }
+  }
 
   var airings = List<Airing>()
-  for (kind, wanted) in wanted_airings(week, events, overruns) {
+  queue = wanted_airings(week, events, overruns)
+  for at, (kind, wanted) in queue {
+    invariant every airing in airings { airing.span.start < airing.span.end <= week.length() }
+    invariant agenda.is_kept_by(airings)
+    invariant if at == 0 {
+      airings.is_empty()
+    } else {
+      (every airing in airings {
+        agenda.due_start(airing.occurrence) <= queue[at - 1].1.span.start
+      }) and agenda.is_busy(queue[at - 1].1.span.start, airings.last()?.span.end else 0, airings)
+    }
+
+    invariant every it: Occurrence { times_aired(it, airings) <= times_wanted(it, queue[..at]) }
+    invariant every (_, done) in queue[..at] {
+      times_aired(done.occurrence, airings) > 0 or agenda.is_crowded_out(done.occurrence, airings)
+    }
+
     start = max(wanted.span.start, airings.last()?.span.end else 0)
     delay = if kind == :news { start - wanted.span.start } else { 0 }
     end = min(wanted.span.end + delay, week.length())
@@ -78,10 +117,41 @@ pub fn Timetable.span_of(self, occurrence: Occurrence) -> Span? {
   @airings.first_where(airing => airing.occurrence == occurrence)?.span
 }
 
+spec fn times_wanted(it: Occurrence, wanted: [(EventKind, Airing)]) -> Int {
+  wanted.count(((_, airing)) => airing.occurrence == it)
+}
+
+spec fn are_due(wanted: [(EventKind, Airing)], agenda: Agenda) -> Bool {
+  every (kind, airing) in wanted {
+    (kind == :news) == agenda.is_news(airing.occurrence)
+      and airing.span.start == agenda.due_start(airing.occurrence)
+      and airing.span.end == agenda.due_end(airing.occurrence)
+      and airing.span.start <= airing.span.end <= agenda.week.length()
+  }
+}
+
 fn wanted_airings(week: Week, events: Events, overruns: [Overrun]) -> List<(EventKind, Airing)> {
+  spec agenda = Agenda { week, events, overruns }
+  claim are_due(result, agenda)
+  claim every it: Occurrence { times_wanted(it, result) == agenda.times_listed(it) }
+  claim every i in 1..result.size { result[i - 1].1.span.start <= result[i].1.span.start }
+
   var wanted = List<(EventKind, Airing)>()
   for id, event in events {
-    for day in event.days {
+    invariant are_due(wanted, agenda)
+    invariant every it: Occurrence {
+      times_wanted(it, wanted) == (if _rest.has(it.event) { 0 } else { agenda.times_listed(it) })
+    }
+
+    spec before = wanted
+    for at, day in event.days {
+      invariant are_due(wanted, agenda)
+      invariant every it: Occurrence {
+        times_wanted(it, wanted)
+          == times_wanted(it, before)
+            + (if it.event == id { event.days[..at].count_of(it.day) } else { 0 })
+      }
+
       occurrence = Occurrence { event: id, day }
       extra = overruns.filter(it => it.occurrence == occurrence).sum(it => it.minutes) * minute
       planned = event.span_on(week, day)

@@ -55,3 +55,25 @@ test "events clash when they share a second, even across the morning" {
   expect not game.runs_past_the_week()
   expect Event { ..game, days: [:sunday] }.runs_past_the_week()
 }
+
+test "a feed that a game outlasts is missed, and a bulletin waits until the week is over" {
+  var events = hockey_night()
+  expect spans(Timetable(plain_week(), events, [hockey_runs_over(600)]))[1..]
+    == [(3, lasting(at(:friday, 18), 740)), (2, lasting(at(:saturday, 6, minutes: 20), 25))]
+
+  events.clear()
+  events[1] = event("Game", :live, [:sunday], starts: (3, 0), minutes: 120)
+  events[2] = event("News", :news, [:sunday], starts: (5, 0), minutes: 30)
+  game = Occurrence { event: 1, day: :sunday }
+  expect spans(Timetable(plain_week(), events, [Overrun { occurrence: game, minutes: 50 }]))[1..]
+    == [(2, lasting(at(:sunday, 5, minutes: 50), 10))]
+  expect spans(Timetable(plain_week(), events, [Overrun { occurrence: game, minutes: 90 }]))
+    == [(1, lasting(at(:sunday, 3), 180))]
+}
+
+test "an event that's wholly in the hour that the clocks skip isn't on that night" {
+  var events = Events()
+  events[1] = event("News", :news, [:friday, :saturday], starts: (3, 30), minutes: 10)
+  expect Timetable(week_of("2027-03-22"), events, []).airings.map(it => it.occurrence.day)
+    == [:friday]
+}

@@ -78,10 +78,16 @@ pub fn Week.clock_at(self, second: Second) -> Int {
   if second < @shift_second() { second } else { second + @clock_shift() }
 }
 
+// Whether this is a reading from 03:00 up to 04:00 on the night that the clocks go forward.
+pub spec fn Week.skips(self, clock: Int) -> Bool {
+  @clock_shift() > 0 and 141 * hour <= clock < 142 * hour
+}
+
 // A reading that the clocks skip stands for the moment when they jump, and one that comes twice
 // for its first time. A reading outside the week stands for the week's nearest end.
 pub fn Week.second_at(self, clock: Int) -> Second {
   claim result <= @length()
+  claim if 0 <= clock <= 7 * whole_day and not @skips(clock) { @clock_at(result) == clock }
 
   reading = clock.clamp(0, 7 * whole_day)
   if reading < @shift_second() { reading } else { max(@shift_second(), reading - @clock_shift()) }
