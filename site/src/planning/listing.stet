@@ -26,6 +26,8 @@ pub fn Entry.occurrence(self) -> Occurrence? {
 }
 
 pub fn entries_of(schedule: Schedule, events: Events) -> List<Entry> {
+  claim result.map(entry => entry.slot) == schedule.slots
+
   var entries = List<Entry>(), shown = Set<Int>()
   for slot in schedule.slots {
     match slot.content {

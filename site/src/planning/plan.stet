@@ -1,8 +1,9 @@
 // Everything that the scheduler has entered or decided.
 import json { Json }
 import ../rules/program { Library, Program }
-import ../rules/schedule { Refused, Schedule }
-import ../rules/slots { Booking }
+import ../rules/punctuality { Agenda, times_aired }
+import ../rules/schedule { Refused, Schedule, times_granted, times_refused }
+import ../rules/slots { Booking, Slot }
 import ../rules/timetable { Event, Events, Occurrence, Overrun, Timetable }
 import ../rules/week { Week }
 import ./listing { Entry }
@@ -23,9 +24,32 @@ pub data Plan {
 
 pub Plan is Json
 
-pub fn Plan.timetable(self) -> Timetable { Timetable(@week, @events, @overruns) }
+pub fn Plan.timetable(self) -> Timetable {
+  spec agenda = Agenda { week: @week, events: @events, overruns: @overruns }
+  claim result.week == @week and agenda.is_kept_by(result.airings)
+  claim every it: Occurrence {
+    times_aired(it, result.airings) <= agenda.times_listed(it)
+      and (agenda.times_listed(it) == 0
+        or times_aired(it, result.airings) > 0
+        or agenda.is_crowded_out(it, result.airings))
+  }
 
-pub fn Plan.schedule(self) -> Schedule { Schedule(@timetable(), @library, @bookings) }
+  Timetable(@week, @events, @overruns)
+}
+
+pub fn Plan.schedule(self) -> Schedule {
+  claim result.week == @week and identical(result.library, @library)
+  claim every airing in @timetable().airings {
+    result.slots.has(Slot { span: airing.span, content: :event(airing.occurrence) })
+  }
+
+  claim every booking: Booking {
+    times_granted(result.slots, booking) + times_refused(result.refused, booking)
+      == @bookings.count_of(booking)
+  }
+
+  Schedule(@timetable(), @library, @bookings)
+}
 
 pub fn Plan.entries(self) -> List<Entry> { listing.entries_of(@schedule(), @events) }
 
@@ -38,21 +62,46 @@ fn is_live(events: Events, occurrence: Occurrence) -> Bool {
 // Forgets the games that have gone, and drops the bookings that the rules don't allow. It returns
 // those bookings.
 pub fn Plan.settle(edit self) -> List<Refused> {
+  // No booking goes without being returned, and none is made up.
+  claim every booking in old @bookings {
+    @bookings.has(booking) or times_refused(result, booking) > 0
+  }
+
+  claim every booking in @bookings { (old @bookings).has(booking) }
+  claim identical(@library, old @library) and identical(@events, old @events) and @week == old @week
+
   @overruns.retain(overrun => is_live(@events, overrun.occurrence))
   @standbys.retain(overrun => is_live(@events, overrun.occurrence))
   var losses = List<Refused>()
   for refused in @schedule().refused.filter(it => it.booking.is_pinned) {
+    invariant every booking in old @bookings {
+      @bookings.has(booking) or times_refused(losses, booking) > 0
+    }
+
+    invariant every booking in @bookings { (old @bookings).has(booking) }
+
     losses.extend(@make_way_for(refused))
   }
 
   schedule = @schedule()
   @bookings = schedule.bookings()
+  prove every booking in old @bookings {
+    @bookings.has(booking) or times_refused(losses + schedule.refused, booking) > 0
+  }
+
   (losses + schedule.refused).sorted_by(loss => loss.booking.start)
 }
 
 // A schedule serves the earlier booking first. So when a program has grown longer or lost showings,
 // this drops the unpinned ones that would get a pin's place, if that saves the pin.
 fn Plan.make_way_for(edit self, pin: Refused) -> List<Refused> {
+  claim every booking in old @bookings {
+    @bookings.has(booking) or (not booking.is_pinned and times_refused(result, booking) > 0)
+  }
+
+  claim every booking in @bookings { (old @bookings).has(booking) }
+  claim identical(self, Plan { ..old self, bookings: @bookings })
+
   rivals = @rivals_of(pin)
   rest = @bookings.filter(booking => not rivals.has(booking))
   if pins_in(Schedule(@timetable(), @library, rest)) <= pins_in(@schedule()) { return [] }
@@ -61,6 +110,8 @@ fn Plan.make_way_for(edit self, pin: Refused) -> List<Refused> {
 }
 
 fn Plan.rivals_of(self, pin: Refused) -> List<Booking> {
+  claim every booking in result { not booking.is_pinned }
+
   (id, start) = (pin.booking.program, pin.booking.start)
   unpinned = @bookings.filter(booking => not booking.is_pinned).sorted_by(booking => booking.start)
   match pin.reason {

@@ -137,7 +137,11 @@ fn book_until(
   }
 }
 
-pub fn Schedule.bookings(self) -> List<Booking> { @slots.filter_map(slot => slot.booking()) }
+pub fn Schedule.bookings(self) -> List<Booking> {
+  claim every booking: Booking { result.count_of(booking) == times_granted(@slots, booking) }
+
+  @slots.filter_map(slot => slot.booking())
+}
 
 pub fn Schedule.gaps(self) -> List<Span> {
   @slots.filter(slot => slot.is_gap()).map(slot => slot.span)
