@@ -61,15 +61,6 @@ pub fn place(edit plan: Plan, id: Int, start: Second, replacing: Second? = none)
     .filter(slot => not slot.span.overlaps(span))
     .filter_map(slot => slot.booking())
 
-  prove every slot in plan.schedule().slots {
-    if slot.booking() is some(booking) and booking.is_pinned and booking.start != replacing {
-      bookings.has(booking)
-    }
-  } by {
-    prove slots_without(plan, replacing).has(slot)
-    prove not slot.span.overlaps(span)
-  }
-
   // If the filler has used up the showings, it gives back the last of them.
   if bookings.count(booking => booking.program == id) >= program.showings_left {
     spare = bookings.find_last_where(booking => booking.program == id and not booking.is_pinned)

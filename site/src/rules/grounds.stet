@@ -64,21 +64,3 @@ pub spec fn showings_before(second: Int, program: Int, slots: [Slot]) -> Int {
 spec fn is_earlier_episode(a: Program, b: Program) -> Bool {
   a.title == b.title and a.episode is some(first) and b.episode is some(second) and first < second
 }
-
-// A reason stays true as the week is written on, so long as no program is put before the booking.
-pub proof fn reason_lasts(
-  reason: Refusal,
-  booking: Booking,
-  slots: [Slot],
-  more: [Slot],
-  timetable: Timetable,
-  library: Library,
-) {
-  require is_true_reason(reason, booking, slots, timetable, library)
-  require every slot in more { slot.booking() is none or slot.span.start >= booking.start }
-  claim is_true_reason(reason, booking, slots + more, timetable, library)
-
-  prove every id: Int {
-    showings_before(booking.start, id, slots + more) == showings_before(booking.start, id, slots)
-  }
-}

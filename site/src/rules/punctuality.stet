@@ -108,11 +108,5 @@ proof fn all_on_time(agenda: Agenda, timetable: Timetable, count: Int) {
     all_on_time(agenda, timetable, count - 1)
     this = airings[count - 1].occurrence
     prove times_aired(this, airings) > 0
-    if count > 1 {
-      prove airings == airings[..count - 1] + airings[count - 1..]
-      prove times_aired(this, airings[count - 1..]) > 0
-      prove times_aired(this, airings[..count - 1]) == 0
-      prove airings[count - 2].occurrence != this
-    }
   }
 }

@@ -1,6 +1,6 @@
 // A whole week that keeps the rules. It's all that the page draws or exports, and `Schedule.new` is
 // the only way to get one, so the filler, the editor and saved data can only propose bookings.
-import ./grounds { is_taken, is_true_reason, reason_lasts }
+import ./grounds { is_taken, is_true_reason }
 import ./ledger { Ledger, Refusal }
 import ./program { Library }
 import ./slots {

@@ -25,6 +25,7 @@ spec fn are_fair(
   }
 }
 
+// A reason stays true as the week is written on, so long as no program is put before its booking.
 proof fn reasons_last(
   refused: [Refused],
   before: [Slot],
@@ -48,11 +49,6 @@ proof fn reasons_last(
   }
 
   prove after == before + after[before.size..]
-  prove every it in refused {
-    is_true_reason(it.reason, it.booking, after, timetable, library)
-  } by {
-    reason_lasts(it.reason, it.booking, before, after[before.size..], timetable, library)
-  }
 }
 
 spec fn adds_no_event(before: [Slot], after: [Slot]) -> Bool {
