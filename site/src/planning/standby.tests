@@ -158,8 +158,8 @@ fn check_outside_the_window(seed: Int) {
   expect after.filter(it => it.span.end < window.start)
     == before.filter(it => it.span.end < window.start)
 
-  // Only the loss of a first showing can reach past the return to the plan.
-  shown = after.filter(it => it.span.start < window.end)
+  // Only a first showing that isn't over by the return to the plan can change what comes after.
+  shown = after.filter(it => it.span.end <= window.end)
   is_in_order = planned.entries().all(entry => {
     booking = entry.booking() else return true
     entry.kind != :premiere
@@ -175,6 +175,10 @@ fn check_outside_the_window(seed: Int) {
 
 test "a busy weekend's standby changes only its evening, unless a series is held up" {
   check_outside_the_window(each(0..1000))
+}
+
+test "an episode with no room before the return may run on into the next one's time" {
+  check_outside_the_window(2624)
 }
 
 test "so does any other weekend's" (seed: Int) { check_outside_the_window(seed) }
