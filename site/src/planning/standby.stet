@@ -32,12 +32,13 @@ pub fn prepare(planned: Plan, overrun: Overrun) -> Standby? {
 
   anchors = anchors_of(late)
   entries = planned.entries()
+  returns = returns_after(game, planned, late)
   var attempts = List<(Cost, Standby)>()
-  for end in returns_after(game, planned, late) {
-    window = Span { start: game.end, end }
 
-    // The filler gets a free hand, and the pins are seen to first only if that goes badly for them.
-    for are_pins_first in [false, true] {
+  // The filler gets a free hand, and the pins are seen to first only if that goes badly for them.
+  for are_pins_first in [false, true] {
+    for end in returns {
+      window = Span { start: game.end, end }
       var plan = copy late
       plan.bookings.retain(it => {
         it.is_pinned or not window.has(it.start) or (are_pins_first and anchors.has(it))
@@ -47,8 +48,9 @@ pub fn prepare(planned: Plan, overrun: Overrun) -> Standby? {
       cost = cost_of(standby, entries, anchors)
       if cost == (0, 0, 0, 0, 0) { return standby }
       attempts.push((cost, standby))
-      if (cost.0, cost.1) == (0, 0) { break }
     }
+
+    if attempts.any(((cost, _)) => cost is (0, 0, _, _, _)) { break }
   }
 
   attempts.min_by(((cost, _)) => cost)?.1
