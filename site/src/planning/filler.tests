@@ -4,6 +4,7 @@ import ../rules/week { Day, hour }
 import ./drawn { DrawnPlan }
 import ./sample
 import ./targets { Targets }
+import ./weekends { Weekend }
 
 test "the sample fills to the second and meets its targets, also when the clocks change" {
   set_time_limit(120s)
@@ -63,6 +64,15 @@ test "a refill breaks no rule, and keeps the pins and the other days" (
   expect plan.settle().is_empty()
 
   for i in 0..plan.bookings.size { plan.bookings[i].is_pinned = (pins >> (i % 8)) & 1 == 1 }
+  check_refill(plan, day)
+}
+
+// A drawn week has little left to show by Saturday, and few series that cross from day to day.
+test "so does a refill of a busy weekend's day" {
+  check_refill(Weekend(each(0..300)).plan, each(Day.saturday, Day.sunday))
+}
+
+fn check_refill(take plan: Plan, day: Day) {
   window = plan.week.span_of(day)
   kept = plan.bookings.filter(booking => booking.is_pinned or not window.has(booking.start))
   refill(edit plan, window, 2)
