@@ -1,4 +1,4 @@
-import ../fixtures { at, episode, lasting, library_of, plain_week }
+import ../fixtures { at, episode, lasting, library_of, plain_week, trailer }
 import ./plan { Plan }
 
 fn stock_of(programs: List<Program>, bookings: List<Booking>) -> Stock {
@@ -24,4 +24,13 @@ test "a showing that's taken back can be handed out again" {
 test "an episode that has been overtaken is never in turn" {
   second = Program { ..episode("Routa", 2, 30), is_shown_before: true }
   expect not stock_of([episode("Routa", 1, 30), second], []).allows(0, lasting(0, 30))
+}
+
+test "a trailer that's taken back is no longer part of a break" {
+  var stock = stock_of([trailer("Ident", 60)], [Booking { program: 1, start: 0 }])
+  stock.hand_out(Pick { item: 0, start: 60 })
+  expect stock.break_around(lasting(120, 1)) == lasting(0, 3)
+  stock.take_back(Pick { item: 0, start: 60 })
+  expect stock.break_around(lasting(120, 1)) == lasting(120, 1)
+  expect stock.break_around(lasting(0, 1)) == lasting(0, 1)
 }
