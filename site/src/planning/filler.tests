@@ -1,4 +1,4 @@
-import ../fixtures { episode, event, library_of, plain_week, show, trailer, week_of }
+import ../fixtures { at, episode, event, library_of, plain_week, show, trailer, week_of }
 import ../rules/program { Program }
 import ../rules/week { Day, hour }
 import ./drawn { DrawnPlan }
@@ -51,6 +51,14 @@ test "trailers beside a gap give their seconds back to it" {
   var plan = Plan { week: plain_week(), library, bookings: [Booking { program: 2, start: 0 }] }
   fill(edit plan, Span { start: 0, end: hour }, 1)
   expect plan.bookings == [Booking { program: 1, start: 0 }]
+}
+
+test "a day's refill leaves the program that runs on into the next day" {
+  film = Booking { program: 1, start: at(:monday, 5) }
+  library = library_of([show("Film", 120), show("Hour", 60)])
+  var plan = Plan { week: plain_week(), library, bookings: [film] }
+  refill(edit plan, plan.week.span_of(:monday), 1)
+  expect plan.schedule().slot_at(at(:tuesday, 6))?.booking() == film
 }
 
 test "a refill breaks no rule, and keeps the pins and the other days" (
