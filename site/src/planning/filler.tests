@@ -80,11 +80,34 @@ test "so does a refill of a busy weekend's day" {
   check_refill(Weekend(each(0..300)).plan, each(Day.saturday, Day.sunday))
 }
 
+test "and of a day on a channel that shows programs through 06:00" {
+  set_time_limit(120s)
+  var plan = sample.plan_for(week_of(each("2027-01-11", "2027-03-22", "2027-10-25")))
+  plan.events.retain((_, it) => it.kind != :feed and it.starts != 6 * hour)
+  for _, edit program in plan.library { program.showings_left *= 3 }
+  fill(edit plan, plan.week.span(), 1)
+  expect plan.settle().is_empty()
+  for day in Day.all { check_refill(plan, day) }
+}
+
+// What's on the air at each second before and after the window.
+fn outside(window: Span, plan: Plan) -> List<Slot> {
+  sides = [
+    Span { start: 0, end: window.start },
+    Span { start: window.end, end: plan.week.length() },
+  ]
+  sides
+    .flat_map(side => plan.schedule().slots.map(it => Slot { ..it, span: it.span.within(side) }))
+    .filter(slot => slot.span.length() > 0)
+}
+
 fn check_refill(take plan: Plan, day: Day) {
   window = plan.week.span_of(day)
+  other_days = outside(window, plan)
   kept = plan.bookings.filter(booking => booking.is_pinned or not window.has(booking.start))
   refill(edit plan, window, 2)
   expect plan.settle().is_empty()
+  expect outside(window, plan) == other_days
   expect kept.all(booking => plan.bookings.has(booking))
   expect plan.bookings.all(booking => window.has(booking.start) or kept.has(booking))
 }
