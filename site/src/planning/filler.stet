@@ -25,7 +25,7 @@ pub data Wishes {
 // Keeps every program that's there.
 pub fn fill(edit plan: Plan, window: Span, seed: Int, wishes: Wishes = Wishes {}) {
   loose = trailers_beside_gaps(plan.schedule())
-  release(edit plan, booking => window.has(booking.start) and loose.has(booking.start))
+  release(edit plan, window, booking => loose.has(booking.start))
 
   var best = try_filling(plan, window, seed, wishes, leads[0])
   for lead in leads[1..] {
@@ -37,26 +37,27 @@ pub fn fill(edit plan: Plan, window: Span, seed: Int, wishes: Wishes = Wishes {}
   plan = best
 }
 
-pub fn clear(edit plan: Plan, window: Span) {
-  release(edit plan, booking => window.has(booking.start))
-}
+pub fn clear(edit plan: Plan, window: Span) { release(edit plan, window, _ => true) }
 
 pub fn refill(edit plan: Plan, window: Span, seed: Int) {
   clear(edit plan, window)
   fill(edit plan, window, seed)
 }
 
-// Removes the chosen bookings, apart from pins and the first showings that those left must follow.
-pub fn release(edit plan: Plan, is_chosen: fn(Booking) -> Bool) {
-  bookings = plan.schedule().bookings()
-  staying = bookings.filter(booking => booking.is_pinned or not is_chosen(booking))
-  var needed = episodes_leading_to(staying, plan.library)
+// Removes the chosen bookings that are wholly inside the window, apart from pins and the first
+// showings that those left must follow.
+fn release(edit plan: Plan, window: Span, is_chosen: fn(Booking) -> Bool) {
+  schedule = plan.schedule()
+  inside = schedule.slots.filter(slot => slot.span.within(window) == slot.span)
+  going = Set.of(
+    inside.filter_map(slot => slot.booking()).filter(it => not it.is_pinned and is_chosen(it))
+  )
+  bookings = schedule.bookings()
+  var needed = episodes_leading_to(bookings.filter(booking => not going.has(booking)), plan.library)
 
   // The bookings are in order, so it's an episode's first showing that takes it out of `needed`.
-  plan.bookings = bookings.filter(booking => {
-    is_needed = needed.swap_remove(booking.program)
-    is_needed or booking.is_pinned or not is_chosen(booking)
-  })
+  plan.bookings =
+    bookings.filter(booking => needed.swap_remove(booking.program) or not going.has(booking))
 }
 
 // The ids of the episodes that have to be shown this week, ahead of these bookings.

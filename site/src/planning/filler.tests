@@ -61,6 +61,18 @@ test "a day's refill leaves the program that runs on into the next day" {
   expect plan.schedule().slot_at(at(:tuesday, 6))?.booking() == film
 }
 
+test "and the trailer that does, though it's beside a gap" {
+  ident = Booking { program: 1, start: at(:tuesday, 6) - 10 }
+  var plan = Plan {
+    week: plain_week(),
+    library: library_of([trailer("Ident", 30)]),
+    bookings: [ident],
+  }
+
+  refill(edit plan, plan.week.span_of(:monday), 1)
+  expect plan.bookings.has(ident)
+}
+
 test "a refill breaks no rule, and keeps the pins and the other days" (
   drawn: DrawnPlan,
   pins: u8,
