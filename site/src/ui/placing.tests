@@ -1,4 +1,5 @@
 import test_tabs { css, open_tab }
+import ../fixtures { at }
 import ../page_fixtures { blocks, one_evening, open_with, series_evening }
 
 with test_tabs
@@ -46,6 +47,19 @@ test "a pinned program can be replaced" {
   tab.click("Replace…")
   tab.click(css(".choice b", text: "Havet"))
   expect blocks(tab, :monday) == ["Routa, ep. 1", "Gap", "Havet", "Gap", "News"]
+}
+
+test "placing a program's last showing says which other showing that cost" {
+  var plan = one_evening()
+  _ = plan.events.swap_remove(3)
+  plan.bookings = [Booking { program: 5, start: at(:tuesday, 19) }]
+  tab = open_with(plan)
+  tab.click("Sat 19:00 Gap")
+  tab.click("Choose a program…")
+  tab.type("Search the library", "Lakes")
+  tab.press("enter")
+  expect blocks(tab, :tuesday) == ["Gap"] and blocks(tab, :saturday) == ["Lakes", "Gap"]
+  expect tab.texts(css(".losses li")) == ["Tue 19:00 Lakes: it has no showings left."]
 }
 
 test "a move is refused with its reason, and can then be corrected" {
