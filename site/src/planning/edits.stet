@@ -1,7 +1,7 @@
 // The changes that the scheduler makes by hand. None of them ever costs her another pin.
 import ../rules/ledger { Refusal }
 import ../rules/program { Library }
-import ../rules/schedule { Schedule, times_granted }
+import ../rules/schedule { Refused, Schedule, times_granted, times_refused }
 import ../rules/slots { Booking, Slot, run_without_a_break }
 import ../rules/week { Second, Span, Week }
 import ./plan { Plan }
@@ -47,11 +47,24 @@ pub fn remove(edit plan: Plan, start: Second) {
 }
 
 // Pins a program at a time, in place of whatever unpinned things are there. `replacing` is the
-// start of a booking to take away first, even if it's pinned, as when a showing is moved.
-pub fn place(edit plan: Plan, id: Int, start: Second, replacing: Second? = none) {
+// start of a booking to take away first, even if it's pinned, as when a showing is moved. It
+// returns any other booking that it takes off.
+pub fn place(edit plan: Plan, id: Int, start: Second, replacing: Second? = none) -> List<Refused> {
   claim if fails { identical(plan, old plan) } else { keeps_pins(old plan, plan, replacing) }
   claim if succeeds {
     is_shown(Booking { program: id, start, is_pinned: true }, plan)
+  }
+
+  // Nothing goes without a word, apart from what she has asked to put this in place of.
+  spec end = start + (old plan.library.get(id)?.length else 0)
+  claim if succeeds {
+    every slot in (old plan).schedule().slots {
+      if slot.booking() is some(booking) and not plan.bookings.has(booking) {
+        booking.start == replacing
+          or (slot.span.start < end and start < slot.span.end)
+          or times_refused(result, booking) > 0
+      }
+    }
   }
 
   if Spot(plan, start, replacing).obstacle_to(id) is some(obstacle) { fail obstacle }
@@ -69,6 +82,7 @@ pub fn place(edit plan: Plan, id: Int, start: Second, replacing: Second? = none)
 
   bookings.push(Booking { program: id, start, is_pinned: true })
   rebook(edit plan, bookings)
+  []
 }
 
 fn slots_without(plan: Plan, replacing: Second?) -> List<Slot> {

@@ -18,7 +18,7 @@ fn order_of(plan: Plan) -> List<(Int, Second)> {
 test "a placed program is pinned, and pushes out just what it overlaps" {
   programs = [show("A", 60), show("B", 60), show("C", 60), show("D", 61)]
   var plan = plan_of(programs, [(1, 0), (2, hour), (3, 3 * hour)])
-  place(edit plan, 4, hour)
+  _ = place(edit plan, 4, hour)
   expect order_of(plan) == [(1, 0), (4, hour), (3, 3 * hour)]
   expect plan.schedule().bookings().map(booking => booking.is_pinned) == [false, true, false]
 }
@@ -30,16 +30,16 @@ test "events, pins and the week's end don't give way" {
   expect place(edit plan, 2, 2 * hour - 1) fails Obstacle.pin(1)
   expect place(edit plan, 2, at(:monday, 11) + 1) fails Obstacle.event(99)
   expect place(edit plan, 2, 167 * hour + 1) fails Obstacle.rule(:no_room)
-  place(edit plan, 2, hour, replacing: hour)
+  _ = place(edit plan, 2, hour, replacing: hour)
   expect order_of(plan) == [(2, hour)]
 }
 
 test "a last showing is taken back from the filler, but not from a pin" {
   var plan = plan_of([show("A", 60)], [(1, 0)])
-  place(edit plan, 1, 2 * hour)
+  _ = place(edit plan, 1, 2 * hour)
   expect order_of(plan) == [(1, 2 * hour)]
   expect place(edit plan, 1, 0) fails Obstacle.rule(:no_showings_left)
-  place(edit plan, 1, 2 * hour + minute, replacing: 2 * hour)
+  _ = place(edit plan, 1, 2 * hour + minute, replacing: 2 * hour)
   expect order_of(plan) == [(1, 2 * hour + minute)]
 }
 
@@ -61,7 +61,7 @@ test "a first showing stays while a pinned episode follows it" {
 
 test "moving a first showing keeps the episodes that still follow it" {
   var plan = plan_of([episode("Routa", 1, 60), episode("Routa", 2, 60)], [(1, 0), (2, 2 * hour)])
-  place(edit plan, 1, hour, replacing: 0)
+  _ = place(edit plan, 1, hour, replacing: 0)
   expect order_of(plan) == [(1, hour), (2, 2 * hour)]
 }
 
@@ -77,7 +77,7 @@ test "a placing either changes nothing, or keeps every pin" (drawn: DrawnPlan, m
     id = before.library.keys()[move.program % before.library.size]
     start = plan.week.span_of(move.day).start + 13 * hour + Int(move.evening_minute) * minute
     replacing = if move.replaces is some(i) { before.bookings.get(i % 4)?.start } else { none }
-    place(edit plan, id, start, replacing: replacing) catch _ {
+    _ = place(edit plan, id, start, replacing: replacing) catch _ {
       expect plan == before
       continue
     }
