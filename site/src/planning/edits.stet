@@ -75,14 +75,16 @@ pub fn place(edit plan: Plan, id: Int, start: Second, replacing: Second? = none)
     .filter_map(slot => slot.booking())
 
   // If the filler has used up the showings, it gives back the last of them.
+  var losses = List<Refused>()
   if bookings.count(booking => booking.program == id) >= program.showings_left {
     spare = bookings.find_last_where(booking => booking.program == id and not booking.is_pinned)
-    _ = bookings.remove(spare else panic("having only pinned showings is an obstacle"))
+    booking = bookings.remove(spare else panic("having only pinned showings is an obstacle"))
+    losses.push(Refused { booking, reason: :no_showings_left })
   }
 
   bookings.push(Booking { program: id, start, is_pinned: true })
   rebook(edit plan, bookings)
-  []
+  losses
 }
 
 fn slots_without(plan: Plan, replacing: Second?) -> List<Slot> {

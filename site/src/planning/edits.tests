@@ -18,7 +18,7 @@ fn order_of(plan: Plan) -> List<(Int, Second)> {
 test "a placed program is pinned, and pushes out just what it overlaps" {
   programs = [show("A", 60), show("B", 60), show("C", 60), show("D", 61)]
   var plan = plan_of(programs, [(1, 0), (2, hour), (3, 3 * hour)])
-  _ = place(edit plan, 4, hour)
+  expect place(edit plan, 4, hour) == []
   expect order_of(plan) == [(1, 0), (4, hour), (3, 3 * hour)]
   expect plan.schedule().bookings().map(booking => booking.is_pinned) == [false, true, false]
 }
@@ -36,7 +36,8 @@ test "events, pins and the week's end don't give way" {
 
 test "a last showing is taken back from the filler, but not from a pin" {
   var plan = plan_of([show("A", 60)], [(1, 0)])
-  _ = place(edit plan, 1, 2 * hour)
+  expect place(edit plan, 1, 2 * hour)
+    == [Refused { booking: Booking { program: 1, start: 0 }, reason: :no_showings_left }]
   expect order_of(plan) == [(1, 2 * hour)]
   expect place(edit plan, 1, 0) fails Obstacle.rule(:no_showings_left)
   _ = place(edit plan, 1, 2 * hour + minute, replacing: 2 * hour)

@@ -6,6 +6,7 @@ import ../planning/listing
 import ../planning/plan { Plan }
 import ../planning/reasons
 import ../planning/sample
+import ../rules/schedule { Refused }
 import ../rules/week { Week }
 
 var first_plan = sample.plan_for(coming_week())
@@ -31,11 +32,19 @@ fn coming_week() -> Week {
 
 // Makes a change as one step. If it fails, nothing has changed.
 pub fn change<E>(make_change: fn(edit Plan) fails E) fails E {
+  change_with_losses(next => {
+    make_change(edit next)
+    []
+  })
+}
+
+// The same, for a change that returns the bookings that it has had to take off.
+pub fn change_with_losses<E>(make_change: fn(edit Plan) -> List<Refused> fails E) fails E {
   var next = copy @plan
-  make_change(edit next)
+  taken_off = make_change(edit next)
   refused = next.settle()
   if next == @plan { return }
-  @losses = reasons.of_losses(@plan, next, refused)
+  @losses = reasons.of_losses(@plan, next, taken_off + refused)
   @history.record(@plan)
   @store.set(next)
 }

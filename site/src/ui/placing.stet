@@ -17,7 +17,9 @@ data Choice { id: Int, name: Text, facts: Text, length: Int, objection: Text? }
 
 // Returns the reason if the program can't go there.
 pub fn try_placing(id: Int, start: Second, replacing: Second?) -> Text? {
-  desk.change(plan => _ = edits.place(edit plan, id, start, replacing: replacing)) catch obstacle {
+  desk.change_with_losses(
+    plan => edits.place(edit plan, id, start, replacing: replacing)
+  ) catch obstacle {
     return "{reasons.name_of(desk.plan, id)} can't go there: {reasons.of_obstacle(desk.plan, id, obstacle)}."
   }
 
