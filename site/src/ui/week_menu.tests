@@ -1,5 +1,7 @@
 import test_tabs { BrowserTab, css }
+import ../fixtures { at, library_of, plain_week, show }
 import ../page_fixtures { blocks, downloaded_lines, open_with, series_evening }
+import ../rules/slots { Booking }
 
 with test_tabs
 
@@ -34,6 +36,26 @@ test "a plan that's moved past its licenses loses those showings" {
   expect tab.is_visible("Week 1 · 3 Jan – 9 Jan 2028")
   expect tab.texts(css(".losses li")).first()
     == "Mon 19:00 Routa, ep. 1: its license is for 1 Jan 2027 – 31 Dec 2027."
+}
+
+fn move_to(tab: BrowserTab, date: Str) {
+  choose(tab, "Move this plan to another week…")
+  tab.type("Any day of that week", date)
+  tab.click("Move")
+}
+
+test "Sunday keeps its times in a week in which the clocks change, and back again" {
+  film = Booking { program: 1, start: at(:sunday, 20), is_pinned: true }
+  tab = open_with(Plan {
+    week: plain_week(),
+    library: library_of([show("Film", 60)]),
+    bookings: [film],
+  })
+
+  move_to(tab, each("2027-03-22", "2027-10-25"))
+  expect tab.count("Sun 20:00 Film") == 1
+  move_to(tab, "2027-01-11")
+  expect tab.count("Sun 20:00 Film") == 1
 }
 
 test "starting over asks first, and every screen copes with an empty channel" {
