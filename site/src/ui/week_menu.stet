@@ -5,6 +5,7 @@ import widgets/dialog
 import widgets/menus { Menu, MenuItem }
 import widgets/toasts
 import ../planning/plan { Plan }
+import ../planning/relocation
 import ../planning/rollover
 import ../planning/sample
 import ../planning/wording
@@ -64,7 +65,7 @@ view MoveDialog(on.close) {
 
   fn move() {
     week = @chosen else return
-    desk.change(plan => plan.week = week)
+    desk.change_with_losses(plan => relocation.move_to(edit plan, week))
     on.close()
   }
 
