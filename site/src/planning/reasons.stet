@@ -1,6 +1,7 @@
 // Says why a program can't be where it was wanted, in words that can follow its name and a colon.
 import ../rules/ledger { Refusal }
 import ../rules/schedule { Refused }
+import ../rules/week { Week }
 import ./edits { Obstacle }
 import ./plan { Plan }
 import ./wording
@@ -32,14 +33,14 @@ pub fn of_obstacle(plan: Plan, id: Int, obstacle: Obstacle) -> Text {
 }
 
 // A line for each showing that a change has cost. It leaves out the filler's trailers, which nobody
-// would miss.
-pub fn of_losses(before: Plan, after: Plan, losses: [Refused]) -> List<Text> {
+// would miss. `week` is the one whose seconds the losses are in.
+pub fn of_losses(before: Plan, after: Plan, losses: [Refused], week: Week) -> List<Text> {
   var lines = List<Text>()
   for loss in losses {
     (id, is_pinned) = (loss.booking.program, loss.booking.is_pinned)
     if not is_pinned and (before.library.get(id)?.is_trailer() else false) { continue }
     name = if is_pinned { "{name_of(before, id)} (pinned)" } else { name_of(before, id) }
-    when = wording.day_and_time(before.week, loss.booking.start)
+    when = wording.day_and_time(week, loss.booking.start)
     lines.push("{when} {name}: {of_refusal(after, id, loss.reason)}.")
   }
 

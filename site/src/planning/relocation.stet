@@ -30,6 +30,19 @@ pub fn move_to(edit plan: Plan, week: Week) -> List<Refused> {
     week.skips(from.clock_at(lost.booking.start)) or lost.booking.start > from.length()
   }
 
+  losses = plan.bookings
+    .filter(booking => moved(booking, plan.week, week) is none)
+    .map(booking => Refused { booking, reason: :no_room })
+  plan.bookings = plan.bookings.filter_map(booking => moved(booking, plan.week, week))
   plan.week = week
-  []
+  losses
+}
+
+fn moved(booking: Booking, from: Week, to: Week) -> Booking? {
+  clock = from.clock_at(booking.start)
+
+  // Between two weeks that repeat an hour, it stays in the same one of the two.
+  if to.clock_at(booking.start) == clock { return booking }
+  start = to.second_at(clock)
+  if to.clock_at(start) == clock { Booking { ..booking, start } } else { none }
 }

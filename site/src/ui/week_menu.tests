@@ -1,6 +1,7 @@
 import test_tabs { BrowserTab, css }
-import ../fixtures { at, library_of, plain_week, show }
+import ../fixtures { at, date, library_of, plain_week, show }
 import ../page_fixtures { blocks, downloaded_lines, open_with, series_evening }
+import ../rules/program { Program }
 import ../rules/slots { Booking }
 
 with test_tabs
@@ -38,9 +39,9 @@ test "a plan that's moved past its licenses loses those showings" {
     == "Mon 19:00 Routa, ep. 1: its license is for 1 Jan 2027 – 31 Dec 2027."
 }
 
-fn move_to(tab: BrowserTab, date: Str) {
+fn move_to(tab: BrowserTab, day: Str) {
   choose(tab, "Move this plan to another week…")
-  tab.type("Any day of that week", date)
+  tab.type("Any day of that week", day)
   tab.click("Move")
 }
 
@@ -56,6 +57,25 @@ test "Sunday keeps its times in a week in which the clocks change, and back agai
   expect tab.count("Sun 20:00 Film") == 1
   move_to(tab, "2027-01-11")
   expect tab.count("Sun 20:00 Film") == 1
+}
+
+test "what a move takes off is listed at the time that it had" {
+  old_film = Program { ..show("Old", 60), licensed_until: date("2027-02-01") }
+  bookings = [
+    Booking { program: 1, start: at(:saturday, 3, minutes: 30), is_pinned: true },
+    Booking { program: 2, start: at(:sunday, 20) },
+  ]
+  tab = open_with(Plan {
+    week: plain_week(),
+    library: library_of([show("Night", 20), old_film]),
+    bookings,
+  })
+
+  move_to(tab, "2027-03-22")
+  expect tab.texts(css(".losses li")) == [
+    "Sat 03:30 Night (pinned): there's no room for it.",
+    "Sun 20:00 Old: its license is for 1 Jan 2027 – 1 Feb 2027.",
+  ]
 }
 
 test "starting over asks first, and every screen copes with an empty channel" {
