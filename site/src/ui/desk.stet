@@ -15,8 +15,10 @@ var history = undo.History<Plan>.new(max_steps: 100)
 // What the latest change took off the schedule, and why.
 pub var losses: List<Text> = []
 
-// Undoing after another tab's change would erase that tab's work.
-live store = storage.slot("plan", @first_plan, on.outside_change: forget_changes())
+// How often another tab has changed the plan. A question about the plan is withdrawn at each.
+pub var outside_changes = 0
+
+live store = storage.slot("plan", @first_plan, on.outside_change: note_outside_change())
 
 pub live plan: Plan = @store.value
 pub live week = @plan.week
@@ -63,7 +65,10 @@ pub fn redo_change() {
 
 pub fn dismiss_losses() { @losses = [] }
 
-fn forget_changes() {
+fn note_outside_change() {
+  @outside_changes += 1
+
+  // Undoing would now erase the other tab's work.
   @history.clear()
   dismiss_losses()
 }

@@ -2,7 +2,7 @@
 import widgets/dialog
 import ../planning/agenda { EventForm }
 import ../rules/program { Language }
-import ../rules/timetable { EventKind }
+import ../rules/timetable { Event, EventKind }
 import ../rules/week { Day }
 import ./desk
 
@@ -12,18 +12,20 @@ table after_an_overrun(kind: EventKind) -> Str {
   :feed => "If a game runs into it, it's joined late."
 }
 
+fn stored(id: Int?) -> Event? { desk.plan.events.get(try id) }
+
 fn first_form(id: Int?) -> EventForm {
-  if id is some(known) and desk.plan.events.get(known) is some(event) {
-    EventForm.of(event)
-  } else {
-    EventForm {}
-  }
+  if stored(id) is some(event) { EventForm.of(event) } else { EventForm {} }
 }
 
 // With no id, it adds an event.
 pub view EventDialog(id: Int?, on.close) {
+  var original = stored(id)
   var entry = first_form(id)
   var problem: Text? = none
+
+  // The form has every field, so saving it would undo what another tab has done to the event.
+  live is_outdated = stored(id) != @original
 
   fn save() {
     form = copy @entry
@@ -46,15 +48,21 @@ pub view EventDialog(id: Int?, on.close) {
     </h2>
     <form on.submit={save()}>
       <Fields entry={edit @entry}/>
-      if @problem is some(message) { <p class="alert danger" role="alert">{message}</p> }
+      if @is_outdated {
+        <p class="alert danger" role="alert">
+          "Another tab has changed this event. Cancel, and open it again."
+        </p>
+      } else if @problem is some(message) {
+        <p class="alert danger" role="alert">{message}</p>
+      }
       <footer>
         if id is some(known) {
-          <button type="button" class="ghost danger apart" on.click={delete(known)}>
+          <button type="button" class="ghost danger apart" disabled={@is_outdated} on.click={delete(known)}>
             "Delete"
           </button>
         }
         <button type="button" on.click={on.close()}>"Cancel"</button>
-        <button class="primary">"Save"</button>
+        <button class="primary" disabled={@is_outdated}>"Save"</button>
       </footer>
     </form>
   </dialog.AlertDialog>

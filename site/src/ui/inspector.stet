@@ -18,6 +18,12 @@ type Question = choose(replacing: Second?) | move(Booking)
 pub view Inspector(second: Second, on.select: Second?) {
   var question: Question? = none
 
+  task withdraw_question {
+    restart on desk.outside_changes
+
+    @question = none
+  }
+
   fn finish(start: Second) {
     @question = none
     on.select(start)

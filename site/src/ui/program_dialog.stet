@@ -6,10 +6,10 @@ import ../planning/wording
 import ../rules/program { Genre, Language, Program, Rating }
 import ./desk
 
+fn stored(id: Int?) -> Program? { desk.plan.library.get(try id) }
+
 fn first_form(id: Int?) -> ProgramForm {
-  if id is some(known) and desk.plan.library.get(known) is some(program) {
-    return ProgramForm.of(program)
-  }
+  if stored(id) is some(program) { return ProgramForm.of(program) }
 
   monday = desk.week.monday
   ProgramForm { licensed_from: "{monday}", licensed_until: "{monday.plus_months(12) else monday}" }
@@ -17,9 +17,13 @@ fn first_form(id: Int?) -> ProgramForm {
 
 // With no id, it adds a program.
 pub view ProgramDialog(id: Int?, on.close) {
+  var original = stored(id)
   var entry = first_form(id)
   var is_for_series = false
   var problem: Text? = none
+
+  // The form has every field, so saving it would undo what another tab has done to the program.
+  live is_outdated = stored(id) != @original
 
   live other_episodes = if id is some(known) {
     catalog.other_episodes(desk.plan.library, known).size
@@ -72,10 +76,16 @@ pub view ProgramDialog(id: Int?, on.close) {
           "Use this title, genre, language and license for the whole series"
         </label>
       }
-      if @problem is some(message) { <p class="alert danger" role="alert">{message}</p> }
+      if @is_outdated {
+        <p class="alert danger" role="alert">
+          "Another tab has changed this program. Cancel, and open it again."
+        </p>
+      } else if @problem is some(message) {
+        <p class="alert danger" role="alert">{message}</p>
+      }
       <footer>
         if id is some(known) {
-          <button type="button" class="ghost danger apart" on.click={delete(known)}>
+          <button type="button" class="ghost danger apart" disabled={@is_outdated} on.click={delete(known)}>
             "Delete"
           </button>
         } else if not @entry.episode.is_blank() {
@@ -84,7 +94,7 @@ pub view ProgramDialog(id: Int?, on.close) {
           </button>
         }
         <button type="button" on.click={on.close()}>"Cancel"</button>
-        <button class="primary">"Save"</button>
+        <button class="primary" disabled={@is_outdated}>"Save"</button>
       </footer>
     </form>
   </dialog.AlertDialog>

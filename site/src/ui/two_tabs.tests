@@ -30,9 +30,25 @@ test "a form from before the week was closed doesn't give an episode its showing
   other = open_tab("/")
   close_week(other)
   press_if_offered(tab, "Save")
+  expect tab.is_visible("Another tab has changed this program. Cancel, and open it again.")
 
   other.click("Library")
   other.click("Export CSV")
+  expect downloaded_lines(other)[4].ends_with(",2,yes")
+}
+
+test "a form keeps what's typed through another tab's change to something else" {
+  tab = open_with(series_evening())
+  tab.click("Library")
+  tab.click("Lakes")
+  tab.type("Running time", "49:00")
+  other = open_tab("/")
+  close_week(other)
+  tab.click("Save")
+
+  other.click("Library")
+  other.click("Export CSV")
+  expect downloaded_lines(other)[1].starts_with("Lakes,,0:49:00,")
   expect downloaded_lines(other)[4].ends_with(",2,yes")
 }
 

@@ -15,6 +15,14 @@ import ./desk
 pub view WeekMenu() {
   var is_moving = false
 
+  task withdraw_questions {
+    restart on desk.outside_changes
+
+    @is_moving = false
+    start_next_week.stop()
+    start_over.stop()
+  }
+
   <Menu class="ghost" id="week-menu">
     view label() {
       {wording.week_name(desk.week)}
