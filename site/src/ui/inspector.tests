@@ -1,6 +1,7 @@
 import test_tabs { css, open_tab }
 import ../fixtures { at }
 import ../page_fixtures { blocks, one_evening, open_with, series_evening }
+import ../planning/plan { Plan }
 
 with test_tabs
 
@@ -37,6 +38,15 @@ test "a pin outlasts refills and clearing, until it's unpinned" {
   tab.click("Unpin")
   tab.click("Clear unpinned")
   expect blocks(tab, :monday) == ["Gap", "News"]
+}
+
+test "a pinned trailer can be found again, and unpinned" {
+  ident = Booking { program: 7, start: at(:monday, 20), is_pinned: true }
+  tab = open_with(Plan { ..one_evening(), bookings: [ident] })
+  tab.click("Mon 20:00 Ident")
+  tab.click("Unpin")
+  tab.click("Fill the gaps")
+  expect tab.is_visible("Filled to the second.")
 }
 
 test "removing a first showing takes the next episode too, and says so" {
