@@ -2,6 +2,7 @@ import test_tabs { css, open_tab }
 import ../fixtures { at }
 import ../page_fixtures { blocks, one_evening, open_with, series_evening }
 import ../planning/plan { Plan }
+import ../planning/weekends { Weekend }
 
 with test_tabs
 
@@ -47,6 +48,16 @@ test "a pinned trailer can be found again, and unpinned" {
   tab.click("Unpin")
   tab.click("Fill the gaps")
   expect tab.is_visible("Filled to the second.")
+}
+
+// No refill or placing takes a pin off, so one that couldn't be selected would stay for good.
+test "every pin of a busy weekend has its button in the grid" {
+  set_time_limit(120s)
+  var plan = Weekend(each(0..3)).plan
+  for i in 0..plan.bookings.size { plan.bookings[i].is_pinned = i % 3 == 0 }
+  tab = open_with(plan)
+  pins = plan.bookings.filter(booking => booking.is_pinned)
+  expect pins.filter(pin => tab.count(css("#slot-{pin.start}")) != 1) == []
 }
 
 test "removing a first showing takes the next episode too, and says so" {
