@@ -6,6 +6,7 @@
   --radius: 8px;
   --news: light-dark(#243447, #5a6069);
   --live: light-dark(#b3202c, #a3242f);
+  --trailer: light-dark(#e0568f, #f07bab);
   --gap-edge: light-dark(#b4bec8, #55616e);
   --hazard: repeating-linear-gradient(135deg, #ffc400 0 5px, #222 5px 10px);
   --hatching: repeating-linear-gradient(

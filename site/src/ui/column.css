@@ -79,6 +79,10 @@
   box-shadow: inset 0 0 0 1.5px var(--tone);
   background: color-mix(in oklab, var(--tone) 45%, var(--background));
 }
+
+/* It's drawn taller than it is long, so it has to lie over the block that follows. */
+.trailer { --tone: var(--trailer); z-index: 3; min-height: 5px; }
+
 .pin {
   display: inline;
   width: 10px;

@@ -22,11 +22,11 @@ pub view Hours(week: Week, span: Span, scale: F64) {
 }
 
 // `cover` is drawn over each block, and is given the part of its entry that's inside the span.
-// Trailers are too short to draw, and show as the slivers between the blocks.
+// Trailers show only as the slivers between the blocks, unless they're pinned.
 pub view Column(week: Week, entries: [Entry], span: Span, scale: F64, cover: view(Entry, Span)) {
   <div class="column" style.--minute="{scale}px" style.--minutes={span.length() / minute}>
     for entry in listing.during(entries, span) key (entry.span().start, entry.name) {
-      if entry.kind == :trailer { continue }
+      if entry.kind == :trailer and not entry.is_pinned() { continue }
       part = entry.span().within(span)
       minutes = F64(part.length()) / 60.0
       room = room_in((minutes * scale).to_int_clamped(0, 100))

@@ -4,7 +4,7 @@ h2 { display: flex; align-items: center; gap: 6px; margin: 0 0 10px; font-size: 
 .shares i { transition: flex-grow 0.6s; }
 .fixed { background: var(--news); }
 .programs { background: var(--primary); }
-.trailers { background: light-dark(#e0568f, #f07bab); }
+.trailers { background: var(--trailer); }
 .gaps { background: var(--gap-edge); }
 
 dl { display: grid; gap: 3px; margin: 10px 0 0; font-size: 0.85rem; }
