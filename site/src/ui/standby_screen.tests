@@ -129,6 +129,14 @@ test "an episode that's lost for the evening shows what it costs later in the we
   expect tab.is_visible("It opens 10 min of gaps later in the week.")
 }
 
+test "a standby isn't said to be back on the plan while a moved episode is still on" {
+  tab = open_with(Weekend(231).plan)
+  tab.click("Standby")
+  tab.type("Overrun in minutes", "15")
+  expect tab.is_visible("Sat 20:00 → Sat 22:15") and tab.is_visible("was Sat 23:14:30")
+  expect not tab.has_text(css(".verdict"), "back on the plan at 23:14:30")
+}
+
 // differences.tests checks the lines themselves.
 test "every line of a drawn standby's changes is on the screen" {
   set_time_limit(120s)
