@@ -182,3 +182,15 @@ test "an episode with no room before the return may run on into the next one's t
 }
 
 test "so does any other weekend's" (seed: Int) { check_outside_the_window(seed) }
+
+// The control room can switch back then, since the two have the same thing on, at the same point.
+fn check_return(seed: Int) {
+  weekend = Weekend(seed)
+  Standby { plan, window } = weekend.standby()
+  planned = weekend.plan.schedule().slot_at(window.end)
+  actual = plan.schedule().slot_at(window.end)
+  expect actual == planned or (actual?.content == :gap and planned?.content == :gap)
+}
+
+test "a standby is on the plan at the time of its return" { check_return(each(0..1000)) }
+test "and so is any other weekend's" (seed: Int) { check_return(seed) }
