@@ -46,7 +46,8 @@ pub fn change_with_losses<E>(make_change: fn(edit Plan) -> List<Refused> fails E
   taken_off = make_change(edit next)
   refused = next.settle()
   if next == @plan { return }
-  @losses = reasons.of_losses(@plan, next, taken_off, @week) + reasons.of_losses(@plan, next, refused, next.week)
+  @losses = reasons.of_losses(@plan, next, taken_off, @week)
+    + reasons.of_losses(@plan, next, refused, next.week)
   @history.record(@plan)
   @store.set(next)
 }

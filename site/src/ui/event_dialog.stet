@@ -57,7 +57,12 @@ pub view EventDialog(id: Int?, on.close) {
       }
       <footer>
         if id is some(known) {
-          <button type="button" class="ghost danger apart" disabled={@is_outdated} on.click={delete(known)}>
+          <button
+            type="button"
+            class="ghost danger apart"
+            disabled={@is_outdated}
+            on.click={delete(known)}
+          >
             "Delete"
           </button>
         }

@@ -85,7 +85,12 @@ pub view ProgramDialog(id: Int?, on.close) {
       }
       <footer>
         if id is some(known) {
-          <button type="button" class="ghost danger apart" disabled={@is_outdated} on.click={delete(known)}>
+          <button
+            type="button"
+            class="ghost danger apart"
+            disabled={@is_outdated}
+            on.click={delete(known)}
+          >
             "Delete"
           </button>
         } else if not @entry.episode.is_blank() {
