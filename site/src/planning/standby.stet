@@ -16,8 +16,21 @@ const most_early_returns = 8
 
 pub data Standby {
   plan: Plan,
-  // It's from the game's planned end to the return to the planned schedule.
+  // What it rearranges, from the game's planned end to the return that it aims for.
   window: Span,
+}
+
+// From the game's planned end until it really is back on the plan. That's after the window if a
+// series that's held up has cost the slots that come next.
+pub fn Standby.time_off(self, planned: Plan) -> Span {
+  (ours, theirs) = (@plan.schedule(), planned.schedule())
+  starts = (ours.slots + theirs.slots).map(slot => slot.span.start).filter(it => it > @window.end)
+  for end in [@window.end] + starts.sorted() {
+    (some(a), some(b)) = (ours.slot_at(end), theirs.slot_at(end)) else break
+    if a == b or (a.is_gap() and b.is_gap()) { return Span { ..@window, end } }
+  }
+
+  Span { ..@window, end: planned.week.length() }
 }
 
 // Returns none if the game isn't on the air.

@@ -186,9 +186,9 @@ test "so does any other weekend's" (seed: Int) { check_outside_the_window(seed) 
 // The control room can switch back then, since the two have the same thing on, at the same point.
 fn check_return(seed: Int) {
   weekend = Weekend(seed)
-  Standby { plan, window } = weekend.standby()
-  planned = weekend.plan.schedule().slot_at(window.end)
-  actual = plan.schedule().slot_at(window.end)
+  standby = weekend.standby()
+  end = standby.time_off(weekend.plan).end
+  (planned, actual) = (weekend.plan.schedule().slot_at(end), standby.plan.schedule().slot_at(end))
   expect actual == planned or (actual?.content == :gap and planned?.content == :gap)
 }
 

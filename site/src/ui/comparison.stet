@@ -13,7 +13,8 @@ const column_pixels = 640.0
 pub view Comparison(ready: Standby) {
   live entries = ready.plan.entries()
   live changes = differences.between(desk.entries, @entries, desk.week)
-  live span = with_margins(ready.window)
+  live time_off = ready.time_off(desk.plan)
+  live span = with_margins(@time_off)
   live scale = (column_pixels / F64(@span.length() / minute)).clamp(0.8, 3.0)
 
   <div class="comparison">
@@ -30,9 +31,9 @@ pub view Comparison(ready: Standby) {
     </div>
     <div class="account">
       <h3>"What changes"</h3>
-      <Verdict entries={@entries} window={ready.window}/>
-      <Changes changes={@changes.filter(change => change.when < ready.window.end)}/>
-      later = @changes.filter(change => change.when >= ready.window.end)
+      <Verdict entries={@entries} window={@time_off}/>
+      <Changes changes={@changes.filter(change => change.when < @time_off.end)}/>
+      later = @changes.filter(change => change.when >= @time_off.end)
       if not later.is_empty() {
         <h3>"Later in the week, to keep the rules"</h3>
         <Changes changes={later}/>

@@ -134,7 +134,7 @@ test "a standby isn't said to be back on the plan while a moved episode is still
   tab.click("Standby")
   tab.type("Overrun in minutes", "15")
   expect tab.is_visible("Sat 20:00 → Sat 22:15") and tab.is_visible("was Sat 23:14:30")
-  expect not tab.has_text(css(".verdict"), "back on the plan at 23:14:30")
+  expect tab.has_text(css(".verdict"), "back on the plan at 00:00.")
 }
 
 // differences.tests checks the lines themselves.
