@@ -47,6 +47,14 @@ test "a new series that's spelled in two ways becomes one" {
   expect plan.library.values().map(it => it.name()) == ["routa, ep. 2", "routa, ep. 3"]
 }
 
+test "a trailer that's named after its film doesn't replace the film" {
+  var plan = Plan { week: plain_week() }
+  plan.add_program(show("Viimeinen lossi", 105))
+  row = "Viimeinen lossi;;0:00:30;Trailer;Finnish;S;1.1.2027;31.12.2027;50;no"
+  _ = import_into(edit plan, "{first_row}{row}") catch _ { 0 }
+  expect plan.library.get(1) == show("Viimeinen lossi", 105)
+}
+
 test "one bad row stops the import, and is named" {
   expect mistake_in("") == "That file is empty."
   expect mistake_in("Title,Length\n").starts_with("There's no “Episode” column.")
