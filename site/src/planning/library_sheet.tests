@@ -1,4 +1,4 @@
-import ../fixtures { date, episode, plain_week, show }
+import ../fixtures { date, episode, library_of, plain_week, show }
 import ./sample
 
 const first_row = "Title;Episode;Length;Genre;Language;Age limit;Licensed from;Licensed until;Showings left;Shown before\n"
@@ -53,6 +53,18 @@ test "a trailer that's named after its film doesn't replace the film" {
   row = "Viimeinen lossi;;0:00:30;Trailer;Finnish;S;1.1.2027;31.12.2027;50;no"
   _ = import_into(edit plan, "{first_row}{row}") catch _ { 0 }
   expect plan.library.get(1) == show("Viimeinen lossi", 105)
+}
+
+test "a row updates a program or a trailer, but never turns one into the other" {
+  number: Int? = each(none, 1)
+  there = Program { ..show("Routa", 50), episode: number, genre: each(Genre.all) }
+  row = Program { ..there, title: each("Routa", "ROUTA"), length: 30, genre: each(Genre.all) }
+  var plan = Plan { week: plain_week() }
+  plan.add_program(there)
+  is_imported = (import_into(edit plan, write(library_of([row]))) catch _ { 0 }) == 1
+  expect is_imported == ((there.genre == :trailer) == (row.genre == :trailer))
+  expect plan.library.values()
+    == [if is_imported { Program { ..row, title: "Routa" } } else { there }]
 }
 
 test "one bad row stops the import, and is named" {
