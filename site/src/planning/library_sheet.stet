@@ -38,24 +38,32 @@ pub fn write(library: Library) -> Text {
 // A row replaces the program that has its title and episode, or else is added. It returns the
 // number of rows, and changes nothing unless they can all be read.
 pub fn import_into(edit plan: Plan, text: Str) -> Size {
-  programs = read(text)
+  programs = read(text, plan.library)
   catalog.merge(edit plan, programs)
   programs.size
 }
 
-fn read(text: Str) -> List<Program> {
+fn read(text: Str, library: Library) -> List<Program> {
   rows = csv.rows(text, csv.guess_separator(text)) catch _ {
     fail Mistake("That isn't a CSV file.")
   }
 
   columns = columns_in(rows.first() else fail Mistake("That file is empty."))
+  is_trailer = Map.of(library.values(), program => (key_of(program), program.is_trailer()))
   var programs = List<Program>(), seen = Set<(Text, Int?)>()
   for i, row in rows {
     if i == 0 or row.all(cell => cell.is_blank()) { continue }
     cells = columns.map(column => csv.unescape_formula(row.get(column) else ""))
     program = program_in(cells) catch mistake { fail Mistake("Row {i + 1}: {mistake.message}") }
-    if not seen.add((unicode.name_key(program.title), program.episode)) {
+    if not seen.add(key_of(program)) {
       fail Mistake("Row {i + 1}: {program.name()} is in the file twice.")
+    }
+
+    // A trailer is often named after its film, which it would replace.
+    if is_trailer.get(key_of(program)) == (not program.is_trailer()) {
+      fail Mistake(
+        "Row {i + 1}: {program.name()} would be both a program and a trailer. Give the trailer its own title."
+      )
     }
 
     programs.push(program)
@@ -63,6 +71,8 @@ fn read(text: Str) -> List<Program> {
 
   programs
 }
+
+fn key_of(program: Program) -> (Text, Int?) { (unicode.name_key(program.title), program.episode) }
 
 // Where each of the headings is.
 fn columns_in(first_row: [Text]) -> List<Size> {

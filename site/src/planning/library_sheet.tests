@@ -51,7 +51,10 @@ test "a trailer that's named after its film doesn't replace the film" {
   var plan = Plan { week: plain_week() }
   plan.add_program(show("Viimeinen lossi", 105))
   row = "Viimeinen lossi;;0:00:30;Trailer;Finnish;S;1.1.2027;31.12.2027;50;no"
-  _ = import_into(edit plan, "{first_row}{row}") catch _ { 0 }
+  expect import_into(edit plan, "{first_row}{row}") fails Mistake {
+    message: "Row 2: Viimeinen lossi would be both a program and a trailer. Give the trailer its own title.",
+  }
+
   expect plan.library.get(1) == show("Viimeinen lossi", 105)
 }
 
