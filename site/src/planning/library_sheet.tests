@@ -79,3 +79,8 @@ test "one bad row stops the import, and is named" {
     == "Row 3: The age limit has to be one of these: S, 7, 12, 16, 18."
   expect mistake_in("{first_row}Short;;5:00\n").starts_with("Row 2: The genre")
 }
+
+test "a bad row has the number that a spreadsheet shows, counting empty lines" {
+  expect mistake_in("{first_row}\n{good_row}\n\n{good_row}")
+    == "Row 6: routa, ep. 2 is in the file twice."
+}
