@@ -44,25 +44,24 @@ pub fn import_into(edit plan: Plan, text: Str) -> Size {
 }
 
 fn read(text: Str, library: Library) -> List<Program> {
-  rows = csv.rows(text, csv.guess_separator(text)) catch _ {
-    fail Mistake("That isn't a CSV file.")
-  }
-
-  columns = columns_in(rows.first() else fail Mistake("That file is empty."))
+  var reader = csv.reader(text, csv.guess_separator(text))
+  if not read_row(edit reader) { fail Mistake("That file is empty.") }
+  columns = columns_in(reader.row)
   is_trailer = Map.of(library.values(), program => (key_of(program), program.is_trailer()))
   var programs = List<Program>(), seen = Set<(Text, Int?)>()
-  for i, row in rows {
-    if i == 0 or row.all(cell => cell.is_blank()) { continue }
+  while read_row(edit reader) {
+    (row, number) = (reader.row, reader.row_number)
+    if row.all(cell => cell.is_blank()) { continue }
     cells = columns.map(column => csv.unescape_formula(row.get(column) else ""))
-    program = program_in(cells) catch mistake { fail Mistake("Row {i + 1}: {mistake.message}") }
+    program = program_in(cells) catch mistake { fail Mistake("Row {number}: {mistake.message}") }
     if not seen.add(key_of(program)) {
-      fail Mistake("Row {i + 1}: {program.name()} is in the file twice.")
+      fail Mistake("Row {number}: {program.name()} is in the file twice.")
     }
 
     // A trailer is often named after its film, which it would replace.
     if is_trailer.get(key_of(program)) == (not program.is_trailer()) {
       fail Mistake(
-        "Row {i + 1}: {program.name()} would be both a program and a trailer. Give the trailer its own title."
+        "Row {number}: {program.name()} would be both a program and a trailer. Give the trailer its own title."
       )
     }
 
@@ -70,6 +69,10 @@ fn read(text: Str, library: Library) -> List<Program> {
   }
 
   programs
+}
+
+fn read_row(edit reader: csv.Reader) -> Bool {
+  reader.next() catch _ { fail Mistake("That isn't a CSV file.") }
 }
 
 fn key_of(program: Program) -> (Text, Int?) { (unicode.name_key(program.title), program.episode) }
