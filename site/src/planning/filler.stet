@@ -22,8 +22,29 @@ pub data Wishes {
   held: List<Booking> = [],
 }
 
+// The slot has a program that's never been on before. A trailer has no first showing.
+spec fn is_first_showing(slot: Slot, schedule: Schedule) -> Bool {
+  slot.content is :program(id, _)
+    and schedule.library.get(id) is some(program)
+    and program.genre != :trailer
+    and not program.is_shown_before
+    and every other in schedule.slots { not other.shows(id) or other.span.start >= slot.span.start }
+}
+
+// The plan doesn't have the slot's program at any earlier time.
+spec fn has_nothing_ahead_of(slot: Slot, plan: Plan) -> Bool {
+  every booking in plan.bookings {
+    not slot.shows(booking.program) or booking.start >= slot.span.start
+  }
+}
+
 // Keeps every program that's there.
 pub fn fill(edit plan: Plan, window: Span, seed: Int, wishes: Wishes = Wishes {}) {
+  spec before = (old plan).schedule()
+  claim every slot in before.slots {
+    if is_first_showing(slot, before) { has_nothing_ahead_of(slot, plan) }
+  }
+
   loose = trailers_beside_gaps(plan.schedule())
   release(edit plan, window, booking => loose.has(booking.start))
 
@@ -40,6 +61,14 @@ pub fn fill(edit plan: Plan, window: Span, seed: Int, wishes: Wishes = Wishes {}
 pub fn clear(edit plan: Plan, window: Span) { release(edit plan, window, _ => true) }
 
 pub fn refill(edit plan: Plan, window: Span, seed: Int) {
+  spec before = (old plan).schedule()
+  claim every slot in before.slots {
+    is_inside = window.start <= slot.span.start and slot.span.end <= window.end
+    if is_first_showing(slot, before) and (slot.content is :program(_, true) or not is_inside) {
+      has_nothing_ahead_of(slot, plan)
+    }
+  }
+
   clear(edit plan, window)
   fill(edit plan, window, seed)
 }
