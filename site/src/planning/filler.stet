@@ -1,10 +1,11 @@
 // Fills, clears and refills a part of the week, which is called the window.
 import ../rules/program { Language, Library }
 import ../rules/schedule { Schedule }
-import ../rules/slots { Booking, Slot }
+import ../rules/slots { Booking, Slot, is_first_showing, no_two_start_together }
 import ../rules/week { Second, Span }
 import ./listing
 import ./plan { Plan }
+import ./premieres { Premiere }
 import ./search { Search }
 import ./stock { Stock }
 import ./targets
@@ -13,22 +14,15 @@ import ./taste { Pace }
 // Each try at a fill presses harder for the language targets than the one before.
 const leads = [10, 40, 100]
 
-// What a standby asks of a fill.
+// What a fill has to mind, beyond what the plan shows.
 pub data Wishes {
+  // The first showings that have to stay the first.
+  premieres: List<Premiere>,
   // Extra points for some programs, by their ids.
   favorites: Map<Int, Int> = Map(),
   // Bookings after the window that are off the schedule for now, and may return. The fill neither
   // spends their showings nor repeats them too soon.
   held: List<Booking> = [],
-}
-
-// The slot has a program that's never been on before. A trailer has no first showing.
-spec fn is_first_showing(slot: Slot, schedule: Schedule) -> Bool {
-  slot.content is :program(id, _)
-    and schedule.library.get(id) is some(program)
-    and program.genre != :trailer
-    and not program.is_shown_before
-    and every other in schedule.slots { not other.shows(id) or other.span.start >= slot.span.start }
 }
 
 // The plan doesn't have the slot's program at any earlier time.
@@ -38,13 +32,31 @@ spec fn has_nothing_ahead_of(slot: Slot, plan: Plan) -> Bool {
   }
 }
 
+// It's pinned, or isn't wholly inside the window.
+spec fn is_out_of_reach(slot: Slot, window: Span) -> Bool {
+  slot.content is :program(_, true) or slot.span.start < window.start or window.end < slot.span.end
+}
+
 // Keeps every program that's there.
-pub fn fill(edit plan: Plan, window: Span, seed: Int, wishes: Wishes = Wishes {}) {
+pub fn fill(edit plan: Plan, window: Span, seed: Int) {
   spec before = (old plan).schedule()
-  claim every slot in before.slots {
-    if is_first_showing(slot, before) { has_nothing_ahead_of(slot, plan) }
+  claim every i, slot in before.slots {
+    if is_first_showing(slot, before.slots[..i], before.library) {
+      has_nothing_ahead_of(slot, plan)
+    }
   }
 
+  fill_as_wished(edit plan, window, seed, Wishes { premieres: premieres_of(plan) })
+}
+
+pub fn fill_as_wished(edit plan: Plan, window: Span, seed: Int, wishes: Wishes) {
+  claim every first in wishes.premieres {
+    if (old plan).bookings.has(first.booking) {
+      every booking in plan.bookings { not booking.is_ahead_of(first.booking) }
+    }
+  }
+
+  booked = Set.of(plan.bookings)
   loose = trailers_beside_gaps(plan.schedule())
   release(edit plan, window, booking => loose.has(booking.start))
 
@@ -55,38 +67,77 @@ pub fn fill(edit plan: Plan, window: Span, seed: Int, wishes: Wishes = Wishes {}
     if flaws_of(other, window) < flaws_of(best, window) { best = other }
   }
 
+  // The search only proposes, and a schedule doesn't know which showing was meant to be the first.
   plan = best
+  kept = wishes.premieres.map(it => it.booking).filter(first => booked.has(first))
+  plan.bookings.retain(booking => not kept.any(first => booking.is_ahead_of(first)))
 }
 
 pub fn clear(edit plan: Plan, window: Span) { release(edit plan, window, _ => true) }
 
 pub fn refill(edit plan: Plan, window: Span, seed: Int) {
   spec before = (old plan).schedule()
-  claim every slot in before.slots {
-    is_inside = window.start <= slot.span.start and slot.span.end <= window.end
-    if is_first_showing(slot, before) and (slot.content is :program(_, true) or not is_inside) {
+  claim every i, slot in before.slots {
+    if is_first_showing(slot, before.slots[..i], before.library) and is_out_of_reach(slot, window) {
       has_nothing_ahead_of(slot, plan)
     }
   }
 
+  planned = premieres_of(plan)
   clear(edit plan, window)
-  fill(edit plan, window, seed)
+  kept = planned.filter(it => plan.bookings.has(it.booking))
+  fill_as_wished(edit plan, window, seed, Wishes { premieres: kept })
+}
+
+fn premieres_of(plan: Plan) -> List<Premiere> {
+  spec schedule = plan.schedule()
+  claim every i, slot in schedule.slots {
+    if is_first_showing(slot, schedule.slots[..i], schedule.library)
+        and slot.booking() is some(booking) {
+      plan.bookings.has(booking) and any premiere in result { premiere.booking == booking }
+    }
+  }
+
+  premieres.among(plan.entries())
 }
 
 // Removes the chosen bookings that are wholly inside the window, apart from pins and the first
 // showings that those left must follow.
 fn release(edit plan: Plan, window: Span, is_chosen: fn(Booking) -> Bool) {
+  claim every slot in (old plan).schedule().slots {
+    if slot.booking() is some(booking) and is_out_of_reach(slot, window) {
+      plan.bookings.has(booking)
+    }
+  }
+
   schedule = plan.schedule()
   inside = schedule.slots.filter(slot => slot.span.within(window) == slot.span)
   going = Set.of(
     inside.filter_map(slot => slot.booking()).filter(it => not it.is_pinned and is_chosen(it))
   )
   bookings = schedule.bookings()
+  prove every slot in schedule.slots {
+    if slot.booking() is some(booking) { bookings.has(booking) }
+  }
+
+  proof no_two_start_together(schedule.slots, plan.week.length())
+  prove every booking in going {
+    not booking.is_pinned and any slot in inside { slot.span.start == booking.start }
+  }
+
+  prove every slot in inside {
+    schedule.slots.has(slot) and window.start <= slot.span.start and slot.span.end <= window.end
+  }
+
   var needed = episodes_leading_to(bookings.filter(booking => not going.has(booking)), plan.library)
 
   // The bookings are in order, so it's an episode's first showing that takes it out of `needed`.
-  plan.bookings =
-    bookings.filter(booking => needed.swap_remove(booking.program) or not going.has(booking))
+  plan.bookings = []
+  for at, booking in bookings {
+    invariant every done in bookings[..at] { going.has(done) or plan.bookings.has(done) }
+
+    if needed.swap_remove(booking.program) or not going.has(booking) { plan.bookings.push(booking) }
+  }
 }
 
 // The ids of the episodes that have to be shown this week, ahead of these bookings.
@@ -128,7 +179,8 @@ fn try_filling(plan: Plan, window: Span, seed: Int, wishes: Wishes, lead: Int) -
   owed = Language.all.map(language => plan.targets.shortfall(entries, language))
   pace = Pace(owed, schedule.gap_seconds(plan.week.span()), lead)
 
-  var search = Search(Stock(schedule, held: wishes.held), pace, wishes.favorites, seed)
+  stock = Stock(schedule, held: wishes.held, premieres: wishes.premieres)
+  var search = Search(stock, pace, wishes.favorites, seed)
   for gap in schedule.gaps() { search.fill(gap.within(window)) }
   Plan { ..plan, bookings: plan.bookings + search.bookings() }
 }

@@ -1,29 +1,71 @@
 // No fill, refill or standby turns a first showing into a rerun. This goes by what the listing
 // calls each slot, before and after.
-import random
-import ../rules/week { Day }
+import ../fixtures { at, event, library_of, plain_week, show, trailer }
+import ../rules/program { Program }
+import ../rules/slots { Booking }
+import ../rules/timetable { Occurrence, Overrun }
+import ../rules/week { Span }
 import ./filler
 import ./listing { Entry }
 import ./plan { Plan }
-import ./weekends { Weekend }
+import ./weekends { Weekend, in_both_seasons }
+import ./wording
 
-// A weekend on which every program is new, and many are shown more than once in an evening.
-fn new_season(seed: Int) -> Weekend {
-  Weekend { plan: usual, overrun } = Weekend(seed)
-  var plan = Plan { ..usual, bookings: [] }, rng = random.new(seed)
-  for _, edit program in plan.library {
-    program.is_shown_before = false
-    program.showings_left += rng.below(3)
-  }
+fn gala(showings: Int) -> Program { Program { ..show("Gala", 60), showings_left: showings } }
 
-  days = if rng.chance(0.5) { [Day.saturday, :sunday] } else { [Day.sunday, :saturday] }
-  for day in days { filler.fill(edit plan, plan.week.span_of(day), seed) }
-  share_pinned = 0.2 * F64(rng.below(4))
-  for edit booking in plan.bookings { booking.is_pinned = rng.chance(share_pinned) }
-  Weekend { plan, overrun }
+fn showings(plan: Plan) -> List<Text> {
+  plan.entries().filter(it => it.booking() is not none).map(it => {
+    pin = if it.is_pinned() { ", pinned" } else { "" }
+    "{wording.day_and_time(plan.week, it.span().start)} {it.kind.label}{pin}"
+  })
 }
 
-fn weekends(seed: Int) -> List<Weekend> { [Weekend(seed), new_season(seed)] }
+test "a refill may put a first showing back, ahead of a rerun that's pinned" {
+  bookings = [
+    Booking { program: 1, start: at(:tuesday, 20) },
+    Booking { program: 1, start: at(:saturday, 20), is_pinned: true },
+  ]
+  var plan = Plan { week: plain_week(), library: library_of([gala(2)]), bookings }
+  filler.refill(edit plan, plan.week.span_of(:tuesday), 1)
+  expect showings(plan) == ["Tue 06:00 First showing", "Sat 20:00 Rerun, pinned"]
+}
+
+test "a trailer may run before its pinned showing" {
+  bookings = [Booking { program: 1, start: at(:saturday, 20), is_pinned: true }]
+  var plan = Plan { week: plain_week(), library: library_of([trailer("Ident", 30)]), bookings }
+  filler.fill(edit plan, Span { start: 0, end: 30 }, 1)
+  expect showings(plan) == ["Mon 06:00 Trailer", "Sat 20:00 Trailer, pinned"]
+}
+
+// The game ends at 20:00 on Saturday, and then Gala is on at these hours, pinned or not.
+fn after_overrun(minutes: Int, program: Program, planned: [(Int, Bool)]) -> List<Text> {
+  var plan = Plan { week: plain_week() }
+  plan.add_event(event("Game", :live, [:saturday], starts: (18, 0), minutes: 120))
+  plan.add_program(program)
+  plan.bookings = planned.map(((hours, is_pinned)) => Booking {
+    program: 2,
+    start: at(:saturday, hours),
+    is_pinned,
+  })
+
+  overrun = Overrun { occurrence: Occurrence { event: 1, day: :saturday }, minutes }
+  showings(Weekend { plan, overrun }.standby().plan)
+}
+
+test "a standby drops a first showing that has room only after its rerun" {
+  expect after_overrun(30, gala(2), [(20, each(false, true)), (21, true)])
+    == ["Sat 21:00 First showing, pinned"]
+}
+
+test "a first showing that's moved takes its pin along, and may still be repeated" {
+  expect after_overrun(30, gala(2), [(20, true)])
+    == ["Sat 20:30 First showing, pinned", "Sat 00:00 Rerun"]
+}
+
+test "a pinned rerun that's moved may follow another" {
+  expect after_overrun(120, gala(3), [(20, false), (21, true), (22, true)])
+    == ["Sat 22:00 First showing, pinned", "Sat 01:00 Rerun, pinned"]
+}
 
 fn first_showings(plan: Plan) -> List<Entry> { plan.entries().filter(it => it.kind == :premiere) }
 
@@ -34,7 +76,7 @@ fn made_reruns(firsts: [Entry], after: Plan) -> List<Entry> {
 }
 
 fn check_fill_and_refills(seed: Int) {
-  for weekend in weekends(seed) {
+  for weekend in in_both_seasons(seed) {
     (planned, week) = (weekend.plan, weekend.plan.week)
     for window in [week.span(), week.span_of(:saturday), week.span_of(:sunday)] {
       var cleared = copy planned
@@ -51,7 +93,7 @@ fn check_fill_and_refills(seed: Int) {
 }
 
 fn check_standby(seed: Int) {
-  for weekend in weekends(seed) {
+  for weekend in in_both_seasons(seed) {
     late = weekend.standby().plan
     expect made_reruns(first_showings(weekend.plan), late) == []
 

@@ -1,7 +1,7 @@
 // A schedule's slots, with all that a reader needs to know about each.
 import ../rules/program { Language, Program }
 import ../rules/schedule { Schedule }
-import ../rules/slots { Booking, Slot }
+import ../rules/slots { Booking, Slot, is_first_showing }
 import ../rules/timetable { Events, Occurrence }
 import ../rules/week { Second, Span }
 
@@ -27,9 +27,22 @@ pub fn Entry.occurrence(self) -> Occurrence? {
 
 pub fn entries_of(schedule: Schedule, events: Events) -> List<Entry> {
   claim result.map(entry => entry.slot) == schedule.slots
+  claim every i, entry in result {
+    (entry.kind == :premiere) == is_first_showing(entry.slot, schedule.slots[..i], schedule.library)
+  }
 
   var entries = List<Entry>(), shown = Set<Int>()
-  for slot in schedule.slots {
+  for at, slot in schedule.slots {
+    invariant entries.size == at and every i, entry in entries {
+      entry.slot == schedule.slots[i]
+        and (entry.kind == :premiere)
+          == is_first_showing(entry.slot, schedule.slots[..i], schedule.library)
+    }
+
+    invariant every id: Int {
+      shown.has(id) == (schedule.slots[..at].count(it => it.shows(id)) > 0)
+    }
+
     match slot.content {
       :gap => entries.push(Entry { slot, kind: :gap, name: "Gap" })
       :event(occurrence) => {

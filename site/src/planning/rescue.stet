@@ -2,21 +2,21 @@
 // exact fit, so when it has, the standby is tried again with these placed before anything else.
 import ../rules/slots { Booking }
 import ../rules/week { Second, Span, minute }
-import ./filler
+import ./filler { Wishes }
 import ./plan { Plan }
 import ./search { longest_break, soonest_repeat }
 import ./stock { Pick, Stock }
 
 const step = 5 * minute
 
-// `displaced` has the window's planned bookings that are off the plan, in order, and `held` has the
-// later ones that wait for them. A pin comes with the first showings that it follows, or not at
+// `displaced` has the window's planned bookings that are off the plan, in order, and `wishes` holds
+// the later ones that wait for them. A pin comes with the first showings that it follows, or not at
 // all.
-pub fn save_pins(edit plan: Plan, displaced: [Booking], held: [Booking], window: Span) {
-  for pin in (displaced + held).filter(booking => booking.is_pinned) {
+pub fn save_pins(edit plan: Plan, displaced: [Booking], wishes: Wishes, window: Span) {
+  for pin in (displaced + wishes.held).filter(booking => booking.is_pinned) {
     var wanted = missing_before(pin, displaced, plan, window)
     if window.has(pin.start) { wanted.push(pin) }
-    if with_placed(copy plan, wanted, held, window) is some(saved) { plan = saved }
+    if with_placed(copy plan, wanted, wishes, window) is some(saved) { plan = saved }
   }
 }
 
@@ -32,18 +32,18 @@ fn missing_before(pin: Booking, displaced: [Booking], plan: Plan, window: Span) 
     .map(it => Booking { ..it, is_pinned: false })
 }
 
-fn with_placed(take plan: Plan, bookings: [Booking], held: [Booking], window: Span) -> Plan? {
+fn with_placed(take plan: Plan, bookings: [Booking], wishes: Wishes, window: Span) -> Plan? {
   for booking in bookings {
-    plan.bookings.push(Booking { ..booking, start: try start_for(booking, plan, held, window) })
+    plan.bookings.push(Booking { ..booking, start: try start_for(booking, plan, wishes, window) })
   }
 
   plan
 }
 
 // Its own time if that's free, or else the first gap's start or five-minute mark that will do.
-fn start_for(booking: Booking, plan: Plan, held: [Booking], window: Span) -> Second? {
+fn start_for(booking: Booking, plan: Plan, wishes: Wishes, window: Span) -> Second? {
   schedule = plan.schedule()
-  stock = Stock(schedule, held: held)
+  stock = Stock(schedule, held: wishes.held, premieres: wishes.premieres)
   item = try stock.items.find_where(it => it.id == booking.program)
   length = stock.items[item].program.length
   var starts = List<Second>()
@@ -57,7 +57,7 @@ fn start_for(booking: Booking, plan: Plan, held: [Booking], window: Span) -> Sec
 
   starts.first_where(start => {
     span = Span { start, end: start + length }
-    stock.allows(item, span)
+    stock.allows(item, span, is_pinned: booking.is_pinned)
       and if stock.items[item].program.is_trailer() {
         stock.break_around(span).length() <= longest_break
       } else {

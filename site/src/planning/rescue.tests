@@ -5,7 +5,7 @@ import ../rules/program { Program }
 fn new_times(program: Program, was: Second, held: [Booking] = []) -> List<Second> {
   var plan = Plan { week: plain_week(), library: library_of([program]) }
   pin = Booking { program: 1, start: was, is_pinned: true }
-  save_pins(edit plan, [pin], held, lasting(at(:monday, 19), 4 * 60))
+  save_pins(edit plan, [pin], Wishes { premieres: [], held }, lasting(at(:monday, 19), 4 * 60))
   plan.schedule().bookings().map(booking => booking.start)
 }
 

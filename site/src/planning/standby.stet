@@ -1,5 +1,6 @@
 // Works out what to do if a game runs long. The answer is a whole plan, so the rest of the week has
 // to keep the rules with it, and it returns to the planned schedule as soon as it can.
+import ../rules/program { Library }
 import ../rules/schedule { Refused }
 import ../rules/slots { Booking }
 import ../rules/timetable { Overrun }
@@ -8,6 +9,7 @@ import ./edits
 import ./filler { Wishes }
 import ./listing { Entry }
 import ./plan { Plan }
+import ./premieres
 import ./rescue
 
 // The same week always gets the same standby, so that one can be kept by its overrun alone.
@@ -99,14 +101,19 @@ fn rearranged(take plan: Plan, planned: [Entry], window: Span, are_pins_first: B
   waiting = plan.settle().map(it => it.booking).filter(booking => booking.start >= window.end)
 
   displaced = planned.filter(it => window.has(it.span().start) and not is_kept(it, plan))
-  favorites = favorites_among(displaced, plan)
-  if are_pins_first {
-    rescue.save_pins(edit plan, displaced.filter_map(entry => entry.booking()), waiting, window)
+  wishes = Wishes {
+    premieres: premieres.among(planned),
+    favorites: favorites_among(displaced, plan),
+    held: waiting,
   }
 
-  filler.fill(edit plan, window, seed, wishes: Wishes { favorites, held: waiting })
+  if are_pins_first {
+    rescue.save_pins(edit plan, displaced.filter_map(entry => entry.booking()), wishes, window)
+  }
+
+  filler.fill_as_wished(edit plan, window, seed, wishes)
   plan.bookings.extend(waiting)
-  fill_in_for(plan.settle(), edit plan, Wishes { favorites })
+  fill_in_for(plan.settle(), edit plan, Wishes { ..wishes, held: [] })
   pin_again(edit plan, planned.filter_map(entry => entry.booking()), window)
   plan
 }
@@ -131,7 +138,8 @@ fn favorites_among(displaced: [Entry], plan: Plan) -> Map<Int, Int> {
   points
 }
 
-// A pinned program that has had to move is pinned at its new time, or the nearest of them.
+// A pinned program that has had to move is pinned at its new time, or the nearest of them. A first
+// showing's pin goes to the first showing, and a rerun's to a rerun if there is one.
 fn pin_again(edit plan: Plan, planned: [Booking], window: Span) {
   pins = planned.filter(booking => booking.is_pinned)
   for pin in pins {
@@ -144,16 +152,26 @@ fn pin_again(edit plan: Plan, planned: [Booking], window: Span) {
         and (window.has(it.start) or not planned.has(it))
     })
 
-    nearest = moved.min_by(it => (it.start - pin.start).abs()) else continue
+    was_first = is_first_showing(pin, planned, plan.library)
+    nearest = moved.min_by(it => {
+      (is_first_showing(it, plan.bookings, plan.library) != was_first, (it.start - pin.start).abs())
+    }) else continue
+
     edits.set_pinned(edit plan, nearest.start, true)
   }
+}
+
+fn is_first_showing(showing: Booking, bookings: [Booking], library: Library) -> Bool {
+  program = library[showing.program]
+  not (program.is_shown_before or program.is_trailer())
+    and not bookings.any(it => it.is_ahead_of(showing))
 }
 
 // Where a later episode has had to go, the one that it waited for can often take its place.
 fn fill_in_for(lost: [Refused], edit plan: Plan, take wishes: Wishes) {
   for refused in lost {
     gap = plan.schedule().gaps().first_where(gap => gap.has(refused.booking.start)) else continue
-    filler.fill(edit plan, listing.opening_around(plan.entries(), gap), seed, wishes: wishes)
+    filler.fill_as_wished(edit plan, listing.opening_around(plan.entries(), gap), seed, wishes)
     wishes.favorites[refused.booking.program] = 2000
   }
 }

@@ -3,7 +3,7 @@
 import ../rules/slots { Booking }
 import ../rules/week { Second }
 import ./plan { Plan }
-import ./weekends { Weekend }
+import ./weekends { Weekend, in_both_seasons }
 
 fn pins_of(plan: Plan) -> List<Booking> { plan.schedule().bookings().filter(it => it.is_pinned) }
 
@@ -33,12 +33,24 @@ fn has_room_for(pin: Booking, weekend: Weekend) -> Bool {
   for start in whistle.ceil_div(300) * 300..=morning - late.library[pin.program].length by 300 {
     moved = Booking { ..pin, start }
     if is_well_spaced(moved, neighbors, late)
+        and keeps_first_showing(moved, fixed, weekend.plan)
         and Plan { ..late, bookings: fixed + [moved] }.schedule().refused.is_empty() {
       return true
     }
   }
 
   false
+}
+
+// A pin can't go ahead of its program's first showing. If that was pinned and has gone, the first
+// pin to be saved is taken for it, and so can't follow a rerun.
+fn keeps_first_showing(moved: Booking, fixed: [Booking], planned: Plan) -> Bool {
+  first = planned.entries()
+      .first_where(it => it.kind == :premiere and it.slot.shows(moved.program))
+      ?.booking()
+    else return true
+  if fixed.has(first) { return first.start < moved.start }
+  not first.is_pinned or fixed.all(it => it.program != moved.program or it.start > moved.start)
 }
 
 fn is_well_spaced(moved: Booking, others: [Booking], plan: Plan) -> Bool {
@@ -51,14 +63,12 @@ fn is_well_spaced(moved: Booking, others: [Booking], plan: Plan) -> Bool {
   )
 }
 
-fn check_untouched_pins(seed: Int) {
-  weekend = Weekend(seed)
+fn check_untouched_pins(weekend: Weekend) {
   kept = pins_of(weekend.standby().plan)
   expect pins_of(left_alone(weekend)).filter(pin => not kept.has(pin)) == []
 }
 
-fn check_displaced_pins(seed: Int) {
-  weekend = Weekend(seed)
+fn check_displaced_pins(weekend: Weekend) {
   untouched = pins_of(left_alone(weekend))
   morning = weekend.plan.week.span_of(:saturday).end
   displaced = pins_of(weekend.plan).filter(pin => pin.start < morning and not untouched.has(pin))
@@ -67,8 +77,7 @@ fn check_displaced_pins(seed: Int) {
   }
 }
 
-fn check_pinned_programs(seed: Int) {
-  weekend = Weekend(seed)
+fn check_pinned_programs(weekend: Weekend) {
   (before, after) = (weekend.plan.bookings, weekend.standby().plan.schedule().bookings())
   for id, _ in weekend.plan.library {
     lost = before.count(it => it.program == id and it.is_pinned)
@@ -78,13 +87,26 @@ fn check_pinned_programs(seed: Int) {
   }
 }
 
-test "a pin that the overrun leaves alone stays at its time" { check_untouched_pins(each(0..1000)) }
+test "a pin that the overrun leaves alone stays at its time" {
+  set_time_limit(120s)
+  for weekend in in_both_seasons(each(0..1000)) { check_untouched_pins(weekend) }
+}
 
-test "where a displaced pin has room, one is saved" { check_displaced_pins(each(0..1000)) }
-test "no pin is made up, and none comes back unpinned" { check_pinned_programs(each(0..1000)) }
+test "where a displaced pin has room, one is saved" {
+  set_time_limit(120s)
+  for weekend in in_both_seasons(each(0..1000)) { check_displaced_pins(weekend) }
+}
+
+test "no pin is made up, and none comes back unpinned" {
+  set_time_limit(120s)
+  for weekend in in_both_seasons(each(0..1000)) { check_pinned_programs(weekend) }
+}
 
 test "any other weekend keeps its pins too" (seed: Int) {
-  check_untouched_pins(seed)
-  check_displaced_pins(seed)
-  check_pinned_programs(seed)
+  set_time_limit(120s)
+  for weekend in in_both_seasons(seed) {
+    check_untouched_pins(weekend)
+    check_displaced_pins(weekend)
+    check_pinned_programs(weekend)
+  }
 }

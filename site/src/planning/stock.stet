@@ -1,9 +1,10 @@
 // The library as the filler sees it, with the showings that it has handed out so far. This only
-// steers the search. If it allowed too much, the schedule would refuse the booking.
+// steers the search. If it allowed too much, the filler or the schedule would refuse the booking.
 import ../rules/program { Program }
 import ../rules/schedule { Schedule }
 import ../rules/slots { Booking }
 import ../rules/week { Second, Span, Week, whole_day }
+import ./premieres { Premiere }
 
 pub data Item {
   id: Int,
@@ -12,6 +13,7 @@ pub data Item {
   series: Size,
   // The positions of the episodes that must have their first showings before this one does.
   waits_for: List<Size>,
+  premiere: Premiere? = none,
   starts: List<Second> = [],
 }
 
@@ -22,13 +24,14 @@ pub type Stock {
   pub readonly week: Week,
   pub readonly items: List<Item>,
   series_starts: List<List<Second>>,
+  pinned_starts: Set<Second>,
   // The trailers that have been handed out, from each one's start to its end, and back.
   trailer_ends: Map<Second, Second> = Map(),
   trailer_starts: Map<Second, Second> = Map(),
 }
 
 // `held` has bookings that are off the schedule for now, but count as handed out.
-pub fn Stock.new(schedule: Schedule, held: [Booking] = []) -> Stock {
+pub fn Stock.new(schedule: Schedule, held: [Booking] = [], premieres: [Premiere] = []) -> Stock {
   ids = schedule.library.keys()
   programs = schedule.library.values()
   var items = List<Item>(), positions = Map<Int, Size>(), series = Map<Text, Size>()
@@ -42,8 +45,19 @@ pub fn Stock.new(schedule: Schedule, held: [Booking] = []) -> Stock {
     })
   }
 
-  var stock = Stock { week: schedule.week, items, series_starts: List.filled(ids.size, []) }
-  for booking in schedule.bookings() + held {
+  for premiere in premieres {
+    items[positions[premiere.booking.program]].premiere = premiere
+  }
+
+  bookings = schedule.bookings() + held
+  var stock = Stock {
+    week: schedule.week,
+    items,
+    series_starts: List.filled(ids.size, []),
+    pinned_starts: Set.of(bookings.filter(it => it.is_pinned).map(it => it.start)),
+  }
+
+  for booking in bookings {
     item = positions.get(booking.program) else panic("only the library's programs are booked")
     stock.hand_out(Pick { item, start: booking.start })
   }
@@ -66,12 +80,19 @@ fn episodes_before(position: Size, programs: [Program]) -> List<Size> {
 }
 
 // Whether the rules let an item be on the air for the whole of a span.
-pub fn Stock.allows(self, position: Size, span: Span) -> Bool {
+pub fn Stock.allows(self, position: Size, span: Span, is_pinned: Bool = false) -> Bool {
   item = @items[position]
   item.starts.size < item.program.showings_left
     and item.program.is_late_enough_for(@week, span)
     and item.program.is_licensed_for(@week, span)
     and item.waits_for.all(earlier => @items[earlier].is_out_by(span.start))
+    and @spares_premiere(item, Booking { program: item.id, start: span.start, is_pinned })
+}
+
+fn Stock.spares_premiere(self, item: Item, showing: Booking) -> Bool {
+  premiere = item.premiere else return true
+  start = item.starts.min() else return true
+  premiere.allows(showing, Booking { ..showing, start, is_pinned: @pinned_starts.has(start) })
 }
 
 pub fn Item.is_out_by(self, second: Second) -> Bool {

@@ -33,6 +33,24 @@ pub fn Weekend.new(seed: Int) -> Weekend {
   Weekend { plan, overrun: Overrun { occurrence: game, minutes } }
 }
 
+// A weekend on which every program is new, and many are shown more than once in an evening.
+fn new_season(seed: Int) -> Weekend {
+  Weekend { plan: usual, overrun } = Weekend(seed)
+  var plan = Plan { ..usual, bookings: [] }, rng = random.new(seed)
+  for _, edit program in plan.library {
+    program.is_shown_before = false
+    program.showings_left += rng.below(3)
+  }
+
+  days = if rng.chance(0.5) { [Day.saturday, :sunday] } else { [Day.sunday, :saturday] }
+  for day in days { filler.fill(edit plan, plan.week.span_of(day), seed) }
+  share_pinned = 0.2 * F64(rng.below(4))
+  for edit booking in plan.bookings { booking.is_pinned = rng.chance(share_pinned) }
+  Weekend { plan, overrun }
+}
+
+pub fn in_both_seasons(seed: Int) -> List<Weekend> { [Weekend(seed), new_season(seed)] }
+
 pub fn Weekend.standby(self) -> Standby {
   standby.prepare(@plan, @overrun) else panic("the game is on the air")
 }

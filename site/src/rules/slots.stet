@@ -7,6 +7,10 @@ import ./week { Second, Span, Week }
 // A wish to show a program, which a schedule grants only if the rules allow it.
 pub data Booking { program: Int, start: Second, is_pinned: Bool = false }
 
+pub fn Booking.is_ahead_of(self, other: Booking) -> Bool {
+  @program == other.program and @start < other.start
+}
+
 pub type Content = event(Occurrence) | program(id: Int, is_pinned: Bool) | gap
 
 pub data Slot { span: Span, content: Content }
@@ -28,6 +32,17 @@ pub spec fn run_without_a_break(slots: [Slot], end: Int) -> Bool {
   }
 }
 
+pub proof fn no_two_start_together(slots: [Slot], end: Int) {
+  require run_without_a_break(slots, end)
+  claim every a in slots {
+    a.span.start < a.span.end <= end and every b in slots { a.span.start != b.span.start or a == b }
+  }
+
+  if slots.last() is some(last) {
+    no_two_start_together(slots[..slots.size - 1], last.span.start)
+  }
+}
+
 // The program runs in full, and its license and its rating allow every second of it.
 pub spec fn may_air(program: Program, week: Week, span: Span) -> Bool {
   span.end - span.start == program.length and every second in span.start..span.end {
@@ -45,6 +60,15 @@ pub spec fn keep_dates_and_ratings(slots: [Slot], library: Library, week: Week) 
 
 pub spec fn keep_within_showings(slots: [Slot], library: Library) -> Bool {
   every id, program in library { slots.count(slot => slot.shows(id)) <= program.showings_left }
+}
+
+// The slot has a program that's never been on before. A trailer has no first showing.
+pub spec fn is_first_showing(slot: Slot, earlier: [Slot], library: Library) -> Bool {
+  slot.content is :program(id, _)
+    and library.get(id) is some(program)
+    and program.genre != :trailer
+    and not program.is_shown_before
+    and earlier.count(it => it.shows(id)) == 0
 }
 
 // After these slots, a program may be shown if it's a rerun. Otherwise all the earlier episodes
