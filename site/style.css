@@ -61,6 +61,7 @@ main > .alert { margin: 10px 16px; }
 
 .losses { display: flex; align-items: start; gap: 8px; }
 .losses > div { flex: 1; }
+.losses p { margin: 0; }
 .losses ul {
   max-height: 4.6rem;
   margin: 4px 0 0;

@@ -40,7 +40,7 @@ view Page() {
           "The saved plan couldn't be read, so this is the sample week."
         </p>
       }
-      if not desk.losses.is_empty() { <Losses/> }
+      if not (desk.losses.is_empty() and desk.new_reruns.is_empty()) { <Losses/> }
       <tabs.Panel id="screens">
         match navigation.screen {
           :week => <WeekScreen/>
@@ -96,10 +96,13 @@ view TopBar() {
 view Losses() {
   <div class="alert warning losses" role="alert">
     <div>
-      <b>"That took {desk.losses.size.with_noun("showing", "showings")} off the schedule."</b>
-      <ul>
-        for i, line in desk.losses key i { <li>{line}</li> }
-      </ul>
+      for i, line in desk.new_reruns key i { <p><b>{line}</b></p> }
+      if not desk.losses.is_empty() {
+        <b>"That took {desk.losses.size.with_noun("showing", "showings")} off the schedule."</b>
+        <ul>
+          for i, line in desk.losses key i { <li>{line}</li> }
+        </ul>
+      }
     </div>
     <button class="small" on.click={desk.undo_change()}>"Undo that"</button>
     <button class="small ghost" on.click={desk.dismiss_losses()}>"Dismiss"</button>

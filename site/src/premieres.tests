@@ -72,3 +72,57 @@ test "a standby leaves a gap before a later day's first showing" {
   expect days(tab)[4..] == ["Game, Gap", "Gap", "Gap, Gala, Gap NEW"]
   expect tab.count("Fri 21:00 Gap") == 1
 }
+
+fn place_gala(tab: BrowserTab, day: Day) {
+  tab.click("{day.short} 20:00 Gap")
+  tab.click("Choose a program…")
+  tab.type("Search the library", "Gala")
+  tab.press("enter")
+}
+
+fn notices(tab: BrowserTab) -> List<Text> { tab.texts(css(".losses p, .losses li")) }
+
+const now_a_rerun = "The pinned showing of Gala on Saturday at 20:00 is now a rerun."
+
+test "she may place a showing ahead of a pinned first showing, and is told which" {
+  tab = open_with(gala_on_saturday(true))
+  place_gala(tab, :tuesday)
+  expect days(tab) == ["Gap", "Gala NEW", "Gap", "Gap", "Gap", "Gala", "Gap"]
+  expect notices(tab) == [now_a_rerun]
+
+  tab.click(each("Undo that", "Dismiss"))
+  expect tab.count(css(".losses")) == 0
+}
+
+test "she's told when she moves a rerun there, and beside what a placing takes off" {
+  tab = open_with(gala_on_saturday(true))
+  tab.click("Fill the gaps")
+  tab.click("Sun 20:00 Gala")
+  tab.click("Move…")
+  tab.type("Day", "Tuesday")
+  tab.click("Move and pin")
+  expect notices(tab) == [now_a_rerun]
+
+  tab.click("Undo that")
+  place_gala(tab, :monday)
+  expect notices(tab) == [now_a_rerun, "Sun 20:00 Gala: it has no showings left."]
+}
+
+test "nothing is said of a showing that's unpinned or a rerun, or of one that stays the first" {
+  (is_pinned, is_shown_before, day) =
+    each((false, false, Day.tuesday), (true, true, Day.tuesday), (true, false, Day.sunday))
+  var plan = gala_on_saturday(is_pinned)
+  plan.library[plan.last_id].is_shown_before = is_shown_before
+  tab = open_with(plan)
+  place_gala(tab, day)
+  expect blocks(tab, day) == ["Gala"] and notices(tab) == []
+}
+
+test "nor when she moves the first showing itself earlier" {
+  tab = open_with(gala_on_saturday(true))
+  tab.click("Sat 20:00 Gala")
+  tab.click("Move…")
+  tab.type("Day", "Tuesday")
+  tab.click("Move and pin")
+  expect blocks(tab, :tuesday) == ["Gala"] and notices(tab) == []
+}

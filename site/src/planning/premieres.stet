@@ -19,6 +19,13 @@ pub fn among(entries: [Entry]) -> List<Premiere> {
   })
 }
 
+// The pinned first showings that are still booked, but now have another showing ahead of them.
+pub fn overtaken_pins(before: [Entry], after: [Booking]) -> List<Booking> {
+  bookings_of(before, :premiere).filter(
+    first => first.is_pinned and after.has(first) and after.any(it => it.is_ahead_of(first))
+  )
+}
+
 fn bookings_of(entries: [Entry], kind: listing.Kind) -> List<Booking> {
   entries.filter(entry => entry.kind == kind).filter_map(entry => entry.booking())
 }

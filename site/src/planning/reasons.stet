@@ -1,6 +1,7 @@
 // Says why a program can't be where it was wanted, in words that can follow its name and a colon.
 import ../rules/ledger { Refusal }
 import ../rules/schedule { Refused }
+import ../rules/slots { Booking }
 import ../rules/week { Week }
 import ./edits { Obstacle }
 import ./plan { Plan }
@@ -45,4 +46,10 @@ pub fn of_losses(before: Plan, after: Plan, losses: [Refused], week: Week) -> Li
   }
 
   lines
+}
+
+pub fn of_overtaken_pin(plan: Plan, pin: Booking) -> Text {
+  day = plan.week.day_at(pin.start).label
+  time = wording.time_text(plan.week.time_at(pin.start))
+  "The pinned showing of {name_of(plan, pin.program)} on {day} at {time} is now a rerun."
 }

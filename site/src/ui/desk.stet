@@ -4,6 +4,7 @@ import time
 import extra/undo
 import ../planning/listing
 import ../planning/plan { Plan }
+import ../planning/premieres
 import ../planning/reasons
 import ../planning/sample
 import ../rules/schedule { Refused }
@@ -14,6 +15,9 @@ var history = undo.History<Plan>.new(max_steps: 100)
 
 // What the latest change took off the schedule, and why.
 pub var losses: List<Text> = []
+
+// The pinned first showings that it made into reruns.
+pub var new_reruns: List<Text> = []
 
 // How often another tab has changed the plan. A question about the plan is withdrawn at each.
 pub var outside_changes = 0
@@ -48,6 +52,10 @@ pub fn change_with_losses<E>(make_change: fn(edit Plan) -> List<Refused> fails E
   if next == @plan { return }
   @losses = reasons.of_losses(@plan, next, taken_off, @week)
     + reasons.of_losses(@plan, next, refused, next.week)
+
+  // Another week's seconds can't be compared with this one's.
+  pins = if next.week == @week { premieres.overtaken_pins(@entries, next.bookings) } else { [] }
+  @new_reruns = pins.map(pin => reasons.of_overtaken_pin(next, pin))
   @history.record(@plan)
   @store.set(next)
 }
@@ -64,7 +72,7 @@ pub fn redo_change() {
   dismiss_losses()
 }
 
-pub fn dismiss_losses() { @losses = [] }
+pub fn dismiss_losses() { (@losses, @new_reruns) = ([], []) }
 
 fn note_outside_change() {
   @outside_changes += 1
