@@ -39,6 +39,14 @@ pub spec fn Agenda.is_kept_by(self, airings: [Airing]) -> Bool {
   }
 }
 
+pub spec fn Agenda.has_no_long_bulletin(self, airings: [Airing]) -> Bool {
+  every airing in airings {
+    if @events.get(airing.occurrence.event) is some(event) and event.kind == :news {
+      airing.span.end - airing.span.start <= event.length
+    }
+  }
+}
+
 // Events that were due no later have every second in which this one could have been on the air.
 pub spec fn Agenda.is_crowded_out(self, it: Occurrence, airings: [Airing]) -> Bool {
   can_wait = @is_news(it) and @due_start(it) < @due_end(it)

@@ -34,6 +34,8 @@ pub data Overrun { occurrence: Occurrence, minutes: ExtraMinutes }
 pub data Airing { occurrence: Occurrence, span: Span }
 
 pub fn Event.span_on(self, week: Week, day: Day) -> Span {
+  claim if @kind == :news { result.length() <= @length }
+
   // The studio's clock shows the entered times, unless it skips them or the week is over.
   spec ends = (@starts + @length) % whole_day
   spec is_inside = clock_on(day, @starts) + @length <= 7 * whole_day
@@ -77,6 +79,7 @@ pub type Timetable { pub readonly week: Week, pub readonly airings: List<Airing>
 pub fn Timetable.new(week: Week, events: Events, overruns: [Overrun]) -> Timetable {
   spec agenda = Agenda { week, events, overruns }
   claim result.week == week and agenda.is_kept_by(result.airings)
+  claim agenda.has_no_long_bulletin(result.airings)
 
   // Nothing airs that wasn't entered, and all that was entered airs unless it's crowded out.
   claim every it: Occurrence { times_aired(it, result.airings) <= agenda.times_listed(it) }
