@@ -18,9 +18,10 @@ pub spec fn Agenda.due_start(self, it: Occurrence) -> Int {
   event.span_on(@week, it.day).start
 }
 
-// Its entered end, and all the minutes by which it has run long.
+// Its entered end, and all the minutes by which it has run long, which a bulletin never does.
 pub spec fn Agenda.due_end(self, it: Occurrence) -> Int {
   event = @events.get(it.event) else return 0
+  if event.kind == :news { return event.span_on(@week, it.day).end }
   minutes = @overruns.filter(overrun => overrun.occurrence == it).sum(overrun => overrun.minutes)
   min(event.span_on(@week, it.day).end + 60 * minutes, @week.length())
 }

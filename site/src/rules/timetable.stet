@@ -12,7 +12,8 @@ pub table EventKind | label: Str {
 
 pub type TimeOfDay = Int where 0 <= it < whole_day
 
-// An event is fixed by the clock, so a night feed still ends at 06:00 when the clocks change.
+// An event is fixed by the clock, so a night feed still ends at 06:00 when the clocks change. But a
+// bulletin never lasts longer than this says.
 pub data Event {
   title: Text,
   kind: EventKind,
@@ -36,21 +37,27 @@ pub data Airing { occurrence: Occurrence, span: Span }
 pub fn Event.span_on(self, week: Week, day: Day) -> Span {
   claim if @kind == :news { result.length() <= @length }
 
-  // The studio's clock shows the entered times, unless it skips them or the week is over.
+  // The studio's clock shows the entered times, unless it skips them or the week is over. A time
+  // that it shows twice means the first, and a bulletin ends early only when it's been read in
+  // full.
   spec ends = (@starts + @length) % whole_day
   spec is_inside = clock_on(day, @starts) + @length <= 7 * whole_day
   claim week.day_at(result.start) == day and result.start <= result.end <= week.length()
   claim week.time_at(result.start) == @starts or week.skips(clock_on(day, @starts))
+  claim every second in 0..result.start { week.clock_at(second) < clock_on(day, @starts) }
   claim if is_inside {
-    week.time_at(result.end) == ends or week.skips(clock_on(day, @starts) + @length)
+    week.time_at(result.end) == ends
+      or week.skips(clock_on(day, @starts) + @length)
+      or (@kind == :news and week.clock_shift() < 0 and result.length() == @length)
   }
 
   claim if is_inside {
     (result.length() - @length).abs() <= week.clock_shift().abs()
   }
 
-  start = clock_on(day, @starts)
-  Span { start: week.second_at(start), end: week.second_at(start + @length) }
+  clock = clock_on(day, @starts)
+  (start, end) = (week.second_at(clock), week.second_at(clock + @length))
+  Span { start, end: if @kind == :news { min(end, start + @length) } else { end } }
 }
 
 // The first day on which this event would be on the air at the same time as the other. It goes by
@@ -158,7 +165,8 @@ fn wanted_airings(week: Week, events: Events, overruns: [Overrun]) -> List<(Even
       occurrence = Occurrence { event: id, day }
       extra = overruns.filter(it => it.occurrence == occurrence).sum(it => it.minutes) * minute
       planned = event.span_on(week, day)
-      span = Span { ..planned, end: min(planned.end + extra, week.length()) }
+      end = if event.kind == :news { planned.end } else { min(planned.end + extra, week.length()) }
+      span = Span { ..planned, end }
       wanted.push((event.kind, Airing { occurrence, span }))
     }
   }

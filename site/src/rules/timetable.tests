@@ -46,6 +46,13 @@ test "a night feed takes up the hour that the clocks add or skip" {
   expect night.span_on(week_of("2027-10-25"), :saturday).length() == 6 * hour
 }
 
+test "a bulletin is shortened by the hour that's skipped, but not lengthened by the one that's added" {
+  news = event("News", :news, [:saturday], starts: (2, 30), minutes: 120)
+  start = at(:saturday, 2, minutes: 30)
+  expect news.span_on(week_of("2027-03-22"), :saturday) == lasting(start, 60)
+  expect news.span_on(week_of("2027-10-25"), :saturday) == lasting(start, 120)
+}
+
 test "events clash when they share a second, even across the morning" {
   game = event("Game", :live, [:monday, :tuesday], starts: (4, 0), minutes: 180)
   expect game.clash_with(event("News", :news, [:wednesday], starts: (6, 59), minutes: 5))
