@@ -1,7 +1,7 @@
 // The nights when the clocks change, which in 2027 end on 28 March and 31 October.
-import test_tabs { BrowserTab, css }
+import test_tabs { BrowserTab, css, role }
 import ./fixtures { event, show, week_of }
-import ./page_fixtures { open_with }
+import ./page_fixtures { feed, open_with }
 import ./planning/plan { Plan }
 import ./rules/timetable { Event }
 import ./rules/week { Day }
@@ -45,4 +45,49 @@ test "a fill uses the hour that this frees" {
   expect tab.texts(css(".seconds h2")) == ["1 h to fill"]
   tab.click("Fill the gaps")
   expect running_order(tab, :saturday).map(row => row[1]) == ["Rest", "Bulletin", "Hour", "Morning"]
+}
+
+fn notices(tab: BrowserTab) -> List<Text> { tab.texts(css(".clock-change p, .clock-change li")) }
+
+const forward = "The clocks go forward from 03:00 to 04:00 on 28 Mar 2027."
+const back = "The clocks go back from 04:00 to 03:00 on 31 Oct 2027."
+
+test "the Week screen names an event that the clocks remove, shorten or lengthen" {
+  night = feed("Night", Day.all, starts: 1, hours: 5)
+  expect notices(open_with(plan_with(spring, [bulletin()])))
+    == [forward, "Bulletin (03:55–04:00) isn't on on 28 Mar 2027."]
+  expect notices(open_with(plan_with(spring, [night])))
+    == [forward, "Night (01:00–06:00) lasts 4 h on 28 Mar 2027."]
+  expect notices(open_with(plan_with(autumn, [night])))
+    == [back, "Night (01:00–06:00) lasts 6 h on 31 Oct 2027."]
+  expect notices(open_with(plan_with(autumn, [bulletin()]))) == []
+  expect notices(open_with(plan_with("2027-01-11", [each(night, bulletin())]))) == []
+}
+
+test "it does so for as long as that's so" {
+  tab = open_with(plan_with(spring, [bulletin()]))
+  tab.click("Fill the gaps")
+  tab.reload()
+  expect notices(tab).size == 2
+
+  tab.click("Fixed events")
+  tab.click("Bulletin")
+  tab.type("Starts", "04:00")
+  tab.type("Ends", "04:05")
+  tab.click("Save")
+  tab.click(role(:tab, "Week"))
+  expect notices(tab) == []
+  tab.click("Undo")
+  expect notices(tab).size == 2
+}
+
+test "it gives the length that's left after an overrun, and names no event for an overrun alone" {
+  tab = open_with(plan_with(autumn, [
+    event("Game", :live, [:saturday], starts: (21, 0), minutes: 120),
+    feed("Night", Day.all, starts: 23, hours: 7),
+  ]))
+  expect notices(tab) == [back, "Night (23:00–06:00) lasts 8 h on 30 Oct 2027."]
+  tab.click("Standby")
+  tab.click("It ran long: put on air")
+  expect notices(tab) == [back, "Night (23:00–06:00) lasts 7 h 30 min on 30 Oct 2027."]
 }
