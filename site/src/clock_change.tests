@@ -1,9 +1,11 @@
 // The nights when the clocks change, which in 2027 end on 28 March and 31 October.
+import json
 import test_tabs { BrowserTab, css, role }
 import ./fixtures { event, show, week_of }
 import ./page_fixtures { feed, open_with }
 import ./planning/plan { Plan }
-import ./rules/timetable { Event }
+import ./planning/wording
+import ./rules/timetable { Event, EventKind }
 import ./rules/week { Day }
 
 with test_tabs
@@ -90,4 +92,21 @@ test "it gives the length that's left after an overrun, and names no event for a
   tab.click("Standby")
   tab.click("It ran long: put on air")
   expect notices(tab) == [back, "Night (23:00–06:00) lasts 7 h 30 min on 30 Oct 2027."]
+}
+
+test "any event around the change is named just if the schedule gives it another length" {
+  set_time_limit(120s)
+  (monday, kind) = (each(spring, autumn), each(EventKind.all))
+  tab = open_with(plan_with(monday, []))
+  for starts in [(2, 0), (2, 59), (3, 0), (3, 30), (4, 0)] {
+    for minutes in [1, 30, 60, 120] {
+      plan = plan_with(monday, [event("It", kind, [:saturday], starts: starts, minutes: minutes)])
+      tab.store(:local, "plan", json.encode(plan))
+      aired = plan.entries().filter(it => it.name == "It").sum(it => it.span().length())
+      lines = tab.texts(css(".clock-change li"))
+      expect lines.size == Int(aired != minutes * 60)
+      length = if aired == 0 { "isn't on" } else { "lasts {wording.amount(aired)}" }
+      expect lines.all(line => line.starts_with("It ") and line.contains(" {length} on "))
+    }
+  }
 }
