@@ -1,7 +1,8 @@
 // Times and lengths as a scheduler writes them, which is by the 24-hour clock in any language.
 import time { Date }
 import ../rules/program { Program, Rating }
-import ../rules/week { Day, Second, Span, Week, hour, minute, opening_hour }
+import ../rules/timetable { Event }
+import ../rules/week { Day, Second, Span, Week, hour, minute, opening_hour, whole_day }
 
 // Gives "20:30:05" for a number of seconds since midnight.
 pub fn exact_time(time_of_day: Int) -> Text {
@@ -23,6 +24,10 @@ pub fn day_and_time(week: Week, second: Second) -> Text {
 
 pub fn from_and_to(week: Week, span: Span) -> Text {
   "{time_text(week.time_at(span.start))}–{time_text(week.time_at(span.end))}"
+}
+
+pub fn entered_hours(event: Event) -> Text {
+  "{time_text(event.starts)}–{time_text((event.starts + event.length) % whole_day)}"
 }
 
 // Gives "28:30" or "1:28:30".

@@ -4,7 +4,7 @@ import icons { Icon }
 import extra/data_table { column }
 import ../planning/wording
 import ../rules/timetable { Event }
-import ../rules/week { clock_on, whole_day }
+import ../rules/week { clock_on }
 import ./desk
 import ./event_dialog { EventDialog }
 
@@ -72,14 +72,13 @@ pub view EventsScreen() {
 }
 
 fn row_for(id: Int, event: Event) -> Row {
-  ends = (event.starts + event.length) % whole_day
   Row {
     id,
     title: event.title,
     kind: event.kind.label,
     days: wording.day_list(event.days),
     starts: clock_on(:monday, event.starts),
-    hours: "{wording.time_text(event.starts)}–{wording.time_text(ends)}",
+    hours: wording.entered_hours(event),
     length: event.length,
     language: event.language.label,
   }

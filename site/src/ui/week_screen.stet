@@ -1,5 +1,6 @@
 // The main screen, which has the grid, the buttons that fill it, and the figures beside it.
 import icons { Icon }
+import ../planning/clock_change
 import ../rules/week { Second }
 import ./desk
 import ./filling
@@ -17,7 +18,7 @@ fn reveal_slot(second: Second) {
 
 pub view WeekScreen() {
   <div class="week-screen">
-    <Toolbar/>
+    <div><Toolbar/><ClockChange/></div>
     <Grid
       zoom={@zoom}
       selected={@selected}
@@ -57,6 +58,19 @@ view Toolbar() {
       }
     </div>
   </div>
+}
+
+view ClockChange() {
+  live effects = clock_change.effects(desk.plan)
+
+  if @effects.is_empty() { return }
+
+  <section class="alert warning clock-change" aria-label="Clock change">
+    <p><b>{clock_change.announcement(desk.week)}</b></p>
+    <ul>
+      for i, line in @effects key i { <li>{line}</li> }
+    </ul>
+  </section>
 }
 
 view Guide() {
