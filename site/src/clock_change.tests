@@ -1,10 +1,11 @@
 // The nights when the clocks change, which in 2027 end on 28 March and 31 October.
 import json
 import test_tabs { BrowserTab, css, role }
-import ./fixtures { event, show, week_of }
-import ./page_fixtures { feed, open_with }
+import ./fixtures { at, event, show, week_of }
+import ./page_fixtures { downloaded_lines, feed, open_with }
 import ./planning/plan { Plan }
 import ./planning/wording
+import ./rules/slots { Booking }
 import ./rules/timetable { Event, EventKind }
 import ./rules/week { Day }
 
@@ -108,5 +109,61 @@ test "any event around the change is named just if the schedule gives it another
       length = if aired == 0 { "isn't on" } else { "lasts {wording.amount(aired)}" }
       expect lines.all(line => line.starts_with("It ") and line.contains(" {length} on "))
     }
+  }
+}
+
+// Four half hours follow each other from the first 03:00 in the night after Saturday.
+fn four_half_hours(monday: Str) -> Plan {
+  var plan = plan_with(monday, [])
+  for i, title in ["A", "B", "C", "D"] {
+    plan.add_program(show(title, 30))
+    plan.bookings.push(Booking { program: plan.last_id, start: at(:saturday, 3) + i * 1800 })
+  }
+
+  plan
+}
+
+fn times_on_screen(tab: BrowserTab) -> List<Text> {
+  running_order(tab, :saturday).map(row => "{row[0]},{row[6]}")
+}
+
+fn downloaded_times(tab: BrowserTab) -> List<Text> {
+  downloaded_lines(tab)[1..].map(line => line.split(',').list()[1..3].join(","))
+}
+
+test "a time in the second 03:00 to 03:59 has a B, on the screen and in the download" {
+  tab = open_with(four_half_hours(autumn))
+  times: List<Text> = [
+    "06:00:00,03:00:00", "03:00:00,03:30:00", "03:30:00,03:00:00 B", "03:00:00 B,03:30:00 B",
+    "03:30:00 B,04:00:00", "04:00:00,06:00:00",
+  ]
+  expect times_on_screen(tab) == times
+  tab.click("Download the week")
+  expect downloaded_times(tab) == times
+}
+
+test "so has the end of a bulletin that runs up to the change" {
+  expect times_on_screen(open_with(plan_with(autumn, [bulletin()])))[1..]
+    == ["03:55:00,03:00:00 B", "03:00:00 B,03:55:00"]
+}
+
+test "and a time in a standby's running order" {
+  tab = open_with(plan_with(autumn, [
+    event("Game", :live, [:saturday], starts: (2, 0), minutes: 105),
+  ]))
+  tab.click("Standby")
+  tab.click("Download its running order")
+  expect downloaded_times(tab) == ["02:00:00,03:15:00 B", "03:15:00 B,06:00:00"]
+}
+
+test "what B means is said on that day alone, and in no other week" {
+  monday = each(autumn, spring, "2027-01-11")
+  tab = open_with(four_half_hours(monday))
+  expect times_on_screen(tab).any(it => it.contains("B")) == (monday == autumn)
+  legend = "B marks a time in the second 03:00 to 03:59, after the clocks have gone back."
+  for day in Day.all {
+    tab.click(day.short)
+    expect tab.is_visible(legend) == (monday == autumn and day == :saturday)
+    expect tab.count(css(".no-print p, p.no-print")) == 0
   }
 }
