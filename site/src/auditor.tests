@@ -33,7 +33,8 @@ pub fn findings(order: Str, library: Str, monday: Date) -> List<Text> {
   for line in lines_in(order) {
     (start, end) = (copy now, now + 1s * seconds(line.length))
     now = end
-    times = helsinki.format("%Y-%m-%d %H:%M:%S ", start) + helsinki.format("%H:%M:%S", end)
+    date = helsinki.format("%Y-%m-%d", start)
+    times = "{date} {reading_at(start, helsinki)} {reading_at(end, helsinki)}"
     if times != "{line.date} {line.starts} {line.ends}" or end == start {
       found.push("{line.name}: the wrong time")
     }
@@ -63,6 +64,12 @@ pub fn switched(order: Str, standby: Str) -> Text {
       .find_where(it => (it.date, it.starts, it.name) == (first.date, first.starts, first.name))
     else panic("the standby doesn't start from the week")
   (order.lines()[..cut + 1] + standby.lines()[1..]).join("\n")
+}
+
+// A time that the clock also showed an hour before has a B, so that it stands for just one moment.
+fn reading_at(moment: Moment, helsinki: Zone) -> Text {
+  reading = helsinki.format("%H:%M:%S", moment)
+  if helsinki.format("%H:%M:%S", moment - 1h) == reading { "{reading} B" } else { reading }
 }
 
 fn faults_in_line(line: Line, own: Rights, times_shown: Int) -> List<Text> {
