@@ -2,7 +2,7 @@
 import csv
 import fields
 import time { Date }
-import ../rules/week { Second, Span }
+import ../rules/week { Day, Second, Span, Week, whole_day }
 import ./listing
 import ./plan { Plan }
 import ./wording
@@ -35,8 +35,8 @@ pub fn lines(plan: Plan, span: Span) -> List<Line> {
     Line {
       second: start,
       date: Date.from_day_number(week.date_number_at(start)),
-      starts: wording.exact_time(week.time_at(start)),
-      ends: wording.exact_time(week.time_at(end)),
+      starts: time_at(week, start),
+      ends: time_at(week, end),
       length: wording.hours_minutes_seconds(end - start),
       kind: entry.kind.label,
       title: entry.name,
@@ -44,6 +44,17 @@ pub fn lines(plan: Plan, span: Span) -> List<Line> {
       age_limit: program?.rating.label else "",
     }
   })
+}
+
+fn time_at(week: Week, second: Second) -> Text {
+  reading = wording.exact_time(week.time_at(second))
+  if week.is_repeat(second) { "{reading} B" } else { reading }
+}
+
+// Only the day on which the clocks go back has one.
+pub fn legend(week: Week, day: Day) -> Text? {
+  if week.span_of(day).length() <= whole_day { return none }
+  "B marks a time in the second 03:00 to 03:59, after the clocks have gone back."
 }
 
 pub fn sheet(plan: Plan, span: Span) -> Text {

@@ -83,6 +83,15 @@ pub spec fn Week.skips(self, clock: Int) -> Bool {
   @clock_shift() > 0 and 141 * hour <= clock < 142 * hour
 }
 
+// Whether this is in the second 03:00 to 03:59, on the night that the clocks go back.
+pub fn Week.is_repeat(self, second: Second) -> Bool {
+  claim result == any earlier in 0..second { @clock_at(earlier) == @clock_at(second) }
+
+  is_repeat = @clock_shift() < 0 and @shift_second() <= second < @shift_second() + hour
+  prove if is_repeat { @clock_at(second - hour) == @clock_at(second) }
+  is_repeat
+}
+
 // A reading that the clocks skip stands for the moment when they jump, and one that comes twice
 // for its first time. A reading outside the week stands for the week's nearest end.
 pub fn Week.second_at(self, clock: Int) -> Second {
