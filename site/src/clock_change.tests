@@ -67,6 +67,14 @@ test "the Week screen names an event that the clocks remove, shorten or lengthen
   expect notices(open_with(plan_with("2027-01-11", [each(night, bulletin())]))) == []
 }
 
+test "it lists them in the order of their entered times" {
+  earlier = event("Weather", :news, Day.all, starts: (3, 0), minutes: 5)
+  expect notices(open_with(plan_with(spring, [bulletin(), earlier])))[1..] == [
+    "Weather (03:00–03:05) isn't on on 28 Mar 2027.",
+    "Bulletin (03:55–04:00) isn't on on 28 Mar 2027.",
+  ]
+}
+
 test "it does so for as long as that's so" {
   tab = open_with(plan_with(spring, [bulletin()]))
   tab.click("Fill the gaps")

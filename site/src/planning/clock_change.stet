@@ -1,12 +1,17 @@
 // What the week's clock change does to the fixed events, in words.
 import time { Date }
 import ../rules/timetable { Occurrence }
-import ../rules/week { Second, Week }
+import ../rules/week { Week, clock_on }
 import ./plan { Plan }
 import ./wording
 
 pub fn announcement(week: Week) -> Text {
-  jump = if week.clock_shift() > 0 { "forward from 03:00 to 04:00" } else { "back from 04:00 to 03:00" }
+  jump = if week.clock_shift() > 0 {
+    "forward from 03:00 to 04:00"
+  } else {
+    "back from 04:00 to 03:00"
+  }
+
   "The clocks go {jump} on {wording.full_date(week.date_of(:sunday))}."
 }
 
@@ -14,7 +19,7 @@ pub fn announcement(week: Week) -> Text {
 // one on the schedule, so it counts any overrun.
 pub fn effects(plan: Plan) -> List<Text> {
   (week, timetable) = (plan.week, plan.timetable())
-  var lines = List<(Second, Text)>()
+  var lines = List<(Int, Text)>()
   for id, event in plan.events {
     for day in event.days {
       due = event.span_on(week, day)
@@ -25,7 +30,8 @@ pub fn effects(plan: Plan) -> List<Text> {
       }
 
       date = wording.full_date(Date.from_day_number(week.date_number_at(due.start)))
-      lines.push((due.start, "{event.title} ({wording.entered_hours(event)}) {outcome} on {date}."))
+      line = "{event.title} ({wording.entered_hours(event)}) {outcome} on {date}."
+      lines.push((clock_on(day, event.starts), line))
     }
   }
 
