@@ -35,9 +35,19 @@ pub fn write(library: Library) -> Text {
   out.take_text()
 }
 
+spec fn needs_no_consent(was: Program, now: Program) -> Bool {
+  now.showings_left <= was.showings_left
+    and (now.is_shown_before or not was.is_shown_before)
+    and now.length == was.length
+}
+
 // A row replaces the program that has its title and episode, or else is added. It returns the
 // number of rows, and changes nothing unless they can all be read.
 pub fn import_into(edit plan: Plan, text: Str) -> Size {
+  claim every id, now in plan.library {
+    if (old plan).library.get(id) is some(was) { needs_no_consent(was, now) }
+  }
+
   programs = read(text, plan.library)
   catalog.merge(edit plan, programs)
   programs.size
