@@ -6,6 +6,7 @@ import widgets/toasts
 import widgets/tooltips
 import ./ui/desk
 import ./ui/events_screen { EventsScreen }
+import ./ui/importing { ImportQuestion }
 import ./ui/library_screen { LibraryScreen }
 import ./ui/navigation { Screen }
 import ./ui/order_screen { OrderScreen }
@@ -51,6 +52,7 @@ view Page() {
         }
       </tabs.Panel>
     </main>
+    <ImportQuestion/>
     <dialog.ConfirmDialog/>
     <toasts.ToastList/>
     <tooltips.Tooltips/>

@@ -1,5 +1,5 @@
 // No import gives rights back, or changes a running time, until the scheduler has agreed.
-import test_tabs { BrowserTab, css }
+import test_tabs { BrowserTab, css, open_tab, wait }
 import ./fixtures { at, date, library_of, plain_week, show }
 import ./page_fixtures { downloaded_lines, open_with }
 import ./planning/library_sheet
@@ -88,4 +88,64 @@ test "a file that only lowers showings, extends a license and adds a program isn
   import_file(tab, file)
   expect tab.is_visible("Imported 2 programs.") and tab.count(css(".import-question")) == 0
   expect exported(tab) == file
+}
+
+test "a bad file is refused before any question" {
+  tab = open_library([show("Gala", 60)])
+  import_file(tab, sheet_of([show("Gala", 61), show("Film", 90)]).replace("1:30:00", "long"))
+  expect tab.is_visible("Nothing was imported. Row 3: Write the running time as 28:30 or 1:28:30.")
+  expect tab.count(css(".import-question")) == 0 and tab.is_disabled("Undo")
+}
+
+test "none of a file is imported until she agrees, and then all of it is" {
+  tab = open_library([show("Gala", 60)])
+  before = tab.stored(:local, "plan")
+  file = sheet_of([show("Gala", 61), show("Film", 90)])
+  import_file(tab, file)
+  expect tab.is_visible("Change the rights or running time of 1 program?")
+  tab.click("Cancel")
+  import_file(tab, file)
+  expect tab.stored(:local, "plan") == before
+  tab.click("Import the file")
+  expect exported(tab) == file
+  tab.click("Undo")
+  expect tab.stored(:local, "plan") == before
+}
+
+test "another tab's change withdraws the question" {
+  tab = import_last_weeks_export()
+  expect listed(tab).size == 1
+  other = open_tab("/")
+  other.type("Sámi target in hours", "1")
+  other.press("enter")
+  expect listed(tab) == [] and exported(tab).ends_with(",0,yes")
+}
+
+test "Ctrl+Z changes nothing behind the question" {
+  tab = import_last_weeks_export()
+  before = tab.stored(:local, "plan")
+  tab.press("ctrl+z")
+  expect tab.stored(:local, "plan") == before and listed(tab).size == 1
+}
+
+test "a question about thousands starts with those that get rights back, and can be searched" {
+  set_time_limit(120s)
+  tab = open_library(List.filled_by(3000, i => show("Film {i.zero_pad(4)}", 60)))
+  var rows = List.filled_by(3000, i => show("Film {i.zero_pad(4)}", 61))
+  rows[2999].showings_left = 2
+  import_file(tab, sheet_of(rows))
+  expect tab.is_visible("Change the rights or running time of 3,000 programs?")
+  expect listed(tab)[..2]
+    == ["Film 2999|1 → 2|Not shown|1:00:00 → 1:01:00", "Film 0000|1|Not shown|1:00:00 → 1:01:00"]
+
+  tab.resize(390, 700)
+  button = tab.bounding_box("Import the file")
+  box = tab.bounding_box(css(".import-question"))
+  expect button.y + button.height <= box.y + box.height <= 700.0
+
+  tab.type("Search these programs", "1234")
+  wait(1s)
+  expect listed(tab) == ["Film 1234|1|Not shown|1:00:00 → 1:01:00"]
+  tab.click("Import the file")
+  expect tab.is_visible("Imported 3,000 programs.")
 }

@@ -5,6 +5,7 @@ import ../rules/program { Genre, Language, Library, Program, Rating }
 import ./catalog { ProgramForm }
 import ./plan { Plan }
 import ./reading { Mistake }
+import ./revisions { Revision, needs_no_consent }
 import ./wording
 
 const headings: List<Text> = [
@@ -35,21 +36,27 @@ pub fn write(library: Library) -> Text {
   out.take_text()
 }
 
-spec fn needs_no_consent(was: Program, now: Program) -> Bool {
-  now.showings_left <= was.showings_left
-    and (now.is_shown_before or not was.is_shown_before)
-    and now.length == was.length
-}
+// What the scheduler has to agree to before a file can be imported.
+pub data Unagreed { revisions: List<Revision> }
 
 // A row replaces the program that has its title and episode, or else is added. It returns the
-// number of rows, and changes nothing unless they can all be read.
-pub fn import_into(edit plan: Plan, text: Str) -> Size {
+// number of rows, and changes nothing unless they can all be read and she has agreed to the
+// revisions that they make.
+pub fn import_into(edit plan: Plan, text: Str, agreed: [Revision] = []) -> Size {
   claim every id, now in plan.library {
-    if (old plan).library.get(id) is some(was) { needs_no_consent(was, now) }
+    if (old plan).library.get(id) is some(was) {
+      needs_no_consent(was, now) or agreed.has(Revision { id, was, now })
+    }
   }
 
+  claim if fails { identical(plan, old plan) }
+
   programs = read(text, plan.library)
-  catalog.merge(edit plan, programs)
+  var merged = copy plan
+  catalog.merge(edit merged, programs)
+  found = revisions.between(plan.library, merged.library)
+  if not found.is_empty() and found != agreed { fail Unagreed { revisions: found } }
+  plan = merged
   programs.size
 }
 

@@ -4,9 +4,15 @@ import ./sample
 const first_row = "Title;Episode;Length;Genre;Language;Age limit;Licensed from;Licensed until;Showings left;Shown before\n"
 const good_row = "routa;2;0:54:10;drama;SÁMI;16;1.1.2027;31.12.2027;3;Yes\n"
 
+fn import_agreeing(edit plan: Plan, text: Str) -> Size {
+  import_into(edit plan, text) catch Unagreed(it) {
+    import_into(edit plan, text, agreed: it.revisions)
+  }
+}
+
 fn mistake_in(text: Str) -> Text {
   var plan = Plan { week: plain_week() }
-  _ = import_into(edit plan, text) catch mistake {
+  _ = import_into(edit plan, text) catch Mistake(mistake) {
     return if plan.library.is_empty() { mistake.message } else { "a part was imported" }
   }
 
@@ -25,7 +31,7 @@ test "a Finnish spreadsheet's row updates the episode that's there" {
   var plan = Plan { week: plain_week() }
   plan.add_program(episode("Routa", 1, 50))
   plan.add_program(episode("Routa", 2, 50))
-  expect import_into(edit plan, "{first_row}{good_row};;;;;;;;;\n") == 1
+  expect import_agreeing(edit plan, "{first_row}{good_row};;;;;;;;;\n") == 1
   expect plan.library.size == 2
   expect plan.library.get(2) == Program {
     title: "Routa",
@@ -64,7 +70,7 @@ test "a row updates a program or a trailer, but never turns one into the other" 
   row = Program { ..there, title: each("Routa", "ROUTA"), length: 30, genre: each(Genre.all) }
   var plan = Plan { week: plain_week() }
   plan.add_program(there)
-  is_imported = (import_into(edit plan, write(library_of([row]))) catch _ { 0 }) == 1
+  is_imported = (import_agreeing(edit plan, write(library_of([row]))) catch _ { 0 }) == 1
   expect is_imported == ((there.genre == :trailer) == (row.genre == :trailer))
   expect plan.library.values()
     == [if is_imported { Program { ..row, title: "Routa" } } else { there }]
@@ -83,4 +89,54 @@ test "one bad row stops the import, and is named" {
 test "a bad row has the number that a spreadsheet shows, counting empty lines" {
   expect mistake_in("{first_row}\n{good_row}\n\n{good_row}")
     == "Row 6: routa, ep. 2 is in the file twice."
+}
+
+type Few = Int where 0 <= it <= 2
+
+data Figures { showings: Few, is_shown_before: Bool, extra_seconds: Few }
+
+fn with_figures(number: Int, it: Figures) -> Program {
+  Program {
+    ..episode("Routa", number + 1, 1),
+    length: 60 + it.extra_seconds,
+    showings_left: it.showings,
+    is_shown_before: it.is_shown_before,
+  }
+}
+
+test "it asks about just those whose rights grow or whose lengths change, rights first" (
+  drawn: List<(Figures, Figures)>,
+) {
+  var plan = Plan { week: plain_week() }, rows = List<Program>()
+  var rights = List<Int>(), lengths = List<Int>()
+  for i, (was, now) in drawn {
+    plan.add_program(with_figures(i, was))
+    rows.push(with_figures(i, now))
+    if now.showings > was.showings or (was.is_shown_before, now.is_shown_before) == (true, false) {
+      rights.push(i + 1)
+    } else if now.extra_seconds != was.extra_seconds {
+      lengths.push(i + 1)
+    }
+  }
+
+  rows.push(show("Gala", 60))
+  text = write(library_of(rows)).replace("Routa", "ROUTA")
+  var asked = List<Int>()
+  _ = import_into(edit plan, text) catch Unagreed(it) {
+    asked = it.revisions.map(revision => revision.id)
+    import_into(edit plan, text, agreed: it.revisions)
+  }
+
+  expect asked == rights + lengths
+  expect plan.library.values() == rows
+}
+
+test "her agreement doesn't cover what has changed since she was asked" {
+  var plan = Plan { week: plain_week() }
+  plan.add_program(show("Gala", 60))
+  (was, now) = (show("Gala", 60), show("Gala", 61))
+  plan.library[1].showings_left = 0
+  expect import_into(edit plan, write(library_of([now])), agreed: [
+    Revision { id: 1, was, now },
+  ]) fails Unagreed { .. }
 }

@@ -4,13 +4,13 @@ import icons { Icon }
 import time { Date }
 import uploads
 import extra/data_table { DataTable, column }
-import widgets/toasts
 import ../planning/catalog
 import ../planning/library_sheet
 import ../planning/wording
 import ../rules/program { Program }
 import ./desk
 import ./downloads
+import ./importing
 import ./program_dialog { ProgramDialog }
 
 data Row {
@@ -31,19 +31,6 @@ data Row {
 Row is fields.Fields
 
 type Editing = new | existing(Int)
-
-action import_sheet(file: File) {
-  queue if running
-
-  text = await Files.read_text(file)
-    else return toasts.show("Nothing was imported. Save the file as CSV in UTF-8.", kind: :error)
-  var count = 0
-  desk.change(plan => count = library_sheet.import_into(edit plan, text)) catch mistake {
-    return toasts.show("Nothing was imported. {mistake.message}", kind: :error, duration: 0s)
-  }
-
-  toasts.show("Imported {count.with_noun("program", "programs")}.", kind: :success)
-}
 
 pub view LibraryScreen() {
   var editing: Editing? = none
@@ -75,7 +62,7 @@ pub view LibraryScreen() {
       <uploads.FileButton
         accept=".csv,text/csv"
         multiple={false}
-        on.files={for file in value { import_sheet(file) }}
+        on.files={for file in value { importing.import_file(file) }}
       >
         <Icon name={icons.upload}/>"Import CSV"
       </uploads.FileButton>
