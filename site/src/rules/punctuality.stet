@@ -113,9 +113,5 @@ proof fn all_on_time(agenda: Agenda, timetable: Timetable, count: Int) {
     agenda.is_on_time(airings[i]) and agenda.times_listed(airings[i].occurrence) > 0
   }
 
-  if count > 0 {
-    all_on_time(agenda, timetable, count - 1)
-    this = airings[count - 1].occurrence
-    prove times_aired(this, airings) > 0
-  }
+  if count > 0 { all_on_time(agenda, timetable, count - 1) }
 }
