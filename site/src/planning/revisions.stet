@@ -17,11 +17,15 @@ pub fn Revision.gives_rights_back(self) -> Bool {
 // Those that give rights back come first, and otherwise they go by title and episode.
 pub fn between(before: Library, after: Library) -> List<Revision> {
   claim every id, now in after {
-    if before.get(id) is some(was) { needs_no_consent(was, now) or result.has(Revision { id, was, now }) }
+    if before.get(id) is some(was) {
+      needs_no_consent(was, now) or result.has(Revision { id, was, now })
+    }
   }
 
   claim every it in result {
-    before.get(it.id) == it.was and after.get(it.id) == it.now and not needs_no_consent(it.was, it.now)
+    before.get(it.id) == it.was
+      and after.get(it.id) == it.now
+      and not needs_no_consent(it.was, it.now)
   }
 
   var found = List<Revision>()

@@ -68,7 +68,9 @@ view Dialog(revisions: [Revision]) {
   live table = data_table.table(@rows, row => "{row.id}", @columns)
 
   <dialog.AlertDialog aria-label="Import" class="import-question" on.close={@question = none}>
-    <h2>"Change the rights or running time of {revisions.size.with_noun("program", "programs")}?"</h2>
+    <h2>
+      "Change the rights or running time of {revisions.size.with_noun("program", "programs")}?"
+    </h2>
     <p>
       "An old export gives back showings that have been used, and a remake's row replaces the older program. Any that get rights back are listed first."
     </p>
