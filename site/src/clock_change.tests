@@ -1,7 +1,7 @@
 // The nights when the clocks change, which in 2027 end on 28 March and 31 October.
 import json
 import test_tabs { BrowserTab, css, role }
-import ./fixtures { at, event, show, week_of }
+import ./fixtures { at, event, show, trailer, week_of }
 import ./page_fixtures { downloaded_lines, feed, open_with }
 import ./planning/plan { Plan }
 import ./planning/wording
@@ -164,7 +164,7 @@ test "and a time in a standby's running order" {
   expect downloaded_times(tab) == ["02:00:00,03:15:00 B", "03:15:00 B,06:00:00"]
 }
 
-test "what B means is said on that day alone, and in no other week" {
+test "what B means is said on that day, and not on others that have none" {
   monday = each(autumn, spring, "2027-01-11")
   tab = open_with(four_half_hours(monday))
   expect times_on_screen(tab).any(it => it.contains("B")) == (monday == autumn)
@@ -174,4 +174,49 @@ test "what B means is said on that day alone, and in no other week" {
     expect tab.is_visible(legend) == (monday == autumn and day == :saturday)
     expect tab.count(css(".no-print p, p.no-print")) == 0
   }
+}
+
+test "another day explains a B that its first or last line has" {
+  late = event("Bulletin", :news, [:saturday], starts: (3, 55), minutes: 5)
+  var ending = four_half_hours(autumn)
+  ending.bookings = ending.bookings[3..]
+  (plan, days) = each((plan_with(autumn, [late]), "Sat Sun"), (ending, "Mon Tue Wed Thu Fri Sat"))
+  tab = open_with(plan)
+  tab.click("Running order")
+  for day in Day.all {
+    tab.click(day.short)
+    expect tab.has_text(css("hgroup"), "B marks a time") == days.contains(day.short)
+  }
+}
+
+test "the selected slot has the B, and the grid doesn't" {
+  var plan = four_half_hours(autumn)
+  plan.add_program(trailer("Ident", 30))
+  plan.bookings[3].program = plan.last_id
+  tab = open_with(plan)
+  tab.click("Sat 03:00 C")
+  expect tab.texts(css(".inspector dd"))[0] == "03:00 B–03:30 B"
+  expect tab.texts(css(".break time")) == ["03:30:00 B"]
+  expect tab.attribute(css(".block", text: "C 03:00 NEW"), "title") == "03:00–03:30 C"
+  expect not tab.texts(css(".block small")).any(it => it.contains("B"))
+}
+
+test "a standby's times have the B" {
+  var plan = plan_with(autumn, [event("Game", :live, [:saturday], starts: (2, 0), minutes: 105)])
+  for i, title in ["Moved", "Kept"] {
+    plan.add_program(show(title, 15))
+    start = at(:saturday, 3, minutes: 45) + i * 2700
+    plan.bookings.push(Booking { program: plan.last_id, start })
+  }
+
+  tab = open_with(plan)
+  tab.click("Standby")
+  expect tab.texts(css(".changes small"))
+    == ["02:00–03:45 → 02:00–03:15 B", "Sat 03:45 → Sat 03:15 B"]
+  expect tab.texts(css(".verdict"))
+    == ["It fits to the second, and is back on the plan at 03:30 B."]
+  expect tab.texts(css(".premiere small")).count(it => it.contains(" B")) == 3
+  tab.click("It ran long: put on air")
+  tab.click("Standby")
+  expect tab.texts(css(".games small")) == ["Saturday 02:00–03:15 B"]
 }

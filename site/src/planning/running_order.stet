@@ -35,8 +35,8 @@ pub fn lines(plan: Plan, span: Span) -> List<Line> {
     Line {
       second: start,
       date: Date.from_day_number(week.date_number_at(start)),
-      starts: time_at(week, start),
-      ends: time_at(week, end),
+      starts: wording.marked_exact_time(week, start),
+      ends: wording.marked_exact_time(week, end),
       length: wording.hours_minutes_seconds(end - start),
       kind: entry.kind.label,
       title: entry.name,
@@ -46,14 +46,10 @@ pub fn lines(plan: Plan, span: Span) -> List<Line> {
   })
 }
 
-fn time_at(week: Week, second: Second) -> Text {
-  reading = wording.exact_time(week.time_at(second))
-  if week.is_repeat(second) { "{reading} B" } else { reading }
-}
-
-// Only the day on which the clocks go back has one.
-pub fn legend(week: Week, day: Day) -> Text? {
-  if week.span_of(day).length() <= whole_day { return none }
+// The day on which the clocks go back has one, and so has any other whose lines have a B.
+pub fn legend(week: Week, day: Day, listed: [Line]) -> Text? {
+  has_mark = listed.any(line => line.starts.ends_with("B") or line.ends.ends_with("B"))
+  if week.span_of(day).length() <= whole_day and not has_mark { return none }
   "B marks a time in the second 03:00 to 03:59, after the clocks have gone back."
 }
 

@@ -26,6 +26,23 @@ pub fn from_and_to(week: Week, span: Span) -> Text {
   "{time_text(week.time_at(span.start))}–{time_text(week.time_at(span.end))}"
 }
 
+// Puts a B after the words for a time, if that's in the second 03:00 to 03:59.
+pub fn marked(words: Str, week: Week, second: Second) -> Text {
+  if week.is_repeat(second) { "{words} B" } else { words }
+}
+
+pub fn marked_time(week: Week, second: Second) -> Text {
+  marked(time_text(week.time_at(second)), week, second)
+}
+
+pub fn marked_exact_time(week: Week, second: Second) -> Text {
+  marked(exact_time(week.time_at(second)), week, second)
+}
+
+pub fn marked_from_and_to(week: Week, span: Span) -> Text {
+  "{marked_time(week, span.start)}–{marked_time(week, span.end)}"
+}
+
 pub fn entered_hours(event: Event) -> Text {
   "{time_text(event.starts)}–{time_text((event.starts + event.length) % whole_day)}"
 }

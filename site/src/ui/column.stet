@@ -22,30 +22,38 @@ pub view Hours(week: Week, span: Span, scale: F64) {
 }
 
 // `cover` is drawn over each block, and is given the part of its entry that's inside the span.
-// Trailers show only as the slivers between the blocks, unless they're pinned.
-pub view Column(week: Week, entries: [Entry], span: Span, scale: F64, cover: view(Entry, Span)) {
+// Trailers show only as the slivers between the blocks, unless they're pinned. With `has_b`, a
+// block's times have a B in the hour that the clocks repeat.
+pub view Column(week: Week, entries: [Entry], span: Span, scale: F64, has_b: Bool = false, cover: view(Entry, Span)) {
   <div class="column" style.--minute="{scale}px" style.--minutes={span.length() / minute}>
     for entry in listing.during(entries, span) key (entry.span().start, entry.name) {
       if entry.kind == :trailer and not entry.is_pinned() { continue }
       part = entry.span().within(span)
       minutes = F64(part.length()) / 60.0
       room = room_in((minutes * scale).to_int_clamped(0, 100))
+      times = if has_b {
+        wording.marked_from_and_to(week, entry.span())
+      } else {
+        wording.from_and_to(week, entry.span())
+      }
       <div
         class="block {entry.kind.name} {room}"
         class.pinned={entry.is_pinned()}
         data-language={entry.language}
         style.--top={F64(part.start - span.start) / 60.0}
         style.--minutes={minutes}
-        title="{wording.from_and_to(week, entry.span())} {entry.name}"
+        title="{times} {entry.name}"
       >
-        <Face week={week} entry={entry} part={part}/>
+        <Face week={week} entry={entry} part={part} has_b={has_b}/>
         cover(entry, part)
       </div>
     }
   </div>
 }
 
-view Face(week: Week, entry: Entry, part: Span) {
+view Face(week: Week, entry: Entry, part: Span, has_b: Bool) {
+  starts = wording.short_time(week.time_at(entry.span().start))
+
   <span class="face">
     <b>
       if entry.is_pinned() { <Icon name={icons.pin} class="pin"/> }
@@ -54,8 +62,10 @@ view Face(week: Week, entry: Entry, part: Span) {
     <small>
       if entry.kind == :gap {
         {wording.amount(part.length())}
+      } else if has_b {
+        {wording.marked(starts, week, entry.span().start)}
       } else {
-        {wording.short_time(week.time_at(entry.span().start))}
+        {starts}
       }
       if entry.kind == :live { <i class="tag">"LIVE"</i> }
       if entry.kind == :premiere { <i class="tag">"NEW"</i> }

@@ -22,11 +22,11 @@ pub view Comparison(ready: Standby) {
       <div><h3></h3><Hours week={desk.week} span={@span} scale={@scale}/></div>
       <section aria-label="As planned">
         <h3>"As planned"</h3>
-        <Column week={desk.week} entries={desk.entries} span={@span} scale={@scale}/>
+        <Column week={desk.week} entries={desk.entries} span={@span} scale={@scale} has_b/>
       </section>
       <section aria-label="The standby">
         <h3>"The standby"</h3>
-        <Column week={desk.week} entries={@entries} span={@span} scale={@scale}/>
+        <Column week={desk.week} entries={@entries} span={@span} scale={@scale} has_b/>
       </section>
     </div>
     <div class="account">
@@ -63,7 +63,7 @@ view Verdict(entries: [Entry], window: Span) {
     } else {
       "It leaves {wording.amount(unfilled)} unfilled"
     }
-    ", and is back on the plan at {wording.time_text(desk.week.time_at(window.end))}."
+    ", and is back on the plan at {wording.marked_time(desk.week, window.end)}."
   </p>
   if unfilled_later > 0 {
     <p class="alert warning">

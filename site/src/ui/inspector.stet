@@ -42,7 +42,7 @@ pub view Inspector(second: Second, on.select: Second?) {
       </button>
     </header>
     <dl>
-      <Fact label="On air">{wording.from_and_to(desk.week, entry.span())}</Fact>
+      <Fact label="On air">{wording.marked_from_and_to(desk.week, entry.span())}</Fact>
       <Fact label="Length">{wording.amount(entry.span().length())}</Fact>
       if entry.language is some(language) { <Fact label="Language">{language.label}</Fact> }
       if entry.booking() is some(booking) { <Rights booking={booking}/> }
@@ -136,7 +136,7 @@ view Break(start: Second) {
   <ol class="break">
     for entry in trailers key entry.span().start {
       <li>
-        <time>{wording.exact_time(desk.week.time_at(entry.span().start))}</time>
+        <time>{wording.marked_exact_time(desk.week, entry.span().start)}</time>
         <span>{entry.name}</span>
         <span>{wording.amount(entry.span().length())}</span>
       </li>

@@ -34,7 +34,7 @@ pub view OrderScreen() {
       <hgroup>
         <h2>"{@day.label} {wording.full_date(desk.week.date_of(@day))}"</h2>
         <p>"The running order from 06:00 to 06:00, with every trailer."</p>
-        if running_order.legend(desk.week, @day) is some(legend) { <p><b>{legend}</b></p> }
+        if running_order.legend(desk.week, @day, @lines) is some(legend) { <p><b>{legend}</b></p> }
       </hgroup>
       <button class="no-print" on.click={Window.print()}>
         <Icon name={icons.printer}/>"Print the day"

@@ -86,7 +86,7 @@ view Game(entry: Entry, occurrence: Occurrence, chosen: Overrun) {
       on.click={navigation.open_standby(occurrence)}
     >
       <b>{entry.name}</b>
-      <small>"{occurrence.day.label} {wording.from_and_to(desk.week, entry.span())}"</small>
+      <small>"{occurrence.day.label} {wording.marked_from_and_to(desk.week, entry.span())}"</small>
     </button>
     if not @kept.is_empty() {
       <div class="kept">
