@@ -220,3 +220,12 @@ test "a standby's times have the B" {
   tab.click("Standby")
   expect tab.texts(css(".games small")) == ["Saturday 02:00–03:15 B"]
 }
+
+test "Saturday's heading has room for both its length and its refill button" {
+  tab = open_with(plan_with(each(spring, autumn), []))
+  tab.resize(1280, 800)
+  head = tab.bounding_box(css("[aria-label=Saturday] .head"))
+  (badge, button) = (tab.bounding_box(css(".head .badge")), tab.bounding_box("Refill Saturday"))
+  expect badge.x + badge.width <= button.x and button.x + button.width <= head.x + head.width
+  expect badge.y + badge.height <= head.y + head.height
+}

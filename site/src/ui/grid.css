@@ -23,7 +23,9 @@
   padding-left: 8px;
   background: var(--background);
 }
-.head h2 { margin: 0 auto 0 0; font-size: 0.95rem; white-space: nowrap; }
+.head .name { display: grid; justify-items: start; margin-right: auto; }
+.head .badge { min-height: 0; padding-block: 0; font-size: 0.7rem; line-height: 1.3; }
+.head h2 { margin: 0; font-size: 0.95rem; white-space: nowrap; }
 .head small { color: var(--muted-foreground); font-size: 0.8rem; font-weight: 400; }
 
 .lane { position: relative; user-select: none; }

@@ -53,12 +53,14 @@ view DayHead(day: Day) {
   live span = desk.week.span_of(day)
 
   <div class="head">
-    <h2>"{day.short} " <small>{wording.day_and_month(desk.week.date_of(day))}</small></h2>
-    if @span.length() != 24 * hour {
-      <span class="badge warning" title="The clocks change tonight">
-        "{@span.length() / hour} h"
-      </span>
-    }
+    <div class="name">
+      <h2>"{day.short} " <small>{wording.day_and_month(desk.week.date_of(day))}</small></h2>
+      if @span.length() != 24 * hour {
+        <span class="badge warning" title="The clocks change tonight">
+          "{@span.length() / hour} h"
+        </span>
+      }
+    </div>
     <button
       class="ghost icon small"
       aria-label="Refill {day.label}"
