@@ -96,7 +96,7 @@ footer .apart { margin-right: auto; }
 .sheet hgroup p { margin: 2px 0 0; color: var(--muted-foreground); }
 
 /* On a narrow screen the tabs get a row of their own. */
-@media (max-width: 1040px) {
+@media (max-width: 1140px) {
   .top { flex-wrap: wrap; gap: 0 8px; padding-top: 6px; }
   .top [role="tablist"] { order: 1; width: 100%; min-height: 2.5rem; overflow-x: auto; }
 }

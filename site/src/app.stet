@@ -10,6 +10,7 @@ import ./ui/importing { ImportQuestion }
 import ./ui/library_screen { LibraryScreen }
 import ./ui/navigation { Screen }
 import ./ui/order_screen { OrderScreen }
+import ./ui/regulars_screen { RegularsScreen }
 import ./ui/standby_screen { StandbyScreen }
 import ./ui/week_menu { WeekMenu }
 import ./ui/week_screen { WeekScreen }
@@ -49,6 +50,7 @@ view Page() {
           :standby => <StandbyScreen/>
           :library => <LibraryScreen/>
           :events => <EventsScreen/>
+          :regulars => <RegularsScreen/>
         }
       </tabs.Panel>
     </main>

@@ -7,12 +7,14 @@ import ../rules/slots { Booking, Slot }
 import ../rules/timetable { Event, Events, Occurrence, Overrun, Timetable }
 import ../rules/week { Week }
 import ./listing { Entry }
+import ./regulars { Regular, Regulars }
 import ./targets { Targets }
 
 pub data Plan {
   week: Week,
   events: Events = Map(),
   library: Library = Map(),
+  regulars: Regulars = Map(),
   targets: Targets = Targets {},
   bookings: List<Booking> = [],
   // The events that really did run long.
@@ -137,4 +139,9 @@ pub fn Plan.add_program(edit self, take program: Program) {
 pub fn Plan.add_event(edit self, take event: Event) {
   @last_id += 1
   @events[@last_id] = event
+}
+
+pub fn Plan.add_regular(edit self, take regular: Regular) {
+  @last_id += 1
+  @regulars[@last_id] = regular
 }

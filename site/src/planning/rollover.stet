@@ -30,6 +30,7 @@ pub fn next_week(plan: Plan) -> Plan? {
     week: try plan.week.next(),
     events,
     library: library_after(plan.schedule()),
+    regulars: plan.regulars,
     targets: plan.targets,
     last_id: plan.last_id,
   }

@@ -94,11 +94,16 @@ view Fields(edit entry: EventForm) {
     <label>"Starts" <input placeholder="20:30" value={edit @entry.starts}/></label>
     <label>"Ends" <input placeholder="20:55" value={edit @entry.ends}/></label>
   </div>
+  <DayFields is_on={edit @entry.is_on}/>
+}
+
+// `is_on` has an answer for each of `Day.all`.
+pub view DayFields(edit is_on: List<Bool>) {
   <fieldset>
     <legend>"Days"</legend>
     <div class="row">
       for day in Day.all {
-        <label><input type="checkbox" checked={edit @entry.is_on[Int(day)]}/>{day.short}</label>
+        <label><input type="checkbox" checked={edit @is_on[Int(day)]}/>{day.short}</label>
       }
     </div>
     <small>

@@ -7,6 +7,7 @@ pub table Screen | label: Str {
   standby        | "Standby"
   library        | "Library"
   events         | "Fixed events"
+  regulars       | "Regular slots"
 }
 
 pub var screen = Screen.week

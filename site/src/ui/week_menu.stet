@@ -43,7 +43,7 @@ pub view WeekMenu() {
 action start_next_week() {
   skip if running
 
-  detail = "Its showings count as aired, and come off the library's rights. News and feeds carry over, and live events don't."
+  detail = "Its showings count as aired, and come off the library's rights. News, feeds and regular slots carry over, and live events don't."
   if not await dialog.confirm("Close this week?", detail: detail, accept: "Start the next week") {
     return
   }
@@ -55,7 +55,7 @@ action start_next_week() {
 action start_over(name: Text, fresh: Plan) {
   skip if running
 
-  detail = "This replaces the library, the fixed events and the schedule."
+  detail = "This replaces the library, the fixed events, the regular slots and the schedule."
   if await dialog.confirm(
     "Start with {name}?",
     detail: detail,

@@ -1,0 +1,46 @@
+// The regular slots, in which a series comes back at the same time every week.
+import ../rules/program { EpisodeNumber, Library, Program }
+import ../rules/timetable { TimeOfDay }
+import ../rules/week { Day }
+import ./listing { Kind }
+
+pub table RegularKind | label: Str     | showing: Kind {
+  new_episodes        | "New episodes" | :premiere
+  reruns              | "Reruns"       | :rerun
+}
+
+pub data Regular {
+  series: Text,
+  kind: RegularKind,
+  days: List<Day>,
+  starts: TimeOfDay,
+  // The number that reruns start the week from. The library needn't have that episode.
+  first_rerun: EpisodeNumber = 1,
+}
+
+// The regular slots, by their ids.
+pub type Regulars = Map<Int, Regular>
+
+pub fn is_episode(program: Program) -> Bool {
+  program.episode is not none and not program.is_trailer()
+}
+
+pub fn series_in(library: Library) -> List<Text> {
+  var titles = List<Text>(), seen = Set<Text>()
+  for _, program in library {
+    if is_episode(program) and seen.add(program.title) { titles.push(program.title) }
+  }
+
+  titles.sorted()
+}
+
+pub fn episode_numbers(library: Library, series: Str) -> List<EpisodeNumber> {
+  episodes = library.values().filter(it => it.title == series and is_episode(it))
+  episodes.filter_map(it => it.episode).sorted()
+}
+
+// The first episode that the library has from a number on, wrapping round at the end.
+pub fn episode_from(library: Library, series: Str, number: Int) -> EpisodeNumber? {
+  numbers = episode_numbers(library, series)
+  numbers.first_where(it => it >= number) else numbers.first()
+}

@@ -1,0 +1,40 @@
+// The channel that the tests of regular slots start from. Each day is open from 18:00 to 22:00.
+import ./fixtures { episode, event, plain_week }
+import ./planning/plan { Plan }
+import ./planning/regulars { Regular, RegularKind }
+import ./rules/program { Program }
+import ./rules/week { Day, hour, minute }
+
+pub fn regular(series: Str, kind: RegularKind, days: [Day], hours: Int, minutes: Int = 0) -> Regular {
+  Regular { series, kind, days, starts: hours * hour + minutes * minute }
+}
+
+// The programs' ids count from 1.
+fn evenings(programs: [Program]) -> Plan {
+  var plan = Plan { week: plain_week() }
+  for program in programs { plan.add_program(program) }
+  plan.add_event(event("Daytime", :feed, Day.all, starts: (6, 0), minutes: 12 * 60))
+  plan.add_event(event("Night", :feed, Day.all, starts: (22, 0), minutes: 8 * 60))
+  plan
+}
+
+// Six new episodes of an hour, with a slot on Monday, Wednesday and Friday at 20:00.
+pub fn routa(showings: Int = 1) -> Plan {
+  var plan = evenings(
+    List.filled_by(6, i => Program { ..episode("Routa", i + 1, 60), showings_left: showings })
+  )
+  plan.add_regular(regular("Routa", :new_episodes, [:monday, :wednesday, :friday], 20))
+  plan
+}
+
+// Four old episodes of half an hour, rerun on weekdays at 19:00 from the second. The third has no
+// showings left.
+pub fn arkisto() -> Plan {
+  var plan = evenings([1, 2, 3, 4].map(number => Program {
+    ..episode("Arkisto", number, 30),
+    showings_left: if number == 3 { 0 } else { 3 },
+    is_shown_before: true,
+  }))
+  plan.add_regular(Regular { ..regular("Arkisto", :reruns, Day.all[..5], 19), first_rerun: 2 })
+  plan
+}
