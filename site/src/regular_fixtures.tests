@@ -1,9 +1,12 @@
 // The channel that the tests of regular slots start from. Each day is open from 18:00 to 22:00.
-import ./fixtures { episode, event, plain_week }
+import ./fixtures { episode, event, plain_week, show }
+import ./planning/filler
 import ./planning/plan { Plan }
 import ./planning/regulars { Regular, RegularKind }
+import ./planning/wording
 import ./rules/program { Program }
-import ./rules/week { Day, hour, minute }
+import ./rules/slots { Booking }
+import ./rules/week { Day, Second, hour, minute }
 
 pub fn regular(series: Str, kind: RegularKind, days: [Day], hours: Int, minutes: Int = 0) -> Regular {
   Regular { series, kind, days, starts: hours * hour + minutes * minute }
@@ -37,4 +40,39 @@ pub fn arkisto() -> Plan {
   }))
   plan.add_regular(Regular { ..regular("Arkisto", :reruns, Day.all[..5], 19), first_rerun: 2 })
   plan
+}
+
+// Each episode has a second showing, and there's a slot for it on Tuesday and Thursday at 18:00.
+pub fn routa_with_reruns() -> Plan {
+  var plan = routa(showings: 2)
+  plan.add_regular(regular("Routa", :reruns, [:tuesday, :thursday], 18))
+  plan
+}
+
+// The game starts at 18:00.
+pub fn with_game(take plan: Plan, day: Day, minutes: Int) -> Plan {
+  plan.add_event(event("Game", :live, [day], starts: (18, 0), minutes: minutes))
+  plan
+}
+
+pub fn with_film(take plan: Plan, start: Second, is_pinned: Bool) -> Plan {
+  plan.add_program(Program { ..show("Film", 60), is_shown_before: true })
+  plan.bookings.push(Booking { program: plan.last_id, start, is_pinned })
+  plan
+}
+
+pub fn filled(take plan: Plan) -> Plan {
+  filler.fill(edit plan, plan.week.span(), 1)
+  expect plan.settle().is_empty()
+  plan
+}
+
+// An episode goes by its kind and number, as in "Mon 20:00 new 1".
+pub fn showings(plan: Plan) -> List<Text> {
+  plan.entries().filter_map(entry => {
+    booking = try entry.booking()
+    kind = if entry.kind == :premiere { "new" } else { "rerun" }
+    name = plan.library[booking.program].episode.map(number => "{kind} {number}") else entry.name
+    "{wording.day_and_time(plan.week, booking.start)} {name}{if booking.is_pinned { ", pinned" } else { "" }}"
+  })
 }

@@ -7,6 +7,7 @@ import ./listing
 import ./plan { Plan }
 import ./premieres { Premiere }
 import ./search { Search }
+import ./serving
 import ./stock { Stock }
 import ./targets
 import ./taste { Pace }
@@ -63,7 +64,7 @@ pub fn fill_as_wished(edit plan: Plan, window: Span, seed: Int, wishes: Wishes) 
   var best = try_filling(plan, window, seed, wishes, leads[0])
   for lead in leads[1..] {
     if flaws_of(best, window) == (0, 0) { break }
-    other = try_filling(plan, window, seed, wishes, lead)
+    other = try_filling(copy plan, window, seed, wishes, lead)
     if flaws_of(other, window) < flaws_of(best, window) { best = other }
   }
 
@@ -173,16 +174,45 @@ fn is_trailer(slot: Slot, library: Library) -> Bool {
   slot.content is :program(id, _) and library.get(id) is some(program) and program.is_trailer()
 }
 
-fn try_filling(plan: Plan, window: Span, seed: Int, wishes: Wishes, lead: Int) -> Plan {
+// The regular slots are served first. But a first showing that the search places gives its series'
+// later slots another episode to rerun, so what follows one is worked out again.
+fn try_filling(take plan: Plan, window: Span, seed: Int, wishes: Wishes, lead: Int) -> Plan {
+  var rest = window
+  while rest.length() > 0 {
+    booked = plan.bookings.size
+    episodes = serving.episodes_for(plan, rest, wishes)
+    plan.bookings.extend(episodes)
+    (picks, end) = search_gaps(plan, rest, seed, wishes, lead)
+    plan.bookings.truncate(booked)
+    plan.bookings.extend((episodes + picks).filter(booking => booking.start < end))
+    rest.start = end
+  }
+
+  plan
+}
+
+// It stops at such a first showing, and returns how far it has come.
+fn search_gaps(
+  plan: Plan,
+  window: Span,
+  seed: Int,
+  wishes: Wishes,
+  lead: Int,
+) -> (List<Booking>, Second) {
   schedule = plan.schedule()
   entries = listing.entries_of(schedule, plan.events)
   owed = Language.all.map(language => plan.targets.shortfall(entries, language))
   pace = Pace(owed, schedule.gap_seconds(plan.week.span()), lead)
 
-  stock = Stock(schedule, held: wishes.held, premieres: wishes.premieres)
+  stock =
+    Stock(schedule, held: wishes.held, premieres: wishes.premieres, regular_slots: plan.regulars)
   var search = Search(stock, pace, wishes.favorites, seed)
-  for gap in schedule.gaps() { search.fill(gap.within(window)) }
-  Plan { ..plan, bookings: plan.bookings + search.bookings() }
+  for gap in schedule.gaps() {
+    search.fill(gap.within(window))
+    if search.end_of_new_episode() is some(end) { return (search.bookings(), end) }
+  }
+
+  (search.bookings(), window.end)
 }
 
 // The seconds that are left unfilled, and then those by which the targets are out of reach.

@@ -21,7 +21,25 @@ pub data Regular {
 // The regular slots, by their ids.
 pub type Regulars = Map<Int, Regular>
 
-pub fn is_episode(program: Program) -> Bool {
+pub fn Regular.is_for(self, program: Program) -> Bool {
+  program.title == @series and is_episode(program)
+}
+
+// The kinds of showing that a program's series has slots for.
+pub fn kinds_for(program: Program, regulars: Regulars) -> List<Kind> {
+  var kinds = List<Kind>()
+  for _, regular in regulars {
+    if regular.is_for(program) { kinds.push(regular.kind.showing) }
+  }
+
+  kinds
+}
+
+pub fn has_slot(program: Program, regulars: Regulars) -> Bool {
+  regulars.any((_, regular) => regular.is_for(program))
+}
+
+fn is_episode(program: Program) -> Bool {
   program.episode is not none and not program.is_trailer()
 }
 

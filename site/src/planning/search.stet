@@ -49,6 +49,16 @@ pub fn Search.bookings(self) -> List<Booking> {
   @picks.map(pick => Booking { program: @stock.items[pick.item].id, start: pick.start })
 }
 
+// Where the earliest pick ends that's a first showing for a series with a regular slot.
+pub fn Search.end_of_new_episode(self) -> Second? {
+  pick = try @picks.first_where(pick => {
+    item = @stock.items[pick.item]
+    not (item.reserved.is_empty() or item.is_out_by(pick.start))
+  })
+
+  @stock.end_of(pick)
+}
+
 pub fn Search.fill(edit self, gap: Span) {
   var now = gap.start
   while now < gap.end {

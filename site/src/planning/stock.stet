@@ -4,7 +4,9 @@ import ../rules/program { Program }
 import ../rules/schedule { Schedule }
 import ../rules/slots { Booking }
 import ../rules/week { Second, Span, Week, whole_day }
+import ./listing { Kind }
 import ./premieres { Premiere }
+import ./regulars { Regulars }
 
 pub data Item {
   id: Int,
@@ -13,6 +15,8 @@ pub data Item {
   series: Size,
   // The positions of the episodes that must have their first showings before this one does.
   waits_for: List<Size>,
+  // The kinds of showing that are kept for its series' regular slots.
+  reserved: List<Kind>,
   premiere: Premiere? = none,
   starts: List<Second> = [],
 }
@@ -31,7 +35,7 @@ pub type Stock {
 }
 
 // `held` has bookings that are off the schedule for now, but count as handed out.
-pub fn Stock.new(schedule: Schedule, held: [Booking] = [], premieres: [Premiere] = []) -> Stock {
+pub fn Stock.new(schedule: Schedule, held: [Booking] = [], premieres: [Premiere] = [], regular_slots: Regulars = Map()) -> Stock {
   ids = schedule.library.keys()
   programs = schedule.library.values()
   var items = List<Item>(), positions = Map<Int, Size>(), series = Map<Text, Size>()
@@ -42,6 +46,7 @@ pub fn Stock.new(schedule: Schedule, held: [Booking] = [], premieres: [Premiere]
       program,
       series: series.get_or_insert(program.title, position),
       waits_for: episodes_before(position, programs),
+      reserved: regulars.kinds_for(program, regular_slots),
     })
   }
 
@@ -87,12 +92,18 @@ pub fn Stock.allows(self, position: Size, span: Span, is_pinned: Bool = false) -
     and item.program.is_licensed_for(@week, span)
     and item.waits_for.all(earlier => @items[earlier].is_out_by(span.start))
     and @spares_premiere(item, Booking { program: item.id, start: span.start, is_pinned })
+    and (is_pinned or not item.is_reserved_at(span.start))
 }
 
 fn Stock.spares_premiere(self, item: Item, showing: Booking) -> Bool {
   premiere = item.premiere else return true
   start = item.starts.min() else return true
   premiere.allows(showing, Booking { ..showing, start, is_pinned: @pinned_starts.has(start) })
+}
+
+fn Item.is_reserved_at(self, start: Second) -> Bool {
+  if @reserved.is_empty() { return false }
+  @reserved.has(if @is_out_by(start) { :rerun } else { :premiere })
 }
 
 pub fn Item.is_out_by(self, second: Second) -> Bool {

@@ -1,0 +1,100 @@
+import ../fixtures { at, date, episode, week_of }
+import ../regular_fixtures {
+  arkisto, filled, regular, routa, routa_with_reruns, showings, with_film, with_game,
+}
+import ../rules/program { Program }
+import ./filler
+import ./running_order
+import ./targets { Targets }
+
+fn refilled(take plan: Plan, window: Span) -> Plan {
+  filler.refill(edit plan, window, 2)
+  plan
+}
+
+const usual: List<Text> = ["Mon 20:00 new 1", "Wed 20:00 new 2", "Fri 20:00 new 3"]
+
+test "new episodes run in their slots and nowhere else, whatever the target" {
+  plan = filled(Plan { ..routa(), targets: Targets { finnish: each(0, 168) } })
+  expect showings(plan) == usual
+  expect showings(refilled(plan, each(plan.week.span(), plan.week.span_of(:wednesday)))) == usual
+}
+
+test "an episode that can't go in its slot waits for the next" {
+  expect showings(filled(with_game(routa(), :wednesday, 150)))
+    == ["Mon 20:00 new 1", "Fri 20:00 new 2"]
+  expect showings(filled(with_film(routa(), at(:wednesday, 20, minutes: 30), true)))
+    == ["Mon 20:00 new 1", "Wed 20:30 Film, pinned", "Fri 20:00 new 2"]
+
+  var plan = routa()
+  plan.library[2].licensed_from = date("2027-01-14")
+  expect showings(filled(plan)) == ["Mon 20:00 new 1", "Fri 20:00 new 2"]
+  plan.library[1].rating = :sixteen
+  expect showings(filled(plan)) == []
+}
+
+test "a slot doesn't go ahead of a first showing that she has placed" {
+  bookings = [Booking { program: 1, start: at(:tuesday, 18), is_pinned: true }]
+  expect showings(filled(Plan { ..routa(showings: each(1, 2)), bookings }))
+      .filter(it => it.contains("new"))
+    == ["Tue 18:00 new 1, pinned", "Wed 20:00 new 2", "Fri 20:00 new 3"]
+}
+
+test "a fill keeps an unpinned program that's in the way, and a refill doesn't" {
+  plan = filled(with_film(routa(), at(:monday, 19, minutes: 30), false))
+  expect showings(plan) == ["Mon 19:30 Film", "Wed 20:00 new 1", "Fri 20:00 new 2"]
+  expect showings(refilled(plan, plan.week.span())).filter(it => it.contains("new")) == usual
+}
+
+test "reruns go round from her choice, past an episode with no showings" {
+  plan = filled(arkisto())
+  expect showings(plan) == [
+    "Mon 19:00 rerun 2", "Tue 19:00 rerun 4", "Wed 19:00 rerun 1", "Thu 19:00 rerun 2",
+    "Fri 19:00 rerun 4",
+  ]
+  expect showings(refilled(plan, plan.week.span_of(:wednesday))) == showings(plan)
+}
+
+test "they go on from one that she has placed, and past one that isn't licensed" {
+  var plan = arkisto()
+  plan.bookings = [Booking { program: 1, start: at(:tuesday, 19), is_pinned: true }]
+  plan.library[2].licensed_until = date("2027-01-12")
+  expect showings(filled(plan)) == [
+    "Mon 19:00 rerun 2",
+    "Tue 19:00 rerun 1, pinned",
+    "Wed 19:00 rerun 4",
+    "Thu 19:00 rerun 1",
+    "Fri 19:00 rerun 4",
+  ]
+}
+
+test "reruns follow the week's own new episodes" {
+  expect showings(filled(routa_with_reruns())) == [
+    "Mon 20:00 new 1", "Tue 18:00 rerun 1", "Wed 20:00 new 2", "Thu 18:00 rerun 2",
+    "Fri 20:00 new 3",
+  ]
+}
+
+test "and those that the filler places, where the series has only a slot for reruns" {
+  var plan = Plan { ..routa(showings: 2), regulars: Map() }
+  plan.add_regular(regular("Routa", :reruns, [:tuesday, :thursday], 18))
+  expect showings(filled(plan)).count(it => it.contains("new")) == 6
+  expect showings(filled(plan)).filter(it => it.contains("rerun"))
+    == ["Tue 18:00 rerun 1", "Thu 18:00 rerun 2"]
+}
+
+test "a time that comes twice means the first, and one that's skipped isn't served" {
+  var plan = Plan { ..routa(), week: week_of("2027-10-25"), events: Map(), regulars: Map() }
+  plan.add_regular(regular("Routa", :new_episodes, [:saturday], 3, minutes: 30))
+  lines = running_order.lines(filled(plan), plan.week.span()).filter(it => it.kind != "Gap")
+  expect lines.map(it => "{it.date} {it.starts}–{it.ends} {it.title}")
+    == ["2027-10-31 03:30:00–03:30:00 B Routa, ep. 1"]
+  expect showings(filled(Plan { ..plan, week: week_of("2027-03-22") })) == []
+}
+
+test "an episode that runs through 06:00 is placed by the week's fill, but not by a day's" {
+  var plan = Plan { ..routa(), events: Map(), regulars: Map() }
+  plan.add_regular(regular("Routa", :new_episodes, [:monday, :sunday], 5, minutes: 30))
+  expect showings(filled(plan)) == ["Mon 05:30 new 1"]
+  expect showings(refilled(plan, plan.week.span_of(:monday))) == []
+}
