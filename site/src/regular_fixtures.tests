@@ -3,6 +3,7 @@ import ./fixtures { episode, event, plain_week, show }
 import ./planning/filler
 import ./planning/plan { Plan }
 import ./planning/regulars { Regular, RegularKind }
+import ./planning/rollover
 import ./planning/wording
 import ./rules/program { Program }
 import ./rules/slots { Booking }
@@ -66,6 +67,8 @@ pub fn filled(take plan: Plan) -> Plan {
   expect plan.settle().is_empty()
   plan
 }
+
+pub fn closed(plan: Plan) -> Plan { rollover.next_week(plan) else panic("the calendar goes on") }
 
 // An episode goes by its kind and number, as in "Mon 20:00 new 1".
 pub fn showings(plan: Plan) -> List<Text> {

@@ -3,6 +3,7 @@ import unicode
 import ../rules/program { EpisodeNumber, Genre, Language, Library, Program, Rating, Showings }
 import ./plan { Plan }
 import ./reading { Mistake }
+import ./regulars
 import ./wording
 
 pub data ProgramForm {
@@ -93,7 +94,19 @@ pub fn save(edit plan: Plan, id: Int?, take program: Program) {
     if other_id != id and unicode.name_key(other.title) == key { program.title = other.title }
   }
 
-  if id is some(known) { plan.library[known] = program } else { plan.add_program(program) }
+  known = id else return plan.add_program(program)
+  was = copy plan.library.get(known)
+  plan.library[known] = program
+  follow_renaming(edit plan, known, was)
+}
+
+// Once a series' last episode has taken another title, its regular slots do too.
+fn follow_renaming(edit plan: Plan, id: Int, was: Program?) {
+  before = was else return
+  if not regulars.episode_numbers(plan.library, before.title).is_empty() { return }
+  for _, edit regular in plan.regulars {
+    if regular.is_for(before) { regular.series = plan.library[id].title }
+  }
 }
 
 // Each program replaces the one that has its title and episode, or else is added. It matches titles
@@ -142,9 +155,12 @@ pub fn save_for_series(edit plan: Plan, id: Int, program: Program) {
     )
   }
 
+  was = copy plan.library.get(id)
+
   // The old spelling of the title mustn't be there for the new one to be matched with.
   plan.library.retain((other_id, _) => not episodes.any(it => it.0 == other_id))
   for (episode_id, episode) in episodes { save(edit plan, episode_id, episode) }
+  follow_renaming(edit plan, id, was)
 }
 
 pub fn delete(edit plan: Plan, id: Int) { plan.library.retain((other_id, _) => other_id != id) }

@@ -3,8 +3,10 @@ import ../rules/program { Library, Program }
 import ../rules/schedule { Schedule }
 import ../rules/slots { may_air }
 import ./plan { Plan }
+import ./regulars { Regular, Regulars }
+import ./turns
 
-// News and feeds come back every week, but a live event happens once.
+// News, feeds and regular slots come back every week, but a live event happens once.
 pub fn next_week(plan: Plan) -> Plan? {
   claim (result is none) == (plan.week.next() is none)
   claim if result is some(next) {
@@ -13,6 +15,7 @@ pub fn next_week(plan: Plan) -> Plan? {
       and next.bookings.is_empty()
       and next.overruns.is_empty()
       and next.standbys.is_empty()
+      and has_the_slots_of(next.regulars, plan.regulars)
       and next.targets == plan.targets
       and next.last_id == plan.last_id
   }
@@ -30,10 +33,32 @@ pub fn next_week(plan: Plan) -> Plan? {
     week: try plan.week.next(),
     events,
     library: library_after(plan.schedule()),
-    regulars: plan.regulars,
+    regulars: regulars_after(plan),
     targets: plan.targets,
     last_id: plan.last_id,
   }
+}
+
+// They differ only in where their reruns start.
+spec fn has_the_slots_of(after: Regulars, before: Regulars) -> Bool {
+  (every id, _ in after { before.has(id) }) and every id, regular in before {
+    after.get(id) is some(kept) and Regular { ..kept, first_rerun: regular.first_rerun } == regular
+  }
+}
+
+// Reruns go on from the last episode that served their slot.
+fn regulars_after(plan: Plan) -> Regulars {
+  claim has_the_slots_of(result, plan.regulars)
+
+  var after = copy plan.regulars
+  for turn in turns.of(plan, plan.entries()) {
+    showing = turn.showing else continue
+    if turn.regular.kind == :reruns and plan.library[showing.program].episode is some(number) {
+      after[turn.id].first_rerun = number + 1
+    }
+  }
+
+  after
 }
 
 // It has the same programs, and only their showings and whether they've been shown are different.

@@ -1,9 +1,11 @@
 import ../fixtures { at, date, episode, week_of }
 import ../regular_fixtures {
-  arkisto, filled, regular, routa, routa_with_reruns, showings, with_film, with_game,
+  arkisto, closed, filled, regular, routa, routa_with_reruns, showings, with_film, with_game,
 }
 import ../rules/program { Program }
+import ./catalog
 import ./filler
+import ./relocation
 import ./running_order
 import ./targets { Targets }
 
@@ -97,4 +99,35 @@ test "an episode that runs through 06:00 is placed by the week's fill, but not b
   plan.add_regular(regular("Routa", :new_episodes, [:monday, :sunday], 5, minutes: 30))
   expect showings(filled(plan)) == ["Mon 05:30 new 1"]
   expect showings(refilled(plan, plan.week.span_of(:monday))) == []
+}
+
+test "the slots go on in the next week from where they had got to" {
+  second = filled(closed(filled(routa())))
+  expect showings(second) == ["Mon 20:00 new 4", "Wed 20:00 new 5", "Fri 20:00 new 6"]
+  expect showings(filled(closed(second))) == []
+  expect showings(filled(closed(filled(arkisto()))))
+    == ["Mon 19:00 rerun 1", "Tue 19:00 rerun 2", "Wed 19:00 rerun 4", "Thu 19:00 rerun 1"]
+  expect showings(filled(closed(filled(routa_with_reruns())))) == [
+    "Mon 20:00 new 4", "Tue 18:00 rerun 3", "Wed 20:00 new 5", "Thu 18:00 rerun 4",
+    "Fri 20:00 new 6",
+  ]
+}
+
+test "moving the week, or closing one that never served a slot, leaves the slot as it was" {
+  var plan = filled(arkisto())
+  expect relocation.move_to(edit plan, week_of("2027-03-22")).is_empty()
+  expect plan.regulars == arkisto().regulars and closed(arkisto()).regulars == arkisto().regulars
+}
+
+test "a slot follows its series to a new title, but not one episode of it" {
+  var plan = routa()
+  catalog.save(edit plan, 6, episode("Special", 1, 60))
+  expect plan.regulars.values().map(it => it.series) == ["Routa"]
+  catalog.save_for_series(edit plan, 1, episode("Halla", 1, 60))
+  expect plan.regulars.values().map(it => it.series) == ["Halla"]
+  for number in 1..=5 {
+    catalog.save(edit plan, number, episode("Kuura", number, 60))
+  }
+
+  expect plan.regulars.values().map(it => it.series) == ["Kuura"]
 }
