@@ -157,7 +157,7 @@ pub fn episodes_leading_to(bookings: [Booking], library: Library) -> Set<Int> {
 
 // The starts of the trailers that touch a gap, even through others. They were cut to a length that
 // no longer matters, so their seconds are better added to the gap.
-fn trailers_beside_gaps(schedule: Schedule) -> Set<Int> {
+pub fn trailers_beside_gaps(schedule: Schedule) -> Set<Int> {
   var starts = Set<Int>()
   for slots in [schedule.slots, schedule.slots.reversed()] {
     var is_beside_gap = false

@@ -2,9 +2,11 @@
 import ../rules/ledger { Refusal }
 import ../rules/schedule { Refused }
 import ../rules/slots { Booking }
-import ../rules/week { Week }
+import ../rules/week { Second, Week }
 import ./edits { Obstacle }
 import ./plan { Plan }
+import ./serving { Hindrance, Miss }
+import ./turns { Turn }
 import ./wording
 
 pub fn name_of(plan: Plan, id: Int) -> Text {
@@ -52,4 +54,34 @@ pub fn of_overtaken_pin(plan: Plan, pin: Booking) -> Text {
   day = plan.week.day_at(pin.start).label
   time = wording.time_text(plan.week.time_at(pin.start))
   "The pinned showing of {name_of(plan, pin.program)} on {day} at {time} is now a rerun."
+}
+
+pub fn of_miss(plan: Plan, miss: Miss) -> Text {
+  match miss {
+    :skipped_by_the_clocks => "The clocks skip that time."
+    :no_episodes => "The library has no episodes of it."
+    :none_new => "No new episode is left."
+    :none_shown => "No episode has been shown by then."
+    :none_to_spare => "No episode that's been shown by then has a showing to spare."
+    :none_licensed => "No episode that could be rerun is licensed then."
+    :hindered(id, by) => "{name_of(plan, id)} can't go there: {of_hindrance(plan, id, by)}."
+  }
+}
+
+fn of_hindrance(plan: Plan, id: Int, hindrance: Hindrance) -> Text {
+  match hindrance {
+    :obstacle(obstacle) => of_obstacle(plan, id, obstacle)
+    :past_the_week => "it would run past the end of the week"
+    :first_shown_at(start) => "it has its first showing on {day_at_time(plan.week, start)}"
+    :too_near(start) => "that's within 3 hours of its showing on {day_at_time(plan.week, start)}"
+    :taken_by(others) => {
+      programs = others.filter(other => not plan.library[other].is_trailer())
+      names = programs.map(other => name_of(plan, other)).join(" and ")
+      "the time is taken by {if programs.is_empty() { "trailers" } else { names }}"
+    }
+  }
+}
+
+fn day_at_time(week: Week, second: Second) -> Text {
+  "{week.day_at(second).label} at {wording.marked_time(week, second)}"
 }

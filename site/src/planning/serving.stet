@@ -41,8 +41,8 @@ pub type Roster {
   placed: Set<Booking>,
 }
 
-// The bookings in `yielding` aren't in anything's way, since the caller will take them off.
-pub fn Roster.new(plan: Plan, wishes: Wishes, yielding: Set<Booking> = Set()) -> Roster {
+// `yielding` has the starts of the bookings that would be taken off if they were in the way.
+pub fn Roster.new(plan: Plan, wishes: Wishes, yielding: Set<Int> = Set()) -> Roster {
   entries = plan.entries()
   all_turns = turns.of(plan, entries)
   var series = Map.of(all_turns, turn => (turn.regular.series, Library()))
@@ -62,9 +62,7 @@ pub fn Roster.new(plan: Plan, wishes: Wishes, yielding: Set<Booking> = Set()) ->
     week: plan.week,
     series,
     premieres: wishes.premieres,
-    taken: entries.map(entry => entry.slot).filter(slot => {
-      not (slot.is_gap() or (slot.booking() is some(booking) and yielding.has(booking)))
-    }),
+    taken: entries.map(entry => entry.slot).filter(slot => not (slot.is_gap() or yielding.has(slot.span.start))),
     showings,
     placed: Set.of(all_turns.filter_map(turn => turn.showing).filter(it => not it.is_pinned)),
   }
@@ -83,6 +81,32 @@ pub fn episodes_for(plan: Plan, window: Span, wishes: Wishes) -> List<Booking> {
   }
 
   episodes
+}
+
+// Each of the week's turns is served, only awaits a fill, or is missed.
+pub data Outlook { served: Int = 0, awaiting: Int = 0, missed: List<(Turn, Miss)> = [] }
+
+// It goes by what a fill of the whole week would do now.
+pub fn outlook(plan: Plan) -> Outlook {
+  var found = Outlook {}
+  wishes = Wishes { premieres: premieres.among(plan.entries()) }
+  var roster = Roster(plan, wishes, yielding: filler.trailers_beside_gaps(plan.schedule()))
+  for at, turn in copy roster.turns {
+    if turn.showing is not none {
+      found.served += 1
+      continue
+    }
+
+    episode = roster.episode_for(turn) catch miss {
+      found.missed.push((turn, miss))
+      continue
+    }
+
+    roster.give(at, episode)
+    found.awaiting += 1
+  }
+
+  found
 }
 
 fn Roster.give(edit self, at: Size, episode: Booking) {

@@ -92,6 +92,22 @@
   vertical-align: -1px;
 }
 
+/* A showing in its regular slot has a solid edge on the right too, however short it is. */
+.regular .face { right: 12px; }
+.mark {
+  position: absolute;
+  inset: 0 0 0 auto;
+  display: flex;
+  align-items: center;
+  justify-content: center;
+  width: 14px;
+  overflow: clip;
+  border-radius: 0 4px 4px 0;
+  background: var(--tone);
+  color: var(--background);
+}
+.mark :global(svg) { width: 10px; height: 10px; }
+
 /* New programs drop into place from the morning down. */
 @media (prefers-reduced-motion: no-preference) {
   .premiere, .rerun { animation: arrive 0.3s calc(var(--top) * 0.35ms) backwards; }

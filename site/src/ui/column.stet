@@ -2,6 +2,7 @@
 import icons { Icon }
 import ../planning/listing { Entry }
 import ../planning/wording
+import ../rules/slots { Booking }
 import ../rules/week { Span, Week, hour, minute }
 
 // How many words a block has room for.
@@ -23,8 +24,9 @@ pub view Hours(week: Week, span: Span, scale: F64) {
 
 // `cover` is drawn over each block, and is given the part of its entry that's inside the span.
 // Trailers show only as the slivers between the blocks, unless they're pinned. With `has_b`, a
-// block's times have a B in the hour that the clocks repeat.
-pub view Column(week: Week, entries: [Entry], span: Span, scale: F64, has_b: Bool = false, cover: view(Entry, Span)) {
+// block's times have a B in the hour that the clocks repeat. `regular` has the showings to mark as
+// serving a regular slot.
+pub view Column(week: Week, entries: [Entry], span: Span, scale: F64, has_b: Bool = false, regular: [Booking] = [], cover: view(Entry, Span)) {
   <div class="column" style.--minute="{scale}px" style.--minutes={span.length() / minute}>
     for entry in listing.during(entries, span) key (entry.span().start, entry.name) {
       if entry.kind == :trailer and not entry.is_pinned() { continue }
@@ -36,15 +38,18 @@ pub view Column(week: Week, entries: [Entry], span: Span, scale: F64, has_b: Boo
       } else {
         wording.from_and_to(week, entry.span())
       }
+      is_regular = entry.booking() is some(booking) and regular.has(booking)
       <div
         class="block {entry.kind.name} {room}"
         class.pinned={entry.is_pinned()}
+        class.regular={is_regular}
         data-language={entry.language}
         style.--top={F64(part.start - span.start) / 60.0}
         style.--minutes={minutes}
         title="{times} {entry.name}"
       >
         <Face week={week} entry={entry} part={part} has_b={has_b}/>
+        if is_regular { <span class="mark" role="img" aria-label="In its regular slot"><Icon name={icons.repeat}/></span> }
         cover(entry, part)
       </div>
     }

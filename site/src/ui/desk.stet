@@ -7,6 +7,7 @@ import ../planning/plan { Plan }
 import ../planning/premieres
 import ../planning/reasons
 import ../planning/sample
+import ../planning/turns
 import ../rules/schedule { Refused }
 import ../rules/week { Week }
 
@@ -28,6 +29,7 @@ pub live plan: Plan = @store.value
 pub live week = @plan.week
 pub live schedule = @plan.schedule()
 pub live entries = listing.entries_of(@schedule, @plan.events)
+pub live regular_showings = turns.of(@plan, @entries).filter_map(turn => turn.showing)
 pub live is_unreadable = @store.is_unreadable
 pub live can_undo = @history.can_undo()
 pub live can_redo = @history.can_redo()

@@ -58,3 +58,15 @@ dd { margin: 0; font-variant-numeric: tabular-nums; }
 }
 
 .gap-list { display: grid; gap: 2px; margin: 10px 0 0; padding-left: 1.1rem; font-size: 0.85rem; }
+
+.regulars p { margin: 0; font-size: 0.85rem; }
+.missed {
+  display: grid;
+  gap: 8px;
+  max-height: 16rem;
+  margin: 10px 0 0;
+  padding: 0;
+  overflow-y: auto;
+  font-size: 0.8rem;
+}
+.missed li { display: grid; margin: 0; padding-left: 8px; border-left: 3px solid var(--live); }

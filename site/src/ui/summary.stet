@@ -1,6 +1,8 @@
 // Where the week's seconds have gone, and how near each language is to its target.
 import icons { Icon }
 import ../planning/listing { Kind }
+import ../planning/reasons
+import ../planning/serving
 import ../planning/targets { Hours }
 import ../planning/wording
 import ../rules/program { Language }
@@ -65,6 +67,30 @@ pub view Seconds(on.select: Second) {
             <button class="link" on.click={on.select(gap.start)}>
               "{wording.amount(gap.length())} at {wording.day_and_time(desk.week, gap.start)}"
             </button>
+          </li>
+        }
+      </ul>
+    }
+  </section>
+}
+
+pub view RegularSlots() {
+  live outlook = serving.outlook(desk.plan)
+
+  <section class="regulars" aria-label="This week's regular slots">
+    <h2><Icon name={icons.repeat}/>"Regular slots this week"</h2>
+    <p>
+      "{@outlook.served} served · {@outlook.awaiting} awaiting a fill · {@outlook.missed.size} missed"
+    </p>
+    if not @outlook.missed.is_empty() {
+      <ul class="missed" aria-label="Missed slots">
+        for i, (turn, miss) in @outlook.missed key i {
+          regular = turn.regular
+          <li>
+            <b>
+              "{turn.day.label} {wording.time_text(regular.starts)} · {regular.series} · {regular.kind.label}"
+            </b>
+            <span>{reasons.of_miss(desk.plan, miss)}</span>
           </li>
         }
       </ul>

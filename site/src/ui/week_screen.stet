@@ -29,6 +29,7 @@ pub view WeekScreen() {
         <Inspector second={second} on.select={@selected = value}/>
       }
       <summary.Seconds on.select={reveal_slot(value)}/>
+      if not desk.plan.regulars.is_empty() { <summary.RegularSlots/> }
       <summary.Targets/>
       if @selected is none { <Guide/> }
     </aside>
@@ -83,7 +84,7 @@ view Guide() {
       <li><b>"Click a game"</b>" to prepare a standby, in case it runs long."</li>
     </ol>
     <p>
-      "A slot has its language's color, which is stronger for a first showing. Yellow and black mark a short gap."
+      "A slot has its language's color, which is stronger for a first showing. Yellow and black mark a short gap, and two arrows a showing in its regular slot."
     </p>
   </section>
 }

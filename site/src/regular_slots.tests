@@ -1,0 +1,138 @@
+// What the Week screen says about regular slots.
+import test_tabs { BrowserTab, css, role }
+import ./fixtures { at, date, show, week_of }
+import ./page_fixtures { open_with }
+import ./planning/plan { Plan }
+import ./regular_fixtures {
+  arkisto, closed, filled, regular, routa, routa_with_reruns, with_film, with_game,
+}
+import ./rules/slots { Booking }
+import ./rules/week { Day }
+
+with test_tabs
+
+fn open_and_fill(plan: Plan) -> BrowserTab {
+  tab = open_with(plan)
+  tab.click("Fill the gaps")
+  tab
+}
+
+fn marked(tab: BrowserTab) -> List<Text> {
+  Day.all.flat_map(
+    day => tab.texts(css("[aria-label={day.label}] .regular")).map(it => "{day.short} {it}")
+  )
+}
+
+fn counts(tab: BrowserTab) -> Text { tab.texts(css(".regulars p")).join("") }
+
+// Each is a day and a reason.
+fn missed(tab: BrowserTab) -> List<Text> {
+  tab.texts(css(".missed li > *")).chunks(2).map(it => "{it[0].first_bytes(3)} {it[1]}")
+}
+
+fn close_week(tab: BrowserTab) {
+  tab.click(css("#week-menu"))
+  tab.click("Close this week and start the next…")
+  tab.click("Start the next week")
+}
+
+test "slots are counted until they're filled, then marked, and missed once the series is over" {
+  tab = open_and_fill(routa())
+  expect counts(tab) == "3 served · 0 awaiting a fill · 0 missed"
+  close_week(tab)
+  expect counts(tab) == "0 served · 3 awaiting a fill · 0 missed"
+  expect marked(tab) == [] and missed(tab) == []
+  tab.click("Fill the gaps")
+  expect marked(tab)
+    == ["Mon Routa, ep. 4 20:00 NEW", "Wed Routa, ep. 5 20:00 NEW", "Fri Routa, ep. 6 20:00 NEW"]
+  close_week(tab)
+  expect missed(tab) == ["Mon", "Wed", "Fri"].map(day => "{day} No new episode is left.")
+  expect tab.texts(css(".missed b"))[0] == "Monday 20:00 · Routa · New episodes"
+}
+
+// With these, a missed slot's time is filled, which mustn't hide why it was missed.
+fn with_spares(take plan: Plan, count: Int) -> Plan {
+  for i in 0..count { plan.add_program(show("Spare {i}", 30)) }
+  plan
+}
+
+test "a missed slot has its own reason, though its episode has gone on to the next" {
+  var unlicensed = routa()
+  unlicensed.library[2].licensed_from = date("2027-01-14")
+  (plan, why) = each(
+    (with_game(routa(), :wednesday, 150), "it would run into Game"),
+    (
+      with_film(routa(), at(:wednesday, 20, minutes: 30), true),
+      "it would run into Film, which is pinned",
+    ),
+    (unlicensed, "its license is for 14 Jan 2027 – 31 Dec 2027"),
+  )
+  expect missed(open_and_fill(with_spares(plan, each(0, 60))))
+    == ["Wed Routa, ep. 2 can't go there: {why}."]
+}
+
+test "an age limit misses every day" {
+  var plan = routa()
+  for _, edit program in plan.library { program.rating = :sixteen }
+  expect missed(open_and_fill(with_spares(plan, each(0, 60)))) == ["Mon", "Wed", "Fri"].map(
+    day => "{day} Routa, ep. 1 can't go there: it's rated 16, for 21:00–06:00."
+  )
+}
+
+test "a first showing that she has placed later is the reason, and isn't marked" {
+  bookings = [Booking { program: 1, start: at(:tuesday, 18), is_pinned: true }]
+  tab = open_and_fill(with_spares(Plan { ..routa(), bookings }, each(0, 60)))
+  expect missed(tab)
+    == ["Mon Routa, ep. 1 can't go there: it has its first showing on Tuesday at 18:00."]
+  expect marked(tab) == ["Wed Routa, ep. 2 20:00 NEW", "Fri Routa, ep. 3 20:00 NEW"]
+}
+
+test "so is a program that a fill has kept, until a refill" {
+  tab = open_and_fill(with_film(routa(), at(:monday, 19, minutes: 30), false))
+  tab.reload()
+  expect missed(tab) == ["Mon Routa, ep. 1 can't go there: the time is taken by Film."]
+  tab.click("Refill around pins")
+  expect counts(tab) == "3 served · 0 awaiting a fill · 0 missed" and missed(tab) == []
+}
+
+test "reruns are missed for want of a first showing, a showing to spare or a license" {
+  expect missed(open_and_fill(closed(filled(arkisto()))))
+    == ["Fri No episode that's been shown by then has a showing to spare."]
+  expect missed(open_and_fill(with_game(routa_with_reruns(), :monday, 150)))[1..]
+    == ["Tue No episode has been shown by then."]
+
+  var plan = arkisto()
+  for _, edit program in plan.library { program.licensed_until = date("2027-01-14") }
+  expect missed(open_and_fill(plan)) == ["Fri No episode that could be rerun is licensed then."]
+}
+
+test "a rerun that waits is still the one that was due, when the next slot has its last showing" {
+  var plan = with_film(arkisto(), at(:monday, 19, minutes: 30), true)
+  plan.library[2].length = 45 * 60
+  plan.library[2].showings_left = 1
+  tab = open_and_fill(plan)
+  expect missed(tab)
+    == ["Mon Arkisto, ep. 2 can't go there: it would run into Film, which is pinned."]
+  expect marked(tab)[0] == "Tue Arkisto, ep. 2 19:00"
+}
+
+test "the other reasons" {
+  (slot, why) = each(
+    (
+      regular("Routa", :new_episodes, [:saturday], 3, minutes: 30),
+      "Sat The clocks skip that time.",
+    ),
+    (regular("Deleted", :reruns, [:monday], 18), "Mon The library has no episodes of it."),
+    (
+      regular("Routa", :new_episodes, [:sunday], 5, minutes: 30),
+      "Sun Routa, ep. 4 can't go there: it would run past the end of the week.",
+    ),
+    (
+      regular("Routa", :reruns, [:monday], 21),
+      "Mon Routa, ep. 1 can't go there: that's within 3 hours of its showing on Monday at 20:00.",
+    ),
+  )
+  var plan = Plan { ..routa(showings: 2), week: week_of("2027-03-22"), events: Map() }
+  plan.add_regular(slot)
+  expect missed(open_and_fill(plan)) == [why]
+}
