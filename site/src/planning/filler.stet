@@ -6,9 +6,11 @@ import ../rules/week { Second, Span }
 import ./listing
 import ./plan { Plan }
 import ./premieres { Premiere }
+import ./regulars
 import ./search { Search }
 import ./serving
 import ./stock { Stock }
+import ./strays
 import ./targets
 import ./taste { Pace }
 
@@ -47,7 +49,11 @@ pub fn fill(edit plan: Plan, window: Span, seed: Int) {
     }
   }
 
+  claim strays.keeps_new_episodes_to_slots((old plan).entries(), plan)
+
+  entries = plan.entries()
   fill_as_wished(edit plan, window, seed, Wishes { premieres: premieres_of(plan) })
+  _ = strays.remove(edit plan, entries)
 }
 
 pub fn fill_as_wished(edit plan: Plan, window: Span, seed: Int, wishes: Wishes) {
@@ -84,10 +90,34 @@ pub fn refill(edit plan: Plan, window: Span, seed: Int) {
     }
   }
 
-  planned = premieres_of(plan)
-  clear(edit plan, window)
+  claim strays.keeps_new_episodes_to_slots((old plan).entries(), plan)
+
+  (entries, planned) = (plan.entries(), premieres_of(plan))
+  spared = needed_by_reruns(plan, window, planned)
+  release(edit plan, window, booking => not spared.has(booking))
   kept = planned.filter(it => plan.bookings.has(it.booking))
   fill_as_wished(edit plan, window, seed, Wishes { premieres: kept })
+  _ = strays.remove(edit plan, entries)
+}
+
+// Where a series has regular slots, a refill doesn't let another day's unpinned rerun become a first
+// showing. These are the first showings that it has to keep for that, since no slot puts them back.
+fn needed_by_reruns(plan: Plan, window: Span, planned: [Premiere]) -> List<Booking> {
+  var at_risk = planned.filter(it => regulars.has_slot(plan.library[it.booking.program], plan.regulars))
+  var needed = List<Booking>()
+  while not at_risk.is_empty() {
+    var trial = copy plan
+    release(edit trial, window, booking => not needed.has(booking))
+    kept = planned.filter(it => trial.bookings.has(it.booking))
+    trial.bookings.extend(serving.episodes_for(trial, window, Wishes { premieres: kept }))
+    firsts = Set.of(premieres_of(trial).map(it => it.booking).filter(it => not it.is_pinned))
+
+    // Keeping the last one keeps the earlier episodes too.
+    last = at_risk.find_last_where(it => it.reruns.any(rerun => firsts.has(rerun))) else break
+    needed.push(at_risk.remove(last).booking)
+  }
+
+  needed
 }
 
 fn premieres_of(plan: Plan) -> List<Premiere> {

@@ -62,7 +62,9 @@ pub fn Roster.new(plan: Plan, wishes: Wishes, yielding: Set<Int> = Set()) -> Ros
     week: plan.week,
     series,
     premieres: wishes.premieres,
-    taken: entries.map(entry => entry.slot).filter(slot => not (slot.is_gap() or yielding.has(slot.span.start))),
+    taken: entries
+      .map(entry => entry.slot)
+      .filter(slot => not (slot.is_gap() or yielding.has(slot.span.start))),
     showings,
     placed: Set.of(all_turns.filter_map(turn => turn.showing).filter(it => not it.is_pinned)),
   }

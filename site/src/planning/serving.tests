@@ -131,3 +131,17 @@ test "a slot follows its series to a new title, but not one episode of it" {
 
   expect plan.regulars.values().map(it => it.series) == ["Kuura"]
 }
+
+test "a day's refill moves an episode to its slot, or else keeps it for another day's rerun" {
+  bookings = [week.Day.monday, :tuesday].map(day => Booking { program: 1, start: at(day, 21) })
+  plan = Plan { ..routa(showings: 2), bookings }
+  monday = plan.week.span_of(:monday)
+  expect showings(refilled(plan, monday)) == ["Mon 20:00 new 1", "Tue 21:00 rerun 1"]
+  expect showings(refilled(with_game(plan, :monday, 150), monday)) == showings(plan)
+}
+
+test "a refill puts an episode back in its slot, ahead of its pinned rerun" {
+  var plan = filled(routa_with_reruns())
+  plan.bookings[1].is_pinned = true
+  expect showings(refilled(plan, plan.week.span())) == showings(plan)
+}

@@ -31,6 +31,15 @@ pub fn of(plan: Plan, entries: [Entry]) -> List<Turn> {
   turns.sorted_by(turn => turn.clock())
 }
 
+// Whether its series has slots for this kind of showing, and it serves none of them.
+pub fn is_outside_slots(entry: Entry, plan: Plan) -> Bool {
+  plan.regulars.any((_, it) => is_for(it, entry, plan)) and not plan.regulars.any((_, it) => {
+    is_for(it, entry, plan)
+      and entry.booking() is some(showing)
+      and it.days.any(day => stands_at(clock_on(day, it.starts), showing, plan))
+  })
+}
+
 // Whether an entry is a showing of the slot's series and kind.
 fn is_for(regular: Regular, entry: Entry, plan: Plan) -> Bool {
   entry.kind == regular.kind.showing

@@ -1,0 +1,61 @@
+// A stray is a showing that a fill, a refill or a standby would leave outside its series' regular
+// slots. That may be one that it has placed, or a rerun whose first showing it has taken away.
+import ../rules/slots { Booking }
+import ../rules/week { clock_on }
+import ./listing { Entry }
+import ./plan { Plan }
+import ./regulars { Regular }
+import ./turns
+
+// Where a series has a slot for new episodes, each first showing is in one, unless it's pinned or
+// was a first showing at that time already.
+pub spec fn keeps_new_episodes_to_slots(before: [Entry], after: Plan) -> Bool {
+  every entry in after.entries() {
+    if entry.kind == :premiere
+        and not before.has(entry)
+        and entry.booking() is some(showing)
+        and not showing.is_pinned
+        and (any _, slot in after.regulars { is_for_new_episode(slot, showing, after) }) {
+      any _, slot in after.regulars {
+        is_for_new_episode(slot, showing, after) and any day in slot.days {
+          is_in_slot(showing, clock_on(day, slot.starts), after)
+        }
+      }
+    }
+  }
+}
+
+spec fn is_for_new_episode(slot: Regular, showing: Booking, plan: Plan) -> Bool {
+  slot.kind == :new_episodes
+    and plan.library.get(showing.program) is some(program)
+    and program.title == slot.series
+    and program.episode is not none
+    and program.genre != :trailer
+}
+
+spec fn is_in_slot(showing: Booking, clock: Int, plan: Plan) -> Bool {
+  plan.week.clock_at(showing.start) == clock
+}
+
+// Takes them off, and returns them. `before` has the entries from before the change.
+pub fn remove(edit plan: Plan, before: [Entry]) -> List<Booking> {
+  claim keeps_new_episodes_to_slots(before, plan)
+  claim every booking in plan.bookings { (old plan.bookings).has(booking) }
+
+  var removed = List<Booking>()
+  loop {
+    found = find(plan, before)
+    if found.is_empty() { return removed }
+    plan.bookings.retain(booking => not found.has(booking))
+    removed.extend(found)
+  }
+}
+
+fn find(plan: Plan, before: [Entry]) -> List<Booking> {
+  claim if result.is_empty() { keeps_new_episodes_to_slots(before, plan) }
+
+  if plan.regulars.is_empty() { return [] }
+  plan.entries()
+    .filter(entry => not entry.is_pinned() and turns.is_outside_slots(entry, plan) and not before.has(entry))
+    .filter_map(entry => entry.booking())
+}
