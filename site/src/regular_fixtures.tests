@@ -4,9 +4,12 @@ import ./planning/filler
 import ./planning/plan { Plan }
 import ./planning/regulars { Regular, RegularKind }
 import ./planning/rollover
+import ./planning/serving
+import ./planning/standby
 import ./planning/wording
 import ./rules/program { Program }
 import ./rules/slots { Booking }
+import ./rules/timetable { Overrun }
 import ./rules/week { Day, Second, hour, minute }
 
 pub fn regular(series: Str, kind: RegularKind, days: [Day], hours: Int, minutes: Int = 0) -> Regular {
@@ -69,6 +72,16 @@ pub fn filled(take plan: Plan) -> Plan {
 }
 
 pub fn closed(plan: Plan) -> Plan { rollover.next_week(plan) else panic("the calendar goes on") }
+
+// The week once the standby for its first game is on air.
+pub fn late_by(plan: Plan, minutes: Int) -> Plan {
+  occurrence = plan.entries().first_where(it => it.kind == :live)?.occurrence() else panic("there's no game")
+  standby.prepare(plan, Overrun { occurrence, minutes })?.plan else panic("the game is on the air")
+}
+
+pub fn missed_days(plan: Plan) -> List<Text> {
+  serving.outlook(plan).missed.map(((turn, _)) => "{turn.day.short}")
+}
 
 // An episode goes by its kind and number, as in "Mon 20:00 new 1".
 pub fn showings(plan: Plan) -> List<Text> {

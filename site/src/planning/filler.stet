@@ -3,6 +3,7 @@ import ../rules/program { Language, Library }
 import ../rules/schedule { Schedule }
 import ../rules/slots { Booking, Slot, is_first_showing, no_two_start_together }
 import ../rules/week { Second, Span }
+import ./delays { Permit }
 import ./listing
 import ./plan { Plan }
 import ./premieres { Premiere }
@@ -26,6 +27,8 @@ pub data Wishes {
   // Bookings after the window that are off the schedule for now, and may return. The fill neither
   // spends their showings nor repeats them too soon.
   held: List<Booking> = [],
+  // The showings that a standby may bring back outside their regular slots.
+  permits: List<Permit> = [],
 }
 
 // The plan doesn't have the slot's program at any earlier time.
@@ -235,7 +238,7 @@ fn search_gaps(
   pace = Pace(owed, schedule.gap_seconds(plan.week.span()), lead)
 
   stock =
-    Stock(schedule, held: wishes.held, premieres: wishes.premieres, regular_slots: plan.regulars)
+    Stock(schedule, held: wishes.held, premieres: wishes.premieres, regular_slots: plan.regulars, permits: wishes.permits)
   var search = Search(stock, pace, wishes.favorites, seed)
   for gap in schedule.gaps() {
     search.fill(gap.within(window))

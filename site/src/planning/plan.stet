@@ -5,9 +5,9 @@ import ../rules/punctuality { Agenda, times_aired }
 import ../rules/schedule { Refused, Schedule, times_granted, times_refused }
 import ../rules/slots { Booking, Slot }
 import ../rules/timetable { Event, Events, Occurrence, Overrun, Timetable }
-import ../rules/week { Week }
+import ../rules/week { Span, Week }
 import ./listing { Entry }
-import ./regulars { Regular, Regulars }
+import ./regulars { Delay, Regular, Regulars }
 import ./targets { Targets }
 
 pub data Plan {
@@ -19,6 +19,8 @@ pub data Plan {
   bookings: List<Booking> = [],
   // The events that really did run long.
   overruns: List<Overrun> = [],
+  // The regular slots' episodes that those have delayed.
+  delays: List<Delay> = [],
   // The overruns that she has kept a standby for.
   standbys: List<Overrun> = [],
   last_id: Int = 0,
@@ -55,13 +57,18 @@ pub fn Plan.schedule(self) -> Schedule {
 
 pub fn Plan.entries(self) -> List<Entry> { listing.entries_of(@schedule(), @events) }
 
+// It has to be a booking that the week has room for.
+pub fn Plan.span_of(self, booking: Booking) -> Span {
+  Span { start: booking.start, end: booking.start + @library[booking.program].length }
+}
+
 fn is_live(events: Events, occurrence: Occurrence) -> Bool {
   events.get(occurrence.event) is some(event)
     and event.kind == :live
     and event.days.has(occurrence.day)
 }
 
-// Forgets the games that have gone, and drops the bookings that the rules don't allow. It returns
+// Forgets the games and delays that have gone, and drops the bookings that the rules don't allow. It returns
 // those bookings.
 pub fn Plan.settle(edit self) -> List<Refused> {
   // No booking goes without being returned, and none is made up.
@@ -87,6 +94,7 @@ pub fn Plan.settle(edit self) -> List<Refused> {
 
   schedule = @schedule()
   @bookings = schedule.bookings()
+  @delays.retain(delay => @bookings.any(booking => delay.is_of(booking, @week)))
   prove every booking in old @bookings {
     @bookings.has(booking) or times_refused(losses + schedule.refused, booking) > 0
   }

@@ -1,7 +1,8 @@
 // The regular slots, in which a series comes back at the same time every week.
 import ../rules/program { EpisodeNumber, Library, Program }
+import ../rules/slots { Booking }
 import ../rules/timetable { TimeOfDay }
-import ../rules/week { Day }
+import ../rules/week { Day, Week, whole_day }
 import ./listing { Kind }
 
 pub table RegularKind | label: Str     | showing: Kind {
@@ -20,6 +21,14 @@ pub data Regular {
 
 // The regular slots, by their ids.
 pub type Regulars = Map<Int, Regular>
+
+// A standby has put a slot's episode off until later that day. The times are clock readings, so they
+// hold if the plan is moved to another week.
+pub data Delay { program: Int, due: Int, starts: Int } where due / whole_day == starts / whole_day
+
+pub fn Delay.is_of(self, showing: Booking, week: Week) -> Bool {
+  showing.program == @program and week.clock_at(showing.start) == @starts and week.second_at(@due) < showing.start
+}
 
 pub fn Regular.is_for(self, program: Program) -> Bool {
   program.title == @series and is_episode(program)

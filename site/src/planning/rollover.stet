@@ -14,6 +14,7 @@ pub fn next_week(plan: Plan) -> Plan? {
       and has_rights_left_by(next.library, plan.schedule())
       and next.bookings.is_empty()
       and next.overruns.is_empty()
+      and next.delays.is_empty()
       and next.standbys.is_empty()
       and has_the_slots_of(next.regulars, plan.regulars)
       and next.targets == plan.targets

@@ -70,14 +70,16 @@ pub fn Roster.new(plan: Plan, wishes: Wishes, yielding: Set<Int> = Set()) -> Ros
   }
 }
 
-// The episodes for the window's unserved turns, apart from any that would run on past its end.
+// The episodes for the window's unserved turns, apart from any that would run on past its end. A
+// turn whose episode has a permit is left to the search.
 pub fn episodes_for(plan: Plan, window: Span, wishes: Wishes) -> List<Booking> {
   if plan.regulars.is_empty() { return [] }
   var roster = Roster(plan, wishes), episodes = List<Booking>()
   for at, turn in copy roster.turns {
     if turn.showing is not none or not window.has(turn.start) { continue }
+    if wishes.permits.any(it => it.turn?.clock() == turn.clock()) { continue }
     episode = roster.episode_for(turn) catch _ { continue }
-    if episode.start + plan.library[episode.program].length > window.end { continue }
+    if plan.span_of(episode).end > window.end { continue }
     roster.give(at, episode)
     episodes.push(episode)
   }

@@ -3,6 +3,7 @@ import ../regular_fixtures {
   arkisto, closed, filled, regular, routa, routa_with_reruns, showings, with_film, with_game,
 }
 import ../rules/program { Program }
+import ../rules/week { Day }
 import ./catalog
 import ./filler
 import ./relocation
@@ -133,7 +134,7 @@ test "a slot follows its series to a new title, but not one episode of it" {
 }
 
 test "a day's refill moves an episode to its slot, or else keeps it for another day's rerun" {
-  bookings = [week.Day.monday, :tuesday].map(day => Booking { program: 1, start: at(day, 21) })
+  bookings = [Day.monday, :tuesday].map(day => Booking { program: 1, start: at(day, 21) })
   plan = Plan { ..routa(showings: 2), bookings }
   monday = plan.week.span_of(:monday)
   expect showings(refilled(plan, monday)) == ["Mon 20:00 new 1", "Tue 21:00 rerun 1"]

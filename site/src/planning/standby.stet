@@ -5,12 +5,15 @@ import ../rules/schedule { Refused }
 import ../rules/slots { Booking }
 import ../rules/timetable { Overrun }
 import ../rules/week { Second, Span }
+import ./delays
 import ./edits
 import ./filler { Wishes }
 import ./listing { Entry }
 import ./plan { Plan }
 import ./premieres
 import ./rescue
+import ./strays
+import ./turns { Turn }
 
 // The same week always gets the same standby, so that one can be kept by its overrun alone.
 const seed = 1
@@ -37,6 +40,10 @@ pub fn Standby.time_off(self, planned: Plan) -> Span {
 
 // Returns none if the game isn't on the air.
 pub fn prepare(planned: Plan, overrun: Overrun) -> Standby? {
+  claim if result is some(standby) {
+    strays.keeps_new_episodes_to_slots(planned.entries(), standby.plan)
+  }
+
   game = try planned.timetable().span_of(overrun.occurrence)
   late = Plan {
     ..planned,
@@ -45,8 +52,9 @@ pub fn prepare(planned: Plan, overrun: Overrun) -> Standby? {
     standbys: planned.standbys.filter(other => other.occurrence != overrun.occurrence),
   }
 
-  anchors = anchors_of(late)
   entries = planned.entries()
+  anchors = anchors_of(late, entries)
+  served = turns.of(planned, entries).filter(turn => turn.showing is not none)
   returns = returns_after(game, planned, late)
   var attempts = List<(Cost, Standby)>()
 
@@ -59,23 +67,39 @@ pub fn prepare(planned: Plan, overrun: Overrun) -> Standby? {
         it.is_pinned or not window.has(it.start) or (are_pins_first and anchors.has(it))
       })
 
-      standby = Standby { plan: rearranged(plan, entries, window, are_pins_first), window }
-      cost = cost_of(standby, entries, anchors)
-      if cost == (0, 0, 0, 0, 0) { return standby }
-      attempts.push((cost, standby))
+      // The slots that the game leaves alone stay on time, unless it does better to delay them too.
+      spared = spared_among(served, late, window)
+      for is_punctual in [true, false] {
+        if not is_punctual and spared.is_empty() { continue }
+        tactic = Tactic { are_pins_first, is_punctual }
+        standby = Standby { plan: rearranged(copy plan, entries, served, window, tactic), window }
+        cost = cost_of(standby, entries, anchors, served, spared)
+        if cost == Cost {} { return standby }
+        attempts.push((cost, standby))
+      }
     }
 
-    if attempts.any(((cost, _)) => cost is (0, 0, _, _, _)) { break }
+    if attempts.any(((cost, _)) => cost.pins_moved == 0 and cost.pins_lost == 0) { break }
   }
 
   attempts.min_by(((cost, _)) => cost)?.1
 }
 
 // The pins that the game leaves alone, and the first showings that they follow.
-fn anchors_of(late: Plan) -> List<Booking> {
+fn anchors_of(late: Plan, planned: [Entry]) -> List<Booking> {
   var plan = copy late
+  _ = strays.remove(edit plan, planned)
   filler.clear(edit plan, plan.week.span())
   plan.bookings
+}
+
+// The turns whose episodes are in the window, but clear of every event.
+fn spared_among(served: [Turn], late: Plan, window: Span) -> List<Turn> {
+  airings = late.timetable().airings
+  served.filter(turn => {
+    showing = turn.showing else return false
+    window.has(showing.start) and not airings.any(it => it.span.overlaps(late.span_of(showing)))
+  })
 }
 
 // The times at which the planned schedule could take over again. The last is the day's end, or
@@ -95,26 +119,45 @@ fn returns_after(game: Span, planned: Plan, late: Plan) -> List<Second> {
   early[..min(early.size, most_early_returns)] + [last]
 }
 
-fn rearranged(take plan: Plan, planned: [Entry], window: Span, are_pins_first: Bool) -> Plan {
+data Tactic { are_pins_first: Bool, is_punctual: Bool }
+
+fn rearranged(
+  take plan: Plan,
+  planned: [Entry],
+  served: [Turn],
+  window: Span,
+  tactic: Tactic,
+) -> Plan {
+  claim strays.keeps_new_episodes_to_slots(planned, result)
+
+  earlier_delays = copy plan.delays
+
   // Later episodes drop out for now, if the first showing that they follow was in the window. They
   // are held, so that they can return once that has found a new time.
-  waiting = plan.settle().map(it => it.booking).filter(booking => booking.start >= window.end)
+  strayed = strays.remove(edit plan, planned)
+  waiting =
+    (strayed + plan.settle().map(it => it.booking)).filter(booking => booking.start >= window.end)
 
   displaced = planned.filter(it => window.has(it.span().start) and not is_kept(it, plan))
-  wishes = Wishes {
+  permits = delays.permits_for(displaced, served, plan, window)
+  var wishes = Wishes {
     premieres: premieres.among(planned),
-    favorites: favorites_among(displaced, plan),
+    favorites: favorites_among(displaced, served, plan),
     held: waiting,
+    permits,
   }
 
-  if are_pins_first {
+  if tactic.are_pins_first {
     rescue.save_pins(edit plan, displaced.filter_map(entry => entry.booking()), wishes, window)
   }
 
+  if tactic.is_punctual { delays.keep_on_time(edit plan, edit wishes, window) }
   filler.fill_as_wished(edit plan, window, seed, wishes)
+  plan.delays = earlier_delays + delays.made_by(wishes.permits, plan)
   plan.bookings.extend(waiting)
-  fill_in_for(plan.settle(), edit plan, Wishes { ..wishes, held: [] })
+  fill_in_for(plan.settle(), edit plan, Wishes { ..wishes, held: [], permits: [] })
   pin_again(edit plan, planned.filter_map(entry => entry.booking()), window)
+  _ = strays.remove(edit plan, planned)
   plan
 }
 
@@ -123,7 +166,7 @@ fn is_kept(entry: Entry, plan: Plan) -> Bool {
 }
 
 // What was planned comes first, in its order as far as can be, and no other first showing is spent.
-fn favorites_among(displaced: [Entry], plan: Plan) -> Map<Int, Int> {
+fn favorites_among(displaced: [Entry], served: [Turn], plan: Plan) -> Map<Int, Int> {
   var points = Map<Int, Int>()
   for id, program in plan.library {
     if not program.is_shown_before { points[id] = -150 }
@@ -131,7 +174,7 @@ fn favorites_among(displaced: [Entry], plan: Plan) -> Map<Int, Int> {
 
   for i, entry in displaced.filter(entry => entry.kind is :premiere | :rerun) {
     booking = entry.booking() else continue
-    importance = if booking.is_pinned { 3000 } else if entry.kind == :premiere { 2000 } else { 600 }
+    importance = if booking.is_pinned { 3000 } else if entry.kind == :premiere { 2000 } else if served.any(it => it.showing == booking) { 1300 } else { 600 }
     points[booking.program] = max(points.get(booking.program) else 0, importance - 40 * min(i, 10))
   }
 
@@ -176,22 +219,46 @@ fn fill_in_for(lost: [Refused], edit plan: Plan, take wishes: Wishes) {
   }
 }
 
-// The worst comes first: pins moved that the game left alone, pins lost, seconds unfilled, later
-// slots changed and first showings lost. A pin that has moved outside the window counts as lost.
-type Cost = (Int, Int, Int, Int, Int)
+// The worst comes first. The pins that are moved and the slots that are spared are those that the
+// game left alone, and a pin that has moved outside the window counts as lost.
+data Cost {
+  pins_moved: Int = 0,
+  pins_lost: Int = 0,
+  spared_slots_missed: Int = 0,
+  seconds_unfilled: Int = 0,
+  later_changes: Int = 0,
+  first_showings_lost: Int = 0,
+  slot_episodes_lost: Int = 0,
+  spared_slots_changed: Int = 0,
+}
 
-fn cost_of(standby: Standby, planned: [Entry], anchors: [Booking]) -> Cost {
+Cost is Ordered
+
+fn cost_of(
+  standby: Standby,
+  planned: [Entry],
+  anchors: [Booking],
+  served: [Turn],
+  spared: [Turn],
+) -> Cost {
   (plan, window) = (standby.plan, standby.window)
   pins = planned.filter_map(entry => entry.booking()).filter(booking => booking.is_pinned)
   saved = plan.bookings.count(it => it.is_pinned and (window.has(it.start) or pins.has(it)))
   later = planned.filter(entry => entry.span().start >= window.end and entry.booking() is not none)
   tonight = plan.bookings.filter(it => window.has(it.start)).map(it => it.program)
   premieres = planned.filter(entry => entry.kind == :premiere and window.has(entry.span().start))
-  (
-    anchors.count(it => it.is_pinned and not plan.bookings.has(it)),
-    pins.size - saved,
-    plan.schedule().gap_seconds(window),
-    later.count(entry => not is_kept(entry, plan)),
-    premieres.count(entry => entry.booking() is some(booking) and not tonight.has(booking.program)),
-  )
+  now_served = turns.of(plan, plan.entries()).filter(turn => turn.showing is not none)
+  episodes = Set.of(now_served.map(turn => turn.showing))
+  Cost {
+    pins_moved: anchors.count(it => it.is_pinned and not plan.bookings.has(it)),
+    pins_lost: pins.size - saved,
+    spared_slots_missed: spared.count(turn => not now_served.any(it => it.start == turn.start)),
+    seconds_unfilled: plan.schedule().gap_seconds(window),
+    later_changes: later.count(entry => not is_kept(entry, plan)),
+    first_showings_lost: premieres.count(
+      entry => entry.booking() is some(booking) and not tonight.has(booking.program)
+    ),
+    slot_episodes_lost: max(0, served.size - episodes.size),
+    spared_slots_changed: spared.count(turn => not episodes.has(turn.showing)),
+  }
 }

@@ -4,6 +4,7 @@ import ../rules/program { Program }
 import ../rules/schedule { Schedule }
 import ../rules/slots { Booking }
 import ../rules/week { Second, Span, Week, whole_day }
+import ./delays { Permit }
 import ./listing { Kind }
 import ./premieres { Premiere }
 import ./regulars { Regulars }
@@ -17,6 +18,7 @@ pub data Item {
   waits_for: List<Size>,
   // The kinds of showing that are kept for its series' regular slots.
   reserved: List<Kind>,
+  permits: List<Permit> = [],
   premiere: Premiere? = none,
   starts: List<Second> = [],
 }
@@ -35,7 +37,8 @@ pub type Stock {
 }
 
 // `held` has bookings that are off the schedule for now, but count as handed out.
-pub fn Stock.new(schedule: Schedule, held: [Booking] = [], premieres: [Premiere] = [], regular_slots: Regulars = Map()) -> Stock {
+pub fn Stock.new(schedule: Schedule, held: [Booking] = [], premieres: [Premiere] = [], regular_slots: Regulars = Map(),
+  permits: [Permit] = []) -> Stock {
   ids = schedule.library.keys()
   programs = schedule.library.values()
   var items = List<Item>(), positions = Map<Int, Size>(), series = Map<Text, Size>()
@@ -52,6 +55,11 @@ pub fn Stock.new(schedule: Schedule, held: [Booking] = [], premieres: [Premiere]
 
   for premiere in premieres {
     items[positions[premiere.booking.program]].premiere = premiere
+  }
+
+  for permit in permits {
+    booking = permit.planned.booking() else panic("a permit is for a showing")
+    items[positions[booking.program]].permits.push(permit)
   }
 
   bookings = schedule.bookings() + held
@@ -103,7 +111,15 @@ fn Stock.spares_premiere(self, item: Item, showing: Booking) -> Bool {
 
 fn Item.is_reserved_at(self, start: Second) -> Bool {
   if @reserved.is_empty() { return false }
-  @reserved.has(if @is_out_by(start) { :rerun } else { :premiere })
+  kind: Kind = if @is_out_by(start) { :rerun } else { :premiere }
+  @reserved.has(kind) and not @has_permit(kind, start)
+}
+
+// A first showing can only come back once, but a rerun has to be kept from doing so again.
+fn Item.has_permit(self, kind: Kind, start: Second) -> Bool {
+  spans = @permits.filter(it => it.planned.kind == kind).map(it => it.starts)
+  is_used = kind == :rerun and spans.any(span => @starts.any(other => span.has(other)))
+  spans.any(span => span.has(start)) and not is_used
 }
 
 pub fn Item.is_out_by(self, second: Second) -> Bool {

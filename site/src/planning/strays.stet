@@ -1,7 +1,7 @@
 // A stray is a showing that a fill, a refill or a standby would leave outside its series' regular
 // slots. That may be one that it has placed, or a rerun whose first showing it has taken away.
 import ../rules/slots { Booking }
-import ../rules/week { clock_on }
+import ../rules/week { clock_on, whole_day }
 import ./listing { Entry }
 import ./plan { Plan }
 import ./regulars { Regular }
@@ -33,8 +33,13 @@ spec fn is_for_new_episode(slot: Regular, showing: Booking, plan: Plan) -> Bool 
     and program.genre != :trailer
 }
 
+// It's on time, or a standby has delayed it within that broadcast day.
 spec fn is_in_slot(showing: Booking, clock: Int, plan: Plan) -> Bool {
-  plan.week.clock_at(showing.start) == clock
+  starts = plan.week.clock_at(showing.start)
+  starts == clock or any delay in plan.delays {
+    delay.program == showing.program and delay.due == clock and delay.starts == starts
+      and plan.week.second_at(clock) < showing.start and starts / whole_day == clock / whole_day
+  }
 }
 
 // Takes them off, and returns them. `before` has the entries from before the change.

@@ -23,7 +23,9 @@ pub fn of(plan: Plan, entries: [Entry]) -> List<Turn> {
     showings = entries.filter(entry => is_for(regular, entry, plan)).filter_map(it => it.booking())
     for day in regular.days {
       clock = clock_on(day, regular.starts)
-      showing = showings.first_where(it => stands_at(clock, it, plan))
+
+      // If its own episode is late, the one before may have been delayed to its time.
+      showing = showings.last_where(it => stands_at(clock, it, plan))
       turns.push(Turn { id, regular, day, start: plan.week.second_at(clock), showing })
     }
   }
@@ -48,6 +50,8 @@ fn is_for(regular: Regular, entry: Entry, plan: Plan) -> Bool {
     and regular.is_for(program)
 }
 
+// Whether a showing starts at a clock reading, or has been delayed from it.
 fn stands_at(clock: Int, showing: Booking, plan: Plan) -> Bool {
-  showing.start == plan.week.second_at(clock) and plan.week.clock_at(showing.start) == clock
+  (showing.start == plan.week.second_at(clock) and plan.week.clock_at(showing.start) == clock)
+    or plan.delays.any(delay => delay.due == clock and delay.is_of(showing, plan.week))
 }
