@@ -136,3 +136,34 @@ test "the other reasons" {
   plan.add_regular(slot)
   expect missed(open_and_fill(plan)) == [why]
 }
+
+fn open_standby(plan: Plan, minutes: Int) -> BrowserTab {
+  tab = open_and_fill(with_game(plan, :monday, 120))
+  tab.click("Standby")
+  tab.type("Overrun in minutes", "{minutes}")
+  tab
+}
+
+test "a delayed episode is marked once its standby is on air, and its slot isn't missed" {
+  tab = open_standby(routa(), 60)
+  expect tab.texts(css(".changes small"))[1..] == ["Mon 20:00 → Mon 21:00"]
+  tab.click("It ran long: put on air")
+  tab.reload()
+  expect marked(tab)[0] == "Mon Routa, ep. 1 21:00 NEW" and missed(tab) == []
+}
+
+test "What changes covers each day that a dropped episode touches" {
+  tab = open_standby(routa_with_reruns(), 90)
+  expect tab.texts(css(".changes li > *")).chunks(3).map(it => it.join(" "))[1..] == [
+    "Moved Routa, ep. 1 Mon 20:00 → Wed 20:00",
+    "Moved Routa, ep. 1 Tue 18:00 → Thu 18:00",
+    "Moved Routa, ep. 2 Wed 20:00 → Fri 20:00",
+    "Dropped Routa, ep. 2 was Thu 18:00",
+    "Dropped Routa, ep. 3 was Fri 20:00",
+  ]
+  tab.click("It ran long: put on air")
+  expect missed(tab) == [
+    "Mon Routa, ep. 1 can't go there: it would run into Game.",
+    "Tue No episode has been shown by then.",
+  ]
+}

@@ -1,13 +1,13 @@
 // Works out what to do if a game runs long. The answer is a whole plan, so the rest of the week has
 // to keep the rules with it, and it returns to the planned schedule as soon as it can.
 import ../rules/program { Library }
-import ../rules/schedule { Refused }
 import ../rules/slots { Booking }
 import ../rules/timetable { Overrun }
 import ../rules/week { Second, Span }
 import ./delays
 import ./edits
 import ./filler { Wishes }
+import ./held_up
 import ./listing { Entry }
 import ./plan { Plan }
 import ./premieres
@@ -86,7 +86,7 @@ pub fn prepare(planned: Plan, overrun: Overrun) -> Standby? {
 }
 
 // The pins that the game leaves alone, and the first showings that they follow.
-fn anchors_of(late: Plan, planned: [Entry]) -> List<Booking> {
+pub fn anchors_of(late: Plan, planned: [Entry]) -> List<Booking> {
   var plan = copy late
   _ = strays.remove(edit plan, planned)
   filler.clear(edit plan, plan.week.span())
@@ -154,8 +154,12 @@ fn rearranged(
   if tactic.is_punctual { delays.keep_on_time(edit plan, edit wishes, window) }
   filler.fill_as_wished(edit plan, window, seed, wishes)
   plan.delays = earlier_delays + delays.made_by(wishes.permits, plan)
+
   plan.bookings.extend(waiting)
-  fill_in_for(plan.settle(), edit plan, Wishes { ..wishes, held: [], permits: [] })
+  later = Wishes { ..wishes, held: [], permits: [] }
+  taken_off = held_up.serve_afresh(edit plan, planned, served, window, later)
+  refused = plan.settle().map(it => it.booking)
+  fill_in_for((refused + left_open_by(taken_off, plan)).sorted_by(it => it.start), edit plan, later)
   pin_again(edit plan, planned.filter_map(entry => entry.booking()), window)
   _ = strays.remove(edit plan, planned)
   plan
@@ -174,7 +178,16 @@ fn favorites_among(displaced: [Entry], served: [Turn], plan: Plan) -> Map<Int, I
 
   for i, entry in displaced.filter(entry => entry.kind is :premiere | :rerun) {
     booking = entry.booking() else continue
-    importance = if booking.is_pinned { 3000 } else if entry.kind == :premiere { 2000 } else if served.any(it => it.showing == booking) { 1300 } else { 600 }
+    importance = if booking.is_pinned {
+      3000
+    } else if entry.kind == :premiere {
+      2000
+    } else if served.any(it => it.showing == booking) {
+      1300
+    } else {
+      600
+    }
+
     points[booking.program] = max(points.get(booking.program) else 0, importance - 40 * min(i, 10))
   }
 
@@ -210,12 +223,22 @@ fn is_first_showing(showing: Booking, bookings: [Booking], library: Library) -> 
     and not bookings.any(it => it.is_ahead_of(showing))
 }
 
+// Those whose time hasn't all been taken over, each starting from the part that's still open.
+fn left_open_by(taken_off: [Booking], plan: Plan) -> List<Booking> {
+  if taken_off.is_empty() { return [] }
+  gaps = plan.schedule().gaps()
+  taken_off.flat_map(booking => {
+    open = gaps.filter(gap => gap.overlaps(plan.span_of(booking)))
+    open.map(gap => Booking { ..booking, start: max(booking.start, gap.start) })
+  })
+}
+
 // Where a later episode has had to go, the one that it waited for can often take its place.
-fn fill_in_for(lost: [Refused], edit plan: Plan, take wishes: Wishes) {
-  for refused in lost {
-    gap = plan.schedule().gaps().first_where(gap => gap.has(refused.booking.start)) else continue
+fn fill_in_for(lost: [Booking], edit plan: Plan, take wishes: Wishes) {
+  for booking in lost {
+    gap = plan.schedule().gaps().first_where(gap => gap.has(booking.start)) else continue
     filler.fill_as_wished(edit plan, listing.opening_around(plan.entries(), gap), seed, wishes)
-    wishes.favorites[refused.booking.program] = 2000
+    wishes.favorites[booking.program] = 2000
   }
 }
 
