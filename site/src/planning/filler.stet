@@ -103,10 +103,12 @@ pub fn refill(edit plan: Plan, window: Span, seed: Int) {
   _ = strays.remove(edit plan, entries)
 }
 
-// Where a series has regular slots, a refill doesn't let another day's unpinned rerun become a first
-// showing. These are the first showings that it has to keep for that, since no slot puts them back.
+// Where a series has regular slots, a refill doesn't let another day's unpinned rerun become a
+// first showing. These are the first showings that it has to keep for that, since no slot puts them
+// back.
 fn needed_by_reruns(plan: Plan, window: Span, planned: [Premiere]) -> List<Booking> {
-  var at_risk = planned.filter(it => regulars.has_slot(plan.library[it.booking.program], plan.regulars))
+  var at_risk =
+    planned.filter(it => regulars.has_slot(plan.library[it.booking.program], plan.regulars))
   var needed = List<Booking>()
   while not at_risk.is_empty() {
     var trial = copy plan
@@ -237,8 +239,13 @@ fn search_gaps(
   owed = Language.all.map(language => plan.targets.shortfall(entries, language))
   pace = Pace(owed, schedule.gap_seconds(plan.week.span()), lead)
 
-  stock =
-    Stock(schedule, held: wishes.held, premieres: wishes.premieres, regular_slots: plan.regulars, permits: wishes.permits)
+  stock = Stock(
+    schedule,
+    held: wishes.held,
+    premieres: wishes.premieres,
+    regular_slots: plan.regulars,
+    permits: wishes.permits,
+  )
   var search = Search(stock, pace, wishes.favorites, seed)
   for gap in schedule.gaps() {
     search.fill(gap.within(window))

@@ -5,6 +5,7 @@ import ../rules/program { Genre, Language, Program, Rating }
 import ../rules/timetable { Event, EventKind }
 import ../rules/week { Day, Week, hour, minute }
 import ./plan { Plan }
+import ./regulars { Regular, RegularKind }
 import ./targets { Targets }
 
 type Days = daily | weekdays | weekend | only(Day)
@@ -66,6 +67,15 @@ table Title | title: Str | genre: Genre | language: Language | rating: Rating | 
   nuit      | "La nuit blanche"    | :film      | :other   | :sixteen  | 115 | 0  | 0
 }
 
+table Strand  | series: Title | kind: RegularKind | days: Days       | hour: Int | minute: Int {
+  village     | :kyla         | :new_episodes     | :only(:monday)   | 19        | 0
+  hospital    | :paivystys    | :new_episodes     | :only(:thursday) | 21        | 30
+  crime       | :routa        | :new_episodes     | :only(:sunday)   | 21        | 30
+  archive     | :arkisto      | :reruns           | :weekdays        | 12        | 10
+  club        | :kerho        | :reruns           | :weekend         | 9         | 15
+  crime_again | :routa        | :reruns           | :only(:friday)   | 21        | 30
+}
+
 const trailers: List<(Text, Int)> = [
   ("Channel ident", 5), ("Ident: first snow", 7), ("Ident: sauna", 8), ("Ident: ferry", 11),
   ("Coming up", 13), ("Tonight", 16), ("Watch online", 20), ("Radio this week", 24),
@@ -87,17 +97,30 @@ pub fn plan_for(week: Week) -> Plan {
   }
 
   for (title, length) in trailers { plan.add_program(trailer(title, length, week)) }
+  for strand in Strand.all { plan.add_regular(strand.regular()) }
   plan
 }
 
-fn Fixture.event(self) -> Event {
-  days = Day.all.filter(day => match @days {
+fn Days.list(self) -> List<Day> {
+  Day.all.filter(day => match self {
     :daily => true
     :weekdays => day is not (:saturday | :sunday)
     :weekend => day is :saturday | :sunday
     :only(one) => day == one
   })
+}
 
+fn Strand.regular(self) -> Regular {
+  Regular {
+    series: @series.title,
+    kind: @kind,
+    days: @days.list(),
+    starts: @hour * hour + @minute * minute,
+  }
+}
+
+fn Fixture.event(self) -> Event {
+  days = @days.list()
   starts = @hour * hour + @minute * minute
   Event { title: @title, kind: @kind, language: @language, days, starts, length: @minutes * minute }
 }
