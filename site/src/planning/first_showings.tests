@@ -8,7 +8,7 @@ import ../rules/week { Span }
 import ./filler
 import ./listing { Entry }
 import ./plan { Plan }
-import ./weekends { Weekend, in_both_seasons }
+import ./weekends { Weekend, of_each_kind }
 import ./wording
 
 fn gala(showings: Int) -> Program { Program { ..show("Gala", 60), showings_left: showings } }
@@ -76,7 +76,7 @@ fn made_reruns(firsts: [Entry], after: Plan) -> List<Entry> {
 }
 
 fn check_fill_and_refills(seed: Int) {
-  for weekend in in_both_seasons(seed) {
+  for weekend in of_each_kind(seed) {
     (planned, week) = (weekend.plan, weekend.plan.week)
     for window in [week.span(), week.span_of(:saturday), week.span_of(:sunday)] {
       var cleared = copy planned
@@ -93,7 +93,7 @@ fn check_fill_and_refills(seed: Int) {
 }
 
 fn check_standby(seed: Int) {
-  for weekend in in_both_seasons(seed) {
+  for weekend in of_each_kind(seed) {
     late = weekend.standby().plan
     expect made_reruns(first_showings(weekend.plan), late) == []
 

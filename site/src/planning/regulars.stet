@@ -22,12 +22,14 @@ pub data Regular {
 // The regular slots, by their ids.
 pub type Regulars = Map<Int, Regular>
 
-// A standby has put a slot's episode off until later that day. The times are clock readings, so they
-// hold if the plan is moved to another week.
+// A standby has put a slot's episode off until later that day. The times are clock readings, so
+// they hold if the plan is moved to another week.
 pub data Delay { program: Int, due: Int, starts: Int } where due / whole_day == starts / whole_day
 
 pub fn Delay.is_of(self, showing: Booking, week: Week) -> Bool {
-  showing.program == @program and week.clock_at(showing.start) == @starts and week.second_at(@due) < showing.start
+  showing.program == @program
+    and week.clock_at(showing.start) == @starts
+    and week.second_at(@due) < showing.start
 }
 
 pub fn Regular.is_for(self, program: Program) -> Bool {
@@ -48,9 +50,7 @@ pub fn has_slot(program: Program, regulars: Regulars) -> Bool {
   regulars.any((_, regular) => regular.is_for(program))
 }
 
-fn is_episode(program: Program) -> Bool {
-  program.episode is not none and not program.is_trailer()
-}
+fn is_episode(program: Program) -> Bool { program.episode is not none and not program.is_trailer() }
 
 pub fn series_in(library: Library) -> List<Text> {
   var titles = List<Text>(), seen = Set<Text>()

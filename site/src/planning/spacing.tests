@@ -9,7 +9,7 @@ import ./drawn { DrawnPlan }
 import ./filler
 import ./plan { Plan }
 import ./sample
-import ./weekends { Weekend }
+import ./weekends { Weekend, with_regular_slots }
 import ./wording
 
 fn is_trailer(plan: Plan, booking: Booking) -> Bool {
@@ -132,6 +132,13 @@ fn check_weekend(seed: Int) {
 test "busy weekends and their standbys keep the limits" {
   set_time_limit(120s)
   check_weekend(each(0..1000))
+}
+
+test "so do weeks with regular slots" {
+  set_time_limit(120s)
+  weekend = with_regular_slots(each(0..400), :tuesday)
+  check_limits(Plan { ..weekend.plan, bookings: [] }, weekend.plan)
+  check_limits(weekend.plan, weekend.standby().plan)
 }
 
 test "so does any other weekend" (seed: Int) { check_weekend(seed) }

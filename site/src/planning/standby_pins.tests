@@ -3,13 +3,22 @@
 import ../rules/slots { Booking }
 import ../rules/week { Second }
 import ./plan { Plan }
-import ./weekends { Weekend, in_both_seasons }
+import ./weekends { Weekend, of_each_kind }
 
 fn pins_of(plan: Plan) -> List<Booking> { plan.schedule().bookings().filter(it => it.is_pinned) }
 
-// The week if the game ran long and nobody did anything about it.
+// The week if the game ran long and nobody did anything about it, but for taking off the unpinned
+// reruns that would be new episodes of a series that has a slot for those.
 fn left_alone(weekend: Weekend) -> Plan {
-  late = Plan { ..weekend.plan, overruns: weekend.plan.overruns + [weekend.overrun] }
+  var late = Plan { ..weekend.plan, overruns: weekend.plan.overruns + [weekend.overrun] }
+  for entry in weekend.plan.entries().filter(it => it.kind == :rerun and not it.is_pinned()) {
+    if late.regulars.any(
+      (_, slot) => slot.kind == :new_episodes and entry.name.starts_with(slot.series)
+    ) and late.entries().any(it => it.slot == entry.slot and it.kind == :premiere) {
+      late.bookings.retain(it => it != entry.booking())
+    }
+  }
+
   Plan { ..late, bookings: late.schedule().bookings() }
 }
 
@@ -89,22 +98,22 @@ fn check_pinned_programs(weekend: Weekend) {
 
 test "a pin that the overrun leaves alone stays at its time" {
   set_time_limit(120s)
-  for weekend in in_both_seasons(each(0..1000)) { check_untouched_pins(weekend) }
+  for weekend in of_each_kind(each(0..1000)) { check_untouched_pins(weekend) }
 }
 
 test "where a displaced pin has room, one is saved" {
   set_time_limit(120s)
-  for weekend in in_both_seasons(each(0..1000)) { check_displaced_pins(weekend) }
+  for weekend in of_each_kind(each(0..1000)) { check_displaced_pins(weekend) }
 }
 
 test "no pin is made up, and none comes back unpinned" {
   set_time_limit(120s)
-  for weekend in in_both_seasons(each(0..1000)) { check_pinned_programs(weekend) }
+  for weekend in of_each_kind(each(0..1000)) { check_pinned_programs(weekend) }
 }
 
 test "any other weekend keeps its pins too" (seed: Int) {
   set_time_limit(120s)
-  for weekend in in_both_seasons(seed) {
+  for weekend in of_each_kind(seed) {
     check_untouched_pins(weekend)
     check_displaced_pins(weekend)
     check_pinned_programs(weekend)

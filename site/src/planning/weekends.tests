@@ -3,17 +3,21 @@
 // filled first. A test passes both a run of fixed seeds and a generated one to `Weekend`.
 import random { Rng }
 import ../fixtures { event, show, trailer, week_of }
+import ../regular_fixtures { regular }
 import ../rules/program { Program, Rating }
 import ../rules/timetable { Occurrence, Overrun }
 import ../rules/week { Day, Span, Week, minute }
 import ./differences
 import ./filler
 import ./plan { Plan }
+import ./regular_form
+import ./regulars { Regular, RegularKind }
 import ./standby { Standby }
 
 pub data Weekend { plan: Plan, overrun: Overrun }
 
 const game = Occurrence { event: 1, day: :saturday }
+const relay = 3
 
 pub fn Weekend.new(seed: Int) -> Weekend {
   var rng = random.new(seed)
@@ -49,7 +53,34 @@ fn new_season(seed: Int) -> Weekend {
   Weekend { plan, overrun }
 }
 
-pub fn in_both_seasons(seed: Int) -> List<Weekend> { [Weekend(seed), new_season(seed)] }
+pub fn of_each_kind(seed: Int) -> List<Weekend> { [Weekend(seed), new_season(seed), with_regular_slots(seed, :saturday)] }
+
+// A week that's open from the game's day on, and whose series have regular slots. Some are added only
+// after it's been filled.
+pub fn with_regular_slots(seed: Int, game_day: Day) -> Weekend {
+  Weekend { plan: usual, overrun } = Weekend(seed)
+  var plan = Plan { ..usual, bookings: [] }, rng = random.new(seed +% 1)
+  plan.events[game.event].days = [game_day]
+  plan.events[relay].days = Day.all[..min(Int(game_day), 5)]
+  for _ in 0..2 + rng.below(5) { add_slot(edit plan, edit rng) }
+  filler.fill(edit plan, plan.week.span(), seed)
+  expect plan.settle().is_empty()
+  if rng.chance(0.3) { add_slot(edit plan, edit rng) }
+
+  share_pinned = one_of(edit rng, [0.0, 0.1, 0.3])
+  for edit booking in plan.bookings { booking.is_pinned = rng.chance(share_pinned) }
+  Weekend { plan, overrun: Overrun { ..overrun, occurrence: Occurrence { ..game, day: game_day } } }
+}
+
+fn add_slot(edit plan: Plan, edit rng: Rng) {
+  (series, kind) = (one_of(edit rng, ["Routa", "Kaamos"]), one_of(edit rng, RegularKind.all))
+  days = Day.all.filter(_ => rng.chance(0.6))
+  (hours, minutes) = (one_of(edit rng, [16, 20, 20, 20, 21, 21, 22, 23, 3, 5]), 30 * rng.below(2))
+  slot = Regular { ..regular(series, kind, days, hours, minutes: minutes), first_rerun: 1 + rng.below(5) }
+
+  // One that shares a day and time with another is refused.
+  regular_form.save(edit plan, none, slot) catch _ {}
+}
 
 pub fn Weekend.standby(self) -> Standby {
   standby.prepare(@plan, @overrun) else panic("the game is on the air")
