@@ -1,4 +1,4 @@
-import ../fixtures { at, event, show, week_of }
+import ../fixtures { at, episode, event, show, week_of }
 import ../regular_fixtures {
   arkisto, closed, filled, late_by, missed_days, regular, routa, showings, with_film, with_game,
 }
@@ -65,10 +65,17 @@ test "two episodes in a row are both delayed" {
   expect missed_days(late_by(filled(plan), each(30, 60))) == []
 }
 
-test "a slot that the game leaves alone isn't given up for an exact fit" {
+test "a slot that the game leaves alone isn't dropped or delayed for an exact fit" {
   var plan = filled(with_game(routa(), :monday, 60))
-  plan.add_program(Program { ..show("Long", 150), is_shown_before: true })
+  plan.add_program(Program { ..show("Long", each(90, 150)), is_shown_before: true })
   expect showings(late_by(plan, 30)) == showings(plan)
+}
+
+test "an episode is delayed into a gap that was planned, past another series' slot" {
+  var plan = with_game(arkisto(), :monday, 60)
+  plan.add_program(episode("Routa", 1, 60))
+  plan.add_regular(regular("Routa", :new_episodes, [:monday], 20))
+  expect showings(late_by(filled(plan), 60))[..2] == ["Mon 20:00 new 1", "Mon 21:00 rerun 2"]
 }
 
 test "an episode isn't delayed into the next broadcast day" {

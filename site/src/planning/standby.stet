@@ -67,10 +67,10 @@ pub fn prepare(planned: Plan, overrun: Overrun) -> Standby? {
         it.is_pinned or not window.has(it.start) or (are_pins_first and anchors.has(it))
       })
 
-      // The slots that the game leaves alone stay on time, unless it does better to delay them too.
+      // The slots that the game leaves alone stay on time, unless a delay makes room for another.
       spared = spared_among(served, late, window)
       for is_punctual in [true, false] {
-        if not is_punctual and spared.is_empty() { continue }
+        if not is_punctual and (spared.is_empty() or not hits_a_slot(served, spared, window)) { continue }
         tactic = Tactic { are_pins_first, is_punctual }
         standby = Standby { plan: rearranged(copy plan, entries, served, window, tactic), window }
         cost = cost_of(standby, entries, anchors, served, spared)
@@ -100,6 +100,10 @@ fn spared_among(served: [Turn], late: Plan, window: Span) -> List<Turn> {
     showing = turn.showing else return false
     window.has(showing.start) and not airings.any(it => it.span.overlaps(late.span_of(showing)))
   })
+}
+
+fn hits_a_slot(served: [Turn], spared: [Turn], window: Span) -> Bool {
+  served.count(turn => turn.showing is some(showing) and window.has(showing.start)) > spared.size
 }
 
 // The times at which the planned schedule could take over again. The last is the day's end, or
@@ -272,11 +276,15 @@ fn cost_of(
   premieres = planned.filter(entry => entry.kind == :premiere and window.has(entry.span().start))
   now_served = turns.of(plan, plan.entries()).filter(turn => turn.showing is not none)
   episodes = Set.of(now_served.map(turn => turn.showing))
+
+  // Gaps that were planned are no reason to drop a slot's episode, and return before them.
+  gaps = planned.filter(entry => entry.kind == :gap)
+  excused = if hits_a_slot(served, spared, window) { listing.seconds_in(gaps, window) } else { 0 }
   Cost {
     pins_moved: anchors.count(it => it.is_pinned and not plan.bookings.has(it)),
     pins_lost: pins.size - saved,
     spared_slots_missed: spared.count(turn => not now_served.any(it => it.start == turn.start)),
-    seconds_unfilled: plan.schedule().gap_seconds(window),
+    seconds_unfilled: max(0, plan.schedule().gap_seconds(window) - excused),
     later_changes: later.count(entry => not is_kept(entry, plan)),
     first_showings_lost: premieres.count(
       entry => entry.booking() is some(booking) and not tonight.has(booking.program)
