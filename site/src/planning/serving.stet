@@ -121,6 +121,17 @@ fn Roster.give(edit self, at: Size, episode: Booking) {
 
   @showings.get_or_insert(episode.program, []).push(episode)
   @turns[at].showing = episode
+
+  // A kept showing may only now be a rerun again, and so serve a later turn.
+  (series, showings) = (copy @turns[at].regular.series, @showings_of(episode.program))
+  for edit later in @turns[at + 1..] {
+    if later.showing is none
+        and later.regular.series == series
+        and later.regular.kind == :reruns
+        and @week.clock_at(later.start) == later.clock() {
+      later.showing = showings.first_where(it => it.start == later.start)
+    }
+  }
 }
 
 pub fn Roster.episode_for(self, turn: Turn) -> Booking {

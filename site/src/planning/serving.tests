@@ -146,3 +146,11 @@ test "a refill puts an episode back in its slot, ahead of its pinned rerun" {
   plan.bookings[1].is_pinned = true
   expect showings(refilled(plan, plan.week.span())) == showings(plan)
 }
+
+test "and the reruns then go on from that pin" {
+  var plan = routa_with_reruns()
+  plan.library[1].showings_left = 3
+  plan = filled(plan)
+  plan.bookings[1].is_pinned = true
+  expect showings(refilled(plan, plan.week.span()))[3] == "Thu 18:00 rerun 2"
+}
