@@ -8,6 +8,7 @@ import ../rules/week { Span }
 import ./filler
 import ./listing { Entry }
 import ./plan { Plan }
+import ./turns
 import ./weekends { Weekend, of_each_kind }
 import ./wording
 
@@ -97,9 +98,11 @@ fn check_standby(seed: Int) {
     late = weekend.standby().plan
     expect made_reruns(first_showings(weekend.plan), late) == []
 
-    // One that has moved is the earliest new slot that has its program and its pin.
+    // One that has moved is the earliest new slot that has its program and its pin, unless that's a
+    // rerun which a regular slot has called for.
+    in_slots = turns.of(late, late.entries()).filter(it => it.regular.kind == :reruns).filter_map(it => it.showing?.start)
     (before, after) = (weekend.plan.schedule().slots, late.schedule().slots)
-    arrivals = late.entries().filter(it => not before.has(it.slot))
+    arrivals = late.entries().filter(it => not (before.has(it.slot) or in_slots.has(it.span().start)))
     for first in first_showings(weekend.plan).filter(it => not after.has(it.slot)) {
       expect arrivals.first_where(it => it.slot.content == first.slot.content)?.kind != :rerun
     }

@@ -1,6 +1,7 @@
 import ../fixtures { at }
 import ../regular_fixtures {
-  closed, filled, late_by, missed_days, routa, routa_with_reruns, showings, with_film, with_game,
+  closed, filled, late_by, missed_days, regular, routa, routa_with_reruns, showings, with_film,
+  with_game,
 }
 import ../rules/week { Day }
 
@@ -64,4 +65,15 @@ test "a longer episode pushes out what follows its slot, unless that's pinned" {
   expect showings(late_by(with_film(after_monday_game(plan), at(:wednesday, 21), is_pinned), 90))
       .join("; ")
     == shown
+}
+
+test "a series with only a slot for reruns doesn't have its first showing left in that" {
+  var plan = with_game(Plan { ..routa(showings: 2), regulars: Map() }, :monday, 120)
+  plan.library.retain((id, _) => id == 1)
+  plan.add_regular(regular("Routa", :reruns, [:tuesday, :thursday], 18))
+  expect showings(filled(plan)) == ["Mon 20:00 new 1", "Tue 18:00 rerun 1"]
+
+  // The freed time is filled last, so Thursday then awaits a fill.
+  late = late_by(filled(plan), 90)
+  expect showings(late) == ["Tue 19:00 new 1"] and missed_days(late) == ["Tue"]
 }

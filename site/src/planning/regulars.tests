@@ -136,16 +136,24 @@ fn check_standby(weekend: Weekend) -> (Int, Bool) {
     })
   }
 
-  // Only a first showing that's dropped from its day can change what comes after the return.
+  // Only a first showing that's dropped from its day can change what comes after the return. With
+  // no slot for new episodes, it may also be one that has come back in the time that this freed.
   end = standby.window.end
   firsts = planned.entries().filter(it => it.kind == :premiere and it.span().start < end)
-  if firsts.all(
-    first => plan.bookings.any(
-      it => plan.span_of(it).end <= end
-        and first.slot.shows(it.program)
-        and week.day_at(it.start) == week.day_at(first.span().start)
-    )
-  ) {
+  is_back = firsts.any(first => {
+    kinds =
+      plan.regulars.values().filter(it => first.name.starts_with(it.series)).map(it => it.kind)
+    kinds.has(:reruns) and not kinds.has(:new_episodes) and not plan.entries().has(first)
+  })
+
+  if not is_back
+      and firsts.all(
+        first => plan.bookings.any(
+          it => plan.span_of(it).end <= end
+            and first.slot.shows(it.program)
+            and week.day_at(it.start) == week.day_at(first.span().start)
+        )
+      ) {
     expect plan.schedule().bookings().filter(it => it.start >= end)
       == planned.bookings.filter(it => it.start >= end)
   }

@@ -105,9 +105,17 @@ pub fn Stock.allows(self, position: Size, span: Span, is_pinned: Bool = false) -
 
 fn Stock.spares_premiere(self, item: Item, showing: Booking) -> Bool {
   premiere = item.premiere else return true
+
+  // A standby has taken this rerun off so that it wouldn't be a first showing.
+  if item.has_only_rerun_slots() and premiere.reruns.has(showing) and not showing.is_pinned and not item.is_out_by(showing.start) {
+    return false
+  }
+
   start = item.starts.min() else return true
   premiere.allows(showing, Booking { ..showing, start, is_pinned: @pinned_starts.has(start) })
 }
+
+fn Item.has_only_rerun_slots(self) -> Bool { @reserved.has(:rerun) and not @reserved.has(:premiere) }
 
 fn Item.is_reserved_at(self, start: Second) -> Bool {
   if @reserved.is_empty() { return false }
