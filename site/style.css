@@ -103,8 +103,8 @@ footer .apart { margin-right: auto; }
 
 @media (max-width: 600px) {
   .top h1 { gap: 0; font-size: 0; }
-  .top [role="tablist"] { justify-content: space-between; gap: 0; }
-  .top [role="tab"] { font-size: 0.85rem; }
+  .top [role="tablist"] { flex-wrap: wrap; gap: 0 24px; }
+  .top [role="tab"] { min-height: 2.25rem; font-size: 0.85rem; }
   .sheet { padding: 16px; }
   .losses { flex-wrap: wrap; }
   .losses > div { flex-basis: 100%; }
