@@ -1,6 +1,6 @@
 // What the Week screen says about regular slots.
 import test_tabs { BrowserTab, css, role }
-import ./fixtures { at, date, show, week_of }
+import ./fixtures { at, date, show, trailer, week_of }
 import ./page_fixtures { open_with }
 import ./planning/plan { Plan }
 import ./regular_fixtures {
@@ -93,6 +93,19 @@ test "so is a program that a fill has kept, until a refill" {
   expect missed(tab) == ["Mon Routa, ep. 1 can't go there: the time is taken by Film."]
   tab.click("Refill around pins")
   expect counts(tab) == "3 served · 0 awaiting a fill · 0 missed" and missed(tab) == []
+}
+
+test "a stray trailer is in the way only if it's pinned" {
+  var plan = routa()
+  is_pinned = each(false, true)
+  plan.add_program(trailer("Ident", 30))
+  plan.bookings = [
+    Booking { program: plan.last_id, start: at(:monday, 20, minutes: 30), is_pinned },
+  ]
+  tab = open_with(plan)
+  expect missed(tab).size == Int(is_pinned)
+  tab.click("Fill the gaps")
+  expect missed(tab).size == Int(is_pinned) and marked(tab).size == 3 - Int(is_pinned)
 }
 
 test "reruns are missed for want of a first showing, a showing to spare or a license" {

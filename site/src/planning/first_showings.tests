@@ -100,9 +100,12 @@ fn check_standby(seed: Int) {
 
     // One that has moved is the earliest new slot that has its program and its pin, unless that's a
     // rerun which a regular slot has called for.
-    in_slots = turns.of(late, late.entries()).filter(it => it.regular.kind == :reruns).filter_map(it => it.showing?.start)
+    in_slots = turns.of(late, late.entries())
+      .filter(it => it.regular.kind == :reruns)
+      .filter_map(it => it.showing?.start)
     (before, after) = (weekend.plan.schedule().slots, late.schedule().slots)
-    arrivals = late.entries().filter(it => not (before.has(it.slot) or in_slots.has(it.span().start)))
+    arrivals =
+      late.entries().filter(it => not (before.has(it.slot) or in_slots.has(it.span().start)))
     for first in first_showings(weekend.plan).filter(it => not after.has(it.slot)) {
       expect arrivals.first_where(it => it.slot.content == first.slot.content)?.kind != :rerun
     }

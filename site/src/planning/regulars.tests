@@ -136,14 +136,17 @@ fn check_standby(weekend: Weekend) -> (Int, Bool) {
     })
   }
 
-  // Only a first showing that's dropped from its day can change what comes after the return. With
-  // no slot for new episodes, it may also be one that has come back in the time that this freed.
+  // Only a first showing that's dropped can change what comes after the return. It
+  // may be back that day, in a later slot or, if its series has none for it, in the time it freed.
   end = standby.window.end
   firsts = planned.entries().filter(it => it.kind == :premiere and it.span().start < end)
   is_back = firsts.any(first => {
     kinds =
       plan.regulars.values().filter(it => first.name.starts_with(it.series)).map(it => it.kind)
-    kinds.has(:reruns) and not kinds.has(:new_episodes) and not plan.entries().has(first)
+    is_in_later_slot = dates_of(plan)
+      .any(it => it.slot.kind == :new_episodes and on_time(it, plan) == first.booking()?.program)
+    not plan.entries().has(first)
+      and (is_in_later_slot or (kinds.has(:reruns) and not kinds.has(:new_episodes)))
   })
 
   if not is_back

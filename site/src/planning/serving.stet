@@ -41,7 +41,7 @@ pub type Roster {
   placed: Set<Booking>,
 }
 
-// `yielding` has the starts of the bookings that would be taken off if they were in the way.
+// `yielding` has the starts of the bookings that would give way, if they aren't pinned.
 pub fn Roster.new(plan: Plan, wishes: Wishes, yielding: Set<Int> = Set()) -> Roster {
   entries = plan.entries()
   all_turns = turns.of(plan, entries)
@@ -64,7 +64,10 @@ pub fn Roster.new(plan: Plan, wishes: Wishes, yielding: Set<Int> = Set()) -> Ros
     premieres: wishes.premieres,
     taken: entries
       .map(entry => entry.slot)
-      .filter(slot => not (slot.is_gap() or yielding.has(slot.span.start))),
+      .filter(
+        slot => not (slot.is_gap()
+          or (yielding.has(slot.span.start) and slot.content is :program(_, false)))
+      ),
     showings,
     placed: Set.of(all_turns.filter_map(turn => turn.showing).filter(it => not it.is_pinned)),
   }

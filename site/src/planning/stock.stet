@@ -37,8 +37,13 @@ pub type Stock {
 }
 
 // `held` has bookings that are off the schedule for now, but count as handed out.
-pub fn Stock.new(schedule: Schedule, held: [Booking] = [], premieres: [Premiere] = [], regular_slots: Regulars = Map(),
-  permits: [Permit] = []) -> Stock {
+pub fn Stock.new(
+  schedule: Schedule,
+  held: [Booking] = [],
+  premieres: [Premiere] = [],
+  regular_slots: Regulars = Map(),
+  permits: [Permit] = [],
+) -> Stock {
   ids = schedule.library.keys()
   programs = schedule.library.values()
   var items = List<Item>(), positions = Map<Int, Size>(), series = Map<Text, Size>()
@@ -107,7 +112,10 @@ fn Stock.spares_premiere(self, item: Item, showing: Booking) -> Bool {
   premiere = item.premiere else return true
 
   // A standby has taken this rerun off so that it wouldn't be a first showing.
-  if item.has_only_rerun_slots() and premiere.reruns.has(showing) and not showing.is_pinned and not item.is_out_by(showing.start) {
+  if item.has_only_rerun_slots()
+      and premiere.reruns.has(showing)
+      and not showing.is_pinned
+      and not item.is_out_by(showing.start) {
     return false
   }
 
@@ -115,7 +123,9 @@ fn Stock.spares_premiere(self, item: Item, showing: Booking) -> Bool {
   premiere.allows(showing, Booking { ..showing, start, is_pinned: @pinned_starts.has(start) })
 }
 
-fn Item.has_only_rerun_slots(self) -> Bool { @reserved.has(:rerun) and not @reserved.has(:premiere) }
+fn Item.has_only_rerun_slots(self) -> Bool {
+  @reserved.has(:rerun) and not @reserved.has(:premiere)
+}
 
 fn Item.is_reserved_at(self, start: Second) -> Bool {
   if @reserved.is_empty() { return false }
