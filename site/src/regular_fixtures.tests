@@ -12,7 +12,13 @@ import ./rules/slots { Booking }
 import ./rules/timetable { Overrun }
 import ./rules/week { Day, Second, hour, minute }
 
-pub fn regular(series: Str, kind: RegularKind, days: [Day], hours: Int, minutes: Int = 0) -> Regular {
+pub fn regular(
+  series: Str,
+  kind: RegularKind,
+  days: [Day],
+  hours: Int,
+  minutes: Int = 0,
+) -> Regular {
   Regular { series, kind, days, starts: hours * hour + minutes * minute }
 }
 
@@ -27,9 +33,11 @@ fn evenings(programs: [Program]) -> Plan {
 
 // Six new episodes of an hour, with a slot on Monday, Wednesday and Friday at 20:00.
 pub fn routa(showings: Int = 1) -> Plan {
-  var plan = evenings(
-    List.filled_by(6, i => Program { ..episode("Routa", i + 1, 60), showings_left: showings })
-  )
+  var plan = evenings(List.filled_by(6, i => Program {
+    ..episode("Routa", i + 1, 60),
+    showings_left: showings,
+  }))
+
   plan.add_regular(regular("Routa", :new_episodes, [:monday, :wednesday, :friday], 20))
   plan
 }
@@ -42,6 +50,7 @@ pub fn arkisto() -> Plan {
     showings_left: if number == 3 { 0 } else { 3 },
     is_shown_before: true,
   }))
+
   plan.add_regular(Regular { ..regular("Arkisto", :reruns, Day.all[..5], 19), first_rerun: 2 })
   plan
 }
@@ -75,7 +84,8 @@ pub fn closed(plan: Plan) -> Plan { rollover.next_week(plan) else panic("the cal
 
 // The week once the standby for its first game is on air.
 pub fn late_by(plan: Plan, minutes: Int) -> Plan {
-  occurrence = plan.entries().first_where(it => it.kind == :live)?.occurrence() else panic("there's no game")
+  occurrence =
+    plan.entries().first_where(it => it.kind == :live)?.occurrence() else panic("there's no game")
   standby.prepare(plan, Overrun { occurrence, minutes })?.plan else panic("the game is on the air")
 }
 

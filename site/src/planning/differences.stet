@@ -50,10 +50,7 @@ fn only_in(these: [Entry], those: [Entry]) -> List<Entry> {
 
 fn compare(was: Span, now: Span, week: Week) -> (Verb, Text) {
   if now.length() == was.length() {
-    return (
-      :moved,
-      "{day_and_time(week, was.start)} → {day_and_time(week, now.start)}",
-    )
+    return (:moved, "{day_and_time(week, was.start)} → {day_and_time(week, now.start)}")
   }
 
   verb: Verb = if now.length() > was.length() { :longer } else { :shorter }

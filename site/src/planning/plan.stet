@@ -68,8 +68,8 @@ fn is_live(events: Events, occurrence: Occurrence) -> Bool {
     and event.days.has(occurrence.day)
 }
 
-// Forgets the games and delays that have gone, and drops the bookings that the rules don't allow. It returns
-// those bookings.
+// Forgets the games and delays that have gone, and drops the bookings that the rules don't allow.
+// It returns those bookings.
 pub fn Plan.settle(edit self) -> List<Refused> {
   // No booking goes without being returned, and none is made up.
   claim every booking in old @bookings {

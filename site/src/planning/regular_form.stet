@@ -36,7 +36,9 @@ pub fn RegularForm.regular(self) -> Regular {
 // Adds a slot, or else replaces the one that has the id.
 pub fn save(edit plan: Plan, id: Int?, take regular: Regular) {
   claim fails == any other_id, other in old plan.regulars {
-    other_id != id and other.starts == regular.starts and any day in other.days { regular.days.has(day) }
+    other_id != id
+      and other.starts == regular.starts
+      and any day in other.days { regular.days.has(day) }
   }
 
   claim if fails { identical(plan, old plan) }
@@ -45,7 +47,9 @@ pub fn save(edit plan: Plan, id: Int?, take regular: Regular) {
   for other_id, other in plan.regulars {
     if other_id == id or other.starts != regular.starts { continue }
     day = regular.days.first_where(day => other.days.has(day)) else continue
-    fail Mistake("{other.series} has the slot on {day.label} at {wording.time_text(other.starts)} already.")
+    fail Mistake(
+      "{other.series} has the slot on {day.label} at {wording.time_text(other.starts)} already."
+    )
   }
 
   if id is some(known) { plan.regulars[known] = regular } else { plan.add_regular(regular) }

@@ -43,7 +43,13 @@ fn with_placed(take plan: Plan, bookings: [Booking], wishes: Wishes, window: Spa
 // Its own time if that's free, or else the first gap's start or five-minute mark that will do.
 fn start_for(booking: Booking, plan: Plan, wishes: Wishes, window: Span) -> Second? {
   schedule = plan.schedule()
-  stock = Stock(schedule, held: wishes.held, premieres: wishes.premieres, regular_slots: plan.regulars, permits: wishes.permits)
+  stock = Stock(
+    schedule,
+    held: wishes.held,
+    premieres: wishes.premieres,
+    regular_slots: plan.regulars,
+    permits: wishes.permits,
+  )
   item = try stock.items.find_where(it => it.id == booking.program)
   length = stock.items[item].program.length
   var starts = List<Second>()

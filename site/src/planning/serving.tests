@@ -2,7 +2,6 @@ import ../fixtures { at, date, episode, week_of }
 import ../regular_fixtures {
   arkisto, closed, filled, regular, routa, routa_with_reruns, showings, with_film, with_game,
 }
-import ../rules/program { Program }
 import ../rules/week { Day }
 import ./catalog
 import ./filler

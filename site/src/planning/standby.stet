@@ -70,7 +70,10 @@ pub fn prepare(planned: Plan, overrun: Overrun) -> Standby? {
       // The slots that the game leaves alone stay on time, unless a delay makes room for another.
       spared = spared_among(served, late, window)
       for is_punctual in [true, false] {
-        if not is_punctual and (spared.is_empty() or not hits_a_slot(served, spared, window)) { continue }
+        if not is_punctual and (spared.is_empty() or not hits_a_slot(served, spared, window)) {
+          continue
+        }
+
         tactic = Tactic { are_pins_first, is_punctual }
         standby = Standby { plan: rearranged(copy plan, entries, served, window, tactic), window }
         cost = cost_of(standby, entries, anchors, served, spared)

@@ -17,9 +17,8 @@ pub spec fn keeps_new_episodes_to_slots(before: [Entry], after: Plan) -> Bool {
         and not showing.is_pinned
         and (any _, slot in after.regulars { is_for_new_episode(slot, showing, after) }) {
       any _, slot in after.regulars {
-        is_for_new_episode(slot, showing, after) and any day in slot.days {
-          is_in_slot(showing, clock_on(day, slot.starts), after)
-        }
+        is_for_new_episode(slot, showing, after)
+          and any day in slot.days { is_in_slot(showing, clock_on(day, slot.starts), after) }
       }
     }
   }
@@ -37,8 +36,11 @@ spec fn is_for_new_episode(slot: Regular, showing: Booking, plan: Plan) -> Bool 
 spec fn is_in_slot(showing: Booking, clock: Int, plan: Plan) -> Bool {
   starts = plan.week.clock_at(showing.start)
   starts == clock or any delay in plan.delays {
-    delay.program == showing.program and delay.due == clock and delay.starts == starts
-      and plan.week.second_at(clock) < showing.start and starts / whole_day == clock / whole_day
+    delay.program == showing.program
+      and delay.due == clock
+      and delay.starts == starts
+      and plan.week.second_at(clock) < showing.start
+      and starts / whole_day == clock / whole_day
   }
 }
 
@@ -61,6 +63,10 @@ fn find(plan: Plan, before: [Entry]) -> List<Booking> {
 
   if plan.regulars.is_empty() { return [] }
   plan.entries()
-    .filter(entry => not entry.is_pinned() and turns.is_outside_slots(entry, plan) and not before.has(entry))
+    .filter(
+      entry => not entry.is_pinned()
+        and turns.is_outside_slots(entry, plan)
+        and not before.has(entry)
+    )
     .filter_map(entry => entry.booking())
 }

@@ -53,10 +53,12 @@ fn new_season(seed: Int) -> Weekend {
   Weekend { plan, overrun }
 }
 
-pub fn of_each_kind(seed: Int) -> List<Weekend> { [Weekend(seed), new_season(seed), with_regular_slots(seed, :saturday)] }
+pub fn of_each_kind(seed: Int) -> List<Weekend> {
+  [Weekend(seed), new_season(seed), with_regular_slots(seed, :saturday)]
+}
 
-// A week that's open from the game's day on, and whose series have regular slots. Some are added only
-// after it's been filled.
+// A week that's open from the game's day on, and whose series have regular slots. Some are added
+// only after it's been filled.
 pub fn with_regular_slots(seed: Int, game_day: Day) -> Weekend {
   Weekend { plan: usual, overrun } = Weekend(seed)
   var plan = Plan { ..usual, bookings: [] }, rng = random.new(seed +% 1)
@@ -76,7 +78,10 @@ fn add_slot(edit plan: Plan, edit rng: Rng) {
   (series, kind) = (one_of(edit rng, ["Routa", "Kaamos"]), one_of(edit rng, RegularKind.all))
   days = Day.all.filter(_ => rng.chance(0.6))
   (hours, minutes) = (one_of(edit rng, [16, 20, 20, 20, 21, 21, 22, 23, 3, 5]), 30 * rng.below(2))
-  slot = Regular { ..regular(series, kind, days, hours, minutes: minutes), first_rerun: 1 + rng.below(5) }
+  slot = Regular {
+    ..regular(series, kind, days, hours, minutes: minutes),
+    first_rerun: 1 + rng.below(5),
+  }
 
   // One that shares a day and time with another is refused.
   regular_form.save(edit plan, none, slot) catch _ {}

@@ -26,7 +26,15 @@ pub view Hours(week: Week, span: Span, scale: F64) {
 // Trailers show only as the slivers between the blocks, unless they're pinned. With `has_b`, a
 // block's times have a B in the hour that the clocks repeat. `regular` has the showings to mark as
 // serving a regular slot.
-pub view Column(week: Week, entries: [Entry], span: Span, scale: F64, has_b: Bool = false, regular: [Booking] = [], cover: view(Entry, Span)) {
+pub view Column(
+  week: Week,
+  entries: [Entry],
+  span: Span,
+  scale: F64,
+  has_b: Bool = false,
+  regular: [Booking] = [],
+  cover: view(Entry, Span),
+) {
   <div class="column" style.--minute="{scale}px" style.--minutes={span.length() / minute}>
     for entry in listing.during(entries, span) key (entry.span().start, entry.name) {
       if entry.kind == :trailer and not entry.is_pinned() { continue }
@@ -49,7 +57,11 @@ pub view Column(week: Week, entries: [Entry], span: Span, scale: F64, has_b: Boo
         title="{times} {entry.name}"
       >
         <Face week={week} entry={entry} part={part} has_b={has_b}/>
-        if is_regular { <span class="mark" role="img" aria-label="In its regular slot"><Icon name={icons.repeat}/></span> }
+        if is_regular {
+          <span class="mark" role="img" aria-label="In its regular slot">
+            <Icon name={icons.repeat}/>
+          </span>
+        }
         cover(entry, part)
       </div>
     }

@@ -32,7 +32,13 @@ pub view Grid(zoom: Zoom, selected: Second?, on.select: Second) {
 
 view Lane(day: Day, scale: F64, selected: Second?, on.select: Second) {
   <div id="lane-{day.name}" class="lane">
-    <Column week={desk.week} entries={desk.entries} span={desk.week.span_of(day)} scale={scale} regular={desk.regular_showings}>
+    <Column
+      week={desk.week}
+      entries={desk.entries}
+      span={desk.week.span_of(day)}
+      scale={scale}
+      regular={desk.regular_showings}
+    >
       view cover(entry, part) {
         <button
           id="slot-{part.start}"

@@ -93,7 +93,11 @@ view Fields(edit entry: RegularForm) {
   if @entry.kind == :reruns and @first is some(first) {
     <label>
       "This week starts from"
-      <select aria-label="This week starts from" value={first} on.change={@entry.first_rerun = value}>
+      <select
+        aria-label="This week starts from"
+        value={first}
+        on.change={@entry.first_rerun = value}
+      >
         for number in regulars.episode_numbers(desk.plan.library, @entry.series) {
           <option value="{number}">"Episode {number}"</option>
         }

@@ -1,4 +1,3 @@
-import json
 import test_tabs { BrowserTab, css, open_tab, role }
 import ../page_fixtures { blocks, open_with, series_evening }
 import ../planning/plan { Plan }
