@@ -2,7 +2,7 @@ import ../fixtures { at, event, plain_week, show, trailer }
 import ../rules/slots { Booking }
 import ../rules/timetable { Occurrence, Overrun }
 import ./plan { Plan }
-import ./weekends { Weekend }
+import ./weekends { Weekend, with_regular_slots }
 
 fn changes(weekend: Weekend) -> List<Difference> {
   between(weekend.plan.entries(), weekend.standby().plan.entries(), weekend.plan.week)
@@ -70,8 +70,8 @@ fn rows_of(plan: Plan) -> List<Row> {
 
 // Whether a line says that what was at one time is now at the other.
 fn tells_of(line: Difference, was: Span, now: Span, week: Week) -> Bool {
-  starts = "{wording.day_and_time(week, was.start)} → {wording.day_and_time(week, now.start)}"
-  spans = "{wording.from_and_to(week, was)} → {wording.from_and_to(week, now)}"
+  starts = "{when_it_is(week, was.start)} → {when_it_is(week, now.start)}"
+  spans = "{from_and_to(week, was)} → {from_and_to(week, now)}"
   match line.verb {
     :moved => now.length() == was.length() and now != was and line.detail == starts
     :longer => now.length() > was.length() and line.detail == spans
@@ -80,15 +80,29 @@ fn tells_of(line: Difference, was: Span, now: Span, week: Week) -> Bool {
   }
 }
 
+// A time has a B if the clock showed the same an hour before.
+fn mark(week: Week, second: Second) -> Str {
+  if second >= 3600 and week.clock_at(second - 3600) == week.clock_at(second) { " B" } else { "" }
+}
+
+fn when_it_is(week: Week, second: Second) -> Text {
+  "{wording.day_and_time(week, second)}{mark(week, second)}"
+}
+
+fn from_and_to(week: Week, span: Span) -> Text {
+  [span.start, span.end]
+    .map(it => "{wording.time_text(week.time_at(it))}{mark(week, it)}")
+    .join("–")
+}
+
 // Each line has to cross off a row that has gone, one that has come, or both, and leave none.
-fn check_lines(seed: Int) {
-  weekend = Weekend(seed)
+fn check_lines(weekend: Weekend) {
   (week, lines) = (weekend.plan.week, changes(weekend))
   (before, after) = (rows_of(weekend.plan), rows_of(weekend.standby().plan))
   var gone = before.filter(row => not after.has(row))
   var come = after.filter(row => not before.has(row))
   for line in lines {
-    time = wording.day_and_time(week, line.when)
+    time = when_it_is(week, line.when)
     if line.verb == :added {
       expect line.detail == time
       _ = cross_off(edit come, line.name, span => span.start == line.when)
@@ -113,7 +127,9 @@ fn cross_off(edit rows: List<Row>, name: Str, is_meant: fn(Span) -> Bool) -> Spa
 }
 
 test "the lines tell of all that a standby changes, and of nothing else" {
-  check_lines(each(0..1000))
+  check_lines(Weekend(each(0..1000)))
 }
 
-test "so they do on any other weekend" (seed: Int) { check_lines(seed) }
+test "so they do on any other weekend" (seed: Int) { check_lines(Weekend(seed)) }
+
+test "and in a week with regular slots" { check_lines(with_regular_slots(each(0..400), :tuesday)) }
