@@ -19,10 +19,10 @@ pub data Plan {
   bookings: List<Booking> = [],
   // The events that really did run long.
   overruns: List<Overrun> = [],
-  // The regular slots' episodes that those have delayed.
-  delays: List<Delay> = [],
   // The overruns that she has kept a standby for.
   standbys: List<Overrun> = [],
+  // The regular slots' episodes that a standby has delayed.
+  delays: List<Delay> = [],
   last_id: Int = 0,
 }
 
