@@ -1,16 +1,18 @@
-// The week's name, which opens the commands that replace the whole plan.
+// The week's name, which opens the commands about the whole plan.
 import icons { Icon }
 import time { Date }
 import widgets/dialog
 import widgets/menus { Menu, MenuItem }
 import widgets/toasts
 import ../planning/plan { Plan }
+import ../planning/plan_file
 import ../planning/relocation
 import ../planning/rollover
 import ../planning/sample
 import ../planning/wording
 import ../rules/week { Week }
 import ./desk
+import ./downloads
 
 pub view WeekMenu() {
   var is_moving = false
@@ -30,6 +32,7 @@ pub view WeekMenu() {
     }
     <MenuItem on.click={start_next_week()}>"Close this week and start the next…"</MenuItem>
     <MenuItem on.click={@is_moving = true}>"Move this plan to another week…"</MenuItem>
+    <MenuItem on.click={export_plan()}>"Export the plan"</MenuItem>
     <MenuItem on.click={start_over("an empty channel", Plan { week: desk.week })}>
       "Start with an empty channel…"
     </MenuItem>
@@ -51,6 +54,8 @@ action start_next_week() {
   next = rollover.next_week(desk.plan) else return toasts.show("The calendar ends here.")
   desk.change(plan => plan = next)
 }
+
+fn export_plan() { downloads.save_json("plan-{desk.week.monday}", plan_file.write(desk.plan)) }
 
 action start_over(name: Text, fresh: Plan) {
   skip if running
