@@ -1,9 +1,41 @@
 // The whole plan as a file, so that it can be kept, or taken to another computer.
 import json
 import ./plan { Plan }
+import ./reading { Mistake }
 
 pub fn write(plan: Plan) -> Text {
   claim json.means_strictly(result, plan)
 
   json.pretty(json.encode(plan))
+}
+
+fn read(text: Str) -> Plan {
+  if text.is_blank() { fail Mistake("That file is empty.") }
+  decode(text) catch e {
+    if e.cause == :not_json {
+      fail Mistake("That file isn't a plan, or it's been cut short.")
+    }
+
+    fail Mistake("That file isn't a complete plan ({e}).")
+  }
+}
+
+// Many of a plan's fields have defaults, so a file that had lost its pins or its library would
+// still decode. It has to have all that an export would.
+fn decode(text: Str) -> Plan {
+  plan = json.decode_strict<Plan>(text)
+  (given, whole) = (json.parse(text), json.parse(json.encode(plan)))
+  check_has_all(given.root(), whole.root())
+  plan
+}
+
+fn check_has_all(given: json.Node, whole: json.Node) fails json.Error {
+  match whole.value() {
+    :object(members) => for member in members {
+      part = given.get(member.name) else fail given.at(member.name).error("is needed")
+      check_has_all(part, member.value)
+    }
+    :list(items) => for i, item in items { check_has_all(given.item(i), item) }
+    else => {}
+  }
 }

@@ -1,0 +1,113 @@
+import ../regular_fixtures { filled, late_by, routa, showings, with_game }
+import ../rules/timetable { Occurrence, Overrun }
+
+// It has something in each of a plan's fields.
+fn busy_plan() -> Plan {
+  var plan = late_by(filled(with_game(with_game(routa(), :monday, 120), :saturday, 120)), 60)
+  plan.standbys = [Overrun { occurrence: Occurrence { event: 11, day: :saturday }, minutes: 30 }]
+  plan.bookings[2].is_pinned = true
+  plan.targets.swedish = 1.5
+  plan
+}
+
+fn refusal_of(text: Str) -> Text {
+  _ = read(text) catch mistake { return mistake.message }
+  "It was read."
+}
+
+fn fault_in(text: Str) -> Text {
+  refusal = refusal_of(text)
+  refusal.strip_prefix("That file isn't a complete plan (")?.strip_suffix(").") else refusal
+}
+
+// The busy plan's file, with one change.
+fn edited(was: Str, now: Str) -> Text {
+  (before, some(after)) = json.encode(busy_plan()).cut_text(was) else panic("it isn't in the file")
+  "{before}{now}{after}"
+}
+
+test "a file reads back, however an editor has spaced it" {
+  file = write(busy_plan())
+  spaced = each(file, json.normalize(file), "\u{feff}{file.replace("\n", "\r\n")}\r\n")
+  expect json.encode(read(spaced)) == json.encode(busy_plan())
+}
+
+test "a file that's empty, cut short or of another kind is refused" {
+  expect refusal_of(each("", " \n")) == "That file is empty."
+  file = write(busy_plan())
+  for size in 1..file.size by 7 {
+    expect refusal_of(file.first_bytes(size)) == "That file isn't a plan, or it's been cut short."
+  }
+
+  expect ["\{}", "[]", "null"].map(fault_in)
+    == [`"week": is needed`, "must be an object", "is null"]
+}
+
+test "a file that has lost a part is refused, even if that part has a default" {
+  name = each(
+    "week",
+    "events",
+    "library",
+    "regulars",
+    "targets",
+    "bookings",
+    "overruns",
+    "standbys",
+    "delays",
+    "last_id",
+  )
+  var tree = json.parse(write(busy_plan())).tree()
+  _ = tree.remove(name)
+  expect fault_in(tree.json()) == "\"{name}\": is needed"
+}
+
+test "a part that's missing, unknown or out of range is named" {
+  files = [
+    edited(`,"is_pinned":true`, ""),
+    edited(`"swedish":1.5,`, ""),
+    edited(`,"first_rerun":1`, ""),
+    edited(`"week"`, `"notes":"","week"`),
+    edited(`"episode"`, `"epsiode"`),
+    edited(`[2,{"title"`, `[1,{"title"`),
+    edited(`"length":3600`, `"length":0`),
+    edited(`"showings_left":1`, `"showings_left":-1`),
+    edited(`"rating":"all_ages"`, `"rating":"15"`),
+    edited(`"swedish":1.5`, `"swedish":169`),
+    edited("2027-01-11", "2027-01-12"),
+  ]
+
+  expect files.map(fault_in) == [
+    `"bookings[2].is_pinned": is needed`,
+    `"targets.swedish": is needed`,
+    `"regulars[0][1].first_rerun": is needed`,
+    "line 1: the name at column 2 isn't allowed here",
+    `"library[0][1]": line 1: epsiode isn't allowed here. Did you mean episode?`,
+    `"library[1]": appears twice`,
+    `"library[0][1].length": must be 1 to 86399`,
+    `"library[0][1].showings_left": must be at least 0`,
+    `"library[0][1].rating": must be all_ages, seven, twelve, sixteen or eighteen`,
+    `"targets.swedish": Give a number of hours from 0 to 168.`,
+    `"week": breaks a rule on "monday"`,
+  ]
+}
+
+// Files are kept for years. If a change to `Plan` fails this, mend the reader and leave the file.
+test "a file from the first version that could export still reads" {
+  file = """
+    \{"week": \{"monday": "2027-01-11"},
+     "events": [[2, \{"title": "Game", "kind": "live", "language": "finnish", "days": ["monday"],
+       "starts": 64800, "length": 7200}]],
+     "library": [[1, \{"title": "Routa", "episode": 1, "length": 3600, "genre": "drama",
+       "language": "finnish", "rating": "all_ages", "licensed_from": "2027-01-01",
+       "licensed_until": "2027-12-31", "showings_left": 1, "is_shown_before": false}]],
+     "regulars": [[3, \{"series": "Routa", "kind": "new_episodes", "days": ["monday"],
+       "starts": 72000, "first_rerun": 1}]],
+     "targets": \{"finnish": 2.0, "swedish": 0.0, "sami": 0.0},
+     "bookings": [\{"program": 1, "start": 54000, "is_pinned": true}],
+     "overruns": [\{"occurrence": \{"event": 2, "day": "monday"}, "minutes": 60}],
+     "standbys": [\{"occurrence": \{"event": 2, "day": "monday"}, "minutes": 30}],
+     "delays": [\{"program": 1, "due": 50400, "starts": 54000}],
+     "last_id": 3}
+    """
+  expect showings(read(file)) == ["Mon 21:00 new 1, pinned"]
+}
