@@ -6,6 +6,8 @@ import ./reading { Mistake }
 import ./regulars
 import ./wording
 
+pub const highest_episode = 99_999
+
 pub data ProgramForm {
   title: Text = "",
   episode: Text = "",
@@ -65,8 +67,8 @@ pub fn ProgramForm.program(self) -> Program {
 fn read_episode(text: Str) -> EpisodeNumber? {
   if text.is_blank() { return none }
   number = text.trim().to_int() else 0
-  if not (1 <= number <= 99_999) {
-    fail Mistake("An episode's number has to be from 1 to 99999.")
+  if not (1 <= number <= highest_episode) {
+    fail Mistake("An episode's number has to be from 1 to {highest_episode}.")
   }
 
   number

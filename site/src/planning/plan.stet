@@ -62,7 +62,7 @@ pub fn Plan.span_of(self, booking: Booking) -> Span {
   Span { start: booking.start, end: booking.start + @library[booking.program].length }
 }
 
-fn is_live(events: Events, occurrence: Occurrence) -> Bool {
+pub fn is_live(events: Events, occurrence: Occurrence) -> Bool {
   events.get(occurrence.event) is some(event)
     and event.kind == :live
     and event.days.has(occurrence.day)

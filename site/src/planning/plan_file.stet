@@ -2,6 +2,7 @@
 import json
 import ./plan { Plan }
 import ./reading { Mistake }
+import ./vetting
 
 pub fn write(plan: Plan) -> Text {
   claim json.means_strictly(result, plan)
@@ -11,13 +12,16 @@ pub fn write(plan: Plan) -> Text {
 
 fn read(text: Str) -> Plan {
   if text.is_blank() { fail Mistake("That file is empty.") }
-  decode(text) catch e {
+  plan = decode(text) catch e {
     if e.cause == :not_json {
       fail Mistake("That file isn't a plan, or it's been cut short.")
     }
 
     fail Mistake("That file isn't a complete plan ({e}).")
   }
+
+  vetting.check(plan)
+  plan
 }
 
 // Many of a plan's fields have defaults, so a file that had lost its pins or its library would
