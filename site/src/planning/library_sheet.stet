@@ -5,7 +5,7 @@ import ../rules/program { Genre, Language, Library, Program, Rating }
 import ./catalog { ProgramForm }
 import ./plan { Plan }
 import ./reading { Mistake }
-import ./revisions { Revision, needs_no_consent }
+import ./revisions { Revision, Unagreed, key_of, needs_no_consent }
 import ./wording
 
 const headings: List<Text> = [
@@ -35,9 +35,6 @@ pub fn write(library: Library) -> Text {
 
   out.take_text()
 }
-
-// What the scheduler has to agree to before a file can be imported.
-pub data Unagreed { revisions: List<Revision> }
 
 // A row replaces the program that has its title and episode, or else is added. It returns the
 // number of rows, and changes nothing unless they can all be read and she has agreed to the
@@ -91,8 +88,6 @@ fn read(text: Str, library: Library) -> List<Program> {
 fn read_row(edit reader: csv.Reader) -> Bool {
   reader.next() catch _ { fail Mistake("That isn't a CSV file.") }
 }
-
-fn key_of(program: Program) -> (Text, Int?) { (unicode.name_key(program.title), program.episode) }
 
 // Where each of the headings is.
 fn columns_in(first_row: [Text]) -> List<Size> {

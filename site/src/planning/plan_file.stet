@@ -2,12 +2,24 @@
 import json
 import ./plan { Plan }
 import ./reading { Mistake }
+import ./revisions { Revision, Unagreed }
 import ./vetting
 
 pub fn write(plan: Plan) -> Text {
   claim json.means_strictly(result, plan)
 
   json.pretty(json.encode(plan))
+}
+
+// Replaces the plan with a file's. It changes nothing unless the file is sound, and she has agreed
+// to any rights that it gives back.
+pub fn import_into(edit plan: Plan, text: Str, agreed: [Revision] = []) {
+  claim if fails { identical(plan, old plan) }
+
+  imported = read(text)
+  found = revisions.rights_back(plan.library, imported.library)
+  if not found.is_empty() and found != agreed { fail Unagreed { revisions: found } }
+  plan = imported
 }
 
 fn read(text: Str) -> Plan {

@@ -1,5 +1,11 @@
-import ../regular_fixtures { filled, late_by, routa, showings, with_game }
+import ../fixtures { episode, plain_week, show, week_of }
+import ../regular_fixtures { closed, filled, late_by, routa, showings, with_game }
+import ../rules/program { Program }
 import ../rules/timetable { Occurrence, Overrun }
+import ./catalog { ProgramForm }
+import ./relocation
+import ./running_order
+import ./weekends
 
 // It has something in each of a plan's fields.
 fn busy_plan() -> Plan {
@@ -110,4 +116,86 @@ test "a file from the first version that could export still reads" {
      "last_id": 3}
     """
   expect showings(read(file)) == ["Mon 21:00 new 1, pinned"]
+}
+
+// The JSON is compared since `==` ignores the library's order, which its CSV and the filler follow.
+fn check_round_trip(plan: Plan) {
+  var imported = Plan { week: plain_week() }
+  import_into(edit imported, write(plan))
+  expect imported.settle().is_empty() and json.encode(imported) == json.encode(plan)
+  expect running_order.sheet(imported, plan.week.span())
+    == running_order.sheet(plan, plan.week.span())
+}
+
+fn check_weekends(seed: Int) {
+  for weekend in weekends.of_each_kind(seed) {
+    kept = Plan { ..weekend.plan, standbys: [weekend.overrun] }
+    on_air = weekend.standby().plan
+    var moved = copy on_air
+    _ = relocation.move_to(
+      edit moved,
+      week_of(if seed % 2 == 0 { "2027-03-22" } else { "2027-10-25" }),
+    )
+    for plan in [kept, on_air, moved, closed(on_air)] { check_round_trip(settled(plan)) }
+  }
+}
+
+// The page settles the plan after every change.
+fn settled(take plan: Plan) -> Plan {
+  _ = plan.settle()
+  plan
+}
+
+test "a drawn week comes back the same, with a standby kept or on air, and once moved or closed" {
+  set_time_limit(120s)
+  for seed in 0..40 { check_weekends(seed) }
+}
+
+test "so does a library that's been typed in, whatever its titles" (
+  titles: List<Text>,
+  showings: Int,
+) {
+  var plan = routa()
+  for title in titles + ["routa", "Á", "a\u{301}", "\"\\\n\u{0}😀"] {
+    form = ProgramForm { ..ProgramForm.of(show("", 60)), title, showings_left: "{showings}" }
+    catalog.save(edit plan, none, form.program()) catch _ {}
+  }
+
+  check_round_trip(plan)
+}
+
+// The programs that she's asked about, when the file has only these.
+fn asked_about(take plan: Plan, programs: [Program]) -> List<Text> {
+  var other = Plan { week: plain_week() }
+  for program in programs { other.add_program(program) }
+  import_into(edit plan, write(other)) catch Unagreed(it) {
+    return it.revisions.map(revision => revision.was.name())
+  }
+
+  []
+}
+
+test "she's asked about the programs that get rights back, known by title and episode" {
+  // Episodes 1 to 3 have gone out, and have no showings left.
+  plan = closed(filled(routa()))
+  (fresh, used) = (episode("Routa", 2, 60), plan.library[2])
+  files: List<List<Program>> = [
+    [fresh],
+    [Program { ..used, showings_left: 1 }],
+    [Program { ..used, is_shown_before: false }],
+    [Program { ..fresh, title: "ROUTA" }],
+  ]
+
+  expect files.all(file => asked_about(plan, file) == ["Routa, ep. 2"])
+  expect asked_about(plan, [show("Film", 60), episode("Routa", 4, 60), used]) == []
+  expect asked_about(plan, [Program { ..used, length: 1 }]) == []
+}
+
+test "an answer holds only for the values that she was shown" {
+  var plan = closed(filled(routa()))
+  file = write(routa())
+  shown = revisions.rights_back(plan.library, routa().library)
+  expect import_into(edit plan, write(routa(showings: 2)), agreed: shown) fails Unagreed { .. }
+  import_into(edit plan, file, agreed: shown)
+  expect plan == routa()
 }

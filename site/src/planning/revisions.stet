@@ -1,8 +1,15 @@
 // The changes to a program that an import may make only once the scheduler has agreed. A file can't
 // tell renewed rights from old figures, or a new cut from a remake.
+import unicode
 import ../rules/program { Library, Program }
 
 pub data Revision { id: Int, was: Program, now: Program }
+
+// What the scheduler has to agree to before a file can be imported.
+pub data Unagreed { revisions: List<Revision> }
+
+// How a program in a file is matched with one in the library.
+pub fn key_of(program: Program) -> (Text, Int?) { (unicode.name_key(program.title), program.episode) }
 
 pub spec fn needs_no_consent(was: Program, now: Program) -> Bool {
   now.showings_left <= was.showings_left
@@ -35,4 +42,13 @@ pub fn between(before: Library, after: Library) -> List<Revision> {
   }
 
   found.sorted_by(it => (not it.gives_rights_back(), it.was.title[..], it.was.episode else 0))
+}
+
+// The programs that would get rights back if another library took this one's place. Its ids may be
+// from another computer, so they say nothing.
+pub fn rights_back(before: Library, other: Library) -> List<Revision> {
+  by_key = Map.of(other.values(), program => (key_of(program), program))
+  var after = Library()
+  for id, was in before { after[id] = by_key.get(key_of(was)) else continue }
+  between(before, after).filter(it => it.gives_rights_back())
 }

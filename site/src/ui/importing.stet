@@ -4,9 +4,9 @@ import fields
 import extra/data_table { column }
 import widgets/dialog
 import widgets/toasts
-import ../planning/library_sheet { Unagreed }
+import ../planning/library_sheet
 import ../planning/reading { Mistake }
-import ../planning/revisions { Revision }
+import ../planning/revisions { Revision, Unagreed }
 import ../planning/wording
 import ../rules/program { Program }
 import ./desk
