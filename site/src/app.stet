@@ -6,7 +6,7 @@ import widgets/toasts
 import widgets/tooltips
 import ./ui/desk
 import ./ui/events_screen { EventsScreen }
-import ./ui/importing { ImportQuestion }
+import ./ui/importing { ImportQuestion, PlanChooser }
 import ./ui/library_screen { LibraryScreen }
 import ./ui/navigation { Screen }
 import ./ui/order_screen { OrderScreen }
@@ -54,6 +54,7 @@ view Page() {
         }
       </tabs.Panel>
     </main>
+    <PlanChooser/>
     <ImportQuestion/>
     <dialog.ConfirmDialog/>
     <toasts.ToastList/>

@@ -31,7 +31,7 @@ fn sheet_of(programs: [Program]) -> Text {
 
 fn import_file(tab: BrowserTab, text: Str) {
   tab.add_file("library.csv", "text/csv", text.bytes)
-  tab.type(css("input[type=file]"), "library.csv")
+  tab.type(css("main input[type=file]"), "library.csv")
 }
 
 // The question's rows, each with a title, showings left, whether it's been shown and a running

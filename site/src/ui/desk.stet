@@ -62,6 +62,15 @@ pub fn change_with_losses<E>(make_change: fn(edit Plan) -> List<Refused> fails E
   @store.set(next)
 }
 
+// Puts an unrelated plan in this one's place, as one step. Their ids stand for different things, so
+// nothing is compared.
+pub fn replace_plan(take next: Plan) {
+  refused = next.settle()
+  (@losses, @new_reruns) = (reasons.of_losses(next, next, refused, next.week), [])
+  @history.record(@plan)
+  @store.set(next)
+}
+
 pub fn undo_change() {
   var restored = copy @plan
   if @history.undo(edit restored) { @store.set(restored) }

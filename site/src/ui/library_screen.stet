@@ -62,7 +62,7 @@ pub view LibraryScreen() {
       <uploads.FileButton
         accept=".csv,text/csv"
         multiple={false}
-        on.files={for file in value { importing.import_file(file) }}
+        on.files={for file in value { importing.import_file(:library, file) }}
       >
         <Icon name={icons.upload}/>"Import CSV"
       </uploads.FileButton>

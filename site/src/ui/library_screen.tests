@@ -90,11 +90,11 @@ test "the library can be exported, changed in a spreadsheet and imported" {
   expect lines[1] == "Lakes,,1:09:30,Factual,Finnish,S,2027-01-01,2027-12-31,1,no"
 
   tab.add_file("bad.csv", "text/csv", "{lines[0]}\n{lines[1].replace("1:09:30", "long")}".bytes)
-  tab.type(css("input[type=file]"), "bad.csv")
+  tab.type(css("main input[type=file]"), "bad.csv")
   expect tab.is_visible("Nothing was imported. Row 2: Write the running time as 28:30 or 1:28:30.")
 
   tab.add_file("good.csv", "text/csv", "{lines[0]}\n{lines[1].replace("Lakes", "Fells")}".bytes)
-  tab.type(css("input[type=file]"), "good.csv")
+  tab.type(css("main input[type=file]"), "good.csv")
   expect tab.is_visible("Imported 1 program.")
   expect tab.texts(css("tbody .link")) == ["Fells", "Havet", "Ident", "Lakes"]
 }

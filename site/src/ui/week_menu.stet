@@ -13,6 +13,7 @@ import ../planning/wording
 import ../rules/week { Week }
 import ./desk
 import ./downloads
+import ./importing
 
 pub view WeekMenu() {
   var is_moving = false
@@ -33,6 +34,7 @@ pub view WeekMenu() {
     <MenuItem on.click={start_next_week()}>"Close this week and start the next…"</MenuItem>
     <MenuItem on.click={@is_moving = true}>"Move this plan to another week…"</MenuItem>
     <MenuItem on.click={export_plan()}>"Export the plan"</MenuItem>
+    <MenuItem on.click={importing.choose_plan()}>"Import a plan…"</MenuItem>
     <MenuItem on.click={start_over("an empty channel", Plan { week: desk.week })}>
       "Start with an empty channel…"
     </MenuItem>
