@@ -1,11 +1,12 @@
 // The whole plan is exported to a file, and imported again.
 import json
-import test_tabs { BrowserTab, TestFile, css, role }
-import ./fixtures { at, plain_week, show }
+import test_tabs { BrowserTab, TestFile, css, open_tab, role, wait }
+import ./fixtures { at, plain_week, show, week_of }
 import ./page_fixtures { blocks, open_with }
 import ./planning/plan { Plan }
 import ./planning/plan_file
-import ./regular_fixtures { filled, regular, routa }
+import ./planning/sample
+import ./regular_fixtures { filled, regular, routa, with_game }
 import ./rules/slots { Booking }
 import ./rules/week { Day }
 
@@ -25,6 +26,16 @@ fn import_file(tab: BrowserTab, contents: [u8]) {
   tab.add_file("plan.json", "application/json", contents)
   choose(tab, "Import a plan…")
   tab.type(css("#plan-chooser input"), "plan.json")
+}
+
+fn start_empty(tab: BrowserTab) {
+  choose(tab, "Start with an empty channel…")
+  tab.click("Replace")
+}
+
+fn import_into_empty_channel(tab: BrowserTab, file: TestFile) {
+  start_empty(tab)
+  import_file(tab, file.body)
 }
 
 fn close_week(tab: BrowserTab) {
@@ -150,4 +161,131 @@ test "a plan that differs only in its library's order is imported all the same" 
   tab = open_with(reordered)
   import_file(tab, plan_file.write(routa()).bytes)
   expect exported(tab).text() == plan_file.write(routa())
+}
+
+// The two downloads, the regular slots, the targets and the pins.
+fn all_that_shows(tab: BrowserTab) -> List<Text> {
+  go_to(tab, "Running order")
+  tab.click("Download the week")
+  go_to(tab, "Library")
+  tab.click("Export CSV")
+  go_to(tab, "Regular slots")
+  slots = tab.texts(css("tbody tr"))
+  go_to(tab, "Week")
+  wait(2s)
+  tab.downloads().reversed()[..2].map(file => file.text())
+    + slots
+    + ["Finnish", "Swedish", "Sámi"].map(language => tab.value("{language} target in hours"))
+    + pins(tab)
+}
+
+fn pins(tab: BrowserTab) -> List<Text> {
+  tab.click("Closest")
+  Day.all.flat_map(
+    day => tab.texts(css("[aria-label={day.label}] .pinned")).map(it => "{day.short} {it}")
+  )
+}
+
+test "the filled sample comes back exactly as it was, and is saved" {
+  set_time_limit(120s)
+  tab = open_and_fill(sample.plan_for(plain_week()))
+  for showing in ["Mon 19:00 Kylänraitti, ep. 7", "Sun 21:30 Routa, ep. 2"] {
+    tab.click(showing)
+    tab.click("Pin")
+  }
+
+  before = all_that_shows(tab)
+  expect pins(tab).size == 2
+  import_into_empty_channel(tab, exported(tab))
+  expect all_that_shows(tab) == before
+  tab.reload()
+  expect all_that_shows(tab) == before
+}
+
+test "a standby that's on air still is, and so is one that's kept" {
+  tab = open_and_fill(with_game(with_game(routa(), :monday, 120), :saturday, 120))
+  for (game, minutes, command) in [
+    ("Mon 18:00 Game", "60", "It ran long: put on air"),
+    ("Sat 18:00 Game", "30", "Keep this standby"),
+  ] {
+    tab.click(game)
+    tab.click("Prepare a standby")
+    tab.type("Overrun in minutes", minutes)
+    tab.click(command)
+  }
+
+  import_into_empty_channel(tab, exported(tab))
+  expect episodes(tab) == ["Mon Routa, ep. 1 21:00 NEW"] + first_three[1..]
+  expect tab.texts(css(".regulars p")) == ["3 served · 0 awaiting a fill · 0 missed"]
+  go_to(tab, "Standby")
+  expect tab.texts(css(".games small")) == ["Monday 18:00–21:00", "Saturday 18:00–20:00"]
+  expect tab.texts(css(".games li:last-child .kept button")) == ["+30 min"]
+}
+
+test "another browser goes on from a week that's been closed" {
+  tab = open_and_fill(routa())
+  close_week(tab)
+  file = exported(tab)
+  expect file.name == "plan-2027-01-18.json"
+
+  other = open_tab("/", browser: "laptop")
+  other.store(:local, "plan", json.encode(Plan { week: plain_week() }))
+  import_file(other, file.body)
+  other.click("Closest")
+  expect other.is_visible("Imported the plan for Week 3 · 18 Jan – 24 Jan 2027.")
+  expect other.texts(css("#week-menu")) == ["Week 3 · 18 Jan – 24 Jan 2027"]
+  expect Day.all.all(day => blocks(other, day) == ["Gap"])
+  other.click("Fill the gaps")
+  expect episodes(other)
+    == ["Mon Routa, ep. 4 20:00 NEW", "Wed Routa, ep. 5 20:00 NEW", "Fri Routa, ep. 6 20:00 NEW"]
+}
+
+test "a title keeps its letters and quotes, and a pin its side of the clock change" {
+  title = `Ođđa jahki, "Åland"`
+  var plan = Plan { week: week_of("2027-10-25") }
+  plan.add_program(show(title, 60))
+  plan.bookings = [Booking { program: 1, start: at(:saturday, 3, minutes: 30), is_pinned: true }]
+  tab = open_with(plan)
+  import_into_empty_channel(tab, exported(tab))
+  expect pins(tab) == ["Sat {title} 03:30 NEW"]
+  go_to(tab, "Running order")
+  tab.click("Sat")
+  expect tab.texts(css("tbody td")).chunks(7).list()[1].join("|")
+    == "03:30:00|{title}|First showing|Finnish|S|1:00:00|03:30:00 B"
+}
+
+// Fills in the form that a screen's button opens, and returns how many rows the screen then has.
+fn add(tab: BrowserTab, screen: Str, button: Str, fields: [(Str, Str)], day: Str? = none) -> Int {
+  go_to(tab, screen)
+  tab.click(button)
+  for (label, text) in fields { tab.type(role(:field, label), text) }
+  if day is some(label) { tab.click(label) }
+  tab.click("Save")
+  tab.count(css("tbody tr"))
+}
+
+test "what she adds after an import takes nothing's place" {
+  tab = open_and_fill(routa())
+  import_into_empty_channel(tab, exported(tab))
+  expect add(tab, "Library", "Add a program", [("Title", "Film"), ("Running time", "30:00")]) == 7
+  news = [("Title", "News"), ("Starts", "18:00"), ("Ends", "18:30")]
+  expect add(tab, "Fixed events", "Add an event", news, day: "Tue") == 3
+  slot = [("Series", "Routa"), ("Starts", "19:00")]
+  expect add(tab, "Regular slots", "Add a regular slot", slot, day: "Sun") == 2
+  go_to(tab, "Week")
+  expect episodes(tab) == first_three
+}
+
+test "another tab's change withdraws the question, and that tab follows an import" {
+  tab = open_and_fill(routa())
+  file = exported(tab)
+  close_week(tab)
+  import_file(tab, file.body)
+  expect tab.count("Import the file") == 1
+  other = open_tab("/")
+  start_empty(other)
+  expect tab.count("Import the file") == 0
+
+  import_file(tab, file.body)
+  expect other.is_visible("Week 2 · 11 Jan – 17 Jan 2027") and other.is_disabled("Undo")
 }
