@@ -28,13 +28,13 @@ fn fault_in(text: Str) -> Text {
 
 // The busy plan's file, with one change.
 fn edited(was: Str, now: Str) -> Text {
-  (before, some(after)) = json.encode(busy_plan()).cut_text(was) else panic("it isn't in the file")
+  (before, some(after)) = write(busy_plan()).cut_text(was) else panic("it isn't in the file")
   "{before}{now}{after}"
 }
 
 test "a file reads back, however an editor has spaced it" {
   file = write(busy_plan())
-  spaced = each(file, json.normalize(file), "\u{feff}{file.replace("\n", "\r\n")}\r\n")
+  spaced = each(file, json.normalize(file), "\u{feff}{json.pretty(file).replace("\n", "\r\n")}\r\n")
   expect json.encode(read(spaced)) == json.encode(busy_plan())
 }
 
@@ -70,6 +70,7 @@ test "a file that has lost a part is refused, even if that part has a default" {
 test "a part that's missing, unknown or out of range is named" {
   files = [
     edited(`,"is_pinned":true`, ""),
+    edited(`"is_pinned":true`, `"is_pinned":null`),
     edited(`"swedish":1.5,`, ""),
     edited(`,"first_rerun":1`, ""),
     edited(`"week"`, `"notes":"","week"`),
@@ -84,6 +85,7 @@ test "a part that's missing, unknown or out of range is named" {
 
   expect files.map(fault_in) == [
     `"bookings[2].is_pinned": is needed`,
+    `"bookings[2].is_pinned": is null`,
     `"targets.swedish": is needed`,
     `"regulars[0][1].first_rerun": is needed`,
     "line 1: the name at column 2 isn't allowed here",

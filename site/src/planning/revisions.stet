@@ -9,12 +9,22 @@ pub data Revision { id: Int, was: Program, now: Program }
 pub data Unagreed { revisions: List<Revision> }
 
 // How a program in a file is matched with one in the library.
-pub fn key_of(program: Program) -> (Text, Int?) { (unicode.name_key(program.title), program.episode) }
+pub fn key_of(program: Program) -> (Text, Int?) {
+  (unicode.name_key(program.title), program.episode)
+}
+
+pub spec fn gets_no_rights_back(was: Program, now: Program) -> Bool {
+  now.showings_left <= was.showings_left and (now.is_shown_before or not was.is_shown_before)
+}
 
 pub spec fn needs_no_consent(was: Program, now: Program) -> Bool {
-  now.showings_left <= was.showings_left
-    and (now.is_shown_before or not was.is_shown_before)
-    and now.length == was.length
+  gets_no_rights_back(was, now) and now.length == was.length
+}
+
+pub spec fn has_no_twins(library: Library) -> Bool {
+  every id, program in library {
+    every other_id, other in library { id == other_id or key_of(program) != key_of(other) }
+  }
 }
 
 pub fn Revision.gives_rights_back(self) -> Bool {
@@ -47,8 +57,31 @@ pub fn between(before: Library, after: Library) -> List<Revision> {
 // The programs that would get rights back if another library took this one's place. Its ids may be
 // from another computer, so they say nothing.
 pub fn rights_back(before: Library, other: Library) -> List<Revision> {
-  by_key = Map.of(other.values(), program => (key_of(program), program))
-  var after = Library()
-  for id, was in before { after[id] = by_key.get(key_of(was)) else continue }
+  proved require has_no_twins(other)
+  claim every id, was in before {
+    every _, now in other {
+      if key_of(now) == key_of(was) and not gets_no_rights_back(was, now) {
+        result.has(Revision { id, was, now })
+      }
+    }
+  }
+
+  var by_key = Map<(Text, Int?), Program>(), after = Library()
+  for _, now in other {
+    invariant every id, it in other { _rest.has(id) or by_key.get(key_of(it)) == it }
+
+    by_key[key_of(now)] = now
+  }
+
+  for id, was in before {
+    invariant every done, it in before {
+      _rest.has(done) or after.get(done) == by_key.get(key_of(it))
+    }
+
+    invariant every done, _ in after { not _rest.has(done) }
+
+    after[id] = by_key.get(key_of(was)) else continue
+  }
+
   between(before, after).filter(it => it.gives_rights_back())
 }

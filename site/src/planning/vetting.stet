@@ -7,11 +7,33 @@ import ./catalog { ProgramForm }
 import ./plan { Plan, is_live }
 import ./reading { Mistake }
 import ./regular_form { RegularForm }
+import ./regulars { Regulars }
+import ./revisions { has_no_twins, key_of }
 
 // Nobody has entered this many things, and it leaves room to go on counting.
 const highest_id = 1 << 50
 
+// No program is there twice, no two regular slots share a day and time, and the next thing that she
+// adds takes nothing's place.
+pub spec fn has_no_collisions(plan: Plan) -> Bool {
+  has_no_twins(plan.library) and are_apart(plan.regulars) and every id: Int {
+    if plan.library.has(id) or plan.events.has(id) or plan.regulars.has(id) { id <= plan.last_id }
+  }
+}
+
+spec fn are_apart(regulars: Regulars) -> Bool {
+  every id, slot in regulars {
+    every other_id, other in regulars {
+      id == other_id
+        or slot.starts != other.starts
+        or every day in slot.days { not other.days.has(day) }
+    }
+  }
+}
+
 pub fn check(plan: Plan) {
+  claim if succeeds { has_no_collisions(plan) }
+
   check_programs(plan.library)
   check_events(plan)
   check_regulars(plan)
@@ -21,14 +43,24 @@ pub fn check(plan: Plan) {
 
 // It makes the checks of `catalog.save`, but looks each title up, since there may be thousands.
 fn check_programs(library: Library) {
+  claim if succeeds { has_no_twins(library) }
+
   var spellings = Map<Text, Text>(), seen = Set<(Text, Int?)>()
   for _, program in library {
+    invariant every id, done in library { _rest.has(id) or seen.has(key_of(done)) }
+    invariant every id, done in library {
+      every other_id, other in library {
+        _rest.has(id) or _rest.has(other_id) or id == other_id or key_of(done) != key_of(other)
+      }
+    }
+
     {
       _ = ProgramForm.of(program).program()
       check_title(program.title)
-      spelling = spellings.get_or_insert(unicode.name_key(program.title), program.title)
+      key = key_of(program)
+      spelling = spellings.get_or_insert(key.0, program.title)
       if spelling != program.title { fail Mistake("Its title is also spelled “{spelling}”.") }
-      if not seen.add((program.title, program.episode)) { fail Mistake("It's in the file twice.") }
+      if not seen.add(key) { fail Mistake("It's in the file twice.") }
     } catch mistake {
       fail Mistake("The program “{program.name()}”: {mistake.message}")
     }
@@ -41,7 +73,7 @@ fn check_events(plan: Plan) {
     {
       from_form = EventForm.of(event).event()
       check_title(event.title)
-      agenda.save(edit entered, id, from_form)
+      agenda.save(edit entered, id, event)
       if from_form.days != event.days { fail jumbled_days() }
     } catch mistake {
       fail Mistake("The event “{event.title}”: {mistake.message}")
@@ -51,12 +83,19 @@ fn check_events(plan: Plan) {
 
 // A slot's series needn't be in the library, since the slot stays when its episodes are deleted.
 fn check_regulars(plan: Plan) {
+  claim if succeeds { are_apart(plan.regulars) }
+
   var entered = Plan { week: plan.week }
   for id, regular in plan.regulars {
+    invariant are_apart(entered.regulars)
+    invariant every it: Int {
+      entered.regulars.get(it) == (if _rest.has(it) { none } else { plan.regulars.get(it) })
+    }
+
     {
       from_form = RegularForm.of(regular).regular()
       check_title(regular.series)
-      regular_form.save(edit entered, id, from_form)
+      regular_form.save(edit entered, id, regular)
       if from_form.days != regular.days { fail jumbled_days() }
 
       // Closing a week moves it one past the episode that was rerun.

@@ -15,8 +15,8 @@ import ./desk
 import ./navigation
 
 pub table Subject | if_unreadable: Str {
-  library | "Save the file as CSV in UTF-8."
-  plan | "That file couldn't be read as UTF-8 text."
+  library         | "Save the file as CSV in UTF-8."
+  plan            | "That file couldn't be read as UTF-8 text."
 }
 
 data Question { subject: Subject, text: Text, revisions: List<Revision> }
@@ -42,10 +42,10 @@ pub action import_file(subject: Subject, file: File) {
 }
 
 fn try_importing(subject: Subject, text: Str, agreed: [Revision]) {
-  (match subject {
+  match subject {
     :library => import_library(text, agreed)
     :plan => import_plan(text, agreed)
-  }) catch e {
+  } catch e {
     match e {
       Unagreed(it) => @question = Question { subject, text, revisions: it.revisions }
       Mistake(it) => toasts.show("Nothing was imported. {it.message}", kind: :error, duration: 0s)

@@ -57,7 +57,9 @@ action start_next_week() {
   desk.change(plan => plan = next)
 }
 
-fn export_plan() { downloads.save_json("plan-{desk.week.monday}", plan_file.write(desk.plan)) }
+fn export_plan() {
+  downloads.save_json("plan-{desk.week.monday}", plan_file.write(desk.plan))
+}
 
 action start_over(name: Text, fresh: Plan) {
   skip if running
