@@ -5,6 +5,7 @@ import ../rules/timetable { Occurrence, Overrun }
 import ./catalog { ProgramForm }
 import ./relocation
 import ./running_order
+import ./standby
 import ./weekends
 
 // It has something in each of a plan's fields.
@@ -200,4 +201,28 @@ test "an answer holds only for the values that she was shown" {
   expect import_into(edit plan, write(routa(showings: 2)), agreed: shown) fails Unagreed { .. }
   import_into(edit plan, file, agreed: shown)
   expect plan == routa()
+}
+
+test "whichever number is edited, the file is refused or the plan can be worked on" {
+  set_time_limit(120s)
+  file = write(busy_plan())
+  number = each(0, -1, 2, 86_399, 608_400, Int.max_value(), Int.min_value())
+  var accepted = 0
+  for start in 1..file.size {
+    if not (file[start].is_digit() and file[start - 1] is ':' | '[') { continue }
+    end = start + (file.bytes[start..].find_where(it => it is ',' | '}') else panic("it's JSON"))
+    var plan = routa()
+    import_into(edit plan, "{file[..start]}{number}{file[end..]}") catch _ {
+      expect plan == routa()
+      continue
+    }
+
+    accepted += 1
+    _ = plan.settle()
+    for kept in plan.standbys { _ = standby.prepare(plan, kept) }
+    plan.add_program(show("Film", 60))
+    check_round_trip(closed(filled(plan)))
+  }
+
+  expect accepted > 0
 }
