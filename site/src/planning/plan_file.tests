@@ -139,12 +139,13 @@ fn check_weekends(seed: Int) {
       edit moved,
       week_of(if seed % 2 == 0 { "2027-03-22" } else { "2027-10-25" }),
     )
-    for plan in [kept, on_air, moved, closed(on_air)] { check_round_trip(settled(plan)) }
+    for plan in [kept, on_air, moved, closed(on_air)] { check_round_trip(as_on_the_page(plan)) }
   }
 }
 
-// The page settles the plan after every change.
-fn settled(take plan: Plan) -> Plan {
+// The page settles the plan after every change, and its form refuses a slot that has no days.
+fn as_on_the_page(take plan: Plan) -> Plan {
+  plan.regulars.retain((_, slot) => not slot.days.is_empty())
   _ = plan.settle()
   plan
 }
