@@ -73,3 +73,78 @@ README.md or a claim allows each of these. I tried them, and each could hurt a s
 - **A bulletin that's waiting at 06:00 on Monday is never read.** The standby lists it as dropped, and
   says that it "fits to the second".
 - **Moving a program to a time that the clocks skip** pins it at 04:00, with no notice.
+
+## 9 January 2027, a second look, at 5fb83a1
+
+I looked where the review above didn't. On the built page in Chromium, with real mouse and key
+events, I tried the chooser, dragging, double clicks, Ctrl+Z in dialogs, renaming a series, numbered
+trailers, 15 odd CSV files, a Finnish locale, a phone's width, a frozen tab, the Back button, five
+closings in a row, and series of up to 1,000 episodes.
+
+I also ran 20,000 random sessions on the planning code, which mixed edits to the library, the events
+and the slots with placing, filling one gap, refills, standbys and taking them back. None panicked,
+no edit lost a booking unreported, and no refill changed another day. After every step, the plan's
+file and the library's CSV came back the same. These sessions had no numbered trailers.
+
+I found three more bugs, and saw each on the built page. The cases have the same defaults as above.
+The code hasn't changed, so bugs 1 to 4 are still open.
+
+### Bugs, worst first
+
+**5. A trailer with a number is held to episode order, which costs pins and leaves gaps.**
+
+- *Input.* Promo 1 and Promo 2 are trailers of 0:30, with those numbers under *Episode*. A game runs on
+  Saturday from 18:00 to 20:00. Promo 1 is on Saturday at 20:00, unpinned, and Promo 2 is pinned on
+  Sunday at 18:00. The library also has Film, which runs 2:00:00. Look at the standby for 120 minutes.
+- *Right.* Sunday is left alone. SPEC.md puts only first showings in order, and README.md says that "a
+  trailer has no first showing", and that a standby "changes nothing after its return to the plan
+  unless it holds up a first showing".
+- *It did.* It drops Sunday's pin, "to keep the rules", and puts Film there.
+- *Also,* if Promo 1's license ended unused, Promo 2 can never air. The chooser says that "Promo, ep. 1
+  has to be shown first". With a film of 3:59:30 that has 7 showings, and 100 for each promo, a fill
+  leaves 30 seconds open every evening. With the numbers in the titles, it fills every second.
+- *Also,* a trailer titled Routa, numbered 7 and shown before, keeps Routa 1 to 6 off the air. Their
+  slots are all missed, since "Routa, ep. 7 has gone out already".
+
+**6. *Choose a program* doesn't offer a program that may go there, even by its full name.**
+
+- *Input.* Routa has episodes 1 to 200, all shown before. Episode 1 runs 28:00, and the others 28:30.
+  Click Monday's gap, press *Choose a program…*, and search for `Routa, ep. 1`.
+- *Right.* Episode 1 is offered. It breaks no rule, and there's no other way to book a given program.
+- *It did.* It lists 100 other episodes, from ep. 10 on, and doesn't say that there are more. Enter pins
+  ep. 10. `Routa 1`, quotation marks and a closing space find nothing. *Replace…* likewise didn't offer
+  a film called Routa, beside 100 episodes of that name that fitted the time better.
+
+**7. One digit after a point is read as units, so 28.5 minutes becomes 28:05.** This is akin to bug 4,
+but has no third part.
+
+- *Input.* Give `28.5` as a running time, in the form or in the library's CSV. Or give `28.3` in the
+  CSV, which is what a spreadsheet makes of the Finnish `28.30` if it takes that for a number.
+- *Right.* It's refused, as a bare `28` is, or read as 28:30. Nobody writes 5 seconds as `.5`.
+- *It did.* It saves 28:05 and 28:03 with no warning, so the next item is due before the program is
+  over. An event that starts at `20.3` is likewise saved as 20:03.
+
+### For the owner to decide
+
+README.md allows each of these, or says nothing of it. I tried them, and each could hurt a scheduler.
+
+- **A refill rewrites what has aired, even after a standby has gone on air.** I filled the sample, put
+  Saturday's hockey standby on air, and pressed *Refill around pins*. Counting what had gone out by the
+  end of the game, eight programs then had more showings than their rights allow, with no warning.
+- **One episode stops a *Reruns* slot week after week.** Routa 1 to 3 had been shown, and only episode 2
+  was rated 16. A slot on three days at 20:00 was served once, and then missed eight times over three
+  weeks, though episodes 1 and 3 could have gone there. Each miss was listed.
+- **Long series freeze the page.** I used the sample's events and trailers, and series that were four
+  fifths unshown, with weekday slots and a fifth of the showings pinned. With 10 series of 500 episodes,
+  a fill took 13 to 18 seconds, and a standby up to 27, again at each move of the slider and on *Keep
+  this standby*. With 5 of 1,000, a standby took 67 seconds. With 20 of 100, nothing took 5.
+- ***Take that back* doesn't bring back what the standby dropped.** The game was on time again, but the
+  pinned film after it and the kept standby were still gone, with no notice. Only Undo restores them.
+- **Two games' standbys download under one name.** On the sample's Saturday, the skiing's and the
+  hockey's are both `standby-2027-01-16-plus-30.csv`, so the control room could get the wrong one.
+- **A target that can't be read is dropped without a word** when she leaves the field. In an English
+  browser, typing `7,5` and pressing *Fill the gaps* fills for the old target of 0, and says "Met".
+- **A pin does give way to a longer program, if that's pinned too.** README.md says "unless that's
+  pinned". One second more on the pin at 18:00 took off the pin at 19:00. It was listed.
+- **A title's capitals can't be corrected** if a trailer shares it. Saving `routa` as `Routa` for the
+  whole series closed the form, changed nothing and said nothing.
