@@ -11,7 +11,7 @@ pub fn Mistake.new(message: Str) -> Mistake { Mistake { message } }
 
 // Reads "20:30" or "20:30:15".
 pub fn time_of_day(text: Str) -> TimeOfDay? {
-  match try numbers_in(text) {
+  match try clock_numbers_in(text) {
     [hours, minutes] => TimeOfDay.of(try seconds_in(hours, minutes, 0))
     [hours, minutes, seconds] => TimeOfDay.of(try seconds_in(hours, minutes, seconds))
     else => none
@@ -20,7 +20,7 @@ pub fn time_of_day(text: Str) -> TimeOfDay? {
 
 // Reads "28:30" or "1:28:30". A bare number isn't read, since it could be minutes or seconds.
 pub fn running_time(text: Str) -> RunningTime? {
-  match try numbers_in(text) {
+  match try clock_numbers_in(text) {
     [minutes, seconds] => RunningTime.of(try seconds_in(minutes / 60, minutes % 60, seconds))
     [hours, minutes, seconds] => RunningTime.of(try seconds_in(hours, minutes, seconds))
     else => none
@@ -36,6 +36,15 @@ pub fn date(text: Str) -> Date? {
 
 fn seconds_in(hours: Int, minutes: Int, seconds: Int) -> Int? {
   if minutes >= 60 or seconds >= 60 { none } else { hours * hour + minutes * minute + seconds }
+}
+
+// A text such as "28.5" or "0:30.5" may well be meant as a decimal, so each part after the first
+// has to have two digits, and the separators have to be alike.
+fn clock_numbers_in(text: Str) -> List<Int>? {
+  separator: u8 = if text.has(':') { ':' } else { '.' }
+  parts = text.trim().split(separator).list()
+  if parts.any(part => part.has('.')) or parts[1..].any(part => part.size != 2) { return none }
+  numbers_in(text)
 }
 
 fn numbers_in(text: Str) -> List<Int>? {
