@@ -23,7 +23,7 @@ pub fn regular(
 }
 
 // The programs' ids count from 1.
-fn evenings(programs: [Program]) -> Plan {
+pub fn evenings(programs: [Program]) -> Plan {
   var plan = Plan { week: plain_week() }
   for program in programs { plan.add_program(program) }
   plan.add_event(event("Daytime", :feed, Day.all, starts: (6, 0), minutes: 12 * 60))
