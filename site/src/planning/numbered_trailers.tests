@@ -1,11 +1,15 @@
 // A trailer's number only tells it apart.
+import random
 import ../fixtures { at, date, show, trailer }
 import ../regular_fixtures { evenings, filled, late_by, routa, showings, with_game }
 import ../rules/program { Program }
 import ../rules/slots { Booking }
 import ./catalog
+import ./filler
 import ./listing
 import ./plan { Plan }
+import ./serving
+import ./weekends { Weekend, of_each_kind }
 
 fn promo(number: Int, showings_left: Int) -> Program {
   Program { ..trailer("Promo", 30), episode: number, showings_left }
@@ -49,4 +53,48 @@ test "a change to a whole series leaves such a trailer as it is" {
   expect catalog.other_episodes(plan.library, plan.last_id) == []
   catalog.save_for_series(edit plan, 1, Program { ..plan.library[1], title: "Halla" })
   expect plan.library[plan.last_id] == was and plan.library[6].title == "Halla"
+}
+
+// The trailers take the series' titles, and numbers before, between and after their episodes'.
+fn with_numbered_trailers(take plan: Plan, seed: Int) -> Plan {
+  var rng = random.new(seed)
+  for id, edit program in plan.library {
+    program.episode = program.episode.map(number => 100 * number)
+    if not program.is_trailer() { continue }
+    program.title = ["Routa", "Kaamos"][rng.below(2)]
+    program.episode = 100 * rng.below(5) + id
+    program.is_shown_before = rng.chance(0.3)
+  }
+
+  plan
+}
+
+fn check_numbers_decide_nothing(weekend: Weekend, seed: Int) {
+  var numbered = with_numbered_trailers(copy weekend.plan, seed), plain = copy numbered
+  for _, edit program in plain.library {
+    if program.is_trailer() { program.episode = none }
+  }
+
+  expect numbered.schedule().slots == plain.schedule().slots
+  expect serving.outlook(numbered) == serving.outlook(plain)
+  expect Weekend { ..weekend, plan: numbered }.standby().plan.bookings
+    == Weekend { ..weekend, plan: plain }.standby().plan.bookings
+  for id, program in numbered.library {
+    expect catalog.hindrance(numbered, program) == catalog.hindrance(plain, plain.library[id])
+  }
+
+  filler.refill(edit numbered, numbered.week.span(), seed)
+  filler.refill(edit plain, plain.week.span(), seed)
+  expect numbered.bookings == plain.bookings
+}
+
+test "a drawn week goes just as it would if its trailers had no numbers" {
+  set_time_limit(120s)
+  seed = each(0..100)
+  for weekend in of_each_kind(seed) { check_numbers_decide_nothing(weekend, seed) }
+}
+
+test "so does any other" (seed: Int) {
+  set_time_limit(120s)
+  for weekend in of_each_kind(seed) { check_numbers_decide_nothing(weekend, seed) }
 }

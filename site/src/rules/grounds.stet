@@ -62,5 +62,10 @@ pub spec fn showings_before(second: Int, program: Int, slots: [Slot]) -> Int {
 }
 
 spec fn is_earlier_episode(a: Program, b: Program) -> Bool {
-  a.title == b.title and a.episode is some(first) and b.episode is some(second) and first < second
+  a.title == b.title
+    and a.genre != :trailer
+    and b.genre != :trailer
+    and a.episode is some(first)
+    and b.episode is some(second)
+    and first < second
 }

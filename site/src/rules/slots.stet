@@ -72,10 +72,12 @@ pub spec fn is_first_showing(slot: Slot, earlier: [Slot], library: Library) -> B
 }
 
 // After these slots, a program may be shown if it's a rerun. Otherwise all the earlier episodes
-// must be out, and no later one can have gone out in an earlier week.
+// must be out, and no later one can have gone out in an earlier week. A trailer isn't an episode,
+// even if it has a number.
 pub spec fn is_in_turn(program: Program, earlier: [Slot], library: Library) -> Bool {
-  program.is_shown_before or every id, other in library {
+  program.is_shown_before or program.genre == :trailer or every id, other in library {
     if other.title == program.title
+        and other.genre != :trailer
         and other.episode is some(theirs)
         and program.episode is some(ours) {
       if other.is_shown_before {
