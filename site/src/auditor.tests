@@ -16,6 +16,7 @@ data Line {
 
 data Rights {
   title: Text,
+  // A trailer has none, whatever its number.
   episode: Int?,
   length: Text,
   age_limit: Text,
@@ -138,14 +139,14 @@ fn lines_in(order: Str) -> List<Line> {
 // By each program's name in a running order.
 fn rights_in(library: Str) -> Map<Text, Rights> {
   Map.of(csv.rows(library, ',')[1..], row => {
-    [title, episode, length, _, _, age_limit, from, until, showings, shown_before] =
+    [title, episode, length, genre, _, age_limit, from, until, showings, shown_before] =
       row else panic("not a library row")
     name = if episode.is_empty() { title } else { "{title}, ep. {episode}" }
     (
       name,
       Rights {
         title,
-        episode: episode.to_int(),
+        episode: if genre == "Trailer" { none } else { episode.to_int() },
         length,
         age_limit,
         from,

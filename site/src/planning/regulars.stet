@@ -33,7 +33,7 @@ pub fn Delay.is_of(self, showing: Booking, week: Week) -> Bool {
 }
 
 pub fn Regular.is_for(self, program: Program) -> Bool {
-  program.title == @series and is_episode(program)
+  program.title == @series and program.is_episode()
 }
 
 // The kinds of showing that a program's series has slots for.
@@ -50,19 +50,17 @@ pub fn has_slot(program: Program, regulars: Regulars) -> Bool {
   regulars.any((_, regular) => regular.is_for(program))
 }
 
-fn is_episode(program: Program) -> Bool { program.episode is not none and not program.is_trailer() }
-
 pub fn series_in(library: Library) -> List<Text> {
   var titles = List<Text>(), seen = Set<Text>()
   for _, program in library {
-    if is_episode(program) and seen.add(program.title) { titles.push(program.title) }
+    if program.is_episode() and seen.add(program.title) { titles.push(program.title) }
   }
 
   titles.sorted()
 }
 
 pub fn episode_numbers(library: Library, series: Str) -> List<EpisodeNumber> {
-  episodes = library.values().filter(it => it.title == series and is_episode(it))
+  episodes = library.values().filter(it => it.title == series and it.is_episode())
   episodes.filter_map(it => it.episode).sorted()
 }
 

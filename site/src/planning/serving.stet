@@ -31,7 +31,7 @@ pub type Miss =
 pub type Roster {
   pub readonly turns: List<Turn>,
   week: Week,
-  // The numbered programs of each series that has a slot, in order.
+  // The episodes of each series that has a slot, in order.
   series: Map<Text, Library>,
   premieres: List<Premiere>,
   taken: List<Slot>,
@@ -46,7 +46,7 @@ pub fn Roster.new(plan: Plan, wishes: Wishes, yielding: Set<Int> = Set()) -> Ros
   entries = plan.entries()
   all_turns = turns.of(plan, entries)
   var series = Map.of(all_turns, turn => (turn.regular.series, Library()))
-  numbered = plan.library.keys().filter(id => plan.library[id].episode is not none)
+  numbered = plan.library.keys().filter(id => plan.library[id].is_episode())
   for id in numbered.sorted_by(id => number_of(plan.library[id])) {
     program = plan.library[id]
     if edit series.get(program.title) is some(episodes) { episodes[id] = program }
@@ -140,7 +140,7 @@ fn Roster.give(edit self, at: Size, episode: Booking) {
 pub fn Roster.episode_for(self, turn: Turn) -> Booking {
   if @week.clock_at(turn.start) != turn.clock() { fail Miss.skipped_by_the_clocks }
   series = @series[turn.regular.series]
-  episodes = series.keys().filter(id => turn.regular.is_for(series[id]))
+  episodes = series.keys()
   if episodes.is_empty() { fail Miss.no_episodes }
 
   id = match turn.regular.kind {

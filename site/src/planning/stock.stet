@@ -86,7 +86,7 @@ pub fn Stock.new(
 // An episode that a later one has overtaken waits for itself, and so is never in turn.
 fn episodes_before(position: Size, programs: [Program]) -> List<Size> {
   program = programs[position]
-  if program.is_shown_before or program.episode is none { return [] }
+  if program.is_shown_before or not program.is_episode() { return [] }
 
   var before = List<Size>()
   for other_position, other in programs {

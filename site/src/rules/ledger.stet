@@ -116,7 +116,7 @@ pub fn objection(
   if not program.is_licensed_for(week, span) { return :not_licensed }
   if not program.is_late_enough_for(week, span) { return :too_early }
   if (times_shown.get(id) else 0) >= program.showings_left { return :no_showings_left }
-  if program.is_shown_before or program.episode is none { return none }
+  if program.is_shown_before or not program.is_episode() { return none }
 
   for other_id, other in library {
     if other.is_shown_before {

@@ -33,7 +33,7 @@ pub type RunningTime = Int where 1 <= it < whole_day
 pub type EpisodeNumber = Int where it >= 1
 pub type Showings = Int where it >= 0
 
-// Programs that have the same title and an episode number each make up a series.
+// Programs that have the same title and an episode number each make up a series, trailers apart.
 pub data Program {
   title: Text,
   episode: EpisodeNumber?,
@@ -57,11 +57,16 @@ pub fn Program.name(self) -> Text {
 
 pub fn Program.is_trailer(self) -> Bool { @genre == :trailer }
 
+// A trailer's number only tells it apart.
+pub fn Program.is_episode(self) -> Bool { @episode is not none and not @is_trailer() }
+
 // Whether this is an earlier episode of the series that `other` belongs to.
 pub fn Program.precedes(self, other: Program) -> Bool {
   @episode is some(mine)
     and other.episode is some(theirs)
     and mine < theirs
+    and @is_episode()
+    and other.is_episode()
     and @title == other.title
 }
 
