@@ -43,6 +43,12 @@ spec fn is_out_of_reach(slot: Slot, window: Span) -> Bool {
   slot.content is :program(_, true) or slot.span.start < window.start or window.end < slot.span.end
 }
 
+spec fn books_nothing_in_aired_time(before: Plan, after: Plan) -> Bool {
+  every booking in after.bookings {
+    booking.start >= before.aired_until() or before.bookings.has(booking)
+  }
+}
+
 // Keeps every program that's there.
 pub fn fill(edit plan: Plan, window: Span, seed: Int) {
   spec before = (old plan).schedule()
@@ -53,6 +59,7 @@ pub fn fill(edit plan: Plan, window: Span, seed: Int) {
   }
 
   claim strays.keeps_new_episodes_to_slots((old plan).entries(), plan)
+  claim books_nothing_in_aired_time(old plan, plan)
 
   entries = plan.entries()
   fill_as_wished(edit plan, window, seed, Wishes { premieres: premieres_of(plan) })
@@ -83,7 +90,16 @@ pub fn fill_as_wished(edit plan: Plan, window: Span, seed: Int, wishes: Wishes) 
   plan.bookings.retain(booking => not kept.any(first => booking.is_ahead_of(first)))
 }
 
-pub fn clear(edit plan: Plan, window: Span) { release(edit plan, window, _ => true) }
+pub fn clear(edit plan: Plan, window: Span) {
+  claim books_nothing_in_aired_time(old plan, plan)
+  claim every slot in (old plan).schedule().slots {
+    if slot.booking() is some(booking) and booking.start < (old plan).aired_until() {
+      plan.bookings.has(booking)
+    }
+  }
+
+  release(edit plan, window, _ => true)
+}
 
 pub fn refill(edit plan: Plan, window: Span, seed: Int) {
   spec before = (old plan).schedule()
@@ -94,6 +110,7 @@ pub fn refill(edit plan: Plan, window: Span, seed: Int) {
   }
 
   claim strays.keeps_new_episodes_to_slots((old plan).entries(), plan)
+  claim books_nothing_in_aired_time(old plan, plan)
 
   (entries, planned) = (plan.entries(), premieres_of(plan))
   spared = needed_by_reruns(plan, window, planned)

@@ -5,7 +5,7 @@ import ../rules/punctuality { Agenda, times_aired }
 import ../rules/schedule { Refused, Schedule, times_granted, times_refused }
 import ../rules/slots { Booking, Slot }
 import ../rules/timetable { Event, Events, Occurrence, Overrun, Timetable }
-import ../rules/week { Span, Week }
+import ../rules/week { Second, Span, Week, minute }
 import ./listing { Entry }
 import ./regulars { Delay, Regular, Regulars }
 import ./targets { Targets }
@@ -60,6 +60,25 @@ pub fn Plan.entries(self) -> List<Entry> { listing.entries_of(@schedule(), @even
 // It has to be a booking that the week has room for.
 pub fn Plan.span_of(self, booking: Booking) -> Span {
   Span { start: booking.start, end: booking.start + @library[booking.program].length }
+}
+
+// The week has aired up to the new end of the latest game whose standby is on air.
+pub fn Plan.aired_until(self) -> Second {
+  spec agenda = Agenda { week: @week, events: @events, overruns: @overruns }
+  claim every it in @overruns {
+    if is_live(@events, it.occurrence) { agenda.due_end(it.occurrence) <= result }
+  }
+
+  claim result == 0 or any it in @overruns { agenda.due_end(it.occurrence) == result }
+
+  @overruns.map(it => @new_end_of(it.occurrence)).max() else 0
+}
+
+// The timetable doesn't have a game that an earlier one has crowded out, so this goes by the event.
+fn Plan.new_end_of(self, game: Occurrence) -> Second {
+  if not is_live(@events, game) { return 0 }
+  extra = @overruns.filter(it => it.occurrence == game).sum(it => it.minutes) * minute
+  min(@events[game.event].span_on(@week, game.day).end + extra, @week.length())
 }
 
 pub fn is_live(events: Events, occurrence: Occurrence) -> Bool {
