@@ -1,6 +1,6 @@
 // Once a standby is on air, the page leaves the week alone up to that game's new end.
 import test_tabs { BrowserTab, css }
-import ./fixtures { at, plain_week, show }
+import ./fixtures { at, event, plain_week, show }
 import ./page_fixtures { blocks, downloaded_lines, open_with }
 import ./planning/plan { Plan }
 import ./planning/sample
@@ -78,6 +78,16 @@ test "a film that has aired stays, until the standby is taken back or undone" {
 
   tab.click("Clear unpinned")
   expect films(tab) == 0 and notice(tab) == []
+}
+
+test "a game that runs to the week's end leaves nothing to fill" {
+  var plan = evenings([show("Film", 60)])
+  plan.events[3].days = Day.all[..6]
+  plan.add_event(event("Game", :live, [:sunday], starts: (4, 0), minutes: 90))
+  tab = open_with(plan)
+  put_on_air(tab, 60)
+  tab.click("Fill the gaps")
+  expect films(tab) == 0 and notice(tab) == ["The week has aired up to its end."]
 }
 
 test "a standby that's only kept doesn't make anything aired" {

@@ -1,4 +1,5 @@
-// Fills, clears and refills a part of the week, which is called the window.
+// Fills, clears and refills a part of the week, which is called the window. `fill`, `clear` and
+// `refill` leave out of it what has aired.
 import ../rules/program { Language, Library }
 import ../rules/schedule { Schedule }
 import ../rules/slots { Booking, Slot, is_first_showing, no_two_start_together }
@@ -29,6 +30,9 @@ pub data Wishes {
   held: List<Booking> = [],
   // The showings that a standby may bring back outside their regular slots.
   permits: List<Permit> = [],
+  // No gap before this can help a target, and no regular slot can be served. A standby leaves it at
+  // 0, since it may be for an earlier game.
+  aired_until: Second = 0,
 }
 
 // The plan doesn't have the slot's program at any earlier time.
@@ -43,10 +47,8 @@ spec fn is_out_of_reach(slot: Slot, window: Span) -> Bool {
   slot.content is :program(_, true) or slot.span.start < window.start or window.end < slot.span.end
 }
 
-spec fn books_nothing_in_aired_time(before: Plan, after: Plan) -> Bool {
-  every booking in after.bookings {
-    booking.start >= before.aired_until() or before.bookings.has(booking)
-  }
+spec fn adds_nothing_before(second: Second, before: [Booking], after: [Booking]) -> Bool {
+  every booking in after { booking.start >= second or before.has(booking) }
 }
 
 // Keeps every program that's there.
@@ -59,10 +61,11 @@ pub fn fill(edit plan: Plan, window: Span, seed: Int) {
   }
 
   claim strays.keeps_new_episodes_to_slots((old plan).entries(), plan)
-  claim books_nothing_in_aired_time(old plan, plan)
+  claim adds_nothing_before((old plan).aired_until(), old plan.bookings, plan.bookings)
 
   entries = plan.entries()
-  fill_as_wished(edit plan, window, seed, Wishes { premieres: premieres_of(plan) })
+  wishes = Wishes { premieres: premieres_of(plan), aired_until: plan.aired_until() }
+  fill_as_wished(edit plan, plan.unaired(window), seed, wishes)
   _ = strays.remove(edit plan, entries)
 }
 
@@ -73,15 +76,20 @@ pub fn fill_as_wished(edit plan: Plan, window: Span, seed: Int, wishes: Wishes) 
     }
   }
 
+  claim adds_nothing_before(window.start, old plan.bookings, plan.bookings)
+
   booked = Set.of(plan.bookings)
   loose = trailers_beside_gaps(plan.schedule())
   release(edit plan, window, booking => loose.has(booking.start))
 
   var best = try_filling(plan, window, seed, wishes, leads[0])
   for lead in leads[1..] {
-    if flaws_of(best, window) == (0, 0) { break }
+    invariant adds_nothing_before(window.start, old plan.bookings, best.bookings)
+
+    flaws = flaws_of(best, window, aired_until: wishes.aired_until)
+    if flaws == (0, 0) { break }
     other = try_filling(copy plan, window, seed, wishes, lead)
-    if flaws_of(other, window) < flaws_of(best, window) { best = other }
+    if flaws_of(other, window, aired_until: wishes.aired_until) < flaws { best = other }
   }
 
   // The search only proposes, and a schedule doesn't know which showing was meant to be the first.
@@ -91,14 +99,20 @@ pub fn fill_as_wished(edit plan: Plan, window: Span, seed: Int, wishes: Wishes) 
 }
 
 pub fn clear(edit plan: Plan, window: Span) {
-  claim books_nothing_in_aired_time(old plan, plan)
+  claim adds_nothing_before((old plan).aired_until(), old plan.bookings, plan.bookings)
   claim every slot in (old plan).schedule().slots {
     if slot.booking() is some(booking) and booking.start < (old plan).aired_until() {
       plan.bookings.has(booking)
     }
   }
 
-  release(edit plan, window, _ => true)
+  release(edit plan, plan.unaired(window), _ => true)
+}
+
+// The pins, and the first showings that they follow, whether or not those have aired.
+pub fn pins_and_their_episodes(take plan: Plan) -> List<Booking> {
+  release(edit plan, plan.week.span(), _ => true)
+  plan.bookings
 }
 
 pub fn refill(edit plan: Plan, window: Span, seed: Int) {
@@ -110,13 +124,14 @@ pub fn refill(edit plan: Plan, window: Span, seed: Int) {
   }
 
   claim strays.keeps_new_episodes_to_slots((old plan).entries(), plan)
-  claim books_nothing_in_aired_time(old plan, plan)
+  claim adds_nothing_before((old plan).aired_until(), old plan.bookings, plan.bookings)
 
   (entries, planned) = (plan.entries(), premieres_of(plan))
-  spared = needed_by_reruns(plan, window, planned)
-  release(edit plan, window, booking => not spared.has(booking))
+  (aired_until, unaired) = (plan.aired_until(), plan.unaired(window))
+  spared = needed_by_reruns(plan, unaired, planned)
+  release(edit plan, unaired, booking => not spared.has(booking))
   kept = planned.filter(it => plan.bookings.has(it.booking))
-  fill_as_wished(edit plan, window, seed, Wishes { premieres: kept })
+  fill_as_wished(edit plan, unaired, seed, Wishes { premieres: kept, aired_until })
   _ = strays.remove(edit plan, entries)
 }
 
@@ -163,6 +178,8 @@ fn release(edit plan: Plan, window: Span, is_chosen: fn(Booking) -> Bool) {
     }
   }
 
+  claim every booking in plan.bookings { (old plan.bookings).has(booking) }
+
   schedule = plan.schedule()
   inside = schedule.slots.filter(slot => slot.span.within(window) == slot.span)
   going = Set.of(
@@ -188,6 +205,7 @@ fn release(edit plan: Plan, window: Span, is_chosen: fn(Booking) -> Bool) {
   plan.bookings = []
   for at, booking in bookings {
     invariant every done in bookings[..at] { going.has(done) or plan.bookings.has(done) }
+    invariant every kept in plan.bookings { bookings.has(kept) }
 
     if needed.swap_remove(booking.program) or not going.has(booking) { plan.bookings.push(booking) }
   }
@@ -229,14 +247,18 @@ fn is_trailer(slot: Slot, library: Library) -> Bool {
 // The regular slots are served first. But a first showing that the search places gives its series'
 // later slots another episode to rerun, so what follows one is worked out again.
 fn try_filling(take plan: Plan, window: Span, seed: Int, wishes: Wishes, lead: Int) -> Plan {
+  claim adds_nothing_before(window.start, old plan.bookings, result.bookings)
+
   var rest = window
   while rest.length() > 0 {
+    invariant adds_nothing_before(window.start, old plan.bookings, plan.bookings)
+
     booked = plan.bookings.size
     episodes = serving.episodes_for(plan, rest, wishes)
     plan.bookings.extend(episodes)
     (picks, end) = search_gaps(plan, rest, seed, wishes, lead)
     plan.bookings.truncate(booked)
-    plan.bookings.extend((episodes + picks).filter(booking => booking.start < end))
+    plan.bookings.extend((episodes + picks).filter(it => window.start <= it.start < end))
     rest.start = end
   }
 
@@ -254,7 +276,7 @@ fn search_gaps(
   schedule = plan.schedule()
   entries = listing.entries_of(schedule, plan.events)
   owed = Language.all.map(language => plan.targets.shortfall(entries, language))
-  pace = Pace(owed, schedule.gap_seconds(plan.week.span()), lead)
+  pace = Pace(owed, open_seconds(schedule, wishes.aired_until), lead)
 
   stock = Stock(
     schedule,
@@ -273,11 +295,15 @@ fn search_gaps(
 }
 
 // The seconds that are left unfilled, and then those by which the targets are out of reach.
-fn flaws_of(plan: Plan, window: Span) -> (Int, Int) {
+fn flaws_of(plan: Plan, window: Span, aired_until: Second = 0) -> (Int, Int) {
   schedule = plan.schedule()
   entries = listing.entries_of(schedule, plan.events)
   unfilled = schedule.gap_seconds(window)
-  open_elsewhere = schedule.gap_seconds(plan.week.span()) - unfilled
+  open_elsewhere = open_seconds(schedule, aired_until) - unfilled
   shortfall = targets.languages.sum(language => plan.targets.shortfall(entries, language))
   (unfilled, max(0, shortfall - open_elsewhere))
+}
+
+fn open_seconds(schedule: Schedule, aired_until: Second) -> Int {
+  schedule.gap_seconds(Span { ..schedule.week.span(), start: aired_until })
 }

@@ -74,6 +74,11 @@ pub fn Plan.aired_until(self) -> Second {
   @overruns.map(it => @new_end_of(it.occurrence)).max() else 0
 }
 
+// The part of a span that's still to air, which may be empty.
+pub fn Plan.unaired(self, span: Span) -> Span {
+  span.within(Span { start: @aired_until(), end: @week.length() })
+}
+
 // The timetable doesn't have a game that an earlier one has crowded out, so this goes by the event.
 fn Plan.new_end_of(self, game: Occurrence) -> Second {
   if not is_live(@events, game) { return 0 }

@@ -2,7 +2,7 @@
 import ../rules/ledger { Refusal }
 import ../rules/schedule { Refused }
 import ../rules/slots { Booking }
-import ../rules/week { Second, Week }
+import ../rules/week { Week }
 import ./edits { Obstacle }
 import ./plan { Plan }
 import ./serving { Hindrance, Miss }
@@ -59,6 +59,7 @@ pub fn of_overtaken_pin(plan: Plan, pin: Booking) -> Text {
 pub fn of_miss(plan: Plan, miss: Miss) -> Text {
   match miss {
     :skipped_by_the_clocks => "The clocks skip that time."
+    :aired => "That time has aired already."
     :no_episodes => "The library has no episodes of it."
     :none_new => "No new episode is left."
     :none_shown => "No episode has been shown by then."
@@ -72,16 +73,13 @@ fn of_hindrance(plan: Plan, id: Int, hindrance: Hindrance) -> Text {
   match hindrance {
     :obstacle(obstacle) => of_obstacle(plan, id, obstacle)
     :past_the_week => "it would run past the end of the week"
-    :first_shown_at(start) => "it has its first showing on {day_at_time(plan.week, start)}"
-    :too_near(start) => "that's within 3 hours of its showing on {day_at_time(plan.week, start)}"
+    :first_shown_at(start) => "it has its first showing on {wording.day_at_time(plan.week, start)}"
+    :too_near(start) =>
+      "that's within 3 hours of its showing on {wording.day_at_time(plan.week, start)}"
     :taken_by(others) => {
       programs = others.filter(other => not plan.library[other].is_trailer())
       names = programs.map(other => name_of(plan, other)).join(" and ")
       "the time is taken by {if programs.is_empty() { "trailers" } else { names }}"
     }
   }
-}
-
-fn day_at_time(week: Week, second: Second) -> Text {
-  "{week.day_at(second).label} at {wording.marked_time(week, second)}"
 }

@@ -20,6 +20,7 @@ pub type Hindrance =
 
 pub type Miss =
   | skipped_by_the_clocks
+  | aired
   | no_episodes
   | none_new
   | none_shown
@@ -31,6 +32,7 @@ pub type Miss =
 pub type Roster {
   pub readonly turns: List<Turn>,
   week: Week,
+  aired_until: Second,
   // The episodes of each series that has a slot, in order.
   series: Map<Text, Library>,
   premieres: List<Premiere>,
@@ -60,6 +62,7 @@ pub fn Roster.new(plan: Plan, wishes: Wishes, yielding: Set<Int> = Set()) -> Ros
   Roster {
     turns: all_turns,
     week: plan.week,
+    aired_until: wishes.aired_until,
     series,
     premieres: wishes.premieres,
     taken: entries
@@ -96,7 +99,7 @@ pub data Outlook { served: Int = 0, awaiting: Int = 0, missed: List<(Turn, Miss)
 // It goes by what a fill of the whole week would do now.
 pub fn outlook(plan: Plan) -> Outlook {
   var found = Outlook {}
-  wishes = Wishes { premieres: premieres.among(plan.entries()) }
+  wishes = Wishes { premieres: premieres.among(plan.entries()), aired_until: plan.aired_until() }
   var roster = Roster(plan, wishes, yielding: filler.trailers_beside_gaps(plan.schedule()))
   for at, turn in copy roster.turns {
     if turn.showing is not none {
@@ -187,8 +190,11 @@ fn Roster.rerun(self, turn: Turn, episodes: [Int]) -> Int {
 // An episode that misses a turn goes on to a later one, which mustn't then pass for the reason. So
 // a turn is first judged as the fill found it, before the later ones were served.
 fn Roster.check_first_cause(self, id: Int, turn: Turn) {
-  hindrance = @hindrance(id, turn, it => not @follows_from(turn, it)) else return
-  fail Miss.hindered(id, hindrance)
+  if @hindrance(id, turn, it => not @follows_from(turn, it)) is some(hindrance) {
+    fail Miss.hindered(id, hindrance)
+  }
+
+  if turn.start < @aired_until { fail Miss.aired }
 }
 
 fn Roster.follows_from(self, turn: Turn, booking: Booking) -> Bool {

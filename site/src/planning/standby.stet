@@ -92,8 +92,7 @@ pub fn prepare(planned: Plan, overrun: Overrun) -> Standby? {
 pub fn anchors_of(late: Plan, planned: [Entry]) -> List<Booking> {
   var plan = copy late
   _ = strays.remove(edit plan, planned)
-  filler.clear(edit plan, plan.week.span())
-  plan.bookings
+  filler.pins_and_their_episodes(plan)
 }
 
 // The turns whose episodes are in the window, but clear of every event.

@@ -35,6 +35,10 @@ pub fn marked_time(week: Week, second: Second) -> Text {
   marked(time_text(week.time_at(second)), week, second)
 }
 
+pub fn day_at_time(week: Week, second: Second) -> Text {
+  "{week.day_at(second).label} at {marked_time(week, second)}"
+}
+
 pub fn marked_exact_time(week: Week, second: Second) -> Text {
   marked(exact_time(week.time_at(second)), week, second)
 }

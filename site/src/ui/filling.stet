@@ -20,8 +20,11 @@ pub fn refill(window: Span) {
 pub fn clear(window: Span) { desk.change(plan => filler.clear(edit plan, window)) }
 
 fn report(window: Span) {
-  left = desk.schedule.gap_seconds(window)
-  if left == 0 {
+  unaired = desk.plan.unaired(window)
+  left = desk.schedule.gap_seconds(unaired)
+  if unaired.length() == 0 {
+    toasts.show("That time has aired, so it stays as it is.")
+  } else if left == 0 {
     toasts.show("Filled to the second.", kind: :success, duration: 3s)
   } else {
     toasts.show("No fit was found for {wording.amount(left)}, which stays marked as a gap.")

@@ -13,7 +13,7 @@
 }
 .toolbar .end { margin-left: auto; }
 
-.clock-change { display: block; margin: 8px 12px 4px 16px; }
+.aired-until, .clock-change { display: block; margin: 8px 12px 4px 16px; }
 .clock-change p { margin: 0; }
 .clock-change ul { max-height: 6rem; margin: 4px 0 0; padding-left: 1.2rem; overflow-y: auto; }
 

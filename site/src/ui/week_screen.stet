@@ -1,6 +1,7 @@
 // The main screen, which has the grid, the buttons that fill it, and the figures beside it.
 import icons { Icon }
 import ../planning/clock_change
+import ../planning/wording
 import ../rules/week { Second }
 import ./desk
 import ./filling
@@ -18,7 +19,7 @@ fn reveal_slot(second: Second) {
 
 pub view WeekScreen() {
   <div class="week-screen">
-    <div><Toolbar/><ClockChange/></div>
+    <div><Toolbar/><AiredUntil/><ClockChange/></div>
     <Grid
       zoom={@zoom}
       selected={@selected}
@@ -59,6 +60,20 @@ view Toolbar() {
       }
     </div>
   </div>
+}
+
+view AiredUntil() {
+  live end = desk.plan.aired_until()
+
+  if @end == 0 { return }
+
+  // The week's end would otherwise read as Sunday at 06:00.
+  when = if @end == desk.week.length() { "its end" } else { wording.day_at_time(desk.week, @end) }
+
+  <p class="alert aired-until">
+    <b>"The week has aired up to {when}."</b>
+    " Filling and clearing leave that as it is."
+  </p>
 }
 
 view ClockChange() {
