@@ -1,10 +1,11 @@
 // Libraries of thousands of programs. test/large_library.mjs times them on the built page.
-import ../fixtures { episode, plain_week }
-import ../regular_fixtures { late_by }
+import ../fixtures { episode, plain_week, trailer }
+import ../regular_fixtures { late_by, regular }
 import ../rules/program { Program }
-import ../rules/week { hour, minute }
+import ../rules/week { Day, hour, minute }
 import ./filler
 import ./plan { Plan }
+import ./regulars { RegularKind }
 import ./sample
 
 // The sample's events, targets and trailers, with drama series of 15, 30, 45 and 60 minutes in
@@ -35,4 +36,39 @@ test "thousands of episodes fill a week, and its standby, to within 2 hours" {
     expect week.schedule().refused == []
       and week.schedule().gap_seconds(plan.week.span()) < 2 * hour
   }
+}
+
+type Shape = all_lengths | all_new | regular_slots | many_trailers | no_trailers
+
+// Libraries of about 5,000 programs, each of which makes a different part of the work large.
+fn large(shape: Shape) -> Plan {
+  var plan = if shape == :all_new { with_series(5, 1000) } else { with_series(10, 500) }
+  match shape {
+    :all_lengths => for id, edit program in plan.library {
+      if program.is_trailer() { continue }
+      program.length = 20 * minute + id
+      program.is_shown_before = true
+    }
+    :all_new => for _, edit program in plan.library { program.is_shown_before = false }
+    :regular_slots => for series, hours in [10, 11, 13, 14, 16, 17, 19, 20, 22, 23] {
+      kind = RegularKind.all[series % 2]
+      plan.add_regular(regular("Sarja {series + 1}", kind, Day.all, hours))
+    }
+    :many_trailers => for i in 0..200 {
+      plan.add_program(Program { ..trailer("Promo {i}", 10 + 5 * (i % 11)), showings_left: 5 })
+    }
+    :no_trailers => plan.library.retain((_, program) => not program.is_trailer())
+  }
+
+  plan
+}
+
+// With no time limit of its own, a test is held to a count of steps, which is the same on any
+// machine.
+test "no large library makes a fill, a refill or a standby slow" {
+  var plan = large(each(Shape.all))
+  filler.fill(edit plan, plan.week.span(), 1)
+  for i in 0..plan.bookings.size by 5 { plan.bookings[i].is_pinned = true }
+  filler.refill(edit plan, plan.week.span(), 2)
+  expect late_by(plan, 120).schedule().refused == []
 }
