@@ -1,6 +1,6 @@
 // Fills, clears and refills a part of the week, which is called the window. `fill`, `clear` and
 // `refill` leave out of it what has aired.
-import ../rules/program { Language, Library }
+import ../rules/program { Language, Library, Program }
 import ../rules/schedule { Schedule }
 import ../rules/slots { Booking, Slot, is_first_showing, no_two_start_together }
 import ../rules/week { Second, Span }
@@ -213,13 +213,18 @@ fn release(edit plan: Plan, window: Span, is_chosen: fn(Booking) -> Bool) {
 
 // The ids of the episodes that have to be shown this week, ahead of these bookings.
 pub fn episodes_leading_to(bookings: [Booking], library: Library) -> Set<Int> {
-  booked = Set.of(bookings.map(booking => booking.program))
+  var latest = Map<Text, Program>()
+  for booking in bookings {
+    program = library[booking.program]
+    if program.is_shown_before or not program.is_episode() { continue }
+    edit known = latest.get_or_insert(program.title, program)
+    if known.precedes(program) { known = program }
+  }
+
   var leading = Set<Int>()
   for id, program in library {
-    if program.is_shown_before or not booked.has(id) { continue }
-    for other_id, other in library {
-      if not other.is_shown_before and other.precedes(program) { _ = leading.add(other_id) }
-    }
+    last = latest.get(program.title) else continue
+    if not program.is_shown_before and program.precedes(last) { _ = leading.add(id) }
   }
 
   leading

@@ -137,6 +137,7 @@ fn Plan.make_way_for(edit self, pin: Refused) -> List<Refused> {
   claim identical(self, Plan { ..old self, bookings: @bookings })
 
   rivals = @rivals_of(pin)
+  if rivals.is_empty() { return [] }
   rest = @bookings.filter(booking => not rivals.has(booking))
   if pins_in(Schedule(@timetable(), @library, rest)) <= pins_in(@schedule()) { return [] }
   @bookings = rest

@@ -1,5 +1,6 @@
 // Fills one gap at a time with programs, and with breaks of trailers before, between and after.
 import random
+import ../rules/program { Language }
 import ../rules/slots { Booking }
 import ../rules/week { Second, Span, hour, minute }
 import ./breaks
@@ -22,6 +23,9 @@ pub type Search {
   favorites: Map<Int, Int>,
   rng: random.Rng,
   picks: List<Pick> = [],
+  // For an hour of the week, the lengths that its trailers can add up to. Age limits and licenses
+  // change only on the hour, so this holds until a trailer's last showing is used or taken back.
+  break_lengths: Map<Int, List<Bool>> = Map(),
 }
 
 // What's been learned while looking for one exact fit.
@@ -72,7 +76,8 @@ pub fn Search.fill(edit self, gap: Span) {
 // Adds one program, and returns where it ends.
 fn Search.take_best(edit self, now: Second, end: Second) -> Second {
   mark = @picks.size
-  start = @break_to_round_time(now, end)
+  start = @round_time_after(now, end)
+  _ = @add_break(Span { start: now, end: start })
   best = @ranked(start, end).first() else {
     @take_back_to(mark)
     return now
@@ -105,17 +110,17 @@ fn Search.reaches_end(edit self, now: Second, edit attempt: Attempt) -> Bool {
   }
 
   if @add_exact_break(Span { start: now, end: attempt.end }) { return true }
-
-  mark = @picks.size
-  if @goes_on_from(@break_to_round_time(now, attempt.end), edit attempt) { return true }
-  @take_back_to(mark)
-  not attempt.is_tidy and @goes_on_from(now, edit attempt)
+  if @goes_on_from(now, @round_time_after(now, attempt.end), edit attempt) { return true }
+  not attempt.is_tidy and @goes_on_from(now, now, edit attempt)
 }
 
-fn Search.goes_on_from(edit self, start: Second, edit attempt: Attempt) -> Bool {
+// It runs a break from `now` up to `start`, and tries each program after that.
+fn Search.goes_on_from(edit self, now: Second, start: Second, edit attempt: Attempt) -> Bool {
   if attempt.tries_left == 0 or attempt.dead_ends.has(start) { return false }
   attempt.tries_left -= 1
 
+  before_break = @picks.size
+  _ = @add_break(Span { start: now, end: start })
   mark = @picks.size
   for pick in @ranked(start, attempt.end) {
     @add(pick)
@@ -123,13 +128,17 @@ fn Search.goes_on_from(edit self, start: Second, edit attempt: Attempt) -> Bool 
     @take_back_to(mark)
   }
 
+  @take_back_to(before_break)
   _ = attempt.dead_ends.add(start)
   false
 }
 
-// The programs that could start then and be over by `end`, with the best first.
+// The programs that could start then and be over by `end`, with the best first. Of those that are
+// equally long it has only the best, since the others would come to the same dead end.
 fn Search.ranked(edit self, start: Second, end: Second) -> List<Pick> {
-  var scored = List<(Int, Pick)>()
+  daypart = taste.daypart_of(@stock.week.time_at(start) / hour)
+  urgency = Language.all.map(language => @pace.appeal(language))
+  var best_by_length = Map<Int, (Int, Pick)>()
   for position, item in @stock.items {
     program = item.program
     pick = Pick { item: position, start }
@@ -140,11 +149,14 @@ fn Search.ranked(edit self, start: Second, end: Second) -> List<Pick> {
 
     if not @stock.allows(position, Span { start, end: end - left }) { continue }
 
-    points = taste.appeal(@stock, pick) + @pace.appeal(program.language) + ending_appeal(left)
-    scored.push((points + (@favorites.get(item.id) else 0) + @rng.below(30), pick))
+    points =
+      taste.appeal(@stock, pick, daypart) + urgency[Int(program.language)] + ending_appeal(left)
+    score = points + (@favorites.get(item.id) else 0) + @rng.below(30)
+    if best_by_length.get(program.length) is some((best, _)) and best >= score { continue }
+    best_by_length[program.length] = (score, pick)
   }
 
-  scored.sorted_by(((points, _)) => -points).map(((_, pick)) => pick)
+  best_by_length.values().sorted_by(((score, pick)) => (-score, pick.item)).map(((_, pick)) => pick)
 }
 
 // It's good to finish the gap, and bad to leave a scrap of it.
@@ -152,19 +164,31 @@ fn ending_appeal(seconds_left: Int) -> Int {
   if seconds_left <= longest_break { 20 } else if seconds_left < 15 * minute { -30 } else { 0 }
 }
 
-// Runs trailers up to the next five-minute mark, or else the next minute, and returns where they
-// end.
-fn Search.break_to_round_time(edit self, now: Second, end: Second) -> Second {
+// The next five-minute mark that trailers can run up to, or else the next minute, or else `now`.
+fn Search.round_time_after(edit self, now: Second, end: Second) -> Second {
   for step in [5 * minute, minute] {
     round = now.ceil_div(step) * step
-    if round < end and @add_exact_break(Span { start: now, end: round }) { return round }
+    if round < end and @can_cover(Span { start: now, end: round }) { return round }
   }
 
   now
 }
 
+// Whether trailers can fill a span exactly, if it's all in one hour. It's asked after every program
+// that's tried, and is far quicker than choosing them.
+fn Search.can_cover(edit self, span: Span) -> Bool {
+  if span.length() == 0 { return true }
+  if span.length() > longest_break or @room_for_trailers(span) < span.length() { return false }
+  if not @break_lengths.has(span.start / hour) {
+    trailers = @trailers_for(Span { ..span, end: span.start + 1 })
+    @break_lengths[span.start / hour] = breaks.totals(@lengths_of(trailers), longest_break)
+  }
+
+  @break_lengths[span.start / hour][span.length()]
+}
+
 fn Search.add_exact_break(edit self, span: Span) -> Bool {
-  if span.length() > longest_break { return false }
+  if not @can_cover(span) { return false }
   mark = @picks.size
   if @add_break(span) == span.end { return true }
   @take_back_to(mark)
@@ -174,13 +198,8 @@ fn Search.add_exact_break(edit self, span: Span) -> Bool {
 // Covers as much of the span as trailers can, starting with those that have rested the longest.
 fn Search.add_break(edit self, span: Span) -> Second {
   if span.length() == 0 { return span.end }
-  var trailers = List<Size>()
-  for position, item in @stock.items {
-    if item.program.is_trailer() and @stock.allows(position, span) { trailers.push(position) }
-  }
-
-  trailers.sort_by(position => @stock.items[position].starts.last() else 0)
-  lengths = trailers.map(position => Int(@stock.items[position].program.length))
+  trailers = @trailers_for(span).sorted_by(position => @stock.items[position].starts.last() else 0)
+  lengths = @lengths_of(trailers)
   var now = span.start
   for chosen in breaks.best_fit(lengths, @room_for_trailers(span)) {
     @add(Pick { item: trailers[chosen], start: now })
@@ -188,6 +207,14 @@ fn Search.add_break(edit self, span: Span) -> Second {
   }
 
   now
+}
+
+fn Search.trailers_for(self, span: Span) -> List<Size> {
+  @stock.trailers.filter(position => @stock.allows(position, span))
+}
+
+fn Search.lengths_of(self, positions: [Size]) -> List<Int> {
+  positions.map(position => Int(@stock.items[position].program.length))
 }
 
 // Trailers that were booked already, as on the day before, count toward a break that joins them.
@@ -202,14 +229,23 @@ fn Search.room_for_trailers(self, span: Span) -> Size {
 fn Search.add(edit self, pick: Pick) {
   @picks.push(pick)
   @stock.hand_out(pick)
+  @forget_breaks_if_spent(pick)
   @count_airtime(pick, 1)
 }
 
 fn Search.take_back_to(edit self, mark: Size) {
   while @picks.size > mark {
     pick = @picks.remove(@picks.size - 1)
+    @forget_breaks_if_spent(pick)
     @stock.take_back(pick)
     @count_airtime(pick, -1)
+  }
+}
+
+fn Search.forget_breaks_if_spent(edit self, pick: Pick) {
+  item = @stock.items[pick.item]
+  if item.program.is_trailer() and item.starts.size == item.program.showings_left {
+    @break_lengths.clear()
   }
 }
 

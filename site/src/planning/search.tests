@@ -35,6 +35,12 @@ test "a round time is given up for an exact fit" {
   expect filled(programs, lasting(0, 58)).map(((_, start)) => start) == [0, 1740]
 }
 
+test "a trailer that has run out is no longer counted on for a round time" {
+  programs = ["A", "B", "C"].map(title => show(title, 14))
+    + [Program { ..trailer("T", 60), showings_left: 1 }]
+  expect filled(programs, lasting(0, 43)).map(((_, start)) => start) == [0, 840, 900, 1740]
+}
+
 test "seconds that nothing fits are left" {
   expect filled([show("A", 59), trailer("T", 45)], lasting(0, 60)) == [("A", 0), ("T", 3540)]
   expect filled([trailer("T", 45)], lasting(0, 60)).is_empty()

@@ -12,9 +12,12 @@ import ./regulars { Regulars }
 pub data Item {
   id: Int,
   program: Program,
+  // These two are noted once, since working with dates is slow.
+  is_licensed_all_week: Bool,
+  is_license_ending: Bool,
   // The position of the first item that has this title.
   series: Size,
-  // The positions of the episodes that must have their first showings before this one does.
+  // The positions of the nearest episodes that must have their first showings before this one does.
   waits_for: List<Size>,
   // The kinds of showing that are kept for its series' regular slots.
   reserved: List<Kind>,
@@ -29,6 +32,8 @@ pub data Pick { item: Size, start: Second }
 pub type Stock {
   pub readonly week: Week,
   pub readonly items: List<Item>,
+  // The positions of the items that are trailers.
+  pub readonly trailers: List<Size>,
   series_starts: List<List<Second>>,
   pinned_starts: Set<Second>,
   // The trailers that have been handed out, from each one's start to its end, and back.
@@ -46,14 +51,19 @@ pub fn Stock.new(
 ) -> Stock {
   ids = schedule.library.keys()
   programs = schedule.library.values()
+  (week, sunday) = (schedule.week, schedule.week.date_of(:sunday))
+  waits = waits_among(programs)
   var items = List<Item>(), positions = Map<Int, Size>(), series = Map<Text, Size>()
   for position, program in programs {
     positions[ids[position]] = position
     items.push(Item {
       id: ids[position],
       program,
+      is_licensed_all_week: program.licensed_from <= week.monday
+        and sunday < program.licensed_until,
+      is_license_ending: program.licensed_until <= sunday,
       series: series.get_or_insert(program.title, position),
-      waits_for: episodes_before(position, programs),
+      waits_for: waits[position],
       reserved: regulars.kinds_for(program, regular_slots),
     })
   }
@@ -69,8 +79,9 @@ pub fn Stock.new(
 
   bookings = schedule.bookings() + held
   var stock = Stock {
-    week: schedule.week,
+    week,
     items,
+    trailers: positions.values().filter(position => programs[position].is_trailer()),
     series_starts: List.filled(ids.size, []),
     pinned_starts: Set.of(bookings.filter(it => it.is_pinned).map(it => it.start)),
   }
@@ -83,18 +94,29 @@ pub fn Stock.new(
   stock
 }
 
-// An episode that a later one has overtaken waits for itself, and so is never in turn.
-fn episodes_before(position: Size, programs: [Program]) -> List<Size> {
-  program = programs[position]
-  if program.is_shown_before or not program.is_episode() { return [] }
-
-  var before = List<Size>()
-  for other_position, other in programs {
-    if other.is_shown_before and program.precedes(other) { return [position] }
-    if not other.is_shown_before and other.precedes(program) { before.push(other_position) }
+// What each program waits for. A new episode waits only for the new one before it, which waits for
+// the rest. One that a later episode has overtaken waits for itself, and so is never in turn.
+fn waits_among(programs: [Program]) -> List<List<Size>> {
+  var series = Map<Text, List<Size>>()
+  for position, program in programs {
+    if program.is_episode() { series.get_or_insert(program.title, []).push(position) }
   }
 
-  before
+  var waits = List<List<Size>>.filled(programs.size, [])
+  for _, positions in series {
+    episodes = positions.sorted_by(it => programs[it].episode else 0)
+    last_out = episodes.last_where(it => programs[it].is_shown_before)
+    var before = List<Size>(), alike = List<Size>()
+    for position in episodes.filter(it => not programs[it].is_shown_before) {
+      program = programs[position]
+      if alike.any(it => programs[it].precedes(program)) { before = replace(edit alike, []) }
+      alike.push(position)
+      is_overtaken = last_out is some(out) and program.precedes(programs[out])
+      waits[position] = if is_overtaken { [position] } else { before }
+    }
+  }
+
+  waits
 }
 
 // Whether the rules let an item be on the air for the whole of a span.
@@ -102,7 +124,7 @@ pub fn Stock.allows(self, position: Size, span: Span, is_pinned: Bool = false) -
   item = @items[position]
   item.starts.size < item.program.showings_left
     and item.program.is_late_enough_for(@week, span)
-    and item.program.is_licensed_for(@week, span)
+    and (item.is_licensed_all_week or item.program.is_licensed_for(@week, span))
     and item.waits_for.all(earlier => @items[earlier].is_out_by(span.start))
     and @spares_premiere(item, Booking { program: item.id, start: span.start, is_pinned })
     and (is_pinned or not item.is_reserved_at(span.start))

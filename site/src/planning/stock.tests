@@ -26,6 +26,14 @@ test "an episode that has been overtaken is never in turn" {
   expect not stock_of([episode("Routa", 1, 30), second], []).allows(0, lasting(0, 30))
 }
 
+test "nor are those that follow it, however the library is ordered" {
+  series = [5, 1, 4, 2].map(n => Program { ..episode("Routa", n, 30), is_shown_before: n == 2 })
+  expect not stock_of(series, []).allows(each(0, 1, 2), lasting(0, 30))
+
+  stock = stock_of([series[0], series[2], series[3]], [])
+  expect stock.allows(1, lasting(0, 30)) and not stock.allows(0, lasting(0, 30))
+}
+
 test "a trailer that's taken back is no longer part of a break" {
   var stock = stock_of([trailer("Ident", 60)], [Booking { program: 1, start: 0 }])
   stock.hand_out(Pick { item: 0, start: 60 })

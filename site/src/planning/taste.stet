@@ -4,9 +4,9 @@ import ../rules/program { Genre, Language }
 import ../rules/week { hour, minute }
 import ./stock { Pick, Stock }
 
-type Daypart = morning | daytime | teatime | prime | late
+pub type Daypart = morning | daytime | teatime | prime | late
 
-table daypart_of(hour_of_day: Int) -> Daypart {
+pub table daypart_of(hour_of_day: Int) -> Daypart {
   6..=9   => :morning
   10..=15 => :daytime
   16..=17 => :teatime
@@ -30,10 +30,9 @@ table suitability(genre: Genre, daypart: Daypart) -> Int {
   _                    | _                           => 0
 }
 
-pub fn appeal(stock: Stock, pick: Pick) -> Int {
+pub fn appeal(stock: Stock, pick: Pick, daypart: Daypart) -> Int {
   item = stock.items[pick.item]
   program = item.program
-  daypart = daypart_of(stock.week.time_at(pick.start) / hour)
   var points = suitability(program.genre, daypart) + variety(stock, pick)
 
   // First showings are saved for the evening, unless they're for children.
@@ -42,7 +41,7 @@ pub fn appeal(stock: Stock, pick: Pick) -> Int {
   }
 
   // A showing that isn't used before the license ends is lost.
-  if program.licensed_until <= stock.week.date_of(:sunday) { points += 30 }
+  if item.is_license_ending { points += 30 }
 
   // Short programs are kept for the corners that nothing else fits.
   points + min(program.length / minute, 30) - 15 * item.starts.size
