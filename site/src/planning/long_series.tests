@@ -38,6 +38,12 @@ test "thousands of episodes fill a week, and its standby, to within 2 hours" {
   }
 }
 
+test "a fill that starts badly gets a fresh try" {
+  var plan = with_series(20, 100)
+  filler.fill(edit plan, plan.week.span(), 107)
+  expect plan.schedule().gap_seconds(plan.week.span()) < 2 * hour
+}
+
 type Shape = all_lengths | all_new | regular_slots | many_trailers | no_trailers
 
 // Libraries of about 5,000 programs, each of which makes a different part of the work large.
