@@ -82,13 +82,16 @@ pub fn fill_as_wished(edit plan: Plan, window: Span, seed: Int, wishes: Wishes) 
   loose = trailers_beside_gaps(plan.schedule())
   release(edit plan, window, booking => loose.has(booking.start))
 
-  var best = try_filling(plan, window, seed, wishes, leads[0])
+  var best = try_filling(plan, window, seed, wishes, leads[0]), next_seed = seed
   for lead in leads[1..] {
     invariant adds_nothing_before(window.start, old plan.bookings, best.bookings)
 
     flaws = flaws_of(best, window, aired_until: wishes.aired_until)
     if flaws == (0, 0) { break }
-    other = try_filling(copy plan, window, seed, wishes, lead)
+    other = try_filling(copy plan, window, next_seed, wishes, lead)
+
+    // Where pressing harder makes no difference, the same seed would only repeat a bad fit.
+    if other.bookings == best.bookings { next_seed = seed +% 1 }
     if flaws_of(other, window, aired_until: wishes.aired_until) < flaws { best = other }
   }
 
