@@ -1,10 +1,12 @@
 // A pin that the overrun doesn't reach keeps its time, though it has to wait for an episode that
 // the overrun does push out.
+import random
 import ../fixtures { at, episode, show }
 import ../regular_fixtures { evenings, late_by, showings, with_game }
 import ../rules/program { Program }
 import ../rules/slots { Booking }
 import ./plan { Plan }
+import ./weekends { Weekend, of_each_kind, with_regular_slots }
 
 // Routa 1 follows Saturday's game, and Routa 2 is pinned on Sunday at 21:00.
 fn routa_weekend() -> Plan {
@@ -26,4 +28,62 @@ test "and isn't given up for a film that would fit exactly" {
   var plan = routa_weekend()
   plan.add_program(Program { ..show("Film", each(180, 240)), is_shown_before: true })
   expect showings(late_by(plan, 90)) == ["Sun 18:00 new 1", "Sun 21:00 new 2, pinned"]
+}
+
+// The later episodes are often pinned, and other showings are taken off to leave room around them.
+fn with_pinned_episodes(take weekend: Weekend, seed: Int) -> Weekend {
+  var rng = random.new(seed)
+  for edit booking in weekend.plan.bookings {
+    number = weekend.plan.library[booking.program].episode else continue
+    booking.is_pinned = rng.chance(if number > 1 { 0.5 } else { 0.2 })
+  }
+
+  library = copy weekend.plan.library
+  weekend.plan.bookings.retain(it => library[it.program].is_episode() or rng.chance(0.7))
+  weekend
+}
+
+fn weekends_of(seed: Int) -> List<Weekend> {
+  usual = of_each_kind(seed) + [with_regular_slots(seed, :tuesday)]
+  usual + usual.map(it => with_pinned_episodes(it, seed))
+}
+
+// The pins that have to keep their times. It goes by the standby's schedule, and none of its code.
+fn pins_in_order(planned: Plan, late: Plan) -> List<Booking> {
+  slots = late.schedule().slots
+  planned.schedule().bookings().filter(pin => {
+    (program, span) = (planned.library[pin.program], planned.span_of(pin))
+    pin.is_pinned
+      and not slots.any(it => it.content is :event(_) and it.span.overlaps(span))
+      and planned.library.all((id, other) => {
+        other.is_shown_before
+          or not other.precedes(program)
+          or slots.any(it => it.shows(id) and it.span.end <= pin.start)
+      })
+  })
+}
+
+// Returns how many of them would have been out of order, if the standby had moved nothing.
+fn check_pins(weekend: Weekend) -> Int {
+  late = weekend.standby().plan
+  (pins, kept) = (pins_in_order(weekend.plan, late), late.schedule().bookings())
+  expect pins.filter(pin => not kept.has(pin)) == [] and late.schedule().refused == []
+
+  left_alone = Plan { ..weekend.plan, overruns: late.overruns }.schedule().bookings()
+  pins.count(pin => not left_alone.has(pin))
+}
+
+test "a pin that isn't reached keeps its time, if the episodes that it follows air ahead of it" {
+  set_time_limit(120s)
+  for weekend in weekends_of(each(0..600)) { _ = check_pins(weekend) }
+}
+
+test "many of those pins did have to wait" {
+  set_time_limit(120s)
+  expect List.filled_by(100, seed => weekends_of(seed).sum(check_pins)).sum() >= 50
+}
+
+test "and so it is on any other weekend" (seed: Int) {
+  set_time_limit(120s)
+  for weekend in weekends_of(seed) { _ = check_pins(weekend) }
 }
