@@ -21,7 +21,12 @@ pub fn save_pins(edit plan: Plan, displaced: [Booking], wishes: Wishes, window: 
 }
 
 // The displaced first showings that a pin has to follow.
-fn missing_before(pin: Booking, displaced: [Booking], plan: Plan, window: Span) -> List<Booking> {
+pub fn missing_before(
+  pin: Booking,
+  displaced: [Booking],
+  plan: Plan,
+  window: Span,
+) -> List<Booking> {
   var needed = filler.episodes_leading_to([pin], plan.library)
   for booking in plan.bookings {
     if booking.start < max(pin.start, window.end) { _ = needed.swap_remove(booking.program) }
@@ -32,7 +37,8 @@ fn missing_before(pin: Booking, displaced: [Booking], plan: Plan, window: Span) 
     .map(it => Booking { ..it, is_pinned: false })
 }
 
-fn with_placed(take plan: Plan, bookings: [Booking], wishes: Wishes, window: Span) -> Plan? {
+// Returns none unless the window has room for them all.
+pub fn with_placed(take plan: Plan, bookings: [Booking], wishes: Wishes, window: Span) -> Plan? {
   for booking in bookings {
     plan.bookings.push(Booking { ..booking, start: try start_for(booking, plan, wishes, window) })
   }

@@ -14,6 +14,7 @@ import ./premieres
 import ./rescue
 import ./strays
 import ./turns { Turn }
+import ./waiting_pins
 
 // The same week always gets the same standby, so that one can be kept by its overrun alone.
 const seed = 1
@@ -54,6 +55,7 @@ pub fn prepare(planned: Plan, overrun: Overrun) -> Standby? {
 
   entries = planned.entries()
   anchors = anchors_of(late, entries)
+  waiting = waiting_pins.of(late, anchors)
   served = turns.of(planned, entries).filter(turn => turn.showing is not none)
   returns = returns_after(game, planned, late)
   var attempts = List<(Cost, Standby)>()
@@ -75,14 +77,20 @@ pub fn prepare(planned: Plan, overrun: Overrun) -> Standby? {
         }
 
         tactic = Tactic { are_pins_first, is_punctual }
-        standby = Standby { plan: rearranged(copy plan, entries, served, window, tactic), window }
-        cost = cost_of(standby, entries, anchors, served, spared)
+        var pins = copy waiting
+        tried = rearranged(copy plan, entries, served, edit pins, window, tactic)
+        standby = Standby { plan: tried, window }
+        cost = Cost {
+          ..cost_of(standby, entries, anchors, served, spared),
+          later_pins_put_back: waiting.count(it => it.start >= end and not pins.has(it)),
+        }
+
         if cost == Cost {} { return standby }
         attempts.push((cost, standby))
       }
     }
 
-    if attempts.any(((cost, _)) => cost.pins_moved == 0 and cost.pins_lost == 0) { break }
+    if attempts.any(((cost, _)) => cost.spares_the_pins()) { break }
   }
 
   attempts.min_by(((cost, _)) => cost)?.1
@@ -127,10 +135,12 @@ fn returns_after(game: Span, planned: Plan, late: Plan) -> List<Second> {
 
 data Tactic { are_pins_first: Bool, is_punctual: Bool }
 
+// It takes the waiting pins that it puts back out of `pins`.
 fn rearranged(
   take plan: Plan,
   planned: [Entry],
   served: [Turn],
+  edit pins: List<Booking>,
   window: Span,
   tactic: Tactic,
 ) -> Plan {
@@ -165,7 +175,7 @@ fn rearranged(
   later = Wishes { ..wishes, held: [], permits: [] }
   taken_off = held_up.serve_afresh(edit plan, planned, served, window, later)
   refused = plan.settle().map(it => it.booking)
-  fill_in_for((refused + left_open_by(taken_off, plan)).sorted_by(it => it.start), edit plan, later)
+  make_up_for(refused + left_open_by(taken_off, plan), edit plan, edit pins, planned, later, window)
   pin_again(edit plan, planned.filter_map(entry => entry.booking()), window)
   _ = strays.remove(edit plan, planned)
   plan
@@ -223,7 +233,7 @@ fn pin_again(edit plan: Plan, planned: [Booking], window: Span) {
   }
 }
 
-fn is_first_showing(showing: Booking, bookings: [Booking], library: Library) -> Bool {
+pub fn is_first_showing(showing: Booking, bookings: [Booking], library: Library) -> Bool {
   program = library[showing.program]
   not (program.is_shown_before or program.is_trailer())
     and not bookings.any(it => it.is_ahead_of(showing))
@@ -237,6 +247,32 @@ fn left_open_by(taken_off: [Booking], plan: Plan) -> List<Booking> {
     open = gaps.filter(gap => gap.overlaps(plan.span_of(booking)))
     open.map(gap => Booking { ..booking, start: max(booking.start, gap.start) })
   })
+}
+
+// The waiting pins get their times back before the lost time is filled. That may bring more of them
+// into order, so it goes on until no other comes back.
+fn make_up_for(
+  take lost: List<Booking>,
+  edit plan: Plan,
+  edit pins: List<Booking>,
+  planned: [Entry],
+  wishes: Wishes,
+  window: Span,
+) {
+  bookings = planned.filter_map(entry => entry.booking())
+  loop {
+    waiting = pins.size
+    rivals = waiting_pins.put_back(edit plan, edit pins, bookings, wishes, window)
+    if pins.size < waiting {
+      followers = planned.filter(entry => entry.booking() is some(booking) and lost.has(booking))
+      delays.restore(edit plan, followers, [])
+      lost = left_open_by(lost + rivals, plan)
+    }
+
+    if lost.is_empty() { return }
+    fill_in_for(lost.sorted_by(it => it.start), edit plan, wishes)
+    lost = []
+  }
 }
 
 // Where a later episode has had to go, the one that it waited for can often take its place.
@@ -253,6 +289,8 @@ fn fill_in_for(lost: [Booking], edit plan: Plan, take wishes: Wishes) {
 data Cost {
   pins_moved: Int = 0,
   pins_lost: Int = 0,
+  // It's better to keep the episodes that those follow inside the window.
+  later_pins_put_back: Int = 0,
   spared_slots_missed: Int = 0,
   seconds_unfilled: Int = 0,
   later_changes: Int = 0,
@@ -262,6 +300,8 @@ data Cost {
 }
 
 Cost is Ordered
+
+fn Cost.spares_the_pins(self) -> Bool { @pins_moved + @pins_lost + @later_pins_put_back == 0 }
 
 fn cost_of(
   standby: Standby,

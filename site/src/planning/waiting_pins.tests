@@ -30,6 +30,40 @@ test "and isn't given up for a film that would fit exactly" {
   expect showings(late_by(plan, 90)) == ["Sun 18:00 new 1", "Sun 21:00 new 2, pinned"]
 }
 
+test "the episodes before the pin make room, and those after it stay" {
+  var plan = routa_weekend()
+  plan.add_program(episode("Routa", 3, 60))
+  plan.add_program(episode("Routa", 4, 30))
+  plan.bookings = [
+    Booking { program: 1, start: at(:saturday, 20) },
+    Booking { program: 2, start: at(:sunday, 18) },
+    Booking { program: 6, start: at(:sunday, 20), is_pinned: true },
+    Booking { program: 7, start: at(:sunday, 21, minutes: 30) },
+  ]
+
+  expect showings(late_by(plan, 90))
+    == ["Sun 18:00 new 1", "Sun 19:00 new 2", "Sun 20:00 new 3, pinned", "Sun 21:30 new 4"]
+}
+
+test "the rest of the time that another series has freed is filled" {
+  var plan = routa_weekend()
+  plan.library[1].length = 40 * 60
+  plan.add_program(episode("Kaamos", 1, 60))
+  plan.add_program(episode("Kaamos", 2, 60))
+  plan.add_program(Program { ..show("Short", 20), licensed_from: plan.week.date_of(:sunday) })
+  plan.bookings[1].start = at(:sunday, 19)
+  plan.bookings.push(Booking { program: 6, start: at(:saturday, 21) })
+  plan.bookings.push(Booking { program: 7, start: at(:sunday, 18) })
+  expect showings(late_by(plan, 120))
+    == ["Sun 18:00 new 1", "Sun 18:40 Short", "Sun 19:00 new 2, pinned"]
+}
+
+test "a pin still gives way to an episode that has no room ahead of it" {
+  var plan = routa_weekend()
+  plan.bookings[1].start = at(:sunday, 18, minutes: 30)
+  expect showings(late_by(plan, 90)) == ["Sun 18:00 new 1", "Sun 19:00 new 2, pinned"]
+}
+
 // The later episodes are often pinned, and other showings are taken off to leave room around them.
 fn with_pinned_episodes(take weekend: Weekend, seed: Int) -> Weekend {
   var rng = random.new(seed)
@@ -76,6 +110,12 @@ fn check_pins(weekend: Weekend) -> Int {
 test "a pin that isn't reached keeps its time, if the episodes that it follows air ahead of it" {
   set_time_limit(120s)
   for weekend in weekends_of(each(0..600)) { _ = check_pins(weekend) }
+}
+
+test "a pin that was saved at such a pin's time is given another" {
+  weekend = weekends_of(205)[7]
+  expect weekend.standby().plan.bookings.count(it => it.is_pinned)
+    == weekend.plan.bookings.count(it => it.is_pinned)
 }
 
 test "many of those pins did have to wait" {
