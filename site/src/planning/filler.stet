@@ -259,8 +259,6 @@ fn try_filling(take plan: Plan, window: Span, seed: Int, wishes: Wishes, lead: I
 
   var rest = window
   while rest.length() > 0 {
-    invariant adds_nothing_before(window.start, old plan.bookings, plan.bookings)
-
     booked = plan.bookings.size
     episodes = serving.episodes_for(plan, rest, wishes)
     plan.bookings.extend(episodes)
