@@ -1,5 +1,8 @@
 # Reviews
 
+Bugs 1, 4, 5 and 7 below have since been fixed, and so have the refill that rewrote what had aired under
+a standby, and the freeze with long series. The rest still stands.
+
 ## 9 January 2027, at 1a6d1e6
 
 I drove the built page in Chromium: odd titles and numbers, broken plan files, a full store, two tabs,
