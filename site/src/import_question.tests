@@ -1,7 +1,7 @@
 // No import gives rights back, or changes a running time, until the scheduler has agreed.
 import test_tabs { BrowserTab, css, open_tab, wait }
 import ./fixtures { at, date, library_of, plain_week, show }
-import ./page_fixtures { downloaded_lines, open_with }
+import ./page_fixtures { close_week, downloaded_lines, open_with }
 import ./planning/library_sheet
 import ./planning/plan { Plan }
 import ./rules/program { Program }
@@ -48,9 +48,7 @@ fn import_last_weeks_export() -> BrowserTab {
   tab = open_with(plan)
   tab.click("Library")
   file = exported(tab)
-  tab.click(css("#week-menu"))
-  tab.click("Close this week and start the next…")
-  tab.click("Start the next week")
+  close_week(tab)
   import_file(tab, file)
   tab
 }

@@ -1,4 +1,5 @@
-// Opens the page on a plan that's small enough to check by hand.
+// What the tests of the page share: plans that are small enough to check by hand, and the steps
+// that many of those tests take.
 import json
 import test_tabs { BrowserTab, css, open_tab }
 import ./fixtures { at, episode, event, plain_week, show, trailer }
@@ -16,6 +17,23 @@ pub fn open_with(plan: Plan) -> BrowserTab {
   // Short blocks have no room for their names at the first zoom.
   tab.click("Closest")
   tab
+}
+
+pub fn open_and_fill(plan: Plan) -> BrowserTab {
+  tab = open_with(plan)
+  tab.click("Fill the gaps")
+  tab
+}
+
+// Runs a command from the menu under the week's name.
+pub fn choose(tab: BrowserTab, command: Str) {
+  tab.click(css("#week-menu"))
+  tab.click(command)
+}
+
+pub fn close_week(tab: BrowserTab) {
+  choose(tab, "Close this week and start the next…")
+  tab.click("Start the next week")
 }
 
 // Only Monday from 19:00 to 21:00 is open, and there's just one set of things that fills it.
@@ -49,6 +67,13 @@ pub fn feed(title: Str, days: [Day], starts: Int = 0, hours: Int = 1) -> Event {
 // The labels of a day's blocks, apart from its feeds.
 pub fn blocks(tab: BrowserTab, day: Day) -> List<Text> {
   tab.texts(css("[aria-label={day.label}] .block:not(.feed) b"))
+}
+
+// The blocks that the grid marks as serving a regular slot.
+pub fn regular_showings(tab: BrowserTab) -> List<Text> {
+  Day.all.flat_map(
+    day => tab.texts(css("[aria-label={day.label}] .regular")).map(it => "{day.short} {it}")
+  )
 }
 
 pub fn downloaded_lines(tab: BrowserTab) -> List<Text> {

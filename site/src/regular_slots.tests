@@ -1,27 +1,14 @@
 // What the Week screen says about regular slots.
-import test_tabs { BrowserTab, css, role }
+import test_tabs { BrowserTab, css }
 import ./fixtures { at, date, show, trailer, week_of }
-import ./page_fixtures { open_with }
+import ./page_fixtures { close_week, open_and_fill, open_with, regular_showings }
 import ./planning/plan { Plan }
 import ./regular_fixtures {
   arkisto, closed, filled, regular, routa, routa_with_reruns, with_film, with_game,
 }
 import ./rules/slots { Booking }
-import ./rules/week { Day }
 
 with test_tabs
-
-fn open_and_fill(plan: Plan) -> BrowserTab {
-  tab = open_with(plan)
-  tab.click("Fill the gaps")
-  tab
-}
-
-fn marked(tab: BrowserTab) -> List<Text> {
-  Day.all.flat_map(
-    day => tab.texts(css("[aria-label={day.label}] .regular")).map(it => "{day.short} {it}")
-  )
-}
 
 fn counts(tab: BrowserTab) -> Text { tab.texts(css(".regulars p")).join("") }
 
@@ -30,20 +17,14 @@ fn missed(tab: BrowserTab) -> List<Text> {
   tab.texts(css(".missed li > *")).chunks(2).map(it => "{it[0].first_bytes(3)} {it[1]}")
 }
 
-fn close_week(tab: BrowserTab) {
-  tab.click(css("#week-menu"))
-  tab.click("Close this week and start the next…")
-  tab.click("Start the next week")
-}
-
 test "slots are counted until they're filled, then marked, and missed once the series is over" {
   tab = open_and_fill(routa())
   expect counts(tab) == "3 served · 0 awaiting a fill · 0 missed"
   close_week(tab)
   expect counts(tab) == "0 served · 3 awaiting a fill · 0 missed"
-  expect marked(tab) == [] and missed(tab) == []
+  expect regular_showings(tab) == [] and missed(tab) == []
   tab.click("Fill the gaps")
-  expect marked(tab)
+  expect regular_showings(tab)
     == ["Mon Routa, ep. 4 20:00 NEW", "Wed Routa, ep. 5 20:00 NEW", "Fri Routa, ep. 6 20:00 NEW"]
   close_week(tab)
   expect missed(tab) == ["Mon", "Wed", "Fri"].map(day => "{day} No new episode is left.")
@@ -84,7 +65,7 @@ test "a first showing that she has placed later is the reason, and isn't marked"
   tab = open_and_fill(with_spares(Plan { ..routa(), bookings }, each(0, 60)))
   expect missed(tab)
     == ["Mon Routa, ep. 1 can't go there: it has its first showing on Tuesday at 18:00."]
-  expect marked(tab) == ["Wed Routa, ep. 2 20:00 NEW", "Fri Routa, ep. 3 20:00 NEW"]
+  expect regular_showings(tab) == ["Wed Routa, ep. 2 20:00 NEW", "Fri Routa, ep. 3 20:00 NEW"]
 }
 
 test "so is a program that a fill has kept, until a refill" {
@@ -105,7 +86,7 @@ test "a stray trailer is in the way only if it's pinned" {
   tab = open_with(plan)
   expect missed(tab).size == Int(is_pinned)
   tab.click("Fill the gaps")
-  expect missed(tab).size == Int(is_pinned) and marked(tab).size == 3 - Int(is_pinned)
+  expect missed(tab).size == Int(is_pinned) and regular_showings(tab).size == 3 - Int(is_pinned)
 }
 
 test "reruns are missed for want of a first showing, a showing to spare or a license" {
@@ -126,7 +107,7 @@ test "a rerun that waits is still the one that was due, when the next slot has i
   tab = open_and_fill(plan)
   expect missed(tab)
     == ["Mon Arkisto, ep. 2 can't go there: it would run into Film, which is pinned."]
-  expect marked(tab)[0] == "Tue Arkisto, ep. 2 19:00"
+  expect regular_showings(tab)[0] == "Tue Arkisto, ep. 2 19:00"
 }
 
 test "the other reasons" {
@@ -162,7 +143,7 @@ test "a delayed episode is marked once its standby is on air, and its slot isn't
   expect tab.texts(css(".changes small"))[1..] == ["Mon 20:00 → Mon 21:00"]
   tab.click("It ran long: put on air")
   tab.reload()
-  expect marked(tab)[0] == "Mon Routa, ep. 1 21:00 NEW" and missed(tab) == []
+  expect regular_showings(tab)[0] == "Mon Routa, ep. 1 21:00 NEW" and missed(tab) == []
 }
 
 test "What changes covers each day that a dropped episode touches" {

@@ -2,7 +2,7 @@
 import json
 import test_tabs { BrowserTab, TestFile, css, open_tab, role, wait }
 import ./fixtures { at, plain_week, show, week_of }
-import ./page_fixtures { blocks, open_with }
+import ./page_fixtures { blocks, choose, close_week, open_and_fill, open_with, regular_showings }
 import ./planning/plan { Plan }
 import ./planning/plan_file
 import ./planning/sample
@@ -11,11 +11,6 @@ import ./rules/slots { Booking }
 import ./rules/week { Day }
 
 with test_tabs
-
-fn choose(tab: BrowserTab, command: Str) {
-  tab.click(css("#week-menu"))
-  tab.click(command)
-}
 
 fn exported(tab: BrowserTab) -> TestFile {
   choose(tab, "Export the plan")
@@ -38,25 +33,7 @@ fn import_into_empty_channel(tab: BrowserTab, file: TestFile) {
   import_file(tab, file.body)
 }
 
-fn close_week(tab: BrowserTab) {
-  choose(tab, "Close this week and start the next…")
-  tab.click("Start the next week")
-}
-
-fn open_and_fill(plan: Plan) -> BrowserTab {
-  tab = open_with(plan)
-  tab.click("Fill the gaps")
-  tab
-}
-
 fn go_to(tab: BrowserTab, screen: Str) { tab.click(role(:tab, screen)) }
-
-// The showings that serve regular slots.
-fn episodes(tab: BrowserTab) -> List<Text> {
-  Day.all.flat_map(
-    day => tab.texts(css("[aria-label={day.label}] .regular")).map(it => "{day.short} {it}")
-  )
-}
 
 const first_three: List<Text> = [
   "Mon Routa, ep. 1 20:00 NEW",
@@ -84,7 +61,7 @@ test "an import replaces the plan, shows its week, and is one step to undo" {
 
   import_file(tab, file.body)
   expect tab.is_visible("Imported the plan for Week 2 · 11 Jan – 17 Jan 2027.")
-  expect episodes(tab) == first_three and tab.value("Swedish target in hours") == "0.0"
+  expect regular_showings(tab) == first_three and tab.value("Swedish target in hours") == "0.0"
   expect tab.count(css(".losses")) == 0
   tab.press("ctrl+z")
   expect blocks(tab, :friday) == ["Gap"] and tab.value("Swedish target in hours") == "5.0"
@@ -131,7 +108,7 @@ test "a plan from before the week was closed gives no rights back until she agre
 
   import_file(tab, file.body)
   tab.click("Import the file")
-  expect tab.is_visible("Week 2 · 11 Jan – 17 Jan 2027") and episodes(tab) == first_three
+  expect tab.is_visible("Week 2 · 11 Jan – 17 Jan 2027") and regular_showings(tab) == first_three
   tab.press("ctrl+z")
   expect tab.stored(:local, "plan") == before
 }
@@ -215,7 +192,7 @@ test "a standby that's on air still is, and so is one that's kept" {
   }
 
   import_into_empty_channel(tab, exported(tab))
-  expect episodes(tab) == ["Mon Routa, ep. 1 21:00 NEW"] + first_three[1..]
+  expect regular_showings(tab) == ["Mon Routa, ep. 1 21:00 NEW"] + first_three[1..]
   expect tab.texts(css(".regulars p")) == ["3 served · 0 awaiting a fill · 0 missed"]
   go_to(tab, "Standby")
   expect tab.texts(css(".games small")) == ["Monday 18:00–21:00", "Saturday 18:00–20:00"]
@@ -236,7 +213,7 @@ test "another browser goes on from a week that's been closed" {
   expect other.texts(css("#week-menu")) == ["Week 3 · 18 Jan – 24 Jan 2027"]
   expect Day.all.all(day => blocks(other, day) == ["Gap"])
   other.click("Fill the gaps")
-  expect episodes(other)
+  expect regular_showings(other)
     == ["Mon Routa, ep. 4 20:00 NEW", "Wed Routa, ep. 5 20:00 NEW", "Fri Routa, ep. 6 20:00 NEW"]
 }
 
@@ -273,7 +250,7 @@ test "what she adds after an import takes nothing's place" {
   slot = [("Series", "Routa"), ("Starts", "19:00")]
   expect add(tab, "Regular slots", "Add a regular slot", slot, day: "Sun") == 2
   go_to(tab, "Week")
-  expect episodes(tab) == first_three
+  expect regular_showings(tab) == first_three
 }
 
 test "another tab's change withdraws the question, and that tab follows an import" {

@@ -1,22 +1,12 @@
 // A dialog is left open in one tab, while the plan is changed in another.
 import json
-import test_tabs { BrowserTab, css, open_tab, role }
+import test_tabs { BrowserTab, open_tab, role }
 import ../fixtures { plain_week }
-import ../page_fixtures { downloaded_lines, open_with, series_evening }
+import ../page_fixtures { choose, close_week, downloaded_lines, open_with, series_evening }
 import ../planning/plan { Plan }
 import ../rules/slots { Booking }
 
 with test_tabs
-
-fn choose(tab: BrowserTab, command: Str) {
-  tab.click(css("#week-menu"))
-  tab.click(command)
-}
-
-fn close_week(tab: BrowserTab) {
-  choose(tab, "Close this week and start the next…")
-  tab.click("Start the next week")
-}
 
 fn press_if_offered(tab: BrowserTab, control: Str) {
   if tab.count(control) > 0 and not tab.is_disabled(control) { tab.press_in(control, "enter") }

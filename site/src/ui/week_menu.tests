@@ -1,23 +1,17 @@
 import test_tabs { BrowserTab, css }
 import ../fixtures { at, date, library_of, plain_week, show }
-import ../page_fixtures { blocks, downloaded_lines, open_with, series_evening }
+import ../page_fixtures { blocks, choose, close_week, downloaded_lines, open_with, series_evening }
 import ../rules/program { Program }
 import ../rules/slots { Booking }
 
 with test_tabs
-
-fn choose(tab: BrowserTab, command: Str) {
-  tab.click(css("#week-menu"))
-  tab.click(command)
-}
 
 test "closing a week uses up its showings, and drops its games" {
   var plan = series_evening()
   plan.bookings[1].program = 8
   if edit plan.events.get(4) is some(event) { event.kind = :live }
   tab = open_with(plan)
-  choose(tab, "Close this week and start the next…")
-  tab.click("Start the next week")
+  close_week(tab)
   expect tab.is_visible("Week 3 · 18 Jan – 24 Jan 2027") and blocks(tab, :monday) == ["Gap"]
   tab.click("Library")
   tab.click("Export CSV")
