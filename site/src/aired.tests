@@ -2,9 +2,10 @@
 import test_tabs { BrowserTab, css }
 import ./fixtures { at, event, plain_week, show }
 import ./page_fixtures { blocks, downloaded_lines, open_with }
+import ./plan_fixtures { evenings, with_game }
 import ./planning/plan { Plan }
 import ./planning/sample
-import ./regular_fixtures { evenings, regular, routa, with_game }
+import ./regular_fixtures { regular, routa }
 import ./rules/slots { Booking }
 import ./rules/week { Day }
 

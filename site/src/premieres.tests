@@ -1,7 +1,8 @@
 // Only the scheduler's own hand turns a first showing into a rerun.
 import test_tabs { BrowserTab, css }
-import ./fixtures { at, event, plain_week, show }
+import ./fixtures { at, plain_week, show }
 import ./page_fixtures { blocks, feed, open_with }
+import ./plan_fixtures { evenings, with_game }
 import ./planning/plan { Plan }
 import ./rules/program { Program }
 import ./rules/slots { Booking }
@@ -53,10 +54,7 @@ test "but not before a rerun" {
 }
 
 test "a standby leaves a gap before a later day's first showing" {
-  var plan = Plan { week: plain_week() }
-  plan.add_event(feed("Daytime", Day.all, starts: 6, hours: 12))
-  plan.add_event(feed("Night", Day.all, starts: 22, hours: 8))
-  plan.add_event(event("Game", :live, [:friday], starts: (18, 0), minutes: 120))
+  var plan = with_game(evenings([]), :friday, 120)
   plan.add_program(Program { ..show("Film", 120), is_shown_before: true })
   plan.bookings.push(Booking { program: plan.last_id, start: at(:friday, 20) })
   add_gala(edit plan, :sunday, each(false, true))

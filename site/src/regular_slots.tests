@@ -2,10 +2,9 @@
 import test_tabs { BrowserTab, css }
 import ./fixtures { at, date, show, trailer, week_of }
 import ./page_fixtures { close_week, open_and_fill, open_with, regular_showings }
+import ./plan_fixtures { closed, filled, with_film, with_game }
 import ./planning/plan { Plan }
-import ./regular_fixtures {
-  arkisto, closed, filled, regular, routa, routa_with_reruns, with_film, with_game,
-}
+import ./regular_fixtures { arkisto, regular, routa, routa_with_reruns }
 import ./rules/slots { Booking }
 
 with test_tabs

@@ -3,10 +3,11 @@ import json
 import test_tabs { BrowserTab, TestFile, css, open_tab, role, wait }
 import ./fixtures { at, plain_week, show, week_of }
 import ./page_fixtures { blocks, choose, close_week, open_and_fill, open_with, regular_showings }
+import ./plan_fixtures { filled, with_game }
 import ./planning/plan { Plan }
 import ./planning/plan_file
 import ./planning/sample
-import ./regular_fixtures { filled, regular, routa, with_game }
+import ./regular_fixtures { regular, routa }
 import ./rules/slots { Booking }
 import ./rules/week { Day }
 

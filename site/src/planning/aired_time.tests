@@ -1,7 +1,7 @@
 // What has aired stays as it is, on drawn weeks with one or two standbys on air.
 import random
 import ../fixtures { at, show }
-import ../regular_fixtures { evenings, late_by, showings, with_game }
+import ../plan_fixtures { evenings, late_by, showings, with_game }
 import ../rules/program { Program }
 import ../rules/slots { Booking }
 import ../rules/timetable { Occurrence, Overrun }

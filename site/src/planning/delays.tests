@@ -1,7 +1,6 @@
 import ../fixtures { at, episode, event, show, week_of }
-import ../regular_fixtures {
-  arkisto, closed, filled, late_by, missed_days, regular, routa, showings, with_film, with_game,
-}
+import ../plan_fixtures { closed, filled, late_by, showings, with_film, with_game }
+import ../regular_fixtures { arkisto, missed_days, regular, routa }
 import ../rules/program { Program }
 import ./relocation
 

@@ -1,6 +1,6 @@
-import ../fixtures { at, event, plain_week, show, trailer }
+import ../fixtures { at, event, show, trailer }
+import ../plan_fixtures { saturday_game, saturday_overrun }
 import ../rules/slots { Booking }
-import ../rules/timetable { Occurrence, Overrun }
 import ./plan { Plan }
 import ./weekends { Weekend, with_regular_slots }
 
@@ -9,14 +9,13 @@ fn changes(weekend: Weekend) -> List<Difference> {
 }
 
 fn in_words(plan: Plan, minutes: Int) -> List<Text> {
-  overrun = Overrun { occurrence: Occurrence { event: 1, day: :saturday }, minutes }
+  overrun = saturday_overrun(minutes)
   changes(Weekend { plan, overrun }).map(it => "{it.verb.label} {it.name}: {it.detail}")
 }
 
 // The game ends at 20:00, and only the hour after it is open.
 fn saturday() -> Plan {
-  var plan = Plan { week: plain_week() }
-  plan.add_event(event("Game", :live, [:saturday], starts: (18, 0), minutes: 120))
+  var plan = saturday_game()
   plan.add_event(event("Night", :feed, [:saturday], starts: (21, 0), minutes: 9 * 60))
   plan
 }

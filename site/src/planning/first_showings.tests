@@ -1,15 +1,15 @@
 // No fill, refill or standby turns a first showing into a rerun. This goes by what the listing
 // calls each slot, before and after.
-import ../fixtures { at, event, library_of, plain_week, show, trailer }
+import ../fixtures { at, library_of, plain_week, show, trailer }
+import ../plan_fixtures { late_by, saturday_game }
 import ../rules/program { Program }
 import ../rules/slots { Booking }
-import ../rules/timetable { Occurrence, Overrun }
 import ../rules/week { Span }
 import ./filler
 import ./listing { Entry }
 import ./plan { Plan }
 import ./turns
-import ./weekends { Weekend, of_each_kind }
+import ./weekends { of_each_kind }
 import ./wording
 
 fn gala(showings: Int) -> Program { Program { ..show("Gala", 60), showings_left: showings } }
@@ -40,8 +40,7 @@ test "a trailer may run before its pinned showing" {
 
 // The game ends at 20:00 on Saturday, and then Gala is on at these hours, pinned or not.
 fn after_overrun(minutes: Int, program: Program, planned: [(Int, Bool)]) -> List<Text> {
-  var plan = Plan { week: plain_week() }
-  plan.add_event(event("Game", :live, [:saturday], starts: (18, 0), minutes: 120))
+  var plan = saturday_game()
   plan.add_program(program)
   plan.bookings = planned.map(((hours, is_pinned)) => Booking {
     program: 2,
@@ -49,8 +48,7 @@ fn after_overrun(minutes: Int, program: Program, planned: [(Int, Bool)]) -> List
     is_pinned,
   })
 
-  overrun = Overrun { occurrence: Occurrence { event: 1, day: :saturday }, minutes }
-  showings(Weekend { plan, overrun }.standby().plan)
+  showings(late_by(plan, minutes))
 }
 
 test "a standby drops a first showing that has room only after its rerun" {

@@ -1,8 +1,6 @@
 import ../fixtures { at }
-import ../regular_fixtures {
-  closed, filled, late_by, missed_days, regular, routa, routa_with_reruns, showings, with_film,
-  with_game,
-}
+import ../plan_fixtures { closed, filled, late_by, showings, with_film, with_game }
+import ../regular_fixtures { missed_days, regular, routa, routa_with_reruns }
 import ../rules/week { Day }
 
 fn after_monday_game(plan: Plan) -> Plan { filled(with_game(plan, :monday, 120)) }

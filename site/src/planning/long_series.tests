@@ -1,6 +1,7 @@
 // Libraries of thousands of programs. test/large_library.mjs times them on the built page.
 import ../fixtures { episode, plain_week, trailer }
-import ../regular_fixtures { late_by, regular }
+import ../plan_fixtures { late_by }
+import ../regular_fixtures { regular }
 import ../rules/program { Program }
 import ../rules/week { Day, hour, minute }
 import ./filler

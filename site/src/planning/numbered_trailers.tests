@@ -1,7 +1,8 @@
 // A trailer's number only tells it apart.
 import random
 import ../fixtures { at, date, show, trailer }
-import ../regular_fixtures { evenings, filled, late_by, routa, showings, with_game }
+import ../plan_fixtures { evenings, filled, late_by, showings, with_game }
+import ../regular_fixtures { routa }
 import ../rules/program { Program }
 import ../rules/slots { Booking }
 import ./catalog

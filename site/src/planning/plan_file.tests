@@ -1,5 +1,6 @@
 import ../fixtures { episode, plain_week, show, week_of }
-import ../regular_fixtures { closed, filled, late_by, routa, showings, with_game }
+import ../plan_fixtures { closed, filled, late_by, showings, with_game }
+import ../regular_fixtures { routa }
 import ../rules/program { Program }
 import ../rules/timetable { Occurrence, Overrun }
 import ./catalog { ProgramForm }

@@ -1,7 +1,6 @@
 import ../fixtures { at, date, episode, week_of }
-import ../regular_fixtures {
-  arkisto, closed, filled, regular, routa, routa_with_reruns, showings, with_film, with_game,
-}
+import ../plan_fixtures { closed, filled, showings, with_film, with_game }
+import ../regular_fixtures { arkisto, regular, routa, routa_with_reruns }
 import ../rules/week { Day }
 import ./catalog
 import ./filler

@@ -1,9 +1,10 @@
 // The filler's limits, asked of whole weeks and of standbys. The scheduler may go past them by
 // hand, so only what a change has added is held to them. The numbers are README.md's.
 import ../fixtures { at, episode, event, plain_week, show, trailer, week_of }
+import ../plan_fixtures { late_by, saturday_game }
 import ../rules/program { Program }
 import ../rules/slots { Booking }
-import ../rules/timetable { Occurrence, Overrun }
+import ../rules/timetable { Overrun }
 import ../rules/week { Day, Span }
 import ./drawn { DrawnPlan }
 import ./filler
@@ -94,8 +95,7 @@ test "the gaps on both sides of a pinned trailer make one break" {
 }
 
 test "a standby doesn't repeat an episode that's waiting to return" {
-  var plan = Plan { week: plain_week() }
-  plan.add_event(event("Game", :live, [:saturday], starts: (18, 0), minutes: 120))
+  var plan = saturday_game()
   plan.add_event(event("Night", :feed, [:saturday], starts: (0, 0), minutes: 6 * 60))
   plan.add_program(episode("Routa", 1, 30))
   plan.add_program(Program { ..episode("Routa", 2, 30), showings_left: 2 })
@@ -109,8 +109,7 @@ test "a standby doesn't repeat an episode that's waiting to return" {
   )
   expect plan.settle().is_empty()
 
-  overrun = Overrun { occurrence: Occurrence { event: 1, day: :saturday }, minutes: 60 }
-  late = Weekend { plan, overrun }.standby().plan
+  late = late_by(plan, 60)
   expect early_repeats(plan, late) == []
 
   // Nothing else fills the three hours to the second.

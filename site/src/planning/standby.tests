@@ -1,15 +1,12 @@
 import ../fixtures { at, episode, event, plain_week, show }
+import ../plan_fixtures { saturday_game, saturday_overrun }
 import ../rules/program { Program }
-import ../rules/timetable { ExtraMinutes, Occurrence }
+import ../rules/timetable { ExtraMinutes }
 import ../rules/week { Day }
 import ./drawn { DrawnPlan }
 import ./sample
 import ./weekends { Weekend }
 import ./wording
-
-fn overrun(minutes: ExtraMinutes) -> Overrun {
-  Overrun { occurrence: Occurrence { event: 1, day: :saturday }, minutes }
-}
 
 fn rerun(title: Str, minutes: Int) -> Program {
   Program { ..show(title, minutes), is_shown_before: true }
@@ -18,8 +15,7 @@ fn rerun(title: Str, minutes: Int) -> Program {
 // The game ends at 20:00 on Saturday, and the night feed starts at 23:00. The programs are booked
 // an hour apart from 20:00, and the library also has a spare half hour.
 fn saturday(programs: List<Program>) -> Plan {
-  var plan = Plan { week: plain_week() }
-  plan.add_event(event("Game", :live, [:saturday], starts: (18, 0), minutes: 120))
+  var plan = saturday_game()
   plan.add_event(event("Night", :feed, Day.all, starts: (23, 0), minutes: 7 * 60))
   for i, program in programs {
     plan.add_program(program)
@@ -31,7 +27,7 @@ fn saturday(programs: List<Program>) -> Plan {
 }
 
 fn evening(plan: Plan, minutes: ExtraMinutes) -> List<Text> {
-  standby = prepare(plan, overrun(minutes)) else panic("the game is on the air")
+  standby = prepare(plan, saturday_overrun(minutes)) else panic("the game is on the air")
   shown = standby.plan.entries().filter(entry => entry.booking() is not none)
   shown.map(it => "{wording.day_and_time(plan.week, it.span().start)} {it.name}")
 }
@@ -51,7 +47,7 @@ test "a pin stays at its time if it can, and otherwise moves and stays pinned" {
   plan.bookings[0].is_pinned = true
   plan.bookings[2].is_pinned = true
   expect evening(plan, 30) == ["Sat 20:30 A", "Sat 21:30 Spare", "Sat 22:00 C"]
-  expect prepare(plan, overrun(30))?.plan.bookings.count(it => it.is_pinned) == 2
+  expect prepare(plan, saturday_overrun(30))?.plan.bookings.count(it => it.is_pinned) == 2
 }
 
 test "pins are moved even where dropping them would fit exactly" {
@@ -92,7 +88,7 @@ test "a later day's pin that drops out and comes back is still pinned" {
   plan.add_event(event("Evening", :feed, [:sunday], starts: (19, 0), minutes: 180))
   expect evening(plan, 150)
     == ["Sat 22:30 Spare", "Sun 18:00 Routa, ep. 1", "Sun 22:00 Routa, ep. 2"]
-  expect prepare(plan, overrun(150))?.plan.bookings.last() == pin
+  expect prepare(plan, saturday_overrun(150))?.plan.bookings.last() == pin
 }
 
 test "an episode that's lost takes the next one's place, so the series stays in order" {
@@ -140,7 +136,7 @@ test "a standby leaves what has aired alone, and the library too" (
   set_time_limit(120s)
   var plan = drawn.plan()
   filler.fill(edit plan, plan.week.span(), 1)
-  standby = prepare(plan, overrun(minutes)) else panic("the game is on the air")
+  standby = prepare(plan, saturday_overrun(minutes)) else panic("the game is on the air")
   aired = plan.schedule().bookings().filter(it => it.start < standby.window.start)
   schedule = standby.plan.schedule()
   expect schedule.refused.is_empty() and standby.plan.library == plan.library

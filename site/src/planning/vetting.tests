@@ -1,5 +1,6 @@
 import ../fixtures { at, date, episode, event, plain_week, show, week_of }
-import ../regular_fixtures { arkisto, closed, filled, regular, routa, with_game }
+import ../plan_fixtures { closed, filled, with_game }
+import ../regular_fixtures { arkisto, regular, routa }
 import ../rules/program { Program }
 import ../rules/slots { Booking }
 import ../rules/timetable { Occurrence, Overrun }

@@ -2,7 +2,7 @@
 // the overrun does push out.
 import random
 import ../fixtures { at, episode, show }
-import ../regular_fixtures { evenings, late_by, showings, with_game }
+import ../plan_fixtures { evenings, late_by, showings, with_game }
 import ../rules/program { Program }
 import ../rules/slots { Booking }
 import ./plan { Plan }

@@ -3,6 +3,7 @@
 // filled first. A test passes both a run of fixed seeds and a generated one to `Weekend`.
 import random { Rng }
 import ../fixtures { event, show, trailer, week_of }
+import ../plan_fixtures { saturday_game }
 import ../regular_fixtures { regular }
 import ../rules/program { Program, Rating }
 import ../rules/timetable { Occurrence, Overrun }
@@ -21,8 +22,9 @@ const relay = 3
 
 pub fn Weekend.new(seed: Int) -> Weekend {
   var rng = random.new(seed)
-  var plan = Plan { week: week_of(one_of(edit rng, ["2027-01-11", "2027-03-22", "2027-10-25"])) }
-  add_events(edit plan, edit rng)
+  week = week_of(one_of(edit rng, ["2027-01-11", "2027-03-22", "2027-10-25"]))
+  var plan = Plan { ..saturday_game(), week }
+  add_other_events(edit plan, edit rng)
   add_library(edit plan, edit rng)
 
   final_whistle = plan.timetable().span_of(game)?.end else panic("the game is on the air")
@@ -93,8 +95,7 @@ pub fn Weekend.standby(self) -> Standby {
 
 fn one_of<T: Copy>(edit rng: Rng, choices: [T]) -> T { choices[rng.below(choices.size)] }
 
-fn add_events(edit plan: Plan, edit rng: Rng) {
-  plan.add_event(event("Game", :live, [:saturday], starts: (18, 0), minutes: 120))
+fn add_other_events(edit plan: Plan, edit rng: Rng) {
   plan.add_event(event("Daytime", :feed, Day.all, starts: (6, 4), minutes: 9 * 60 + 56))
   plan.add_event(event("Relay", :feed, Day.all[..5], starts: (16, 0), minutes: 14 * 60))
   plan.add_event(event("Sunday night", :feed, [:sunday], starts: (23, 0), minutes: 7 * 60))
