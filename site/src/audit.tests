@@ -44,7 +44,7 @@ test "the sample's downloads pass an audit, in a week of each length" with test_
   expect tab.is_visible("Every second is filled")
 }
 
-test "so do those of a standby that changes the next day too" with test_tabs {
+test "the downloads of a standby that changes the next day pass an audit" with test_tabs {
   set_time_limit(120s)
   weekend = List.filled_by(100, seed => Weekend(seed)).first_where(it => {
     late = it.standby()
@@ -72,7 +72,10 @@ fn audit_weekend(seed: Int) {
 }
 
 test "busy weekends and their standbys pass an audit" { audit_weekend(each(0..300)) }
-test "so does any other weekend" (seed: Int) { audit_weekend(seed) }
+
+test "a weekend from any seed passes an audit, and so does its standby" (seed: Int) {
+  audit_weekend(seed)
+}
 
 // Licenses and age limits change on the hour, so each wish starts or ends within a second of one.
 test "whatever is booked on the night that the clocks change passes an audit" {

@@ -67,7 +67,7 @@ test "the Week screen names an event that the clocks remove, shorten or lengthen
   expect notices(open_with(plan_with("2027-01-11", [each(night, bulletin())]))) == []
 }
 
-test "it lists them in the order of their entered times" {
+test "the events that a clock change affects are listed in the order of their entered times" {
   earlier = event("Weather", :news, Day.all, starts: (3, 0), minutes: 5)
   expect notices(open_with(plan_with(spring, [bulletin(), earlier])))[1..] == [
     "Weather (03:00–03:05) isn't on on 28 Mar 2027.",
@@ -75,7 +75,7 @@ test "it lists them in the order of their entered times" {
   ]
 }
 
-test "it does so for as long as that's so" {
+test "the clock change's notice names an event only while the change affects it" {
   tab = open_with(plan_with(spring, [bulletin()]))
   tab.click("Fill the gaps")
   tab.reload()
@@ -92,7 +92,7 @@ test "it does so for as long as that's so" {
   expect notices(tab).size == 2
 }
 
-test "it gives the length that's left after an overrun, and names no event for an overrun alone" {
+test "the clock change's notice gives the length after an overrun, and ignores an overrun alone" {
   tab = open_with(plan_with(autumn, [
     event("Game", :live, [:saturday], starts: (21, 0), minutes: 120),
     feed("Night", Day.all, starts: 23, hours: 7),
@@ -150,12 +150,12 @@ test "a time in the second 03:00 to 03:59 has a B, on the screen and in the down
   expect downloaded_times(tab) == times
 }
 
-test "so has the end of a bulletin that runs up to the change" {
+test "the end of a bulletin that runs up to the clock change has a B" {
   expect times_on_screen(open_with(plan_with(autumn, [bulletin()])))[1..]
     == ["03:55:00,03:00:00 B", "03:00:00 B,03:55:00"]
 }
 
-test "and a time in a standby's running order" {
+test "a time in a standby's running order has its B" {
   tab = open_with(plan_with(autumn, [
     event("Game", :live, [:saturday], starts: (2, 0), minutes: 105),
   ]))
@@ -164,7 +164,7 @@ test "and a time in a standby's running order" {
   expect downloaded_times(tab) == ["02:00:00,03:15:00 B", "03:15:00 B,06:00:00"]
 }
 
-test "what B means is said on that day, and not on others that have none" {
+test "what B means is said on the day that the clocks go back, and not on days that have no B" {
   monday = each(autumn, spring, "2027-01-11")
   tab = open_with(four_half_hours(monday))
   expect times_on_screen(tab).any(it => it.contains("B")) == (monday == autumn)
@@ -176,7 +176,7 @@ test "what B means is said on that day, and not on others that have none" {
   }
 }
 
-test "another day explains a B that its first or last line has" {
+test "any day's running order explains a B that its first or last line has" {
   late = event("Bulletin", :news, [:saturday], starts: (3, 55), minutes: 5)
   var ending = four_half_hours(autumn)
   ending.bookings = ending.bookings[3..]

@@ -60,7 +60,7 @@ test "an export from before the week was closed brings a question, and cancellin
   expect listed(tab) == [] and exported(tab).ends_with(",0,yes")
 }
 
-test "agreeing imports it, and one Ctrl+Z takes that back" {
+test "agreeing imports an old export, and one Ctrl+Z takes that back" {
   tab = import_last_weeks_export()
   tab.click("Import the file")
   expect tab.is_visible("Imported 1 program.") and listed(tab) == []

@@ -45,7 +45,7 @@ test "a day's refill leaves a gap before a later day's first showing" {
   expect days(tab) == ["Gap", "Gap", "Gap", "Gap", "Gap", "Gala NEW", "Gap"]
 }
 
-test "but not before a rerun" {
+test "a day's refill may put a program ahead of a later day's rerun" {
   var plan = gala_on_saturday(each(false, true))
   plan.library[plan.last_id].is_shown_before = true
   tab = open_with(plan)
@@ -92,7 +92,7 @@ test "she may place a showing ahead of a pinned first showing, and is told which
   expect tab.count(css(".losses")) == 0
 }
 
-test "she's told when she moves a rerun there, and beside what a placing takes off" {
+test "she's told when she moves a rerun ahead of a pinned first showing, and beside any loss" {
   tab = open_with(gala_on_saturday(true))
   tab.click("Fill the gaps")
   tab.click("Sun 20:00 Gala")
@@ -106,7 +106,7 @@ test "she's told when she moves a rerun there, and beside what a placing takes o
   expect notices(tab) == [now_a_rerun, "Sun 20:00 Gala: it has no showings left."]
 }
 
-test "nothing is said of a showing that's unpinned or a rerun, or of one that stays the first" {
+test "she's told of no new rerun if the showing was unpinned or a rerun, or stays the first" {
   (is_pinned, is_shown_before, day) =
     each((false, false, Day.tuesday), (true, true, Day.tuesday), (true, false, Day.sunday))
   var plan = gala_on_saturday(is_pinned)
@@ -116,7 +116,7 @@ test "nothing is said of a showing that's unpinned or a rerun, or of one that st
   expect blocks(tab, day) == ["Gala"] and notices(tab) == []
 }
 
-test "nor when she moves the first showing itself earlier" {
+test "she's told of no new rerun when she moves the first showing itself earlier" {
   tab = open_with(gala_on_saturday(true))
   tab.click("Sat 20:00 Gala")
   tab.click("Move…")

@@ -59,7 +59,7 @@ test "an age limit misses every day" {
   )
 }
 
-test "a first showing that she has placed later is the reason, and isn't marked" {
+test "a first showing that she has placed later is why a slot is missed, and isn't marked" {
   bookings = [Booking { program: 1, start: at(:tuesday, 18), is_pinned: true }]
   tab = open_and_fill(with_spares(Plan { ..routa(), bookings }, each(0, 60)))
   expect missed(tab)
@@ -67,7 +67,7 @@ test "a first showing that she has placed later is the reason, and isn't marked"
   expect regular_showings(tab) == ["Wed Routa, ep. 2 20:00 NEW", "Fri Routa, ep. 3 20:00 NEW"]
 }
 
-test "so is a program that a fill has kept, until a refill" {
+test "a program that a fill has kept is why a slot is missed, until a refill" {
   tab = open_and_fill(with_film(routa(), at(:monday, 19, minutes: 30), false))
   tab.reload()
   expect missed(tab) == ["Mon Routa, ep. 1 can't go there: the time is taken by Film."]
@@ -109,7 +109,7 @@ test "a rerun that waits is still the one that was due, when the next slot has i
   expect regular_showings(tab)[0] == "Tue Arkisto, ep. 2 19:00"
 }
 
-test "the other reasons" {
+test "a slot is missed for a skipped time, a deleted series, the week's end or a near showing" {
   (slot, why) = each(
     (
       regular("Routa", :new_episodes, [:saturday], 3, minutes: 30),

@@ -47,13 +47,13 @@ fn import_with_length(length: Str) -> BrowserTab {
   tab
 }
 
-test "a spreadsheet is refused for such a running time" {
+test "a spreadsheet is refused for a running time that could be misread" {
   tab = import_with_length(each(unclear_lengths))
   expect tab.is_visible("Nothing was imported. Row 2: Write the running time as 28:30 or 1:28:30.")
   expect tab.is_disabled("Undo")
 }
 
-test "a spreadsheet's other running times are read, and so are its short dates" {
+test "a spreadsheet's clear running times are read, and so are its short dates" {
   (typed, meant) = each(clear_lengths)
   cells = import_with_length(typed).texts(css("tbody tr:last-child > *"))
   expect [cells[0], cells[1], cells[5]] == ["Tundra", meant, "1 Jan 2027"]
@@ -71,7 +71,7 @@ test "an event can't start at 20.3" {
   expect tab.is_visible("20:30–22:00")
 }
 
-test "nor can a regular slot" {
+test "a regular slot can't start at 20.3" {
   tab = open_with(series_evening())
   tab.click("Regular slots")
   tab.click("Add a regular slot")
@@ -85,7 +85,7 @@ test "nor can a regular slot" {
   expect tab.texts(css("tbody td, tbody th")) == ["Routa", "New episodes", "Sat", "08:05", ""]
 }
 
-test "nor can a program that's moved" {
+test "a program can't be moved to 20.3" {
   var plan = one_evening()
   plan.library[5].length = 30 * 60
   plan.bookings = [Booking { program: 5, start: at(:monday, 19) }]

@@ -76,7 +76,7 @@ test "no run of fills, refills and clearings changes a second that has aired" {
   check_weeks(each(0..150))
 }
 
-test "nor in any other week" (seed: Int) {
+test "what has aired stays as it is, in a week from any seed" (seed: Int) {
   set_time_limit(120s)
   check_weeks(seed)
 }

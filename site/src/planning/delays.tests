@@ -12,7 +12,7 @@ test "a standby delays a slot's episode, which still serves it, and changes no l
   expect missed_days(plan) == []
 }
 
-test "it does so through a second overrun, and a move to another week" {
+test "a delayed episode serves its slot through a second overrun, and a move to another week" {
   var plan = late_by(late_by(game_on_monday(), 15), 30)
   expect relocation.move_to(edit plan, week_of("2027-10-25")).is_empty()
     and plan.settle().is_empty()
@@ -35,7 +35,7 @@ test "a pinned episode that's delayed stays pinned" {
   expect missed_days(late_by(plan, 30)) == []
 }
 
-test "a rerun is delayed too, and one that's dropped changes no later day" {
+test "a slot's rerun is delayed, and one that's dropped changes no later day" {
   plan = filled(with_game(arkisto(), :monday, 60))
   expect showings(late_by(plan, 60)) == ["Mon 20:00 rerun 2"] + showings(plan)[1..]
   expect showings(late_by(plan, 160)) == showings(plan)[1..]

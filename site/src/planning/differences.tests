@@ -125,10 +125,14 @@ fn cross_off(edit rows: List<Row>, name: Str, is_meant: fn(Span) -> Bool) -> Spa
   rows.remove(position else panic("a line tells of something that didn't happen")).span
 }
 
-test "the lines tell of all that a standby changes, and of nothing else" {
+test "What changes tells of all that a standby changes, and of nothing else" {
   check_lines(Weekend(each(0..1000)))
 }
 
-test "so they do on any other weekend" (seed: Int) { check_lines(Weekend(seed)) }
+test "What changes is complete and true on a weekend from any seed" (seed: Int) {
+  check_lines(Weekend(seed))
+}
 
-test "and in a week with regular slots" { check_lines(with_regular_slots(each(0..400), :tuesday)) }
+test "What changes is complete and true in a week with regular slots" {
+  check_lines(with_regular_slots(each(0..400), :tuesday))
+}

@@ -61,7 +61,7 @@ test "a day's refill leaves the program that runs on into the next day" {
   expect plan.schedule().slot_at(at(:tuesday, 6))?.booking() == film
 }
 
-test "and the trailer that does, though it's beside a gap" {
+test "a day's refill leaves a trailer that runs on into the next day, though it's beside a gap" {
   ident = Booking { program: 1, start: at(:tuesday, 6) - 10 }
   var plan = Plan {
     week: plain_week(),
@@ -88,11 +88,11 @@ test "a refill breaks no rule, and keeps the pins and the other days" (
 }
 
 // A drawn week has little left to show by Saturday, and few series that cross from day to day.
-test "so does a refill of a busy weekend's day" {
+test "a refill of a busy weekend's day keeps the rules, the pins and the other days" {
   check_refill(Weekend(each(0..300)).plan, each(Day.saturday, Day.sunday))
 }
 
-test "and of a day on a channel that shows programs through 06:00" {
+test "a day's refill keeps the other days, on a channel that shows programs through 06:00" {
   set_time_limit(120s)
   var plan = sample.plan_for(week_of(each("2027-01-11", "2027-03-22", "2027-10-25")))
   plan.events.retain((_, it) => it.kind != :feed and it.starts != 6 * hour)

@@ -115,12 +115,14 @@ test "a fill or a refill of a busy weekend keeps its first showings first" {
   check_fill_and_refills(each(0..200))
 }
 
-test "a standby keeps first those that it leaves, and those that it moves" {
+test "a first showing that a standby leaves or moves is still the first" {
   set_time_limit(120s)
   check_standby(each(0..1000))
 }
 
-test "so they do on any other weekend" (seed: Int) {
+test "fills, refills and standbys keep first showings first, on a weekend from any seed" (
+  seed: Int,
+) {
   set_time_limit(120s)
   check_fill_and_refills(seed)
   check_standby(seed)

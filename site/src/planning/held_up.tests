@@ -13,7 +13,7 @@ test "a new episode that's dropped takes the next slot" {
   expect showings(filled(closed(plan)))[0] == "Mon 20:00 new 3"
 }
 
-test "and the series' reruns follow it" {
+test "a series' reruns follow the new episode that's been dropped" {
   plan = late_by(after_monday_game(routa_with_reruns()), 90)
   expect showings(plan) == ["Wed 20:00 new 1", "Thu 18:00 rerun 1", "Fri 20:00 new 2"]
   expect missed_days(plan) == ["Mon", "Tue"]

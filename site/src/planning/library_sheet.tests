@@ -104,7 +104,7 @@ fn with_figures(number: Int, it: Figures) -> Program {
   }
 }
 
-test "it asks about just those whose rights grow or whose lengths change, rights first" (
+test "an import asks about just the rights that grow and lengths that change, rights first" (
   drawn: List<(Figures, Figures)>,
 ) {
   var plan = Plan { week: plain_week() }, rows = List<Program>()

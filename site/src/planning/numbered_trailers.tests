@@ -48,7 +48,7 @@ test "a trailer that has a series' title doesn't keep it off the air" {
   expect catalog.hindrance(plan, plan.library[1]) is none
 }
 
-test "a change to a whole series leaves such a trailer as it is" {
+test "a change to a whole series leaves a trailer that has its title as it is" {
   var plan = routa_with_its_trailer()
   was = copy plan.library[plan.last_id]
   expect catalog.other_episodes(plan.library, plan.last_id) == []
@@ -95,7 +95,7 @@ test "a drawn week goes just as it would if its trailers had no numbers" {
   for weekend in of_each_kind(seed) { check_numbers_decide_nothing(weekend, seed) }
 }
 
-test "so does any other" (seed: Int) {
+test "trailers' numbers decide nothing, in a week from any seed" (seed: Int) {
   set_time_limit(120s)
   for weekend in of_each_kind(seed) { check_numbers_decide_nothing(weekend, seed) }
 }

@@ -156,7 +156,7 @@ test "a drawn week comes back the same, with a standby kept or on air, and once 
   for seed in 0..40 { check_weekends(seed) }
 }
 
-test "so does a library that's been typed in, whatever its titles" (
+test "a library that's been typed in comes back the same, whatever its titles" (
   titles: List<Text>,
   showings: Int,
 ) {

@@ -181,7 +181,10 @@ test "the drawn standbys do delay episodes, and serve slots afresh" {
   expect results.count(it => it.0 > 0) >= 10 and results.count(it => it.1) >= 5
 }
 
-test "all that holds in any other week" (seed: Int, game_day: Day) {
+test "fills and standbys keep the regular slots' rules, in a week from any seed" (
+  seed: Int,
+  game_day: Day,
+) {
   set_time_limit(120s)
   check_fills(seed)
   _ = check_standby(with_regular_slots(seed, game_day))

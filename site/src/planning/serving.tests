@@ -56,7 +56,7 @@ test "reruns go round from her choice, past an episode with no showings" {
   expect showings(refilled(plan, plan.week.span_of(:wednesday))) == showings(plan)
 }
 
-test "they go on from one that she has placed, and past one that isn't licensed" {
+test "reruns go on from one that she has placed, and past one that isn't licensed" {
   var plan = arkisto()
   plan.bookings = [Booking { program: 1, start: at(:tuesday, 19), is_pinned: true }]
   plan.library[2].licensed_until = date("2027-01-12")
@@ -76,7 +76,7 @@ test "reruns follow the week's own new episodes" {
   ]
 }
 
-test "and those that the filler places, where the series has only a slot for reruns" {
+test "reruns follow the first showings that the filler places, where only reruns have a slot" {
   var plan = Plan { ..routa(showings: 2), regulars: Map() }
   plan.add_regular(regular("Routa", :reruns, [:tuesday, :thursday], 18))
   expect showings(filled(plan)).count(it => it.contains("new")) == 6
@@ -145,7 +145,7 @@ test "a refill puts an episode back in its slot, ahead of its pinned rerun" {
   expect showings(refilled(plan, plan.week.span())) == showings(plan)
 }
 
-test "and the reruns then go on from that pin" {
+test "reruns go on from a pinned rerun, once a refill has put its first showing back" {
   var plan = routa_with_reruns()
   plan.library[1].showings_left = 3
   plan = filled(plan)

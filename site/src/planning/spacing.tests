@@ -133,14 +133,16 @@ test "busy weekends and their standbys keep the limits" {
   check_weekend(each(0..1000))
 }
 
-test "so do weeks with regular slots" {
+test "weeks with regular slots keep the limits on repeats and breaks" {
   set_time_limit(120s)
   weekend = with_regular_slots(each(0..400), :tuesday)
   check_limits(Plan { ..weekend.plan, bookings: [] }, weekend.plan)
   check_limits(weekend.plan, weekend.standby().plan)
 }
 
-test "so does any other weekend" (seed: Int) { check_weekend(seed) }
+test "a weekend from any seed keeps the limits on repeats and breaks" (seed: Int) {
+  check_weekend(seed)
+}
 
 test "a drawn week keeps the limits, through a refill of each day" (drawn: DrawnPlan, seed: u8) {
   set_time_limit(120s)

@@ -177,7 +177,9 @@ test "an episode with no room before the return may run on into the next one's t
   check_outside_the_window(2624)
 }
 
-test "so does any other weekend's" (seed: Int) { check_outside_the_window(seed) }
+test "a standby changes only its evening unless a series is held up, from any seed" (seed: Int) {
+  check_outside_the_window(seed)
+}
 
 // The control room can switch back then, since the two have the same thing on, at the same point.
 fn check_return(seed: Int) {
@@ -189,4 +191,7 @@ fn check_return(seed: Int) {
 }
 
 test "a standby is on the plan at the time of its return" { check_return(each(0..1000)) }
-test "and so is any other weekend's" (seed: Int) { check_return(seed) }
+
+test "a standby is on the plan at its return, on a weekend from any seed" (seed: Int) {
+  check_return(seed)
+}

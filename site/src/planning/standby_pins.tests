@@ -111,7 +111,7 @@ test "no pin is made up, and none comes back unpinned" {
   for weekend in of_each_kind(each(0..1000)) { check_pinned_programs(weekend) }
 }
 
-test "any other weekend keeps its pins too" (seed: Int) {
+test "a standby keeps the pins that it can, on a weekend from any seed" (seed: Int) {
   set_time_limit(120s)
   for weekend in of_each_kind(seed) {
     check_untouched_pins(weekend)

@@ -26,7 +26,7 @@ test "an episode that has been overtaken is never in turn" {
   expect not stock_of([episode("Routa", 1, 30), second], []).allows(0, lasting(0, 30))
 }
 
-test "nor are those that follow it, however the library is ordered" {
+test "the episodes after an overtaken one are never in turn, however the library is ordered" {
   series = [5, 1, 4, 2].map(n => Program { ..episode("Routa", n, 30), is_shown_before: n == 2 })
   expect not stock_of(series, []).allows(each(0, 1, 2), lasting(0, 30))
 

@@ -24,7 +24,7 @@ test "a later day's pin stays at its time, once the episode that it follows has 
   expect showings(late_by(routa_weekend(), 90)) == ["Sun 18:00 new 1", "Sun 21:00 new 2, pinned"]
 }
 
-test "and isn't given up for a film that would fit exactly" {
+test "a later day's pin isn't given up for a film that would fit exactly" {
   var plan = routa_weekend()
   plan.add_program(Program { ..show("Film", each(180, 240)), is_shown_before: true })
   expect showings(late_by(plan, 90)) == ["Sun 18:00 new 1", "Sun 21:00 new 2, pinned"]
@@ -112,18 +112,18 @@ test "a pin that isn't reached keeps its time, if the episodes that it follows a
   for weekend in weekends_of(each(0..600)) { _ = check_pins(weekend) }
 }
 
-test "a pin that was saved at such a pin's time is given another" {
+test "a pin that was saved at a waiting pin's time is given another" {
   weekend = weekends_of(205)[7]
   expect weekend.standby().plan.bookings.count(it => it.is_pinned)
     == weekend.plan.bookings.count(it => it.is_pinned)
 }
 
-test "many of those pins did have to wait" {
+test "the drawn weekends have many pins that wait for an episode" {
   set_time_limit(120s)
   expect List.filled_by(100, seed => weekends_of(seed).sum(check_pins)).sum() >= 50
 }
 
-test "and so it is on any other weekend" (seed: Int) {
+test "a pin that's in order keeps its time, on a weekend from any seed" (seed: Int) {
   set_time_limit(120s)
   for weekend in weekends_of(seed) { _ = check_pins(weekend) }
 }

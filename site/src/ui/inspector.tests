@@ -72,7 +72,7 @@ test "removing a first showing takes the next episode too, and says so" {
   expect tab.count(css(".losses")) == 0
 }
 
-test "it can't be removed while the next episode is pinned" {
+test "a first showing can't be removed while the next episode is pinned" {
   tab = open_with(series_evening())
   tab.click("Mon 20:00 Routa, ep. 2")
   tab.click("Pin")

@@ -137,7 +137,7 @@ test "no dialog changes what another tab has changed since it opened" {
   expect questions_that_act_on(each(another_plan(), Plan { week: plain_week() })) == []
 }
 
-test "though each of them does change the plan otherwise" {
+test "each dialog does change the plan if no other tab has" {
   set_time_limit(120s)
   expect questions_that_act_on(series_evening()) == Question.all
 }
