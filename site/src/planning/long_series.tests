@@ -39,9 +39,12 @@ test "thousands of episodes fill a week, and its standby, to within 2 hours" {
   }
 }
 
+// Of 300 seeds, only this one leaves over 2 hours of gaps if all three tries use it.
+const badly_fitting_seed = 107
+
 test "a fill that starts badly gets a fresh try" {
   var plan = with_series(20, 100)
-  filler.fill(edit plan, plan.week.span(), 107)
+  filler.fill(edit plan, plan.week.span(), badly_fitting_seed)
   expect plan.schedule().gap_seconds(plan.week.span()) < 2 * hour
 }
 

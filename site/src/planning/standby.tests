@@ -173,8 +173,18 @@ test "a busy weekend's standby changes only its evening, unless a series is held
   check_outside_the_window(each(0..1000))
 }
 
+// The standby moves Routa 1 to 20:30, so it runs on through the return at 20:45, which was Routa
+// 2's.
+const episode_past_the_return = 576
+
+// This weekend had such a move too, until the filler changed.
+const once_past_the_return = 2624
+
 test "an episode with no room before the return may run on into the next one's time" {
-  check_outside_the_window(2624)
+  Standby { plan, window } = Weekend(episode_past_the_return).standby()
+  across = plan.entries().filter(it => it.span().start < window.end < it.span().end)
+  expect across.map(it => it.kind) == [:premiere]
+  check_outside_the_window(each(episode_past_the_return, once_past_the_return))
 }
 
 test "a standby changes only its evening unless a series is held up, from any seed" (seed: Int) {

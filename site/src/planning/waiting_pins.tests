@@ -112,8 +112,15 @@ test "a pin that isn't reached keeps its time, if the episodes that it follows a
   for weekend in weekends_of(each(0..600)) { _ = check_pins(weekend) }
 }
 
+// The game runs 4 hours long, and pushes out two pins and Routa 1, which the pinned Routa 2 and 3
+// wait for. One of the two is first saved at their time, and has to move again when they come back.
+fn pin_saved_at_a_waiting_pins_time() -> Weekend {
+  seed = 205
+  with_pinned_episodes(with_regular_slots(seed, :tuesday), seed)
+}
+
 test "a pin that was saved at a waiting pin's time is given another" {
-  weekend = weekends_of(205)[7]
+  weekend = pin_saved_at_a_waiting_pins_time()
   expect weekend.standby().plan.bookings.count(it => it.is_pinned)
     == weekend.plan.bookings.count(it => it.is_pinned)
 }

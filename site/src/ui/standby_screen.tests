@@ -129,8 +129,12 @@ test "an episode that's lost for the evening shows what it costs later in the we
   expect tab.is_visible("It opens 10 min of gaps later in the week.")
 }
 
+// Routa 2, 3 and 4 follow the game, and the standby for 15 minutes aims to return for Routa 4 at
+// 23:14:30. But Routa 2 moves to Routa 3's time, and runs on until 23:15.
+const episode_on_at_the_return = 231
+
 test "a standby isn't said to be back on the plan while a moved episode is still on" {
-  tab = open_with(Weekend(231).plan)
+  tab = open_with(Weekend(episode_on_at_the_return).plan)
   tab.click("Standby")
   tab.type("Overrun in minutes", "15")
   expect tab.is_visible("Sat 20:00 → Sat 22:15") and tab.is_visible("was Sat 23:14:30")
