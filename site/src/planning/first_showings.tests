@@ -1,5 +1,6 @@
-// No fill, refill or standby turns a first showing into a rerun. This goes by what the listing
-// calls each slot, before and after.
+// No fill, refill or standby turns a first showing into a rerun. These tests call the planning
+// code, and go by what the listing calls each slot, before and after.
+// ../first_showings_on_page.tests has those of the page's buttons and notices.
 import ../fixtures { at, library_of, plain_week, show, trailer }
 import ../plan_fixtures { late_by, saturday_game }
 import ../rules/program { Program }

@@ -1,4 +1,5 @@
-// Once a standby is on air, the page leaves the week alone up to that game's new end.
+// Once a standby is on air, the page leaves the week alone up to that game's new end. These tests
+// press its buttons and read its notices. planning/aired.tests checks the planning code alone.
 import test_tabs { BrowserTab, css }
 import ./fixtures { at, event, plain_week, show }
 import ./page_fixtures { blocks, downloaded_lines, open_with }

@@ -1,4 +1,5 @@
-// Only the scheduler's own hand turns a first showing into a rerun.
+// Only the scheduler's own hand turns a first showing into a rerun. These tests press the page's
+// buttons and read its notices. planning/first_showings.tests checks the planning code alone.
 import test_tabs { BrowserTab, css }
 import ./fixtures { at, plain_week, show }
 import ./page_fixtures { blocks, feed, open_with }

@@ -1,4 +1,5 @@
-// What has aired stays as it is, on drawn weeks with one or two standbys on air.
+// What has aired stays as it is, on drawn weeks with one or two standbys on air. These tests call
+// the planning code, and ../aired_on_page.tests has those of the page's buttons and notices.
 import random
 import ../fixtures { at, show }
 import ../plan_fixtures { evenings, late_by, showings, with_game }
