@@ -2,7 +2,9 @@
 // press its buttons and read its notices. planning/aired.tests checks the planning code alone.
 import test_tabs { BrowserTab, css }
 import ./fixtures { at, event, plain_week, show }
-import ./page_fixtures { blocks, downloaded_lines, open_with }
+import ./page_fixtures {
+  blocks, close_week, downloaded_lines, exported_plan, import_into_empty_channel, open_with,
+}
 import ./plan_fixtures { evenings, with_game }
 import ./planning/plan { Plan }
 import ./planning/sample
@@ -80,6 +82,61 @@ test "a film that has aired stays, until the standby is taken back or undone" {
 
   tab.click("Clear unpinned")
   expect films(tab) == 0 and notice(tab) == []
+}
+
+test "once the later game's standby is taken back, the week has aired up to the earlier one's end" {
+  var plan = evenings([show("Early", 60), show("Late", 60)])
+  plan = with_game(with_game(plan, :saturday, 120), :tuesday, 120)
+  plan.bookings = [
+    Booking { program: 1, start: at(:monday, 19) },
+    Booking { program: 2, start: at(:thursday, 19) },
+  ]
+
+  tab = open_with(plan)
+  for (day, minutes) in [("Sat", 60), ("Tue", 30)] {
+    tab.click("{day} 18:00 Game")
+    tab.click("Prepare a standby")
+    put_on_air(tab, minutes)
+    tab.click("Close")
+  }
+
+  expect notice(tab) == ["The week has aired up to Saturday at 21:00."]
+  tab.click("Standby")
+  tab.click(css(".games li:last-child button", text: "Take that back"))
+  tab.click("Week")
+  expect notice(tab) == ["The week has aired up to Tuesday at 20:30."]
+  tab.click("Clear unpinned")
+  expect blocks(tab, :monday) == ["Gap", "Early", "Gap"] and blocks(tab, :thursday) == ["Gap"]
+}
+
+test "what has aired outlasts an export and an import, but not the closing of the week" {
+  tab = open_with(film_on_tuesday())
+  put_on_air(tab, 60)
+  import_into_empty_channel(tab, exported_plan(tab))
+  expect notice(tab) == ["The week has aired up to Saturday at 21:00."]
+  tab.click("Clear unpinned")
+  expect tab.count("Tue 19:00 Film") == 1
+
+  close_week(tab)
+  expect notice(tab) == []
+  tab.click("Library")
+  tab.click("Export CSV")
+  expect downloaded_lines(tab)[1..]
+    == ["Film,,1:00:00,Factual,Finnish,S,2027-01-01,2027-12-31,0,yes"]
+}
+
+test "two standbys on air for one game add up, and are taken back together" {
+  tab = open_with(with_game(evenings([]), :saturday, 120))
+  put_on_air(tab, 30)
+  put_on_air(tab, 30)
+  expect notice(tab) == ["The week has aired up to Saturday at 21:00."]
+  tab.click("Standby")
+  expect tab.has_text(css(".late"), "Has run 60 min long.")
+
+  tab.click("Take that back")
+  expect tab.texts(css(".games small")) == ["Saturday 18:00–20:00"]
+  tab.click("Week")
+  expect notice(tab) == []
 }
 
 test "a game that runs to the week's end leaves nothing to fill" {

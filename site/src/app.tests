@@ -1,5 +1,6 @@
 import test_tabs { css, open_tab, role }
 import ./page_fixtures { blocks, one_evening, open_with, series_evening }
+import ./plan_fixtures { evenings, with_game }
 
 with test_tabs
 
@@ -74,6 +75,31 @@ test "a fill can be undone, redone and cleared, and outlasts a reload" {
   expect blocks(tab, :monday) == filled
   tab.click("Clear unpinned")
   expect blocks(tab, :monday) == ["Gap", "News"]
+}
+
+test "the last 100 changes can be undone, and no more" {
+  set_time_limit(120s)
+  tab = open_with(evenings([]))
+  for hours in 1..=101 {
+    tab.type("Swedish target in hours", "{hours}")
+    tab.press("enter")
+  }
+
+  for _ in 0..100 { tab.click("Undo") }
+  expect tab.is_disabled("Undo") and tab.value("Swedish target in hours") == "1.0"
+}
+
+test "each spreadsheet that's downloaded is named for what it holds" {
+  tab = open_with(with_game(evenings([]), :saturday, 120))
+  tab.click("Running order")
+  tab.click("Download the week")
+  tab.click("Library")
+  tab.click("Export CSV")
+  tab.click("Standby")
+  tab.type("Overrun in minutes", "45")
+  tab.click("Download its running order")
+  expect tab.downloads().map(it => it.name)
+    == ["week-of-2027-01-11.csv", "library.csv", "standby-2027-01-16-plus-45.csv"]
 }
 
 test "a second tab's change shows in the first, whose Undo then can't erase it" {

@@ -1,7 +1,7 @@
 // What the tests of the page share: plans that are small enough to check by hand, and the steps
 // that many of those tests take.
 import json
-import test_tabs { BrowserTab, css, open_tab }
+import test_tabs { BrowserTab, TestFile, css, open_tab }
 import ./fixtures { at, episode, event, plain_week, show, trailer }
 import ./planning/plan { Plan }
 import ./rules/program { Program }
@@ -34,6 +34,27 @@ pub fn choose(tab: BrowserTab, command: Str) {
 pub fn close_week(tab: BrowserTab) {
   choose(tab, "Close this week and start the next…")
   tab.click("Start the next week")
+}
+
+pub fn exported_plan(tab: BrowserTab) -> TestFile {
+  choose(tab, "Export the plan")
+  tab.downloads().last() else panic("nothing was downloaded")
+}
+
+pub fn import_plan(tab: BrowserTab, contents: [u8]) {
+  tab.add_file("plan.json", "application/json", contents)
+  choose(tab, "Import a plan…")
+  tab.type(css("#plan-chooser input"), "plan.json")
+}
+
+pub fn start_empty(tab: BrowserTab) {
+  choose(tab, "Start with an empty channel…")
+  tab.click("Replace")
+}
+
+pub fn import_into_empty_channel(tab: BrowserTab, file: TestFile) {
+  start_empty(tab)
+  import_plan(tab, file.body)
 }
 
 // Only Monday from 19:00 to 21:00 is open, and there's just one set of things that fills it.

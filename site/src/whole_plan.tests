@@ -1,8 +1,11 @@
 // The whole plan is exported to a file, and imported again.
 import json
-import test_tabs { BrowserTab, TestFile, css, open_tab, role, wait }
+import test_tabs { BrowserTab, css, open_tab, role, wait }
 import ./fixtures { at, plain_week, show, week_of }
-import ./page_fixtures { blocks, choose, close_week, open_and_fill, open_with, regular_showings }
+import ./page_fixtures {
+  blocks, close_week, exported_plan, import_into_empty_channel, import_plan, open_and_fill,
+  open_with, regular_showings, start_empty,
+}
 import ./plan_fixtures { filled, with_game }
 import ./planning/plan { Plan }
 import ./planning/plan_file
@@ -12,27 +15,6 @@ import ./rules/slots { Booking }
 import ./rules/week { Day }
 
 with test_tabs
-
-fn exported(tab: BrowserTab) -> TestFile {
-  choose(tab, "Export the plan")
-  tab.downloads().last() else panic("nothing was downloaded")
-}
-
-fn import_file(tab: BrowserTab, contents: [u8]) {
-  tab.add_file("plan.json", "application/json", contents)
-  choose(tab, "Import a plan…")
-  tab.type(css("#plan-chooser input"), "plan.json")
-}
-
-fn start_empty(tab: BrowserTab) {
-  choose(tab, "Start with an empty channel…")
-  tab.click("Replace")
-}
-
-fn import_into_empty_channel(tab: BrowserTab, file: TestFile) {
-  start_empty(tab)
-  import_file(tab, file.body)
-}
 
 fn go_to(tab: BrowserTab, screen: Str) { tab.click(role(:tab, screen)) }
 
@@ -45,7 +27,7 @@ const first_three: List<Text> = [
 test "exporting downloads one file, named for the week's Monday, and changes nothing" {
   plan = filled(routa())
   tab = open_with(plan)
-  file = exported(tab)
+  file = exported_plan(tab)
   expect tab.downloads().map(it => it.name) == ["plan-2027-01-11.json"]
   expect json.decode<Plan>(file.body) == plan
   expect tab.stored(:local, "plan") == json.encode(plan) and tab.is_disabled("Undo")
@@ -53,14 +35,14 @@ test "exporting downloads one file, named for the week's Monday, and changes not
 
 test "an import replaces the plan, shows its week, and is one step to undo" {
   tab = open_and_fill(routa())
-  file = exported(tab)
+  file = exported_plan(tab)
   tab.click("Fri 20:00 Routa, ep. 3")
   tab.click("Remove")
   tab.type("Swedish target in hours", "5")
   tab.press("enter")
   go_to(tab, "Library")
 
-  import_file(tab, file.body)
+  import_plan(tab, file.body)
   expect tab.is_visible("Imported the plan for Week 2 · 11 Jan – 17 Jan 2027.")
   expect regular_showings(tab) == first_three and tab.value("Swedish target in hours") == "0.0"
   expect tab.count(css(".losses")) == 0
@@ -71,7 +53,7 @@ test "an import replaces the plan, shows its week, and is one step to undo" {
 test "a file that's refused gets its reason, and leaves nothing to undo" {
   tab = open_with(filled(routa()))
   before = tab.stored(:local, "plan")
-  file = exported(tab).body
+  file = exported_plan(tab).body
   go_to(tab, "Library")
   tab.click("Export CSV")
   var clashing = filled(routa())
@@ -88,7 +70,7 @@ test "a file that's refused gets its reason, and leaves nothing to undo" {
   ]
 
   for (contents, reason) in refusals {
-    import_file(tab, contents)
+    import_plan(tab, contents)
     expect tab.is_visible("Nothing was imported. {reason}") and tab.is_visible("Export CSV")
     expect tab.stored(:local, "plan") == before and tab.is_disabled("Undo")
     tab.click("Dismiss")
@@ -97,17 +79,17 @@ test "a file that's refused gets its reason, and leaves nothing to undo" {
 
 test "a plan from before the week was closed gives no rights back until she agrees" {
   tab = open_and_fill(routa())
-  file = exported(tab)
+  file = exported_plan(tab)
   close_week(tab)
   before = tab.stored(:local, "plan")
-  import_file(tab, file.body)
+  import_plan(tab, file.body)
   expect tab.is_visible("Give rights back to 3 programs?")
   expect tab.texts(css(".import-question tbody tr > *")).chunks(4).map(cells => cells.join("|"))
     == [1, 2, 3].map(number => "Routa, ep. {number}|0 → 1|Shown → Not shown|1:00:00")
   tab.click("Cancel")
   expect tab.stored(:local, "plan") == before
 
-  import_file(tab, file.body)
+  import_plan(tab, file.body)
   tab.click("Import the file")
   expect tab.is_visible("Week 2 · 11 Jan – 17 Jan 2027") and regular_showings(tab) == first_three
   tab.press("ctrl+z")
@@ -127,7 +109,7 @@ test "an edited file's lost showing is listed by its own name, and no old pin is
   ]
 
   tab = open_with(ours)
-  import_file(tab, plan_file.write(theirs).bytes)
+  import_plan(tab, plan_file.write(theirs).bytes)
   expect tab.texts(css(".losses li")) == ["Tue 12:00 Routa, ep. 2: there's no room for it."]
   expect tab.count(css(".losses p")) == 0
 }
@@ -137,8 +119,8 @@ test "a plan that differs only in its library's order is imported all the same" 
   _ = reordered.library.swap_remove(1)
   reordered.library[1] = routa().library[1]
   tab = open_with(reordered)
-  import_file(tab, plan_file.write(routa()).bytes)
-  expect exported(tab).text() == plan_file.write(routa())
+  import_plan(tab, plan_file.write(routa()).bytes)
+  expect exported_plan(tab).text() == plan_file.write(routa())
 }
 
 // The two downloads, the regular slots, the targets and the pins.
@@ -174,7 +156,7 @@ test "the filled sample comes back exactly as it was, and is saved" {
 
   before = all_that_shows(tab)
   expect pins(tab).size == 2
-  import_into_empty_channel(tab, exported(tab))
+  import_into_empty_channel(tab, exported_plan(tab))
   expect all_that_shows(tab) == before
   tab.reload()
   expect all_that_shows(tab) == before
@@ -192,7 +174,7 @@ test "a standby that's on air still is, and so is one that's kept" {
     tab.click(command)
   }
 
-  import_into_empty_channel(tab, exported(tab))
+  import_into_empty_channel(tab, exported_plan(tab))
   expect regular_showings(tab) == ["Mon Routa, ep. 1 21:00 NEW"] + first_three[1..]
   expect tab.texts(css(".regulars p")) == ["3 served · 0 awaiting a fill · 0 missed"]
   go_to(tab, "Standby")
@@ -203,12 +185,12 @@ test "a standby that's on air still is, and so is one that's kept" {
 test "another browser goes on from a week that's been closed" {
   tab = open_and_fill(routa())
   close_week(tab)
-  file = exported(tab)
+  file = exported_plan(tab)
   expect file.name == "plan-2027-01-18.json"
 
   other = open_tab("/", browser: "laptop")
   other.store(:local, "plan", json.encode(Plan { week: plain_week() }))
-  import_file(other, file.body)
+  import_plan(other, file.body)
   other.click("Closest")
   expect other.is_visible("Imported the plan for Week 3 · 18 Jan – 24 Jan 2027.")
   expect other.texts(css("#week-menu")) == ["Week 3 · 18 Jan – 24 Jan 2027"]
@@ -224,7 +206,7 @@ test "a title keeps its letters and quotes, and a pin its side of the clock chan
   plan.add_program(show(title, 60))
   plan.bookings = [Booking { program: 1, start: at(:saturday, 3, minutes: 30), is_pinned: true }]
   tab = open_with(plan)
-  import_into_empty_channel(tab, exported(tab))
+  import_into_empty_channel(tab, exported_plan(tab))
   expect pins(tab) == ["Sat {title} 03:30 NEW"]
   go_to(tab, "Running order")
   tab.click("Sat")
@@ -244,7 +226,7 @@ fn add(tab: BrowserTab, screen: Str, button: Str, fields: [(Str, Str)], day: Str
 
 test "what she adds after an import takes nothing's place" {
   tab = open_and_fill(routa())
-  import_into_empty_channel(tab, exported(tab))
+  import_into_empty_channel(tab, exported_plan(tab))
   expect add(tab, "Library", "Add a program", [("Title", "Film"), ("Running time", "30:00")]) == 7
   news = [("Title", "News"), ("Starts", "18:00"), ("Ends", "18:30")]
   expect add(tab, "Fixed events", "Add an event", news, day: "Tue") == 3
@@ -256,14 +238,14 @@ test "what she adds after an import takes nothing's place" {
 
 test "another tab's change withdraws the question, and that tab follows an import" {
   tab = open_and_fill(routa())
-  file = exported(tab)
+  file = exported_plan(tab)
   close_week(tab)
-  import_file(tab, file.body)
+  import_plan(tab, file.body)
   expect tab.count("Import the file") == 1
   other = open_tab("/")
   start_empty(other)
   expect tab.count("Import the file") == 0
 
-  import_file(tab, file.body)
+  import_plan(tab, file.body)
   expect other.is_visible("Week 2 · 11 Jan – 17 Jan 2027") and other.is_disabled("Undo")
 }

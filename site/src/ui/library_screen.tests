@@ -1,5 +1,8 @@
 import test_tabs { BrowserTab, css, role, wait }
+import ../fixtures { at, show }
 import ../page_fixtures { blocks, downloaded_lines, one_evening, open_with, series_evening }
+import ../plan_fixtures { evenings }
+import ../rules/slots { Booking }
 
 with test_tabs
 
@@ -55,6 +58,20 @@ test "a stricter age limit takes even a pinned showing off the air, and says so"
     == ["Mon 20:00 Routa, ep. 2 (pinned): it's rated 16, for 21:00–06:00."]
   tab.click("Week")
   expect blocks(tab, :monday) == ["Routa, ep. 1", "Gap", "News"]
+}
+
+test "a pinned program that gets longer pushes out the pin after it, and the page says so" {
+  var plan = evenings([show("Film", 60), show("Gala", 60)])
+  plan.bookings =
+    [1, 2].map(id => Booking { program: id, start: at(:monday, 17 + id), is_pinned: true })
+  tab = open_with(plan)
+  tab.click("Library")
+  tab.click("Film")
+  tab.type("Running time", "1:00:01")
+  tab.click("Save")
+  expect tab.texts(css(".losses li")) == ["Mon 19:00 Gala (pinned): there's no room for it."]
+  tab.click("Week")
+  expect blocks(tab, :monday) == ["Film", "Gap"]
 }
 
 test "a license can be ended for a whole series" {

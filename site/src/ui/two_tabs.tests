@@ -1,9 +1,11 @@
 // A dialog is left open in one tab, while the plan is changed in another.
 import json
-import test_tabs { BrowserTab, open_tab, role }
+import test_tabs { BrowserTab, css, open_tab, role }
 import ../fixtures { plain_week }
 import ../page_fixtures { choose, close_week, downloaded_lines, open_with, series_evening }
+import ../plan_fixtures { with_game }
 import ../planning/plan { Plan }
+import ../regular_fixtures { routa }
 import ../rules/slots { Booking }
 
 with test_tabs
@@ -25,6 +27,28 @@ test "a form from before the week was closed doesn't give an episode its showing
   other.click("Library")
   other.click("Export CSV")
   expect downloaded_lines(other)[4].ends_with(",2,yes")
+}
+
+test "a form that another tab has outdated says only that, and can neither save nor delete" {
+  (screen, name, noun, mistake) = each(
+    ("Fixed events", "Game", "event", "Write the times as 20:30 or 20:30:15."),
+    ("Regular slots", "Routa", "slot", "Write the time as 20:30 or 20:30:15."),
+  )
+  (tab, other) = (open_with(with_game(routa(), :saturday, 120)), open_tab("/"))
+  for it in [tab, other] {
+    it.click(screen)
+    it.click(name)
+  }
+
+  tab.type(role(:field, "Starts"), "20.3")
+  tab.click("Save")
+  expect tab.texts(css("dialog [role=alert]")) == [mistake]
+
+  other.type(role(:field, "Starts"), "18:30")
+  other.click("Save")
+  expect tab.texts(css("dialog [role=alert]"))
+    == ["Another tab has changed this {noun}. Cancel, and open it again."]
+  expect tab.is_disabled("Save") and tab.is_disabled("Delete")
 }
 
 test "a form keeps what's typed through another tab's change to something else" {
