@@ -54,7 +54,7 @@ test "a target counts the news and the programs in its language, but not the tra
   tab.click("Fill the gaps")
   tab.type("Swedish target in hours", "1.5")
   tab.press("enter")
-  expect tab.texts(css(".aired")) == ["2 h 9 min 30 s", "50 min", "0 s"]
+  expect tab.texts(css(".airtime")) == ["2 h 9 min 30 s", "50 min", "0 s"]
   expect tab.texts(css(".verdict")) == ["Met", "40 min short", "Met"]
 
   tab.type("Swedish target in hours", "-3")

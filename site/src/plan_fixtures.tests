@@ -60,6 +60,6 @@ pub fn showings(plan: Plan) -> List<Text> {
     booking = try entry.booking()
     kind = if entry.kind == :premiere { "new" } else { "rerun" }
     name = plan.library[booking.program].episode.map(number => "{kind} {number}") else entry.name
-    "{wording.day_and_time(plan.week, booking.start)} {name}{if booking.is_pinned { ", pinned" } else { "" }}"
+    "{wording.short_day_and_time(plan.week, booking.start)} {name}{if booking.is_pinned { ", pinned" } else { "" }}"
   })
 }

@@ -168,7 +168,7 @@ pub fn save_for_series(edit plan: Plan, id: Int, program: Program) {
 pub fn delete(edit plan: Plan, id: Int) { plan.library.retain((other_id, _) => other_id != id) }
 
 // Why a program can't be shown at all this week, if that's plain from the library.
-pub fn hindrance(plan: Plan, program: Program) -> Text? {
+pub fn why_off_air(plan: Plan, program: Program) -> Text? {
   if program.showings_left == 0 { return "No showings left" }
   if program.licensed_until < plan.week.monday { return "License over" }
   last_second = plan.week.length() - 1

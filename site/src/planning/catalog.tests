@@ -53,11 +53,11 @@ test "a series takes a new title and license together, and each episode keeps th
 test "what keeps a program off the air all week is named" {
   plan = plan_with([Program { ..episode("Routa", 2, 45), is_shown_before: true }])
   film = show("Film", 90)
-  expect hindrance(plan, Program { ..film, showings_left: 0 }) == "No showings left"
-  expect hindrance(plan, Program { ..film, licensed_until: date("2027-01-10") }) == "License over"
-  expect hindrance(plan, Program { ..film, licensed_until: date("2027-01-11") }) is none
-  expect hindrance(plan, Program { ..film, licensed_from: date("2027-01-18") }) is none
-  expect hindrance(plan, Program { ..film, licensed_from: date("2027-01-19") })
+  expect why_off_air(plan, Program { ..film, showings_left: 0 }) == "No showings left"
+  expect why_off_air(plan, Program { ..film, licensed_until: date("2027-01-10") }) == "License over"
+  expect why_off_air(plan, Program { ..film, licensed_until: date("2027-01-11") }) is none
+  expect why_off_air(plan, Program { ..film, licensed_from: date("2027-01-18") }) is none
+  expect why_off_air(plan, Program { ..film, licensed_from: date("2027-01-19") })
     == "License not begun"
-  expect hindrance(plan, episode("Routa", 1, 45)) == "A later episode is out"
+  expect why_off_air(plan, episode("Routa", 1, 45)) == "A later episode is out"
 }

@@ -23,7 +23,7 @@ pub fn between(planned: [Entry], standby: [Entry], week: Week) -> List<Differenc
     (was, when) = (entry.span(), entry.span().start)
     (verb, detail) = match arrivals.find_where(other => other.slot.content == entry.slot.content) {
       some(position) => compare(was, arrivals.remove(position).span(), week)
-      none => (Verb.dropped, "was {day_and_time(week, when)}")
+      none => (Verb.dropped, "was {wording.marked_short_day_and_time(week, when)}")
     }
 
     differences.push(Difference { verb, name, detail, when })
@@ -34,7 +34,7 @@ pub fn between(planned: [Entry], standby: [Entry], week: Week) -> List<Differenc
     differences.push(Difference {
       verb: :added,
       name: entry.name,
-      detail: day_and_time(week, when),
+      detail: wording.marked_short_day_and_time(week, when),
       when,
     })
   }
@@ -50,13 +50,10 @@ fn only_in(these: [Entry], those: [Entry]) -> List<Entry> {
 
 fn compare(was: Span, now: Span, week: Week) -> (Verb, Text) {
   if now.length() == was.length() {
-    return (:moved, "{day_and_time(week, was.start)} → {day_and_time(week, now.start)}")
+    starts = [was, now].map(span => wording.marked_short_day_and_time(week, span.start))
+    return (:moved, starts.join(" → "))
   }
 
   verb: Verb = if now.length() > was.length() { :longer } else { :shorter }
   (verb, "{wording.marked_from_and_to(week, was)} → {wording.marked_from_and_to(week, now)}")
-}
-
-fn day_and_time(week: Week, second: Second) -> Text {
-  wording.marked(wording.day_and_time(week, second), week, second)
 }

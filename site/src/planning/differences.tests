@@ -85,7 +85,7 @@ fn mark(week: Week, second: Second) -> Str {
 }
 
 fn when_it_is(week: Week, second: Second) -> Text {
-  "{wording.day_and_time(week, second)}{mark(week, second)}"
+  "{wording.short_day_and_time(week, second)}{mark(week, second)}"
 }
 
 fn from_and_to(week: Week, span: Span) -> Text {

@@ -18,7 +18,7 @@ fn gala(showings: Int) -> Program { Program { ..show("Gala", 60), showings_left:
 fn showings(plan: Plan) -> List<Text> {
   plan.entries().filter(it => it.booking() is not none).map(it => {
     pin = if it.is_pinned() { ", pinned" } else { "" }
-    "{wording.day_and_time(plan.week, it.span().start)} {it.kind.label}{pin}"
+    "{wording.short_day_and_time(plan.week, it.span().start)} {it.kind.label}{pin}"
   })
 }
 

@@ -45,7 +45,7 @@ fn routa_with_its_trailer() -> Plan {
 test "a trailer that has a series' title doesn't keep it off the air" {
   plan = routa_with_its_trailer()
   expect showings(filled(plan)) == ["Mon 20:00 new 1", "Wed 20:00 new 2", "Fri 20:00 new 3"]
-  expect catalog.hindrance(plan, plan.library[1]) is none
+  expect catalog.why_off_air(plan, plan.library[1]) is none
 }
 
 test "a change to a whole series leaves a trailer that has its title as it is" {
@@ -81,7 +81,7 @@ fn check_numbers_decide_nothing(weekend: Weekend, seed: Int) {
   expect Weekend { ..weekend, plan: numbered }.standby().plan.bookings
     == Weekend { ..weekend, plan: plain }.standby().plan.bookings
   for id, program in numbered.library {
-    expect catalog.hindrance(numbered, program) == catalog.hindrance(plain, plain.library[id])
+    expect catalog.why_off_air(numbered, program) == catalog.why_off_air(plain, plain.library[id])
   }
 
   filler.refill(edit numbered, numbered.week.span(), seed)

@@ -1,7 +1,7 @@
 // Everything that the scheduler has entered or decided.
 import json { Json }
 import ../rules/program { Library, Program }
-import ../rules/punctuality { Agenda, times_aired }
+import ../rules/punctuality { EnteredEvents, times_aired }
 import ../rules/schedule { Refused, Schedule, times_granted, times_refused }
 import ../rules/slots { Booking, Slot }
 import ../rules/timetable { Event, Events, Occurrence, Overrun, Timetable }
@@ -29,13 +29,13 @@ pub data Plan {
 pub Plan is Json
 
 pub fn Plan.timetable(self) -> Timetable {
-  spec agenda = Agenda { week: @week, events: @events, overruns: @overruns }
-  claim result.week == @week and agenda.is_kept_by(result.airings)
+  spec entered = EnteredEvents { week: @week, events: @events, overruns: @overruns }
+  claim result.week == @week and entered.is_kept_by(result.airings)
   claim every it: Occurrence {
-    times_aired(it, result.airings) <= agenda.times_listed(it)
-      and (agenda.times_listed(it) == 0
+    times_aired(it, result.airings) <= entered.times_listed(it)
+      and (entered.times_listed(it) == 0
         or times_aired(it, result.airings) > 0
-        or agenda.is_crowded_out(it, result.airings))
+        or entered.is_crowded_out(it, result.airings))
   }
 
   Timetable(@week, @events, @overruns)
@@ -64,12 +64,12 @@ pub fn Plan.span_of(self, booking: Booking) -> Span {
 
 // The week has aired up to the new end of the latest game whose standby is on air.
 pub fn Plan.aired_until(self) -> Second {
-  spec agenda = Agenda { week: @week, events: @events, overruns: @overruns }
+  spec entered = EnteredEvents { week: @week, events: @events, overruns: @overruns }
   claim every it in @overruns {
-    if is_live(@events, it.occurrence) { agenda.due_end(it.occurrence) <= result }
+    if is_live(@events, it.occurrence) { entered.due_end(it.occurrence) <= result }
   }
 
-  claim result == 0 or any it in @overruns { agenda.due_end(it.occurrence) == result }
+  claim result == 0 or any it in @overruns { entered.due_end(it.occurrence) == result }
 
   @overruns.map(it => @new_end_of(it.occurrence)).max() else 0
 }

@@ -43,7 +43,7 @@ pub fn of_losses(before: Plan, after: Plan, losses: [Refused], week: Week) -> Li
     (id, is_pinned) = (loss.booking.program, loss.booking.is_pinned)
     if not is_pinned and (before.library.get(id)?.is_trailer() else false) { continue }
     name = if is_pinned { "{name_of(before, id)} (pinned)" } else { name_of(before, id) }
-    when = wording.day_and_time(week, loss.booking.start)
+    when = wording.short_day_and_time(week, loss.booking.start)
     lines.push("{when} {name}: {of_refusal(after, id, loss.reason)}.")
   }
 
@@ -73,9 +73,10 @@ fn of_hindrance(plan: Plan, id: Int, hindrance: Hindrance) -> Text {
   match hindrance {
     :obstacle(obstacle) => of_obstacle(plan, id, obstacle)
     :past_the_week => "it would run past the end of the week"
-    :first_shown_at(start) => "it has its first showing on {wording.day_at_time(plan.week, start)}"
+    :first_shown_at(start) =>
+      "it has its first showing on {wording.marked_full_day_at_time(plan.week, start)}"
     :too_near(start) =>
-      "that's within 3 hours of its showing on {wording.day_at_time(plan.week, start)}"
+      "that's within 3 hours of its showing on {wording.marked_full_day_at_time(plan.week, start)}"
     :taken_by(others) => {
       programs = others.filter(other => not plan.library[other].is_trailer())
       names = programs.map(other => name_of(plan, other)).join(" and ")

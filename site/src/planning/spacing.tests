@@ -114,7 +114,7 @@ test "a standby doesn't repeat an episode that's waiting to return" {
 
   // Nothing else fills the three hours to the second.
   shown = late.entries().filter(entry => entry.booking() is not none)
-  expect shown.map(it => "{wording.day_and_time(plan.week, it.span().start)} {it.name}")
+  expect shown.map(it => "{wording.short_day_and_time(plan.week, it.span().start)} {it.name}")
     == ["Sat 21:00 Routa, ep. 1", "Sat 21:30 Hour", "Sat 22:30 Film"]
 }
 

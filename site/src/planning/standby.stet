@@ -224,16 +224,19 @@ fn pin_again(edit plan: Plan, planned: [Booking], window: Span) {
         and (window.has(it.start) or not planned.has(it))
     })
 
-    was_first = is_first_showing(pin, planned, plan.library)
+    was_first = is_premiere_among(pin, planned, plan.library)
     nearest = moved.min_by(it => {
-      (is_first_showing(it, plan.bookings, plan.library) != was_first, (it.start - pin.start).abs())
+      (
+        is_premiere_among(it, plan.bookings, plan.library) != was_first,
+        (it.start - pin.start).abs(),
+      )
     }) else continue
 
     edits.set_pinned(edit plan, nearest.start, true)
   }
 }
 
-pub fn is_first_showing(showing: Booking, bookings: [Booking], library: Library) -> Bool {
+pub fn is_premiere_among(showing: Booking, bookings: [Booking], library: Library) -> Bool {
   program = library[showing.program]
   not (program.is_shown_before or program.is_trailer())
     and not bookings.any(it => it.is_ahead_of(showing))

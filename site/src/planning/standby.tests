@@ -29,7 +29,7 @@ fn saturday(programs: List<Program>) -> Plan {
 fn evening(plan: Plan, minutes: ExtraMinutes) -> List<Text> {
   standby = prepare(plan, saturday_overrun(minutes)) else panic("the game is on the air")
   shown = standby.plan.entries().filter(entry => entry.booking() is not none)
-  shown.map(it => "{wording.day_and_time(plan.week, it.span().start)} {it.name}")
+  shown.map(it => "{wording.short_day_and_time(plan.week, it.span().start)} {it.name}")
 }
 
 test "a rerun gives way, and the evening is back on time straight after" {

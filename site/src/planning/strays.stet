@@ -15,25 +15,26 @@ pub spec fn keeps_new_episodes_to_slots(before: [Entry], after: Plan) -> Bool {
         and not before.has(entry)
         and entry.booking() is some(showing)
         and not showing.is_pinned
-        and (any _, slot in after.regulars { is_for_new_episode(slot, showing, after) }) {
-      any _, slot in after.regulars {
-        is_for_new_episode(slot, showing, after)
-          and any day in slot.days { is_in_slot(showing, clock_on(day, slot.starts), after) }
+        and (any _, regular in after.regulars { is_for_new_episode(regular, showing, after) }) {
+      any _, regular in after.regulars {
+        is_for_new_episode(regular, showing, after) and any day in regular.days {
+          is_in_regular_slot(showing, clock_on(day, regular.starts), after)
+        }
       }
     }
   }
 }
 
-spec fn is_for_new_episode(slot: Regular, showing: Booking, plan: Plan) -> Bool {
-  slot.kind == :new_episodes
+spec fn is_for_new_episode(regular: Regular, showing: Booking, plan: Plan) -> Bool {
+  regular.kind == :new_episodes
     and plan.library.get(showing.program) is some(program)
-    and program.title == slot.series
+    and program.title == regular.series
     and program.episode is not none
     and program.genre != :trailer
 }
 
 // It's on time, or a standby has delayed it within that broadcast day.
-spec fn is_in_slot(showing: Booking, clock: Int, plan: Plan) -> Bool {
+spec fn is_in_regular_slot(showing: Booking, clock: Int, plan: Plan) -> Bool {
   starts = plan.week.clock_at(showing.start)
   starts == clock or any delay in plan.delays {
     delay.program == showing.program

@@ -6,7 +6,7 @@ import ./filler { Wishes }
 import ./plan { Plan }
 import ./rescue
 import ./search { soonest_repeat }
-import ./standby { is_first_showing }
+import ./standby { is_premiere_among }
 
 // The pins that are clear of every event, but aren't among the anchors.
 pub fn of(late: Plan, anchors: [Booking]) -> List<Booking> {
@@ -70,7 +70,7 @@ fn pins_of(program: Int, bookings: [Booking]) -> Int {
 fn is_rival(booking: Booking, pin: Booking, plan: Plan, planned: [Booking]) -> Bool {
   if plan.span_of(booking).overlaps(plan.span_of(pin)) { return true }
   if booking.program != pin.program or planned.has(booking) { return false }
-  is_first_showing(pin, planned, plan.library)
-    or not is_first_showing(booking, plan.bookings, plan.library)
+  is_premiere_among(pin, planned, plan.library)
+    or not is_premiere_among(booking, plan.bookings, plan.library)
     or pin.start - booking.start < soonest_repeat
 }

@@ -18,7 +18,8 @@ pub fn time_text(time_of_day: Int) -> Text {
   if time_of_day % minute == 0 { short_time(time_of_day) } else { exact_time(time_of_day) }
 }
 
-pub fn day_and_time(week: Week, second: Second) -> Text {
+// Gives "Sat 03:30".
+pub fn short_day_and_time(week: Week, second: Second) -> Text {
   "{week.day_at(second).short} {time_text(week.time_at(second))}"
 }
 
@@ -35,7 +36,13 @@ pub fn marked_time(week: Week, second: Second) -> Text {
   marked(time_text(week.time_at(second)), week, second)
 }
 
-pub fn day_at_time(week: Week, second: Second) -> Text {
+// Gives "Sat 03:30 B".
+pub fn marked_short_day_and_time(week: Week, second: Second) -> Text {
+  marked(short_day_and_time(week, second), week, second)
+}
+
+// Gives "Saturday at 03:30 B".
+pub fn marked_full_day_at_time(week: Week, second: Second) -> Text {
   "{week.day_at(second).label} at {marked_time(week, second)}"
 }
 

@@ -4,22 +4,24 @@ import ./timetable { Airing, Events, Occurrence, Overrun, Timetable }
 import ./week { Week }
 
 // What the scheduler has entered.
-pub spec data Agenda { week: Week, events: Events, overruns: [Overrun] }
+pub spec data EnteredEvents { week: Week, events: Events, overruns: [Overrun] }
 
-pub spec fn Agenda.times_listed(self, it: Occurrence) -> Int {
+pub spec fn EnteredEvents.times_listed(self, it: Occurrence) -> Int {
   event = @events.get(it.event) else return 0
   event.days.count_of(it.day)
 }
 
-pub spec fn Agenda.is_news(self, it: Occurrence) -> Bool { @events.get(it.event)?.kind == :news }
+pub spec fn EnteredEvents.is_news(self, it: Occurrence) -> Bool {
+  @events.get(it.event)?.kind == :news
+}
 
-pub spec fn Agenda.due_start(self, it: Occurrence) -> Int {
+pub spec fn EnteredEvents.due_start(self, it: Occurrence) -> Int {
   event = @events.get(it.event) else return 0
   event.span_on(@week, it.day).start
 }
 
 // Its entered end, and all the minutes by which it has run long, which a bulletin never does.
-pub spec fn Agenda.due_end(self, it: Occurrence) -> Int {
+pub spec fn EnteredEvents.due_end(self, it: Occurrence) -> Int {
   event = @events.get(it.event) else return 0
   if event.kind == :news { return event.span_on(@week, it.day).end }
   minutes = @overruns.filter(overrun => overrun.occurrence == it).sum(overrun => overrun.minutes)
@@ -29,7 +31,7 @@ pub spec fn Agenda.due_end(self, it: Occurrence) -> Int {
 // The events go in the order that they're due. Each starts on time, or else as the one before it
 // ends. A bulletin is then read in full, if the week lasts, and anything else ends when it's due
 // to.
-pub spec fn Agenda.is_kept_by(self, airings: [Airing]) -> Bool {
+pub spec fn EnteredEvents.is_kept_by(self, airings: [Airing]) -> Bool {
   every i, airing in airings {
     (it, span) = (airing.occurrence, airing.span)
     full_length = @due_end(it) - @due_start(it)
@@ -40,7 +42,7 @@ pub spec fn Agenda.is_kept_by(self, airings: [Airing]) -> Bool {
   }
 }
 
-pub spec fn Agenda.has_no_long_bulletin(self, airings: [Airing]) -> Bool {
+pub spec fn EnteredEvents.has_no_long_bulletin(self, airings: [Airing]) -> Bool {
   every airing in airings {
     if @events.get(airing.occurrence.event) is some(event) and event.kind == :news {
       airing.span.end - airing.span.start <= event.length
@@ -49,12 +51,12 @@ pub spec fn Agenda.has_no_long_bulletin(self, airings: [Airing]) -> Bool {
 }
 
 // Events that were due no later have every second in which this one could have been on the air.
-pub spec fn Agenda.is_crowded_out(self, it: Occurrence, airings: [Airing]) -> Bool {
+pub spec fn EnteredEvents.is_crowded_out(self, it: Occurrence, airings: [Airing]) -> Bool {
   can_wait = @is_news(it) and @due_start(it) < @due_end(it)
   @is_busy(@due_start(it), if can_wait { @week.length() } else { @due_end(it) }, airings)
 }
 
-pub spec fn Agenda.is_busy(self, start: Int, end: Int, airings: [Airing]) -> Bool {
+pub spec fn EnteredEvents.is_busy(self, start: Int, end: Int, airings: [Airing]) -> Bool {
   every second in start..end {
     any airing in airings {
       airing.span.start <= second < airing.span.end and @due_start(airing.occurrence) <= start
@@ -67,7 +69,7 @@ pub spec fn times_aired(it: Occurrence, airings: [Airing]) -> Int {
 }
 
 // No two events are due at once, as in any week that the page accepts until a game runs long.
-pub spec fn Agenda.has_no_clash(self) -> Bool {
+pub spec fn EnteredEvents.has_no_clash(self) -> Bool {
   every a: Occurrence {
     @times_listed(a) <= 1 and every b: Occurrence {
       if a != b and @times_listed(a) > 0 and @times_listed(b) > 0 {
@@ -79,39 +81,39 @@ pub spec fn Agenda.has_no_clash(self) -> Bool {
 
 // Without a clash, no event is late, cut or missing, unless the clocks skip the whole of it.
 pub proof fn nothing_is_late_without_a_clash(week: Week, events: Events, it: Occurrence) {
-  spec agenda = Agenda { week, events, overruns: [] }
+  spec entered = EnteredEvents { week, events, overruns: [] }
 
-  require agenda.has_no_clash()
-  require agenda.times_listed(it) > 0 and agenda.due_start(it) < agenda.due_end(it)
+  require entered.has_no_clash()
+  require entered.times_listed(it) > 0 and entered.due_start(it) < entered.due_end(it)
 
   claim if Timetable(week, events, []) returns timetable {
-    any airing in timetable.airings { airing.occurrence == it and agenda.is_on_time(airing) }
+    any airing in timetable.airings { airing.occurrence == it and entered.is_on_time(airing) }
   }
 
   if Timetable(week, events, []) returns timetable {
-    all_on_time(agenda, timetable, timetable.airings.size)
-    prove if agenda.is_crowded_out(it, timetable.airings) {
+    all_on_time(entered, timetable, timetable.airings.size)
+    prove if entered.is_crowded_out(it, timetable.airings) {
       any airing in timetable.airings {
-        airing.span.start <= agenda.due_start(it) < airing.span.end
+        airing.span.start <= entered.due_start(it) < airing.span.end
       }
     }
   }
 }
 
-pub spec fn Agenda.is_on_time(self, airing: Airing) -> Bool {
+pub spec fn EnteredEvents.is_on_time(self, airing: Airing) -> Bool {
   airing.span.start == @due_start(airing.occurrence)
     and airing.span.end == @due_end(airing.occurrence)
 }
 
-proof fn all_on_time(agenda: Agenda, timetable: Timetable, count: Int) {
+proof fn all_on_time(entered: EnteredEvents, timetable: Timetable, count: Int) {
   spec airings = timetable.airings
 
-  require agenda.has_no_clash() and agenda.is_kept_by(airings) and 0 <= count <= airings.size
-  require every it: Occurrence { times_aired(it, airings) <= agenda.times_listed(it) }
+  require entered.has_no_clash() and entered.is_kept_by(airings) and 0 <= count <= airings.size
+  require every it: Occurrence { times_aired(it, airings) <= entered.times_listed(it) }
 
   claim every i in 0..count {
-    agenda.is_on_time(airings[i]) and agenda.times_listed(airings[i].occurrence) > 0
+    entered.is_on_time(airings[i]) and entered.times_listed(airings[i].occurrence) > 0
   }
 
-  if count > 0 { all_on_time(agenda, timetable, count - 1) }
+  if count > 0 { all_on_time(entered, timetable, count - 1) }
 }

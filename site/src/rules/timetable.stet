@@ -1,6 +1,6 @@
 // The fixed events that the rest of the week is built around.
 import ./program { Language, RunningTime }
-import ./punctuality { Agenda, times_aired }
+import ./punctuality { EnteredEvents, times_aired }
 import ./week { Day, Span, Week, clock_on, minute, whole_day }
 
 // A feed is a block that runs by itself, such as the night's rolling headlines.
@@ -84,15 +84,15 @@ pub type Timetable { pub readonly week: Week, pub readonly airings: List<Airing>
 // After an overrun, a bulletin waits and is then read in full. Anything else goes on without us,
 // so it's joined late, or missed.
 pub fn Timetable.new(week: Week, events: Events, overruns: [Overrun]) -> Timetable {
-  spec agenda = Agenda { week, events, overruns }
-  claim result.week == week and agenda.is_kept_by(result.airings)
-  claim agenda.has_no_long_bulletin(result.airings)
+  spec entered = EnteredEvents { week, events, overruns }
+  claim result.week == week and entered.is_kept_by(result.airings)
+  claim entered.has_no_long_bulletin(result.airings)
 
   // Nothing airs that wasn't entered, and all that was entered airs unless it's crowded out.
-  claim every it: Occurrence { times_aired(it, result.airings) <= agenda.times_listed(it) }
+  claim every it: Occurrence { times_aired(it, result.airings) <= entered.times_listed(it) }
   claim every it: Occurrence {
-    if agenda.times_listed(it) > 0 {
-      times_aired(it, result.airings) > 0 or agenda.is_crowded_out(it, result.airings)
+    if entered.times_listed(it) > 0 {
+      times_aired(it, result.airings) > 0 or entered.is_crowded_out(it, result.airings)
     }
   }
 
@@ -100,18 +100,18 @@ pub fn Timetable.new(week: Week, events: Events, overruns: [Overrun]) -> Timetab
   queue = wanted_airings(week, events, overruns)
   for at, (kind, wanted) in queue {
     invariant every airing in airings { airing.span.start < airing.span.end <= week.length() }
-    invariant agenda.is_kept_by(airings)
+    invariant entered.is_kept_by(airings)
     invariant if at == 0 {
       airings.is_empty()
     } else {
       (every airing in airings {
-        agenda.due_start(airing.occurrence) <= queue[at - 1].1.span.start
-      }) and agenda.is_busy(queue[at - 1].1.span.start, airings.last()?.span.end else 0, airings)
+        entered.due_start(airing.occurrence) <= queue[at - 1].1.span.start
+      }) and entered.is_busy(queue[at - 1].1.span.start, airings.last()?.span.end else 0, airings)
     }
 
     invariant every it: Occurrence { times_aired(it, airings) <= times_wanted(it, queue[..at]) }
     invariant every (_, done) in queue[..at] {
-      times_aired(done.occurrence, airings) > 0 or agenda.is_crowded_out(done.occurrence, airings)
+      times_aired(done.occurrence, airings) > 0 or entered.is_crowded_out(done.occurrence, airings)
     }
 
     start = max(wanted.span.start, airings.last()?.span.end else 0)
@@ -131,31 +131,31 @@ spec fn times_wanted(it: Occurrence, wanted: [(EventKind, Airing)]) -> Int {
   wanted.count(((_, airing)) => airing.occurrence == it)
 }
 
-spec fn are_due(wanted: [(EventKind, Airing)], agenda: Agenda) -> Bool {
+spec fn are_due(wanted: [(EventKind, Airing)], entered: EnteredEvents) -> Bool {
   every (kind, airing) in wanted {
-    (kind == :news) == agenda.is_news(airing.occurrence)
-      and airing.span.start == agenda.due_start(airing.occurrence)
-      and airing.span.end == agenda.due_end(airing.occurrence)
-      and airing.span.start <= airing.span.end <= agenda.week.length()
+    (kind == :news) == entered.is_news(airing.occurrence)
+      and airing.span.start == entered.due_start(airing.occurrence)
+      and airing.span.end == entered.due_end(airing.occurrence)
+      and airing.span.start <= airing.span.end <= entered.week.length()
   }
 }
 
 fn wanted_airings(week: Week, events: Events, overruns: [Overrun]) -> List<(EventKind, Airing)> {
-  spec agenda = Agenda { week, events, overruns }
-  claim are_due(result, agenda)
-  claim every it: Occurrence { times_wanted(it, result) == agenda.times_listed(it) }
+  spec entered = EnteredEvents { week, events, overruns }
+  claim are_due(result, entered)
+  claim every it: Occurrence { times_wanted(it, result) == entered.times_listed(it) }
   claim every i in 1..result.size { result[i - 1].1.span.start <= result[i].1.span.start }
 
   var wanted = List<(EventKind, Airing)>()
   for id, event in events {
-    invariant are_due(wanted, agenda)
+    invariant are_due(wanted, entered)
     invariant every it: Occurrence {
-      times_wanted(it, wanted) == (if _rest.has(it.event) { 0 } else { agenda.times_listed(it) })
+      times_wanted(it, wanted) == (if _rest.has(it.event) { 0 } else { entered.times_listed(it) })
     }
 
     spec before = wanted
     for at, day in event.days {
-      invariant are_due(wanted, agenda)
+      invariant are_due(wanted, entered)
       invariant every it: Occurrence {
         times_wanted(it, wanted)
           == times_wanted(it, before)

@@ -44,7 +44,7 @@ view Lane(day: Day, scale: F64, selected: Second?, on.select: Second) {
           id="slot-{part.start}"
           class="plain cover"
           class.movable={entry.booking() is not none}
-          aria-label="{wording.day_and_time(desk.week, part.start)} {entry.name}"
+          aria-label="{wording.short_day_and_time(desk.week, part.start)} {entry.name}"
           aria-pressed={selected is some(second) and part.has(second)}
           on.click={on.select(part.start)}
           on.pointerdown={if entry.booking() is some(booking) { moving.press(booking, event) }}

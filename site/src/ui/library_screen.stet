@@ -25,7 +25,7 @@ data Row {
   showings_left: Int,
   this_week: Int,
   status: Text,
-  is_hindered: Bool,
+  is_off_air: Bool,
 }
 
 Row is fields.Fields
@@ -82,7 +82,7 @@ pub view LibraryScreen() {
           "licensed_until" => "{wording.full_date(row.licensed_until)}"
           "status" => <span
             class="badge"
-            class.warning={row.is_hindered}
+            class.warning={row.is_off_air}
             class.primary={row.status == "New"}
           >
             {row.status}
@@ -101,7 +101,7 @@ pub view LibraryScreen() {
 }
 
 fn row_for(id: Int, program: Program, this_week: Int) -> Row {
-  hindrance = catalog.hindrance(desk.plan, program)
+  why_off_air = catalog.why_off_air(desk.plan, program)
   Row {
     id,
     name: program.name(),
@@ -113,7 +113,7 @@ fn row_for(id: Int, program: Program, this_week: Int) -> Row {
     licensed_until: program.licensed_until,
     showings_left: program.showings_left,
     this_week,
-    status: hindrance else if program.is_shown_before { "Shown before" } else { "New" },
-    is_hindered: hindrance is not none,
+    status: why_off_air else if program.is_shown_before { "Shown before" } else { "New" },
+    is_off_air: why_off_air is not none,
   }
 }

@@ -65,7 +65,7 @@ pub view Seconds(on.select: Second) {
         for gap in @gaps key gap.start {
           <li>
             <button class="link" on.click={on.select(gap.start)}>
-              "{wording.amount(gap.length())} at {wording.day_and_time(desk.week, gap.start)}"
+              "{wording.amount(gap.length())} at {wording.short_day_and_time(desk.week, gap.start)}"
             </button>
           </li>
         }
@@ -108,10 +108,10 @@ pub view Targets() {
 view Target(language: Language) {
   live hours = desk.plan.targets.hours(language)
   live wanted = desk.plan.targets.seconds(language)
-  live aired = targets.airtime(desk.entries, language)
+  live airtime = targets.airtime(desk.entries, language)
 
   // The target's mark stands at 80% of the bar, so that going past it shows too.
-  live percent = min(100, 80 * @aired / max(@wanted, 1))
+  live percent = min(100, 80 * @airtime / max(@wanted, 1))
 
   fn set_hours(hours: Hours) { desk.change(plan => plan.targets.set(language, hours)) }
 
@@ -128,11 +128,11 @@ view Target(language: Language) {
       "h"
     </label>
     <div class="meter" aria-hidden="true"><i style.width="{@percent}%"></i></div>
-    <small class="aired">{wording.amount(@aired)}</small>
-    if @aired >= @wanted {
+    <small class="airtime">{wording.amount(@airtime)}</small>
+    if @airtime >= @wanted {
       <small class="verdict success"><Icon name={icons.check}/>"Met"</small>
     } else {
-      <small class="verdict">"{wording.amount(@wanted - @aired)} short"</small>
+      <small class="verdict">"{wording.amount(@wanted - @airtime)} short"</small>
     }
   </div>
 }

@@ -68,7 +68,11 @@ view AiredUntil() {
   if @end == 0 { return }
 
   // The week's end would otherwise read as Sunday at 06:00.
-  when = if @end == desk.week.length() { "its end" } else { wording.day_at_time(desk.week, @end) }
+  when = if @end == desk.week.length() {
+    "its end"
+  } else {
+    wording.marked_full_day_at_time(desk.week, @end)
+  }
 
   <p class="alert aired-until">
     <b>"The week has aired up to {when}."</b>
