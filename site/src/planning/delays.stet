@@ -6,8 +6,8 @@ import ./filler { Wishes }
 import ./listing { Entry }
 import ./plan { Plan }
 import ./regulars { Delay }
-import ./search { soonest_repeat }
 import ./serving
+import ./spacing
 import ./turns { Turn }
 
 // Lets the filler bring one planned showing back.
@@ -64,7 +64,7 @@ pub fn restore(edit plan: Plan, planned: [Entry], held: [Booking]) {
     others = (schedule.bookings() + held).filter(it => it.program == booking.program)
     if schedule.gap_seconds(entry.span()) < entry.span().length()
         or others.size >= plan.library[booking.program].showings_left
-        or others.any(it => (it.start - booking.start).abs() < soonest_repeat) {
+        or others.any(it => spacing.are_too_near(it.start, booking.start)) {
       continue
     }
 

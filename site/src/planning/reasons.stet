@@ -2,10 +2,11 @@
 import ../rules/ledger { Refusal }
 import ../rules/schedule { Refused }
 import ../rules/slots { Booking }
-import ../rules/week { Week }
+import ../rules/week { Week, hour }
 import ./edits { Obstacle }
 import ./plan { Plan }
 import ./serving { Hindrance, Miss }
+import ./spacing { soonest_repeat }
 import ./turns { Turn }
 import ./wording
 
@@ -75,8 +76,10 @@ fn of_hindrance(plan: Plan, id: Int, hindrance: Hindrance) -> Text {
     :past_the_week => "it would run past the end of the week"
     :first_shown_at(start) =>
       "it has its first showing on {wording.marked_full_day_at_time(plan.week, start)}"
-    :too_near(start) =>
-      "that's within 3 hours of its showing on {wording.marked_full_day_at_time(plan.week, start)}"
+    :too_near(start) => {
+      when = wording.marked_full_day_at_time(plan.week, start)
+      "that's within {soonest_repeat / hour} hours of its showing on {when}"
+    }
     :taken_by(others) => {
       programs = others.filter(other => not plan.library[other].is_trailer())
       names = programs.map(other => name_of(plan, other)).join(" and ")

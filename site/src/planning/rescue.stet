@@ -4,7 +4,7 @@ import ../rules/slots { Booking }
 import ../rules/week { Second, Span, minute }
 import ./filler { Wishes }
 import ./plan { Plan }
-import ./search { longest_break, soonest_repeat }
+import ./spacing { longest_break }
 import ./stock { Pick, Stock }
 
 const step = 5 * minute
@@ -73,7 +73,7 @@ fn start_for(booking: Booking, plan: Plan, wishes: Wishes, window: Span) -> Seco
       and if stock.items[item].program.is_trailer() {
         stock.break_around(span).length() <= longest_break
       } else {
-        stock.repeat_distance(Pick { item, start }) >= soonest_repeat
+        not stock.repeats_too_soon(Pick { item, start })
       }
   })
 }

@@ -4,13 +4,9 @@ import ../rules/program { Language }
 import ../rules/slots { Booking }
 import ../rules/week { Second, Span, hour, minute }
 import ./breaks
+import ./spacing { longest_break }
 import ./stock { Pick, Stock }
 import ./taste { Pace }
-
-pub const longest_break = 3 * minute
-
-// The filler would rather leave a gap than start a program again within this time.
-pub const soonest_repeat = 3 * hour
 
 // Only this much of a gap's end is searched for an exact fit. What's before it is just taken.
 const horizon = 4 * hour
@@ -143,10 +139,7 @@ fn Search.ranked(edit self, start: Second, end: Second) -> List<Pick> {
     program = item.program
     pick = Pick { item: position, start }
     left = end - start - program.length
-    if left < 0 or program.is_trailer() or @stock.repeat_distance(pick) < soonest_repeat {
-      continue
-    }
-
+    if left < 0 or program.is_trailer() or @stock.repeats_too_soon(pick) { continue }
     if not @stock.allows(position, Span { start, end: end - left }) { continue }
 
     points =

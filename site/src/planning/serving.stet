@@ -7,7 +7,7 @@ import ./edits { Obstacle }
 import ./filler { Wishes }
 import ./plan { Plan }
 import ./premieres { Premiere }
-import ./search { soonest_repeat }
+import ./spacing
 import ./turns { Turn }
 
 // Why the episode that's due can't go there. A Second is the start of another showing of it.
@@ -226,7 +226,7 @@ fn Roster.hindrance(self, id: Int, turn: Turn, counts: fn(Booking) -> Bool) -> H
   }
 
   if others.size >= series[id].showings_left { return :obstacle(:rule(:no_showings_left)) }
-  if others.first_where(it => (it.start - turn.start).abs() < soonest_repeat) is some(near) {
+  if others.first_where(it => spacing.are_too_near(it.start, turn.start)) is some(near) {
     return :too_near(near.start)
   }
 

@@ -8,6 +8,7 @@ import ./delays { Permit }
 import ./listing { Kind }
 import ./premieres { Premiere }
 import ./regulars { Regulars }
+import ./spacing
 
 pub data Item {
   id: Int,
@@ -106,6 +107,10 @@ fn waits_among(programs: [Program]) -> List<List<Size>> {
   for _, positions in series {
     episodes = positions.sorted_by(it => programs[it].episode else 0)
     last_out = episodes.last_where(it => programs[it].is_shown_before)
+
+    // `alike` gathers the episodes that have the latest number. There's usually one, since the
+    // library refuses a second, but the schedule doesn't rely on that and so neither does this.
+    // Those that share a number don't wait for each other, and the next number waits for them all.
     var before = List<Size>(), alike = List<Size>()
     for position in episodes.filter(it => not programs[it].is_shown_before) {
       program = programs[position]
@@ -191,6 +196,10 @@ pub fn Stock.break_around(self, span: Span) -> Span {
   while @trailer_starts.get(whole.start) is some(start) { whole.start = start }
   while @trailer_ends.get(whole.end) is some(end) { whole.end = end }
   whole
+}
+
+pub fn Stock.repeats_too_soon(self, pick: Pick) -> Bool {
+  @items[pick.item].starts.any(start => spacing.are_too_near(start, pick.start))
 }
 
 // How near a showing would be to the item's nearest other one.

@@ -34,6 +34,16 @@ test "the episodes after an overtaken one are never in turn, however the library
   expect stock.allows(1, lasting(0, 30)) and not stock.allows(0, lasting(0, 30))
 }
 
+test "two episodes with one number don't wait for each other, and the next waits for both" {
+  series = [1, 1, 2].map(number => episode("Routa", number, 30))
+  expect stock_of(series, []).allows(each(0, 1), lasting(0, 30))
+
+  both = [1, 2].map(id => Booking { program: id, start: at(:monday, 6 + id) })
+  noon = lasting(at(:monday, 12), 30)
+  expect not stock_of(series, [each(both)]).allows(2, noon)
+    and stock_of(series, both).allows(2, noon)
+}
+
 test "a trailer that's taken back is no longer part of a break" {
   var stock = stock_of([trailer("Ident", 60)], [Booking { program: 1, start: 0 }])
   stock.hand_out(Pick { item: 0, start: 60 })

@@ -5,7 +5,7 @@ import ../rules/week { Span }
 import ./filler { Wishes }
 import ./plan { Plan }
 import ./rescue
-import ./search { soonest_repeat }
+import ./spacing
 import ./standby { is_premiere_among }
 
 // The pins that are clear of every event, but aren't among the anchors.
@@ -72,5 +72,6 @@ fn is_rival(booking: Booking, pin: Booking, plan: Plan, planned: [Booking]) -> B
   if booking.program != pin.program or planned.has(booking) { return false }
   is_premiere_among(pin, planned, plan.library)
     or not is_premiere_among(booking, plan.bookings, plan.library)
-    or pin.start - booking.start < soonest_repeat
+    or booking.start > pin.start
+    or spacing.are_too_near(booking.start, pin.start)
 }
