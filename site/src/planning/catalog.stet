@@ -4,6 +4,7 @@ import ../rules/program { EpisodeNumber, Genre, Language, Library, Program, Rati
 import ./plan { Plan }
 import ./reading { Mistake }
 import ./regulars
+import ./titles { Index }
 import ./wording
 
 pub const highest_episode = 99_999
@@ -74,32 +75,20 @@ fn read_episode(text: Str) -> EpisodeNumber? {
   number
 }
 
-// The id of the program that has this one's title and episode, however the title is capitalized.
-fn find(library: Library, program: Program) -> Int? {
-  key = unicode.name_key(program.title)
-  for id, other in library {
-    if other.episode == program.episode and unicode.name_key(other.title) == key { return id }
-  }
-
-  none
-}
-
 // Adds a program, or else replaces the one that has the id.
 pub fn save(edit plan: Plan, id: Int?, take program: Program) {
-  if find(plan.library, program) is some(twin) and twin != id {
-    fail Mistake("{program.name()} is in the library already.")
-  }
-
-  // A series is known by its title, so "routa" has to become "Routa" to be kept in order with it.
-  key = unicode.name_key(program.title)
-  for other_id, other in plan.library {
-    if other_id != id and unicode.name_key(other.title) == key { program.title = other.title }
-  }
-
-  known = id else return plan.add_program(program)
+  admitted = admitted_among(Index.of(plan.library, except: id), program)
+  known = id else return plan.add_program(admitted)
   was = copy plan.library.get(known)
-  plan.library[known] = program
+  plan.library[known] = admitted
   follow_renaming(edit plan, known, was)
+}
+
+// The program with its title spelled as the others have it. It fails if it's one of them.
+fn admitted_among(others: Index, take program: Program) -> Program {
+  found = others.look_up(program)
+  if found.id is not none { fail Mistake("{program.name()} is in the library already.") }
+  Program { ..program, title: found.title }
 }
 
 // Once a series' last episode has taken another title, its regular slots do too.
@@ -111,20 +100,18 @@ fn follow_renaming(edit plan: Plan, id: Int, was: Program?) {
   }
 }
 
-// Each program replaces the one that has its title and episode, or else is added. It matches titles
-// as `save` does, but looks each one up, since there may be thousands.
+// Each program replaces the one that has its title and episode, or else is added.
 pub fn merge(edit plan: Plan, take programs: List<Program>) {
-  var spellings = Map<Text, Text>(), ids = Map<(Text, Int?), Int>()
-  for id, program in plan.library {
-    spellings[unicode.name_key(program.title)] = program.title
-    ids[(program.title, program.episode)] = id
-  }
-
+  var index = Index.of(plan.library)
   for program in take programs {
-    title = copy spellings.get_or_insert(unicode.name_key(program.title), program.title)
-    match ids.get((title, program.episode)) {
-      some(id) => plan.library[id] = Program { ..program, title }
-      none => plan.add_program(Program { ..program, title })
+    found = index.look_up(program)
+    respelled = Program { ..program, title: found.title }
+    match found.id {
+      some(id) => plan.library[id] = respelled
+      none => {
+        plan.add_program(respelled)
+        index.add(plan.last_id, plan.library[plan.last_id])
+      }
     }
   }
 }
@@ -161,7 +148,12 @@ pub fn save_for_series(edit plan: Plan, id: Int, program: Program) {
 
   // The old spelling of the title mustn't be there for the new one to be matched with.
   plan.library.retain((other_id, _) => not episodes.any(it => it.0 == other_id))
-  for (episode_id, episode) in episodes { save(edit plan, episode_id, episode) }
+  var index = Index.of(plan.library)
+  for (episode_id, episode) in episodes {
+    plan.library[episode_id] = admitted_among(index, episode)
+    index.add(episode_id, plan.library[episode_id])
+  }
+
   follow_renaming(edit plan, id, was)
 }
 

@@ -5,7 +5,8 @@ import ../rules/program { Genre, Language, Library, Program, Rating }
 import ./catalog { ProgramForm }
 import ./plan { Plan }
 import ./reading { Mistake }
-import ./revisions { Revision, Unagreed, key_of, needs_no_consent }
+import ./revisions { Revision, Unagreed, needs_no_consent }
+import ./titles { key_of }
 import ./wording
 
 const headings: List<Text> = [

@@ -2,7 +2,8 @@
 import json
 import ./plan { Plan }
 import ./reading { Mistake }
-import ./revisions { Revision, Unagreed, gets_no_rights_back, key_of }
+import ./revisions { Revision, Unagreed, gets_no_rights_back }
+import ./titles { key_of }
 import ./vetting
 
 pub fn write(plan: Plan) -> Text {

@@ -1,17 +1,12 @@
 // The changes to a program that an import may make only once the scheduler has agreed. A file can't
 // tell renewed rights from old figures, or a new cut from a remake.
-import unicode
 import ../rules/program { Library, Program }
+import ./titles { key_of }
 
 pub data Revision { id: Int, was: Program, now: Program }
 
 // What the scheduler has to agree to before a file can be imported.
 pub data Unagreed { revisions: List<Revision> }
-
-// How a program in a file is matched with one in the library.
-pub fn key_of(program: Program) -> (Text, Int?) {
-  (unicode.name_key(program.title), program.episode)
-}
 
 pub spec fn gets_no_rights_back(was: Program, now: Program) -> Bool {
   now.showings_left <= was.showings_left and (now.is_shown_before or not was.is_shown_before)

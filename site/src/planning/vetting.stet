@@ -8,7 +8,8 @@ import ./plan { Plan, is_live }
 import ./reading { Mistake }
 import ./regular_form { RegularForm }
 import ./regulars { Regulars }
-import ./revisions { has_no_twins, key_of }
+import ./revisions { has_no_twins }
+import ./titles { Index, key_of }
 
 // Nobody has entered this many things, and it leaves room to go on counting.
 const highest_id = 1 << 50
@@ -41,13 +42,13 @@ pub fn check(plan: Plan) {
   check_references(plan)
 }
 
-// It makes the checks of `catalog.save`, but looks each title up, since there may be thousands.
+// Where `catalog.save` would respell a title, a file is refused.
 fn check_programs(library: Library) {
   claim if succeeds { has_no_twins(library) }
 
-  var spellings = Map<Text, Text>(), seen = Set<(Text, Int?)>()
-  for _, program in library {
-    invariant every id, done in library { _rest.has(id) or seen.has(key_of(done)) }
+  var index = Index()
+  for program_id, program in library {
+    invariant every id, done in library { _rest.has(id) or index.ids.has(key_of(done)) }
     invariant every id, done in library {
       every other_id, other in library {
         _rest.has(id) or _rest.has(other_id) or id == other_id or key_of(done) != key_of(other)
@@ -57,10 +58,10 @@ fn check_programs(library: Library) {
     {
       _ = ProgramForm.of(program).program()
       check_title(program.title)
-      key = key_of(program)
-      spelling = spellings.get_or_insert(key.0, program.title)
-      if spelling != program.title { fail Mistake("Its title is also spelled “{spelling}”.") }
-      if not seen.add(key) { fail Mistake("It's in the file twice.") }
+      found = index.look_up(program)
+      if found.title != program.title { fail Mistake("Its title is also spelled “{found.title}”.") }
+      if found.id is not none { fail Mistake("It's in the file twice.") }
+      index.add(program_id, program)
     } catch mistake {
       fail Mistake("The program “{program.name()}”: {mistake.message}")
     }
