@@ -2,22 +2,13 @@
 // slots.
 import ../rules/slots { Booking }
 import ../rules/week { Span }
-import ./filler { Wishes }
 import ./listing { Entry }
 import ./plan { Plan }
 import ./regulars { Delay }
 import ./serving
 import ./spacing
 import ./turns { Turn }
-
-// Lets the filler bring one planned showing back.
-pub data Permit {
-  planned: Entry,
-  // When it may start.
-  starts: Span,
-  // The turn that it served.
-  turn: Turn?,
-}
+import ./wishes { Permit, Wishes }
 
 // A pin may go anywhere, and a slot's episode later that day. Anything else has only its own time.
 pub fn permits_for(displaced: [Entry], served: [Turn], plan: Plan, window: Span) -> List<Permit> {

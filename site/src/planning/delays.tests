@@ -3,6 +3,7 @@ import ../plan_fixtures { closed, filled, late_by, showings, with_film, with_gam
 import ../regular_fixtures { arkisto, missed_days, regular, routa }
 import ../rules/program { Program }
 import ./relocation
+import ./filler
 
 fn game_on_monday() -> Plan { filled(with_game(routa(), :monday, 120)) }
 

@@ -4,7 +4,6 @@ import ../rules/program { Language, Library, Program }
 import ../rules/schedule { Schedule }
 import ../rules/slots { Booking, Slot, is_first_showing, no_two_start_together }
 import ../rules/week { Second, Span }
-import ./delays { Permit }
 import ./listing
 import ./plan { Plan }
 import ./premieres { Premiere }
@@ -15,25 +14,10 @@ import ./stock { Stock }
 import ./strays
 import ./targets
 import ./taste { Pace }
+import ./wishes { Wishes }
 
 // Each try at a fill presses harder for the language targets than the one before.
 const leads = [10, 40, 100]
-
-// What a fill has to mind, beyond what the plan shows.
-pub data Wishes {
-  // The first showings that have to stay the first.
-  premieres: List<Premiere>,
-  // Extra points for some programs, by their ids.
-  favorites: Map<Int, Int> = Map(),
-  // Bookings after the window that are off the schedule for now, and may return. The fill neither
-  // spends their showings nor repeats them too soon.
-  held: List<Booking> = [],
-  // The showings that a standby may bring back outside their regular slots.
-  permits: List<Permit> = [],
-  // No gap before this can help a target, and no regular slot can be served. A standby leaves it at
-  // 0, since it may be for an earlier game.
-  aired_until: Second = 0,
-}
 
 // The plan doesn't have the slot's program at any earlier time.
 spec fn has_nothing_ahead_of(slot: Slot, plan: Plan) -> Bool {
@@ -284,13 +268,7 @@ fn search_gaps(
   owed = Language.all.map(language => plan.targets.shortfall(entries, language))
   pace = Pace(owed, open_seconds(schedule, wishes.aired_until), lead)
 
-  stock = Stock(
-    schedule,
-    held: wishes.held,
-    premieres: wishes.premieres,
-    regular_slots: plan.regulars,
-    permits: wishes.permits,
-  )
+  stock = Stock(schedule, plan.regulars, wishes)
   var search = Search(stock, pace, wishes.favorites, seed)
   for gap in schedule.gaps() {
     search.fill(gap.within(window))

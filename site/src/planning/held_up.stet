@@ -2,13 +2,13 @@
 import ../rules/slots { Booking }
 import ../rules/week { Second, Span }
 import ./delays
-import ./filler { Wishes }
 import ./listing { Entry }
 import ./plan { Plan }
 import ./regulars
 import ./serving { Roster }
 import ./standby { anchors_of }
 import ./turns { Turn }
+import ./wishes { Wishes }
 
 // `served` has the turns that were served as planned. It returns the bookings that it takes off.
 pub fn serve_afresh(

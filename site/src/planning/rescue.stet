@@ -2,10 +2,11 @@
 // exact fit, so when it has, the standby is tried again with these placed before anything else.
 import ../rules/slots { Booking }
 import ../rules/week { Second, Span, minute }
-import ./filler { Wishes }
+import ./filler
 import ./plan { Plan }
 import ./spacing { longest_break }
 import ./stock { Pick, Stock }
+import ./wishes { Wishes }
 
 const step = 5 * minute
 
@@ -49,13 +50,7 @@ pub fn with_placed(take plan: Plan, bookings: [Booking], wishes: Wishes, window:
 // Its own time if that's free, or else the first gap's start or five-minute mark that will do.
 fn start_for(booking: Booking, plan: Plan, wishes: Wishes, window: Span) -> Second? {
   schedule = plan.schedule()
-  stock = Stock(
-    schedule,
-    held: wishes.held,
-    premieres: wishes.premieres,
-    regular_slots: plan.regulars,
-    permits: wishes.permits,
-  )
+  stock = Stock(schedule, plan.regulars, wishes)
   item = try stock.items.find_where(it => it.id == booking.program)
   length = stock.items[item].program.length
   var starts = List<Second>()

@@ -1,11 +1,13 @@
 import ../fixtures { at, lasting, library_of, plain_week, show, trailer }
 import ../rules/program { Program }
 import ./plan { Plan }
+import ./wishes { Wishes }
 
 // Gives each title with the seconds from the gap's start to its own.
 fn filled(programs: List<Program>, gap: Span) -> List<(Text, Int)> {
   plan = Plan { week: plain_week(), library: library_of(programs) }
-  var search = Search(Stock(plan.schedule()), Pace([0, 0, 0, 0], gap.length(), 0), Map(), 1)
+  stock = Stock(plan.schedule(), plan.regulars, Wishes { premieres: [] })
+  var search = Search(stock, Pace([0, 0, 0, 0], gap.length(), 0), Map(), 1)
   search.fill(gap)
   search.bookings().map(it => (programs[it.program - 1].title, it.start - gap.start))
 }

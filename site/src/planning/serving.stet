@@ -4,11 +4,12 @@ import ../rules/program { Library, Program }
 import ../rules/slots { Booking, Slot }
 import ../rules/week { Second, Span, Week }
 import ./edits { Obstacle }
-import ./filler { Wishes }
+import ./filler
 import ./plan { Plan }
 import ./premieres { Premiere }
 import ./spacing
 import ./turns { Turn }
+import ./wishes { Wishes }
 
 // Why the episode that's due can't go there. A Second is the start of another showing of it.
 pub type Hindrance =

@@ -6,7 +6,7 @@ import ../rules/timetable { Overrun }
 import ../rules/week { Second, Span }
 import ./delays
 import ./edits
-import ./filler { Wishes }
+import ./filler
 import ./held_up
 import ./listing { Entry }
 import ./plan { Plan }
@@ -15,6 +15,7 @@ import ./rescue
 import ./strays
 import ./turns { Turn }
 import ./waiting_pins
+import ./wishes { Wishes }
 
 // The same week always gets the same standby, so that one can be kept by its overrun alone.
 const seed = 1

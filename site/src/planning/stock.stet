@@ -4,11 +4,11 @@ import ../rules/program { Program }
 import ../rules/schedule { Schedule }
 import ../rules/slots { Booking }
 import ../rules/week { Second, Span, Week, whole_day }
-import ./delays { Permit }
 import ./listing { Kind }
 import ./premieres { Premiere }
 import ./regulars { Regulars }
 import ./spacing
+import ./wishes { Permit, Wishes }
 
 pub data Item {
   id: Int,
@@ -42,14 +42,8 @@ pub type Stock {
   trailer_starts: Map<Second, Second> = Map(),
 }
 
-// `held` has bookings that are off the schedule for now, but count as handed out.
-pub fn Stock.new(
-  schedule: Schedule,
-  held: [Booking] = [],
-  premieres: [Premiere] = [],
-  regular_slots: Regulars = Map(),
-  permits: [Permit] = [],
-) -> Stock {
+// The bookings that `wishes` holds count as handed out, like those on the schedule.
+pub fn Stock.new(schedule: Schedule, regular_slots: Regulars, wishes: Wishes) -> Stock {
   ids = schedule.library.keys()
   programs = schedule.library.values()
   (week, sunday) = (schedule.week, schedule.week.date_of(:sunday))
@@ -69,16 +63,16 @@ pub fn Stock.new(
     })
   }
 
-  for premiere in premieres {
+  for premiere in wishes.premieres {
     items[positions[premiere.booking.program]].premiere = premiere
   }
 
-  for permit in permits {
+  for permit in wishes.permits {
     booking = permit.planned.booking() else panic("a permit is for a showing")
     items[positions[booking.program]].permits.push(permit)
   }
 
-  bookings = schedule.bookings() + held
+  bookings = schedule.bookings() + wishes.held
   var stock = Stock {
     week,
     items,

@@ -2,7 +2,8 @@ import ../fixtures { at, episode, lasting, library_of, plain_week, trailer }
 import ./plan { Plan }
 
 fn stock_of(programs: List<Program>, bookings: List<Booking>) -> Stock {
-  Stock(Plan { week: plain_week(), library: library_of(programs), bookings }.schedule())
+  plan = Plan { week: plain_week(), library: library_of(programs), bookings }
+  Stock(plan.schedule(), plan.regulars, Wishes { premieres: [] })
 }
 
 test "an episode is in turn only after the one before it, which may be booked already" {

@@ -2,11 +2,12 @@
 // out. It waits for that episode, and gets its own time back once the episode is ahead of it again.
 import ../rules/slots { Booking }
 import ../rules/week { Span }
-import ./filler { Wishes }
+import ./filler
 import ./plan { Plan }
 import ./rescue
 import ./spacing
 import ./standby { is_premiere_among }
+import ./wishes { Wishes }
 
 // The pins that are clear of every event, but aren't among the anchors.
 pub fn of(late: Plan, anchors: [Booking]) -> List<Booking> {
