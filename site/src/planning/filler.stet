@@ -8,6 +8,7 @@ import ./listing
 import ./plan { Plan }
 import ./premieres { Premiere }
 import ./regulars
+import ./scope { Scope }
 import ./search { Search }
 import ./serving
 import ./stock { Stock }
@@ -48,35 +49,35 @@ pub fn fill(edit plan: Plan, window: Span, seed: Int) {
   claim adds_nothing_before((old plan).aired_until(), old plan.bookings, plan.bookings)
 
   entries = plan.entries()
-  wishes = Wishes { premieres: premieres_of(plan), aired_until: plan.aired_until() }
-  fill_as_wished(edit plan, plan.unaired(window), seed, wishes)
+  wishes = Wishes { premieres: premieres_of(plan) }
+  fill_as_wished(edit plan, Scope.unaired(plan, window), seed, wishes)
   _ = strays.remove(edit plan, entries)
 }
 
-pub fn fill_as_wished(edit plan: Plan, window: Span, seed: Int, wishes: Wishes) {
+pub fn fill_as_wished(edit plan: Plan, scope: Scope, seed: Int, wishes: Wishes) {
   claim every first in wishes.premieres {
     if (old plan).bookings.has(first.booking) {
       every booking in plan.bookings { not booking.is_ahead_of(first.booking) }
     }
   }
 
-  claim adds_nothing_before(window.start, old plan.bookings, plan.bookings)
+  claim adds_nothing_before(scope.window.start, old plan.bookings, plan.bookings)
 
   booked = Set.of(plan.bookings)
   loose = trailers_beside_gaps(plan.schedule())
-  release(edit plan, window, booking => loose.has(booking.start))
+  release(edit plan, scope.window, booking => loose.has(booking.start))
 
-  var best = try_filling(plan, window, seed, wishes, leads[0]), next_seed = seed
+  var best = try_filling(plan, scope, seed, wishes, leads[0]), next_seed = seed
   for lead in leads[1..] {
-    invariant adds_nothing_before(window.start, old plan.bookings, best.bookings)
+    invariant adds_nothing_before(scope.window.start, old plan.bookings, best.bookings)
 
-    flaws = flaws_of(best, window, aired_until: wishes.aired_until)
+    flaws = flaws_of(best, scope)
     if flaws == (0, 0) { break }
-    other = try_filling(copy plan, window, next_seed, wishes, lead)
+    other = try_filling(copy plan, scope, next_seed, wishes, lead)
 
     // Where pressing harder makes no difference, the same seed would only repeat a bad fit.
     if other.bookings == best.bookings { next_seed = seed +% 1 }
-    if flaws_of(other, window, aired_until: wishes.aired_until) < flaws { best = other }
+    if flaws_of(other, scope) < flaws { best = other }
   }
 
   // The search only proposes, and a schedule doesn't know which showing was meant to be the first.
@@ -114,11 +115,11 @@ pub fn refill(edit plan: Plan, window: Span, seed: Int) {
   claim adds_nothing_before((old plan).aired_until(), old plan.bookings, plan.bookings)
 
   (entries, planned) = (plan.entries(), premieres_of(plan))
-  (aired_until, unaired) = (plan.aired_until(), plan.unaired(window))
-  spared = needed_by_reruns(plan, unaired, planned)
-  release(edit plan, unaired, booking => not spared.has(booking))
+  scope = Scope.unaired(plan, window)
+  spared = needed_by_reruns(plan, scope.window, planned)
+  release(edit plan, scope.window, booking => not spared.has(booking))
   kept = planned.filter(it => plan.bookings.has(it.booking))
-  fill_as_wished(edit plan, unaired, seed, Wishes { premieres: kept, aired_until })
+  fill_as_wished(edit plan, scope, seed, Wishes { premieres: kept })
   _ = strays.remove(edit plan, entries)
 }
 
@@ -238,17 +239,17 @@ fn is_trailer(slot: Slot, library: Library) -> Bool {
 
 // The regular slots are served first. But a first showing that the search places gives its series'
 // later slots another episode to rerun, so what follows one is worked out again.
-fn try_filling(take plan: Plan, window: Span, seed: Int, wishes: Wishes, lead: Int) -> Plan {
-  claim adds_nothing_before(window.start, old plan.bookings, result.bookings)
+fn try_filling(take plan: Plan, scope: Scope, seed: Int, wishes: Wishes, lead: Int) -> Plan {
+  claim adds_nothing_before(scope.window.start, old plan.bookings, result.bookings)
 
-  var rest = window
+  var rest = scope.window
   while rest.length() > 0 {
     booked = plan.bookings.size
     episodes = serving.episodes_for(plan, rest, wishes)
     plan.bookings.extend(episodes)
-    (picks, end) = search_gaps(plan, rest, seed, wishes, lead)
+    (picks, end) = search_gaps(plan, Scope { ..scope, window: rest }, seed, wishes, lead)
     plan.bookings.truncate(booked)
-    plan.bookings.extend((episodes + picks).filter(it => window.start <= it.start < end))
+    plan.bookings.extend((episodes + picks).filter(it => scope.window.start <= it.start < end))
     rest.start = end
   }
 
@@ -258,7 +259,7 @@ fn try_filling(take plan: Plan, window: Span, seed: Int, wishes: Wishes, lead: I
 // It stops at such a first showing, and returns how far it has come.
 fn search_gaps(
   plan: Plan,
-  window: Span,
+  scope: Scope,
   seed: Int,
   wishes: Wishes,
   lead: Int,
@@ -266,28 +267,24 @@ fn search_gaps(
   schedule = plan.schedule()
   entries = listing.entries_of(schedule, plan.events)
   owed = Language.all.map(language => plan.targets.shortfall(entries, language))
-  pace = Pace(owed, open_seconds(schedule, wishes.aired_until), lead)
+  pace = Pace(owed, scope.open_seconds(schedule), lead)
 
   stock = Stock(schedule, plan.regulars, wishes)
   var search = Search(stock, pace, wishes.favorites, seed)
   for gap in schedule.gaps() {
-    search.fill(gap.within(window))
+    search.fill(gap.within(scope.window))
     if search.end_of_new_episode() is some(end) { return (search.bookings(), end) }
   }
 
-  (search.bookings(), window.end)
+  (search.bookings(), scope.window.end)
 }
 
 // The seconds that are left unfilled, and then those by which the targets are out of reach.
-fn flaws_of(plan: Plan, window: Span, aired_until: Second = 0) -> (Int, Int) {
+fn flaws_of(plan: Plan, scope: Scope) -> (Int, Int) {
   schedule = plan.schedule()
   entries = listing.entries_of(schedule, plan.events)
-  unfilled = schedule.gap_seconds(window)
-  open_elsewhere = open_seconds(schedule, aired_until) - unfilled
+  unfilled = schedule.gap_seconds(scope.window)
+  open_elsewhere = scope.open_seconds(schedule) - unfilled
   shortfall = targets.languages.sum(language => plan.targets.shortfall(entries, language))
   (unfilled, max(0, shortfall - open_elsewhere))
-}
-
-fn open_seconds(schedule: Schedule, aired_until: Second) -> Int {
-  schedule.gap_seconds(Span { ..schedule.week.span(), start: aired_until })
 }

@@ -11,7 +11,7 @@ test "the sample fills to the second and meets its targets, also when the clocks
   var plan = sample.plan_for(week_of(each("2027-01-11", "2027-03-22", "2027-10-25")))
   fill(edit plan, plan.week.span(), each(1, 2, 3))
   expect plan.schedule().refused.is_empty()
-  expect flaws_of(plan, plan.week.span()) == (0, 0)
+  expect flaws_of(plan, Scope.unaired(plan, plan.week.span())) == (0, 0)
 }
 
 test "a target brings in a program that would otherwise lose out" {

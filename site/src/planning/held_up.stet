@@ -34,7 +34,7 @@ pub fn serve_afresh(
   plan.bookings.retain(booking => not taken_off.has(booking))
   for at, turn in turns.of(plan, plan.entries()) {
     if since.get(turn.regular.series) is some(drop) and drop < turn.start {
-      taken_off.extend(serve(edit plan, at, anchors, wishes))
+      taken_off.extend(serve(edit plan, at, anchors, window, wishes))
     }
   }
 
@@ -75,9 +75,15 @@ fn follows_drop(entry: Entry, since: Map<Text, Second>, served: [Turn], plan: Pl
 
 // Serves the turn at a position, and returns what has given way. Its episode may be longer than the
 // one that it replaces, so it can't be kept to that one's time.
-fn serve(edit plan: Plan, at: Size, anchors: [Booking], wishes: Wishes) -> List<Booking> {
+fn serve(
+  edit plan: Plan,
+  at: Size,
+  anchors: [Booking],
+  window: Span,
+  wishes: Wishes,
+) -> List<Booking> {
   loose = loose_bookings(plan, anchors)
-  roster = Roster(plan, wishes, yielding: Set.of(loose.map(it => Int(it.start))))
+  roster = Roster(plan, wishes, window.start, yielding: Set.of(loose.map(it => Int(it.start))))
   turn = roster.turns[at]
   if turn.showing is not none { return [] }
   episode = roster.episode_for(turn) catch _ { return [] }

@@ -5,7 +5,7 @@ import ../rules/punctuality { EnteredEvents, times_aired }
 import ../rules/schedule { Refused, Schedule, times_granted, times_refused }
 import ../rules/slots { Booking, Slot }
 import ../rules/timetable { Event, Events, Occurrence, Overrun, Timetable }
-import ../rules/week { Second, Span, Week, minute }
+import ../rules/week { Second, Span, Week }
 import ./listing { Entry }
 import ./regulars { Delay, Regular, Regulars }
 import ./targets { Targets }
@@ -82,8 +82,7 @@ pub fn Plan.unaired(self, span: Span) -> Span {
 // The timetable doesn't have a game that an earlier one has crowded out, so this goes by the event.
 fn Plan.new_end_of(self, game: Occurrence) -> Second {
   if not is_live(@events, game) { return 0 }
-  extra = @overruns.filter(it => it.occurrence == game).sum(it => it.minutes) * minute
-  min(@events[game.event].span_on(@week, game.day).end + extra, @week.length())
+  @events[game.event].span_with_overruns(@week, game, @overruns).end
 }
 
 pub fn is_live(events: Events, occurrence: Occurrence) -> Bool {

@@ -33,7 +33,8 @@ pub type Miss =
 pub type Roster {
   pub readonly turns: List<Turn>,
   week: Week,
-  aired_until: Second,
+  // A turn before this has gone by.
+  earliest: Second,
   // The episodes of each series that has a slot, in order.
   series: Map<Text, Library>,
   premieres: List<Premiere>,
@@ -45,7 +46,12 @@ pub type Roster {
 }
 
 // `yielding` has the starts of the bookings that would give way, if they aren't pinned.
-pub fn Roster.new(plan: Plan, wishes: Wishes, yielding: Set<Int> = Set()) -> Roster {
+pub fn Roster.new(
+  plan: Plan,
+  wishes: Wishes,
+  earliest: Second,
+  yielding: Set<Int> = Set(),
+) -> Roster {
   entries = plan.entries()
   all_turns = turns.of(plan, entries)
   var series = Map.of(all_turns, turn => (turn.regular.series, Library()))
@@ -63,7 +69,7 @@ pub fn Roster.new(plan: Plan, wishes: Wishes, yielding: Set<Int> = Set()) -> Ros
   Roster {
     turns: all_turns,
     week: plan.week,
-    aired_until: wishes.aired_until,
+    earliest,
     series,
     premieres: wishes.premieres,
     taken: entries
@@ -81,7 +87,7 @@ pub fn Roster.new(plan: Plan, wishes: Wishes, yielding: Set<Int> = Set()) -> Ros
 // turn whose episode has a permit is left to the search.
 pub fn episodes_for(plan: Plan, window: Span, wishes: Wishes) -> List<Booking> {
   if plan.regulars.is_empty() { return [] }
-  var roster = Roster(plan, wishes), episodes = List<Booking>()
+  var roster = Roster(plan, wishes, window.start), episodes = List<Booking>()
   for at, turn in copy roster.turns {
     if turn.showing is not none or not window.has(turn.start) { continue }
     if wishes.permits.any(it => it.turn?.clock() == turn.clock()) { continue }
@@ -100,8 +106,9 @@ pub data Outlook { served: Int = 0, awaiting: Int = 0, missed: List<(Turn, Miss)
 // It goes by what a fill of the whole week would do now.
 pub fn outlook(plan: Plan) -> Outlook {
   var found = Outlook {}
-  wishes = Wishes { premieres: premieres.among(plan.entries()), aired_until: plan.aired_until() }
-  var roster = Roster(plan, wishes, yielding: filler.trailers_beside_gaps(plan.schedule()))
+  wishes = Wishes { premieres: premieres.among(plan.entries()) }
+  loose = filler.trailers_beside_gaps(plan.schedule())
+  var roster = Roster(plan, wishes, plan.aired_until(), yielding: loose)
   for at, turn in copy roster.turns {
     if turn.showing is not none {
       found.served += 1
@@ -195,7 +202,7 @@ fn Roster.check_first_cause(self, id: Int, turn: Turn) {
     fail Miss.hindered(id, hindrance)
   }
 
-  if turn.start < @aired_until { fail Miss.aired }
+  if turn.start < @earliest { fail Miss.aired }
 }
 
 fn Roster.follows_from(self, turn: Turn, booking: Booking) -> Bool {

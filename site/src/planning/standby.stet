@@ -12,6 +12,7 @@ import ./listing { Entry }
 import ./plan { Plan }
 import ./premieres
 import ./rescue
+import ./scope { Scope }
 import ./strays
 import ./turns { Turn }
 import ./waiting_pins
@@ -169,7 +170,7 @@ fn rearranged(
   }
 
   if tactic.is_punctual { delays.keep_on_time(edit plan, edit wishes, window) }
-  filler.fill_as_wished(edit plan, window, seed, wishes)
+  filler.fill_as_wished(edit plan, Scope.of_standby(plan, window), seed, wishes)
   plan.delays = earlier_delays + delays.made_by(wishes.permits, plan)
 
   plan.bookings.extend(waiting)
@@ -283,7 +284,8 @@ fn make_up_for(
 fn fill_in_for(lost: [Booking], edit plan: Plan, take wishes: Wishes) {
   for booking in lost {
     gap = plan.schedule().gaps().first_where(gap => gap.has(booking.start)) else continue
-    filler.fill_as_wished(edit plan, listing.opening_around(plan.entries(), gap), seed, wishes)
+    opening = listing.opening_around(plan.entries(), gap)
+    filler.fill_as_wished(edit plan, Scope.of_standby(plan, opening), seed, wishes)
     wishes.favorites[booking.program] = 2000
   }
 }

@@ -1,6 +1,6 @@
 // What has to be minded when programs are placed, beyond what the plan shows.
 import ../rules/slots { Booking }
-import ../rules/week { Second, Span }
+import ../rules/week { Span }
 import ./listing { Entry }
 import ./premieres { Premiere }
 import ./turns { Turn }
@@ -15,9 +15,6 @@ pub data Wishes {
   held: List<Booking> = [],
   // The showings that a standby may bring back outside their regular slots.
   permits: List<Permit> = [],
-  // No gap before this can help a target, and no regular slot can be served. A standby leaves it at
-  // 0, since it may be for an earlier game.
-  aired_until: Second = 0,
 }
 
 // Lets the filler bring one planned showing back.

@@ -60,6 +60,20 @@ pub fn Event.span_on(self, week: Week, day: Day) -> Span {
   Span { start, end: if @kind == :news { min(end, start + @length) } else { end } }
 }
 
+// When one of this event's occurrences would be on the air, if no other were in its way. A bulletin
+// never runs long.
+pub fn Event.span_with_overruns(
+  self,
+  week: Week,
+  occurrence: Occurrence,
+  overruns: [Overrun],
+) -> Span {
+  planned = @span_on(week, occurrence.day)
+  if @kind == :news { return planned }
+  extra = overruns.filter(it => it.occurrence == occurrence).sum(it => it.minutes) * minute
+  Span { ..planned, end: min(planned.end + extra, week.length()) }
+}
+
 // The first day on which this event would be on the air at the same time as the other. It goes by
 // the clock, so that the answer holds for every week.
 pub fn Event.clash_with(self, other: Event) -> Day? {
@@ -163,10 +177,7 @@ fn wanted_airings(week: Week, events: Events, overruns: [Overrun]) -> List<(Even
       }
 
       occurrence = Occurrence { event: id, day }
-      extra = overruns.filter(it => it.occurrence == occurrence).sum(it => it.minutes) * minute
-      planned = event.span_on(week, day)
-      end = if event.kind == :news { planned.end } else { min(planned.end + extra, week.length()) }
-      span = Span { ..planned, end }
+      span = event.span_with_overruns(week, occurrence, overruns)
       wanted.push((event.kind, Airing { occurrence, span }))
     }
   }
