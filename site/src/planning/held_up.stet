@@ -6,7 +6,7 @@ import ./listing { Entry }
 import ./plan { Plan }
 import ./regulars
 import ./serving { Roster }
-import ./standby { anchors_of }
+import ./standby_pins
 import ./turns { Turn }
 import ./wishes { Wishes }
 
@@ -21,7 +21,7 @@ pub fn serve_afresh(
   since = first_drops(plan, planned, window)
   if since.is_empty() { return [] }
 
-  anchors = anchors_of(plan, planned)
+  anchors = standby_pins.anchors_of(plan, planned)
   lifted = planned.filter(entry => {
     booking = entry.booking() else return false
     follows_drop(entry, since, served, plan)

@@ -1,21 +1,18 @@
 // Works out what to do if a game runs long. The answer is a whole plan, so the rest of the week has
 // to keep the rules with it, and it returns to the planned schedule as soon as it can.
-import ../rules/program { Library }
 import ../rules/slots { Booking }
 import ../rules/timetable { Overrun }
 import ../rules/week { Second, Span }
 import ./delays
-import ./edits
 import ./filler
 import ./held_up
 import ./listing { Entry }
 import ./plan { Plan }
 import ./premieres
-import ./rescue
 import ./scope { Scope }
+import ./standby_pins
 import ./strays
 import ./turns { Turn }
-import ./waiting_pins
 import ./wishes { Wishes }
 
 // The same week always gets the same standby, so that one can be kept by its overrun alone.
@@ -56,8 +53,8 @@ pub fn prepare(planned: Plan, overrun: Overrun) -> Standby? {
   }
 
   entries = planned.entries()
-  anchors = anchors_of(late, entries)
-  waiting = waiting_pins.of(late, anchors)
+  anchors = standby_pins.anchors_of(late, entries)
+  waiting_pins = standby_pins.waiting_in(late, anchors)
   served = turns.of(planned, entries).filter(turn => turn.showing is not none)
   returns = returns_after(game, planned, late)
   var attempts = List<(Cost, Standby)>()
@@ -79,12 +76,11 @@ pub fn prepare(planned: Plan, overrun: Overrun) -> Standby? {
         }
 
         tactic = Tactic { are_pins_first, is_punctual }
-        var pins = copy waiting
-        tried = rearranged(copy plan, entries, served, edit pins, window, tactic)
+        (tried, put_back) = rearranged(copy plan, entries, served, waiting_pins, window, tactic)
         standby = Standby { plan: tried, window }
         cost = Cost {
           ..cost_of(standby, entries, anchors, served, spared),
-          later_pins_put_back: waiting.count(it => it.start >= end and not pins.has(it)),
+          later_pins_put_back: put_back.count(it => it.start >= end),
         }
 
         if cost == Cost {} { return standby }
@@ -96,13 +92,6 @@ pub fn prepare(planned: Plan, overrun: Overrun) -> Standby? {
   }
 
   attempts.min_by(((cost, _)) => cost)?.1
-}
-
-// The pins that the game leaves alone, and the first showings that they follow.
-pub fn anchors_of(late: Plan, planned: [Entry]) -> List<Booking> {
-  var plan = copy late
-  _ = strays.remove(edit plan, planned)
-  filler.pins_and_their_episodes(plan)
 }
 
 // The turns whose episodes are in the window, but clear of every event.
@@ -137,23 +126,23 @@ fn returns_after(game: Span, planned: Plan, late: Plan) -> List<Second> {
 
 data Tactic { are_pins_first: Bool, is_punctual: Bool }
 
-// It takes the waiting pins that it puts back out of `pins`.
+// It also returns the waiting pins that it has put back.
 fn rearranged(
   take plan: Plan,
   planned: [Entry],
   served: [Turn],
-  edit pins: List<Booking>,
+  waiting_pins: [Booking],
   window: Span,
   tactic: Tactic,
-) -> Plan {
-  claim strays.keeps_new_episodes_to_slots(planned, result)
+) -> (Plan, List<Booking>) {
+  claim strays.keeps_new_episodes_to_slots(planned, result.0)
 
   earlier_delays = copy plan.delays
 
   // Later episodes drop out for now, if the first showing that they follow was in the window. They
   // are held, so that they can return once that has found a new time.
   strayed = strays.remove(edit plan, planned)
-  waiting =
+  held =
     (strayed + plan.settle().map(it => it.booking)).filter(booking => booking.start >= window.end)
 
   displaced = planned.filter(it => window.has(it.span().start) and not is_kept(it, plan))
@@ -161,26 +150,27 @@ fn rearranged(
   var wishes = Wishes {
     premieres: premieres.among(planned),
     favorites: favorites_among(displaced, served, plan),
-    held: waiting,
+    held,
     permits,
   }
 
   if tactic.are_pins_first {
-    rescue.save_pins(edit plan, displaced.filter_map(entry => entry.booking()), wishes, window)
+    standby_pins.rescue(edit plan, displaced.filter_map(entry => entry.booking()), wishes, window)
   }
 
   if tactic.is_punctual { delays.keep_on_time(edit plan, edit wishes, window) }
   filler.fill_as_wished(edit plan, Scope.of_standby(plan, window), seed, wishes)
   plan.delays = earlier_delays + delays.made_by(wishes.permits, plan)
 
-  plan.bookings.extend(waiting)
+  plan.bookings.extend(held)
   later = Wishes { ..wishes, held: [], permits: [] }
   taken_off = held_up.serve_afresh(edit plan, planned, served, window, later)
   refused = plan.settle().map(it => it.booking)
-  make_up_for(refused + left_open_by(taken_off, plan), edit plan, edit pins, planned, later, window)
-  pin_again(edit plan, planned.filter_map(entry => entry.booking()), window)
+  lost = refused + left_open_by(taken_off, plan)
+  put_back = make_up_for(lost, edit plan, waiting_pins, planned, later, window)
+  standby_pins.pin_again(edit plan, planned.filter_map(entry => entry.booking()), window)
   _ = strays.remove(edit plan, planned)
-  plan
+  (plan, put_back)
 }
 
 fn is_kept(entry: Entry, plan: Plan) -> Bool {
@@ -212,38 +202,6 @@ fn favorites_among(displaced: [Entry], served: [Turn], plan: Plan) -> Map<Int, I
   points
 }
 
-// A pinned program that has had to move is pinned at its new time, or the nearest of them. A first
-// showing's pin goes to the first showing, and a rerun's to a rerun if there is one.
-fn pin_again(edit plan: Plan, planned: [Booking], window: Span) {
-  pins = planned.filter(booking => booking.is_pinned)
-  for pin in pins {
-    missing = pins.count(it => it.program == pin.program)
-      - plan.bookings.count(it => it.program == pin.program and it.is_pinned)
-    if missing == 0 or plan.bookings.has(pin) { continue }
-    moved = plan.bookings.filter(it => {
-      it.program == pin.program
-        and not it.is_pinned
-        and (window.has(it.start) or not planned.has(it))
-    })
-
-    was_first = is_premiere_among(pin, planned, plan.library)
-    nearest = moved.min_by(it => {
-      (
-        is_premiere_among(it, plan.bookings, plan.library) != was_first,
-        (it.start - pin.start).abs(),
-      )
-    }) else continue
-
-    edits.set_pinned(edit plan, nearest.start, true)
-  }
-}
-
-pub fn is_premiere_among(showing: Booking, bookings: [Booking], library: Library) -> Bool {
-  program = library[showing.program]
-  not (program.is_shown_before or program.is_trailer())
-    and not bookings.any(it => it.is_ahead_of(showing))
-}
-
 // Those whose time hasn't all been taken over, each starting from the part that's still open.
 fn left_open_by(taken_off: [Booking], plan: Plan) -> List<Booking> {
   if taken_off.is_empty() { return [] }
@@ -259,22 +217,24 @@ fn left_open_by(taken_off: [Booking], plan: Plan) -> List<Booking> {
 fn make_up_for(
   take lost: List<Booking>,
   edit plan: Plan,
-  edit pins: List<Booking>,
+  waiting_pins: [Booking],
   planned: [Entry],
   wishes: Wishes,
   window: Span,
-) {
+) -> List<Booking> {
   bookings = planned.filter_map(entry => entry.booking())
+  var put_back = List<Booking>()
   loop {
-    waiting = pins.size
-    rivals = waiting_pins.put_back(edit plan, edit pins, bookings, wishes, window)
-    if pins.size < waiting {
+    still_waiting = waiting_pins.filter(pin => not put_back.has(pin))
+    comeback = standby_pins.put_back(edit plan, still_waiting, bookings, wishes, window)
+    if not comeback.pins.is_empty() {
+      put_back.extend(comeback.pins)
       followers = planned.filter(entry => entry.booking() is some(booking) and lost.has(booking))
       delays.restore(edit plan, followers, [])
-      lost = left_open_by(lost + rivals, plan)
+      lost = left_open_by(lost + comeback.rivals, plan)
     }
 
-    if lost.is_empty() { return }
+    if lost.is_empty() { return put_back }
     fill_in_for(lost.sorted_by(it => it.start), edit plan, wishes)
     lost = []
   }
