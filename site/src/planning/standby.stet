@@ -4,6 +4,7 @@ import ../rules/slots { Booking }
 import ../rules/timetable { Overrun }
 import ../rules/week { Second, Span }
 import ./delays
+import ./favorites { Standing }
 import ./filler
 import ./held_up
 import ./listing { Entry }
@@ -149,7 +150,7 @@ fn rearranged(
   permits = delays.permits_for(displaced, served, plan, window)
   var wishes = Wishes {
     premieres: premieres.among(planned),
-    favorites: favorites_among(displaced, served, plan),
+    favorites: favorites.among(displaced, served, plan),
     held,
     permits,
   }
@@ -175,31 +176,6 @@ fn rearranged(
 
 fn is_kept(entry: Entry, plan: Plan) -> Bool {
   entry.booking() is some(booking) and plan.bookings.has(booking)
-}
-
-// What was planned comes first, in its order as far as can be, and no other first showing is spent.
-fn favorites_among(displaced: [Entry], served: [Turn], plan: Plan) -> Map<Int, Int> {
-  var points = Map<Int, Int>()
-  for id, program in plan.library {
-    if not program.is_shown_before { points[id] = -150 }
-  }
-
-  for i, entry in displaced.filter(entry => entry.kind is :premiere | :rerun) {
-    booking = entry.booking() else continue
-    importance = if booking.is_pinned {
-      3000
-    } else if entry.kind == :premiere {
-      2000
-    } else if served.any(it => it.showing == booking) {
-      1300
-    } else {
-      600
-    }
-
-    points[booking.program] = max(points.get(booking.program) else 0, importance - 40 * min(i, 10))
-  }
-
-  points
 }
 
 // Those whose time hasn't all been taken over, each starting from the part that's still open.
@@ -246,7 +222,7 @@ fn fill_in_for(lost: [Booking], edit plan: Plan, take wishes: Wishes) {
     gap = plan.schedule().gaps().first_where(gap => gap.has(booking.start)) else continue
     opening = listing.opening_around(plan.entries(), gap)
     filler.fill_as_wished(edit plan, Scope.of_standby(plan, opening), seed, wishes)
-    wishes.favorites[booking.program] = 2000
+    wishes.favorites[booking.program] = Standing.first_showing.points
   }
 }
 
