@@ -40,7 +40,7 @@ pub fn keep_on_time(edit plan: Plan, edit wishes: Wishes, window: Span) {
   episodes = serving.episodes_for(plan, window, Wishes { ..wishes, permits: [] })
   plan.bookings.extend(episodes)
   wishes.permits.retain(permit => {
-    is_back = permit.planned.booking() is some(booking) and plan.bookings.has(booking)
+    is_back = plan.books(permit.planned)
     is_seen_to =
       episodes.any(it => it.start == permit.turn?.start or permit.planned.slot.shows(it.program))
     permit.planned.is_pinned() or not (is_back or is_seen_to)

@@ -2,8 +2,8 @@ import ../fixtures { at, episode, event, show, week_of }
 import ../plan_fixtures { closed, filled, late_by, showings, with_film, with_game }
 import ../regular_fixtures { arkisto, missed_days, regular, routa }
 import ../rules/program { Program }
-import ./relocation
 import ./filler
+import ./relocation
 
 fn game_on_monday() -> Plan { filled(with_game(routa(), :monday, 120)) }
 

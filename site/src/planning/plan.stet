@@ -57,6 +57,11 @@ pub fn Plan.schedule(self) -> Schedule {
 
 pub fn Plan.entries(self) -> List<Entry> { listing.entries_of(@schedule(), @events) }
 
+// Whether an entry is a showing that's still booked just as it was.
+pub fn Plan.books(self, entry: Entry) -> Bool {
+  entry.booking() is some(booking) and @bookings.has(booking)
+}
+
 // It has to be a booking that the week has room for.
 pub fn Plan.span_of(self, booking: Booking) -> Span {
   Span { start: booking.start, end: booking.start + @library[booking.program].length }

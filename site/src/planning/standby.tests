@@ -1,9 +1,11 @@
 import ../fixtures { at, episode, event, plain_week, show }
 import ../plan_fixtures { saturday_game, saturday_overrun }
 import ../rules/program { Program }
+import ../rules/slots { Booking }
 import ../rules/timetable { ExtraMinutes }
 import ../rules/week { Day }
 import ./drawn { DrawnPlan }
+import ./filler
 import ./sample
 import ./weekends { Weekend }
 import ./wording
