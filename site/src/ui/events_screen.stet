@@ -7,6 +7,7 @@ import ../rules/timetable { Event }
 import ../rules/week { clock_on }
 import ./desk
 import ./event_dialog { EventDialog }
+import ./forms { Editing }
 
 // `starts` counts from 06:00, so that the rows sort as the day runs.
 data Row {
@@ -21,8 +22,6 @@ data Row {
 }
 
 Row is fields.Fields
-
-type Editing = new | existing(Int)
 
 pub view EventsScreen() {
   var editing: Editing? = none
@@ -65,8 +64,8 @@ pub view EventsScreen() {
         }
       }
     </data_table.Table>
-    if @editing is some(which) {
-      <EventDialog id={if which is :existing(id) { id } else { none }} on.close={@editing = none}/>
+    if @editing is some(editing) {
+      <EventDialog editing={editing} on.close={@editing = none}/>
     }
   </div>
 }

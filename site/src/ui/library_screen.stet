@@ -10,6 +10,7 @@ import ../planning/wording
 import ../rules/program { Program }
 import ./desk
 import ./downloads
+import ./forms { Editing }
 import ./importing
 import ./program_dialog { ProgramDialog }
 
@@ -29,8 +30,6 @@ data Row {
 }
 
 Row is fields.Fields
-
-type Editing = new | existing(Int)
 
 pub view LibraryScreen() {
   var editing: Editing? = none
@@ -91,11 +90,8 @@ pub view LibraryScreen() {
         }
       }
     </DataTable>
-    if @editing is some(which) {
-      <ProgramDialog
-        id={if which is :existing(id) { id } else { none }}
-        on.close={@editing = none}
-      />
+    if @editing is some(editing) {
+      <ProgramDialog editing={editing} on.close={@editing = none}/>
     }
   </div>
 }

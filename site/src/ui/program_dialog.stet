@@ -1,10 +1,10 @@
 // The form in which a program is added to the library, changed or deleted.
-import widgets/dialog
 import widgets/toasts
 import ../planning/catalog { ProgramForm }
 import ../planning/wording
 import ../rules/program { Genre, Language, Program, Rating }
 import ./desk
+import ./forms { Editing, FormDialog }
 
 fn stored(id: Int?) -> Program? { desk.plan.library.get(try id) }
 
@@ -15,41 +15,34 @@ fn first_form(id: Int?) -> ProgramForm {
   ProgramForm { licensed_from: "{monday}", licensed_until: "{monday.plus_months(12) else monday}" }
 }
 
-// With no id, it adds a program.
-pub view ProgramDialog(id: Int?, on.close) {
-  var original = stored(id)
-  var entry = first_form(id)
+pub view ProgramDialog(editing: Editing, on.close) {
+  var entry = first_form(editing.id())
   var is_for_series = false
   var problem: Text? = none
 
-  // The form has every field, so saving it would undo what another tab has done to the program.
-  live is_outdated = stored(id) != @original
-
-  live other_episodes = if id is some(known) {
-    catalog.other_episodes(desk.plan.library, known).size
+  live other_episodes = if editing is :existing(id) {
+    catalog.other_episodes(desk.plan.library, id).size
   } else {
     0
   }
 
   // Returns what was saved.
   fn save() -> Program? {
-    (form, whole_series) = (copy @entry, @is_for_series)
-    {
-      program = form.program()
-      desk.change(plan => {
-        if whole_series and id is some(known) {
-          catalog.save_for_series(edit plan, known, program)
-        } else {
-          catalog.save(edit plan, id, program)
-        }
-      })
-
-      @problem = none
-      program
-    } catch mistake {
+    program = @entry.program() catch mistake {
       @problem = mistake.message
-      none
+      return none
     }
+
+    whole_series = @is_for_series
+    @problem = forms.try_change(plan => {
+      if whole_series and editing is :existing(id) {
+        catalog.save_for_series(edit plan, id, program)
+      } else {
+        catalog.save(edit plan, editing.id(), program)
+      }
+    })
+
+    if @problem is none { program } else { none }
   }
 
   fn save_and_go_on() {
@@ -59,50 +52,32 @@ pub view ProgramDialog(id: Int?, on.close) {
     Window.focus("running-time")
   }
 
-  fn delete(known: Int) {
-    desk.change(plan => catalog.delete(edit plan, known))
-    on.close()
-  }
-
-  <dialog.AlertDialog aria-label="Program" class="wide-form" on.close={on.close()}>
-    <h2>
-      if id is none { "Add a program" } else { "Edit the program" }
-    </h2>
-    <form on.submit={if save() is not none { on.close() }}>
-      <Fields entry={edit @entry}/>
-      if @other_episodes > 0 {
-        <label>
-          <input type="checkbox" checked={edit @is_for_series}/>
-          "Use this title, genre, language and license for the whole series"
-        </label>
+  <FormDialog
+    label="Program"
+    heading={if editing is :new { "Add a program" } else { "Edit the program" }}
+    noun="program"
+    editing={editing}
+    stored={stored(editing.id())}
+    problem={@problem}
+    on.save={if save() is not none { on.close() }}
+    on.delete={desk.change(plan => catalog.delete(edit plan, value))}
+    on.close={on.close()}
+  >
+    <Fields entry={edit @entry}/>
+    if @other_episodes > 0 {
+      <label>
+        <input type="checkbox" checked={edit @is_for_series}/>
+        "Use this title, genre, language and license for the whole series"
+      </label>
+    }
+    view extra_button() {
+      if not @entry.episode.is_blank() {
+        <button type="button" class="apart" on.click={save_and_go_on()}>
+          "Save and add the next"
+        </button>
       }
-      if @is_outdated {
-        <p class="alert danger" role="alert">
-          "Another tab has changed this program. Cancel, and open it again."
-        </p>
-      } else if @problem is some(message) {
-        <p class="alert danger" role="alert">{message}</p>
-      }
-      <footer>
-        if id is some(known) {
-          <button
-            type="button"
-            class="ghost danger apart"
-            disabled={@is_outdated}
-            on.click={delete(known)}
-          >
-            "Delete"
-          </button>
-        } else if not @entry.episode.is_blank() {
-          <button type="button" class="apart" on.click={save_and_go_on()}>
-            "Save and add the next"
-          </button>
-        }
-        <button type="button" on.click={on.close()}>"Cancel"</button>
-        <button class="primary" disabled={@is_outdated}>"Save"</button>
-      </footer>
-    </form>
-  </dialog.AlertDialog>
+    }
+  </FormDialog>
 }
 
 view Fields(edit entry: ProgramForm) {

@@ -1,9 +1,8 @@
 // The form in which a regular slot is added, changed or deleted.
-import widgets/dialog
 import ../planning/regular_form { RegularForm }
 import ../planning/regulars { Regular, RegularKind }
 import ./desk
-import ./event_dialog { DayFields }
+import ./forms { DayFields, Editing, FormDialog }
 
 fn stored(id: Int?) -> Regular? { desk.plan.regulars.get(try id) }
 
@@ -11,59 +10,29 @@ fn first_form(id: Int?) -> RegularForm {
   if stored(id) is some(regular) { RegularForm.of(regular) } else { RegularForm {} }
 }
 
-// With no id, it adds a slot.
-pub view RegularDialog(id: Int?, on.close) {
-  var original = stored(id)
-  var entry = first_form(id)
+pub view RegularDialog(editing: Editing, on.close) {
+  var entry = first_form(editing.id())
   var problem: Text? = none
-
-  // The form has every field, so saving it would undo what another tab has done to the slot.
-  live is_outdated = stored(id) != @original
 
   fn save() {
     form = copy @entry
-    desk.change(plan => regular_form.save(edit plan, id, form.regular())) catch mistake {
-      @problem = mistake.message
-      return
-    }
-
-    on.close()
+    @problem = forms.try_change(plan => regular_form.save(edit plan, editing.id(), form.regular()))
+    if @problem is none { on.close() }
   }
 
-  fn delete(known: Int) {
-    desk.change(plan => regular_form.delete(edit plan, known))
-    on.close()
-  }
-
-  <dialog.AlertDialog aria-label="Regular slot" class="wide-form" on.close={on.close()}>
-    <h2>
-      if id is none { "Add a regular slot" } else { "Edit the regular slot" }
-    </h2>
-    <form on.submit={save()}>
-      <Fields entry={edit @entry}/>
-      if @is_outdated {
-        <p class="alert danger" role="alert">
-          "Another tab has changed this slot. Cancel, and open it again."
-        </p>
-      } else if @problem is some(message) {
-        <p class="alert danger" role="alert">{message}</p>
-      }
-      <footer>
-        if id is some(known) {
-          <button
-            type="button"
-            class="ghost danger apart"
-            disabled={@is_outdated}
-            on.click={delete(known)}
-          >
-            "Delete"
-          </button>
-        }
-        <button type="button" on.click={on.close()}>"Cancel"</button>
-        <button class="primary" disabled={@is_outdated}>"Save"</button>
-      </footer>
-    </form>
-  </dialog.AlertDialog>
+  <FormDialog
+    label="Regular slot"
+    heading={if editing is :new { "Add a regular slot" } else { "Edit the regular slot" }}
+    noun="slot"
+    editing={editing}
+    stored={stored(editing.id())}
+    problem={@problem}
+    on.save={save()}
+    on.delete={desk.change(plan => regular_form.delete(edit plan, value))}
+    on.close={on.close()}
+  >
+    <Fields entry={edit @entry}/>
+  </FormDialog>
 }
 
 view Fields(edit entry: RegularForm) {

@@ -6,14 +6,13 @@ import ../planning/regulars { Regular }
 import ../planning/wording
 import ../rules/week { clock_on }
 import ./desk
+import ./forms { Editing }
 import ./regular_dialog { RegularDialog }
 
 // `starts` counts from 06:00, so that the rows sort as the day runs.
 data Row { id: Int, series: Text, kind: Text, days: Text, starts: Int, time: Text, first: Text }
 
 Row is fields.Fields
-
-type Editing = new | existing(Int)
 
 pub view RegularsScreen() {
   var editing: Editing? = none
@@ -54,11 +53,8 @@ pub view RegularsScreen() {
         }
       }
     </data_table.Table>
-    if @editing is some(which) {
-      <RegularDialog
-        id={if which is :existing(id) { id } else { none }}
-        on.close={@editing = none}
-      />
+    if @editing is some(editing) {
+      <RegularDialog editing={editing} on.close={@editing = none}/>
     }
   </div>
 }
