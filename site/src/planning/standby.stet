@@ -40,6 +40,10 @@ pub fn prepare(planned: Plan, overrun: Overrun) -> Standby? {
   disruption = try Disruption.of(planned, overrun)
   var tried = List<(Cost, Standby)>(), needs_pins_first = true
   for tactic in tactics_for(disruption.evenings) {
+    invariant every (_, it) in tried {
+      strays.keeps_new_episodes_to_slots(disruption.planned, it.plan)
+    }
+
     // The filler gets a free hand, and the pins come first only if that always goes badly for them.
     if tactic.are_pins_first and not needs_pins_first { break }
 
